@@ -1,0 +1,3 @@
+# wov
+
+A file system for simulated write-once discs. SPEC.md says what it's for.

@@ -1,0 +1,45 @@
+// The simulated drive. A disc is an image file that holds the sectors burned so far, starting with
+// a label that gives the disc's capacity. What lies beyond the end of the file is blank.
+import io
+import ./failures { Damage }
+import ./sector { Address, Tag }
+
+const magic = "wov disc, format 1\n"
+
+// The smallest disc has room for its label and one session.
+pub type Capacity = Int where 2 <= it <= sector.max_count
+
+pub unique type Drive {
+  file: io.File,
+  pub readonly capacity: Capacity,
+  pub readonly used: sector.Count,  // This includes a last sector that's only partly written.
+  pub readonly sectors_read: Int,
+} where 1 <= used <= capacity
+
+// Makes a blank disc. It fails if anything has that name already.
+pub fn create(path: Path, capacity: Capacity) {
+  var label = copy magic.bytes
+  label.put_le32(u32(capacity))
+  label.grow_to(sector.size, 0)
+  sector.seal(edit label, 0, Tag { kind: :label, session: 0, previous: 0 })
+  io.save_new(path, label)
+}
+
+fn capacity_in(label: [u8]) -> Capacity? {
+  tag = try sector.tag_of(label, 0)
+  if tag.kind is not :label or not label.starts_with(magic) { return none }
+  Capacity.of(try label.le32(magic.size))
+}
+
+pub fn open_to_read(path: Path) -> Drive { load(io.open(path)) }
+
+fn load(take file: io.File) -> Drive {
+  label = file.read_exact(0, sector.size) else fail Damage.not_a_disc
+  capacity = capacity_in(label) else fail Damage.not_a_disc
+  used = file.size().ceil_div(sector.size)
+  if used == 0 { fail Damage.not_a_disc }
+  if used > capacity { fail Damage.overfull }
+  Drive { file, capacity, used, sectors_read: 1 }
+}
+
+pub fn Drive.free(self) -> sector.Count { @capacity - @used }
