@@ -1,13 +1,14 @@
 // The ways that a command can fail, apart from the host's own errors.
 
 // The disc isn't as this program left it.
-pub type Damage = not_a_disc | overfull
+pub type Damage = not_a_disc | overfull | bad_table
 
 pub Damage is Shown {
   fn text(self) -> Text {
     match self {
       :not_a_disc => "this isn't a disc image, or its label is damaged"
       :overfull => "the image is longer than the disc that its label describes"
+      :bad_table => "the table of redirections is damaged"
     }
   }
 }

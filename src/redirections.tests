@@ -1,0 +1,66 @@
+fn read_from(pack: Pack, place: Span) -> List<u8> {
+  copy pack.bytes[place.at..place.at + place.size]
+}
+
+fn numbered(from: Int, to: Int, version: Int) -> List<Redirection> {
+  List.filled_by(to - from, i => Redirection {
+    number: from + i,
+    to: Span { at: version << 32, size: from + i },
+  })
+}
+
+fn revise(earlier: Table, redirections: [Redirection], edit pack: Pack) -> Table {
+  burned = copy pack
+  earlier.revised(redirections, edit pack, place => read_from(burned, place))
+}
+
+fn contents(version: Table, pack: Pack) -> List<Span> {
+  List.filled_by(version.count, number => version.look_up(number, place => read_from(pack, place)))
+}
+
+data Revision { changed: List<u16>, added: u8 }
+
+test "every version of a table agrees with a plain list" (revisions: List<Revision>) {
+  var pack = Pack.new(0), latest = blank, model: List<Span> = [span.empty]
+  var versions = List<(Table, List<Span>)>()
+  for version, revision in revisions.first_items(12) {
+    changed = Set.of(revision.changed.map(n => Int(n) % model.size)).keys().sorted()
+    redirections = changed.flat_map(n => numbered(n, n + 1, version))
+      + numbered(model.size, model.size + revision.added, version)
+    for redirection in redirections {
+      model.grow_to(redirection.number + 1, span.empty)
+      model[redirection.number] = redirection.to
+    }
+
+    latest = revise(latest, redirections, edit pack)
+    versions.push((latest, model))
+  }
+
+  for (version, expected) in versions { expect contents(version, pack) == expected }
+}
+
+test "a table grows by one level or several, from any height" {
+  first = each(1, 2, 63, 64, 65, 4096, 4097)
+  second = first + each(1, 64, 4200)
+  var pack = Pack.new(0)
+  small = revise(blank, numbered(0, first, 1), edit pack)
+  large = revise(small, numbered(first, second, 2), edit pack)
+  expect contents(large, pack)
+    == (numbered(0, first, 1) + numbered(first, second, 2)).map(r => r.to)
+}
+
+test "one change burns one page on each level" {
+  var pack = Pack.new(0)
+  large = revise(blank, numbered(0, 10_000, 1), edit pack)
+  before = pack.bytes.size
+  _ = revise(large, numbered(777, 778, 2), edit pack)
+  expect pack.bytes.size - before == (64 + 64 + 3) * 12
+}
+
+test "a number that the table lacks, or a short page, is damage" {
+  expect blank.look_up(1, _ => List<u8>()) fails :bad_table
+  expect Table { count: 2, top: span.empty }.look_up(
+    1,
+    _ => List.filled(23, u8(0)),
+  ) fails :bad_table
+}
