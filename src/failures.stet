@@ -1,7 +1,18 @@
 // The ways that a command can fail, apart from the host's own errors.
 
+// What was asked for can't be done. Nothing has been burned.
+pub type Refusal = bad_path(Text)
+
+pub Refusal is Shown {
+  fn text(self) -> Text {
+    match self {
+      :bad_path(path) => "{path}: a path on the disc can't have . or .. in it"
+    }
+  }
+}
+
 // The disc isn't as this program left it.
-pub type Damage = not_a_disc | overfull | bad_table
+pub type Damage = not_a_disc | overfull | bad_table | bad_directory
 
 pub Damage is Shown {
   fn text(self) -> Text {
@@ -9,6 +20,7 @@ pub Damage is Shown {
       :not_a_disc => "this isn't a disc image, or its label is damaged"
       :overfull => "the image is longer than the disc that its label describes"
       :bad_table => "the table of redirections is damaged"
+      :bad_directory => "a directory is damaged"
     }
   }
 }
