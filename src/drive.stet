@@ -31,7 +31,25 @@ fn capacity_in(label: [u8]) -> Capacity? {
   Capacity.of(try label.le32(magic.size))
 }
 
-pub fn open_to_read(path: Path) -> Drive { load(io.open(path)) }
+// This waits for a burn that's under way. It then lets go of the lock, since the sectors that it
+// has found can never change.
+pub fn open_to_read(path: Path) -> Drive {
+  file = io.open(path)
+  file.lock(shared: true)
+  drive = load(file)
+  drive.file.unlock()
+  drive
+}
+
+// Nobody else can open the disc until the drive is dropped.
+pub fn open_to_burn(path: Path) -> Drive {
+  file = io.open_to_write(path, create: false)
+  file.lock()
+
+  // The last burn may have been killed before its own sync, and the next will build on it.
+  file.sync()
+  load(file)
+}
 
 fn load(take file: io.File) -> Drive {
   label = file.read_exact(0, sector.size) else fail Damage.not_a_disc
@@ -43,3 +61,23 @@ fn load(take file: io.File) -> Drive {
 }
 
 pub fn Drive.free(self) -> sector.Count { @capacity - @used }
+
+// Returns a run of sectors with their tags, unchecked. It's short if the image ends first.
+pub fn Drive.read(edit self, first: Address, count: sector.Count) -> List<u8> {
+  var raw = List.filled(count * sector.size, u8(0))
+  raw.truncate(@file.read_at(first * sector.size, edit raw))
+  @sectors_read += count
+  raw
+}
+
+// Writes whole sectors after the last one that's used. Nothing else writes to a disc.
+pub fn Drive.burn(edit self, raw: [u8]) {
+  require raw.size % sector.size == 0 and raw.size / sector.size <= @free()
+
+  // They count as used even if the write fails, since part of it may have landed.
+  first = @used
+  @used += raw.size / sector.size
+  @file.write_at(first * sector.size, raw)
+}
+
+pub fn Drive.sync(self) { @file.sync() }

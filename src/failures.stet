@@ -1,18 +1,20 @@
 // The ways that a command can fail, apart from the host's own errors.
 
 // What was asked for can't be done. Nothing has been burned.
-pub type Refusal = bad_path(Text)
+pub type Refusal = bad_path(Text) | no_room(needed: Int, free: Int)
 
 pub Refusal is Shown {
   fn text(self) -> Text {
     match self {
       :bad_path(path) => "{path}: a path on the disc can't have . or .. in it"
+      :no_room(needed, free) =>
+        "the session needs {needed.with_noun("sector")}, and the disc has {free.with_commas()} free"
     }
   }
 }
 
 // The disc isn't as this program left it.
-pub type Damage = not_a_disc | overfull | bad_table | bad_directory
+pub type Damage = not_a_disc | overfull | bad_table | bad_directory | bad_session(Int)
 
 pub Damage is Shown {
   fn text(self) -> Text {
@@ -21,6 +23,7 @@ pub Damage is Shown {
       :overfull => "the image is longer than the disc that its label describes"
       :bad_table => "the table of redirections is damaged"
       :bad_directory => "a directory is damaged"
+      :bad_session(number) => "the closing sector of session {number} is damaged"
     }
   }
 }
