@@ -1,12 +1,18 @@
 // The ways that a command can fail, apart from the host's own errors.
 
 // What was asked for can't be done. Nothing has been burned.
-pub type Refusal = bad_path(Text) | no_room(needed: Int, free: Int)
+pub type Refusal =
+  | bad_path(Text)
+  | missing(Text)
+  | not_directory(Text)
+  | no_room(needed: Int, free: Int)
 
 pub Refusal is Shown {
   fn text(self) -> Text {
     match self {
       :bad_path(path) => "{path}: a path on the disc can't have . or .. in it"
+      :missing(path) => "{path} isn't on the disc"
+      :not_directory(path) => "{path} is a file, not a directory"
       :no_room(needed, free) =>
         "the session needs {needed.with_noun("sector")}, and the disc has {free.with_commas()} free"
     }
@@ -14,13 +20,20 @@ pub Refusal is Shown {
 }
 
 // The disc isn't as this program left it.
-pub type Damage = not_a_disc | overfull | bad_table | bad_directory | bad_session(Int)
+pub type Damage =
+  | not_a_disc
+  | overfull
+  | bad_sector(Int)
+  | bad_table
+  | bad_directory
+  | bad_session(Int)
 
 pub Damage is Shown {
   fn text(self) -> Text {
     match self {
       :not_a_disc => "this isn't a disc image, or its label is damaged"
       :overfull => "the image is longer than the disc that its label describes"
+      :bad_sector(address) => "sector {address} is damaged"
       :bad_table => "the table of redirections is damaged"
       :bad_directory => "a directory is damaged"
       :bad_session(number) => "the closing sector of session {number} is damaged"

@@ -1,0 +1,110 @@
+// The files and directories as they stood when one session closed.
+import io
+import ./directory
+import ./directory { Directory, Entry }
+import ./drive { Drive }
+import ./failures { Damage, Refusal }
+import ./location { Location }
+import ./redirections { Number }
+import ./sector
+import ./session { Session }
+import ./span { Span }
+
+// Long files are read and burned in pieces of this size.
+pub const chunk_size = 256 * sector.payload_size
+
+pub unique type Volume {
+  pub disc: Drive,
+  pub readonly session: Session,
+
+  // The payloads that hold directories and pages, which many lookups share.
+  cache: Map<sector.Address, List<u8>> = Map(),
+}
+
+pub fn Volume.new(take disc: Drive, opened: Session) -> Volume { Volume { disc, session: opened } }
+
+// Returns the payloads of a run of sectors, end to end. It never reads past the session's closing
+// sector, so nothing that's burned later can change what the session holds.
+fn Volume.payloads(edit self, first: Int, count: Int) -> List<u8> {
+  if first < 1 or first + count > @session.closing + 1 { fail Damage.bad_table }
+  var bytes = @disc.read(first, count)
+  for index in 0..count {
+    at = index * sector.size
+    if sector.tag_of(bytes.slice(at, at + sector.size) else [], first + index) is none {
+      fail Damage.bad_sector(first + index)
+    }
+
+    bytes.copy_items(at, index * sector.payload_size, sector.payload_size)
+  }
+
+  bytes.truncate(count * sector.payload_size)
+  bytes
+}
+
+// Reads a directory's record or a page of the table.
+pub fn Volume.record_at(edit self, place: Span) -> List<u8> {
+  var record = List<u8>()
+  while record.size < place.size {
+    at = place.at + record.size
+    address = sector.Address.of(at / sector.payload_size) else fail Damage.bad_table
+    if not @cache.has(address) { @cache[address] = @payloads(address, 1) }
+    rest = @cache[address][at % sector.payload_size..]
+    record.extend(rest.first_items(place.size - record.size))
+  }
+
+  record
+}
+
+// Passes on a file's contents, in pieces of `chunk_size`. Each is checked before it's passed on.
+pub fn Volume.each_chunk<E>(edit self, place: Span, f: fn([u8]) fails E | Damage | io.Error) {
+  if place.at % sector.payload_size != 0 { fail Damage.bad_table }
+  for done in 0..place.size by chunk_size {
+    size = min(place.size - done, chunk_size)
+    f(@payloads((place.at + done) / sector.payload_size, sector.count_for(size))[..size])
+  }
+}
+
+pub fn Volume.span_of(edit self, number: Number) -> Span {
+  redirected = @session.summary.table
+  redirected.look_up(number, place => @record_at(place))
+}
+
+pub fn Volume.directory(edit self, number: Number) -> Directory {
+  place = @span_of(number)
+  directory.decode(@record_at(place))
+}
+
+pub fn Volume.find(edit self, path: Location) -> Entry {
+  var entry = directory.root
+  for depth, name in path.names {
+    if entry.kind is :file { fail Refusal.not_directory(path.ancestor(depth).text()) }
+    entry = @directory(entry.number).get(name) else fail Refusal.missing(path.text())
+  }
+
+  entry
+}
+
+// `path` is relative to where the walk began, with no slash at either end.
+pub data Found { path: Text, entry: Entry }
+
+// Returns all that's below a directory, in order of name, with each directory before its contents.
+pub fn Volume.walk(edit self, top: Number) -> List<Found> {
+  var found = List<Found>(), waiting = @children("", top), seen = Set.of([top])
+  while waiting.pop() is some(next) {
+    // Only a damaged disc can have a loop, or two names for one number.
+    if seen.has(next.entry.number) { fail Damage.bad_directory }
+    seen.add(next.entry.number)
+    if next.entry.kind is :directory {
+      waiting.append(@children("{next.path}/", next.entry.number))
+    }
+
+    found.push(next)
+  }
+
+  found
+}
+
+// They come last name first, ready to be popped.
+fn Volume.children(edit self, prefix: Str, parent: Number) -> List<Found> {
+  @directory(parent).map((name, entry) => Found { path: "{prefix}{name}", entry }).reversed()
+}

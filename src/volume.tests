@@ -1,0 +1,82 @@
+import system { FakeDisk }
+import ./burner
+import ./redirections
+import ./redirections { Redirection }
+import ./span { Pack }
+
+with Fs, Disk, FileInfo, FileControl = FakeDisk.new()
+
+fn listing(entries: [(directory.Name, directory.Kind, Number)]) -> List<u8> {
+  directory.encode(Map.of(entries, ((name, kind, number)) => (name, Entry { kind, number })))
+}
+
+// Burns one session by hand, in which virtual number n leads to records[n]. Each starts a sector.
+fn volume_of(records: [List<u8>], redirect: fn(Span) -> Span = unchanged) -> Volume {
+  var contents = Pack.new(1), entries = List<Redirection>()
+  for number, record in records {
+    entries.push(Redirection { number, to: redirect(contents.add(record)) })
+    _ = contents.add(List.filled(record.size.round_up(sector.payload_size) - record.size, u8(0)))
+  }
+
+  var pages = Pack.new(1 + sector.count_for(contents.bytes.size))
+  revised = redirections.blank.revised(entries, edit pages, _ => List<u8>())
+  drive.create("disc", 1000)
+  var disc = drive.open_to_burn("disc")
+  plan = burner.Plan {
+    follows: session.blank,
+    first_sector: 1,
+    directories: contents.bytes,
+    pages: pages.bytes,
+    table: revised,
+  }
+
+  burner.burn(edit disc, plan, Moment.epoch())
+  newest = session.newest(edit disc)
+  Volume.new(disc, newest)
+}
+
+fn unchanged(place: Span) -> Span { place }
+
+fn Volume.contents(edit self, path: Str) -> List<u8> {
+  var bytes = List<u8>()
+  place = @span_of(@find(location.parse(path)).number)
+  @each_chunk(place, chunk => bytes.extend(chunk))
+  bytes
+}
+
+fn sample(artwork: [u8]) -> Volume {
+  root = listing([("z", :file, 3), ("birds", :directory, 1)])
+  volume_of([root, listing([("puffin", :file, 2)]), copy artwork, []])
+}
+
+test "a file reads back at any size" {
+  size = each(0, 1, 4079, 4080, 4081, chunk_size, chunk_size + 1)
+  artwork = List.filled_by(size, i => u8(i % 251))
+  var volume = sample(artwork)
+  expect volume.contents("birds/puffin") == artwork
+}
+
+test "paths are found, and walked in order" {
+  var volume = sample("art")
+  expect volume.walk(0).map(found => found.path) == ["birds", "birds/puffin", "z"]
+  expect volume.contents("birds/tern") fails Refusal.missing("/birds/tern")
+  expect volume.contents("z/tern") fails Refusal.not_directory("/z")
+}
+
+test "a damaged sector is reported, and the other files still read" {
+  var volume = sample("art")
+  Fs.files["disc"][3 * sector.size] ^= 1
+  expect volume.contents("birds/puffin") fails Damage.bad_sector(3)
+  expect volume.contents("z") == []
+}
+
+test "a directory that holds itself is damage" {
+  var volume = volume_of([listing([("a", :directory, 1)]), listing([("b", :directory, 0)])])
+  expect volume.walk(0) fails Damage.bad_directory
+}
+
+test "a span outside the session is damage" {
+  at = each(0, 3 * sector.payload_size, (1 << 48) - 1)
+  var volume = volume_of([listing([("a", :file, 0)])], place => Span { ..place, at })
+  expect volume.walk(0) fails Damage.bad_table
+}
