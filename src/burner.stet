@@ -4,6 +4,7 @@ import ./failures { Refusal }
 import ./redirections
 import ./sector { Tag }
 import ./session { Session, Summary, Usage }
+import ./source { Source }
 
 const batch_size = 256 * sector.size
 
@@ -11,6 +12,7 @@ const batch_size = 256 * sector.size
 pub data Plan {
   follows: Session,
   first_sector: sector.Address,
+  files: List<Source>,  // Each starts in a sector of its own.
   directories: List<u8>,
   pages: List<u8>,
   table: redirections.Table,
@@ -18,7 +20,7 @@ pub data Plan {
 
 pub fn Plan.usage(self) -> Usage {
   Usage {
-    data: 0,
+    data: @files.sum(file => sector.count_for(file.size())),
     directories: sector.count_for(@directories.size),
     table: sector.count_for(@pages.size + session.summary_size),
   }
@@ -66,6 +68,7 @@ pub fn burn(edit disc: Drive, plan: Plan, now: Moment) {
   last_payload_at = ending.size - sector.payload_size
 
   var batch = Batch {}
+  for file in plan.files { file.each_chunk(chunk => batch.add(edit disc, body, chunk)) }
   batch.add(edit disc, body, plan.directories)
   batch.add(edit disc, body, ending[..last_payload_at])
   batch.flush(edit disc)

@@ -5,6 +5,8 @@ pub type Refusal =
   | bad_path(Text)
   | missing(Text)
   | not_directory(Text)
+  | special_file(Text)
+  | own_image(Text)
   | no_room(needed: Int, free: Int)
 
 pub Refusal is Shown {
@@ -13,6 +15,8 @@ pub Refusal is Shown {
       :bad_path(path) => "{path}: a path on the disc can't have . or .. in it"
       :missing(path) => "{path} isn't on the disc"
       :not_directory(path) => "{path} is a file, not a directory"
+      :special_file(path) => "{path} is a link or a special file, which a disc can't hold"
+      :own_image(path) => "{path} is the disc itself"
       :no_room(needed, free) =>
         "the session needs {needed.with_noun("sector")}, and the disc has {free.with_commas()} free"
     }

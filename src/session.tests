@@ -10,6 +10,7 @@ fn burn_session(size: Int) {
   plan = burner.Plan {
     follows: newest(edit disc),
     first_sector: disc.used,
+    files: [],
     directories: List.filled((size - 1) * sector.payload_size, u8(7)),
     pages: [],
     table: redirections.blank,

@@ -25,6 +25,7 @@ fn volume_of(records: [List<u8>], redirect: fn(Span) -> Span = unchanged) -> Vol
   plan = burner.Plan {
     follows: session.blank,
     first_sector: 1,
+    files: [],
     directories: contents.bytes,
     pages: pages.bytes,
     table: revised,
