@@ -1,7 +1,66 @@
 // What each command does and prints.
+import io
+import ./burner
+import ./draft { Draft }
 import ./drive
+import ./drive { Drive }
+import ./failures { Refusal }
+import ./location
+import ./planner
+import ./session
+import ./source
+import ./volume { Volume }
+
+pub type Change = add(source: Path, path: Text)
+
+fn newest_volume(take disc: Drive) -> Volume {
+  newest = session.newest(edit disc)
+  Volume.new(disc, newest)
+}
+
+fn draft_of(take disc: Drive, changes: [Change]) -> Draft {
+  image = disc.stat()
+  var draft = Draft.new(newest_volume(disc))
+  for change in changes {
+    match change {
+      :add(from, to) => draft.add(source.scan(from, image), location.parse(to))
+    }
+  }
+
+  draft
+}
+
+fn describe(usage: session.Usage) -> Text {
+  parts = "{usage.data} data, {usage.directories} directory, {usage.table} table"
+  "{usage.total().with_noun("sector")} ({parts})"
+}
+
+const nothing_to_burn = "nothing has changed, so there's no session to burn"
+
+pub fn burn(path: Path, changes: [Change]) {
+  var draft = draft_of(drive.open_to_burn(path), changes)
+  plan = planner.plan(edit draft) else return Console.print(nothing_to_burn)
+  burner.burn(edit draft.base.disc, plan, Clock.now())
+  left = draft.base.disc.free().with_commas()
+  Console.print("session {plan.follows.number + 1} took {describe(plan.usage())}, leaving {left}")
+}
+
+pub fn cat(path: Path, wanted: Str) {
+  var opened = newest_volume(drive.open_to_read(path))
+  file = location.parse(wanted)
+  entry = opened.find(file)
+  if entry.kind is :directory { fail Refusal.not_file(file.text()) }
+  place = opened.span_of(entry.number)
+  io.with_stdout(add => opened.each_chunk(place, add))
+}
 
 pub fn status(path: Path) {
-  disc = drive.open_to_read(path)
+  var disc = drive.open_to_read(path)
+  newest = session.newest(edit disc)
+  ignored = disc.used - 1 - newest.closing
   Console.print("sectors: {disc.capacity} in all, {disc.used} used, {disc.free()} free")
+  Console.print("sessions: {newest.number}, found in {disc.sectors_read.with_noun("read")}")
+  if ignored > 0 {
+    Console.print("unfinished: {ignored.with_noun("sector")}, ignored")
+  }
 }

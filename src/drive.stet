@@ -81,3 +81,5 @@ pub fn Drive.burn(edit self, raw: [u8]) {
 }
 
 pub fn Drive.sync(self) { @file.sync() }
+
+pub fn Drive.stat(self) -> io.Stat { @file.stat() }

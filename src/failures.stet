@@ -4,9 +4,12 @@
 pub type Refusal =
   | bad_path(Text)
   | missing(Text)
+  | exists(Text)
+  | not_file(Text)
   | not_directory(Text)
   | special_file(Text)
   | own_image(Text)
+  | too_large
   | no_room(needed: Int, free: Int)
 
 pub Refusal is Shown {
@@ -14,9 +17,12 @@ pub Refusal is Shown {
     match self {
       :bad_path(path) => "{path}: a path on the disc can't have . or .. in it"
       :missing(path) => "{path} isn't on the disc"
+      :exists(path) => "{path} is already on the disc"
+      :not_file(path) => "{path} is a directory, not a file"
       :not_directory(path) => "{path} is a file, not a directory"
       :special_file(path) => "{path} is a link or a special file, which a disc can't hold"
       :own_image(path) => "{path} is the disc itself"
+      :too_large => "the session needs more sectors than the largest disc has"
       :no_room(needed, free) =>
         "the session needs {needed.with_noun("sector")}, and the disc has {free.with_commas()} free"
     }

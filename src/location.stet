@@ -20,7 +20,9 @@ pub Location is Shown {
   fn text(self) -> Text { "/{@names.join("/")}" }
 }
 
-pub fn Location.child(self, name: Name) -> Location { Location { names: @names + [name] } }
+pub fn Location.joined(self, below: Str) -> Location {
+  Location { names: @names + parse(below).names }
+}
 
 // Returns the location that has the first `depth` of these names.
 pub fn Location.ancestor(self, depth: Size) -> Location { Location { names: copy @names[..depth] } }

@@ -5,24 +5,41 @@ import io
 import system
 import ./commands
 import ./drive
-import ./failures { Damage }
+import ./failures { Damage, Refusal }
 
 // Keeps files in sessions on a simulated write-once disc.
 type Command =
-  | new(disc: cli.File, Blank)  // make a blank disc
-  | status(disc: cli.File)      // show the free space
+  | new(disc: cli.File, Blank)       // make a blank disc
+  | burn(disc: cli.File, Changes)    // append the changes, in order, as one session
+  | status(disc: cli.File)           // show the free space, and find the newest complete session
+  | cat(disc: cli.File, path: Text)  // print a file
 
 data Blank {
   sectors: drive.Capacity = 175_000,  // the disc's capacity, in sectors that hold 4,080 bytes
 }
 
+data Changes { changes: List<Change> }
+
+type Change =
+  | add(source: cli.File, path: Text)  // add a file, or a folder and all that's in it
+
 Command is cli.Cli
+Changes is cli.Cli
+Change is cli.Cli { add as "--add SOURCE PATH" }
 Blank is cli.Cli
+
+fn Changes.with_paths(self) -> List<commands.Change> {
+  @changes.map(change => match change {
+    :add(source, path) => commands.Change.add(source.path(), path)
+  })
+}
 
 fn run(command: Command) {
   match command {
     :new(disc, blank) => drive.create(disc.path(), blank.sectors)
+    :burn(disc, changes) => commands.burn(disc.path(), changes.with_paths())
     :status(disc) => commands.status(disc.path())
+    :cat(disc, path) => commands.cat(disc.path(), path)
   }
 }
 
@@ -34,6 +51,7 @@ fn main() -> u8 {
   command = cli.read<Command>("wov") catch e { return cli.report(e) }
   run(command) catch failure {
     return match failure {
+      Refusal(refusal) => report(1, refusal.text())
       Damage(damage) => report(3, damage.text())
       io.Error(error) => report(4, "{error.unquoted()}")
     }

@@ -24,7 +24,8 @@ fn with_disc(sectors: Int, scene: fn()) {
 
 test "a new disc has only its label" with scenarios {
   with_disc(50, () => {
-    expect output_of("status disc") == "sectors: 50 in all, 1 used, 49 free\n"
+    expect output_of("status disc")
+      == "sectors: 50 in all, 1 used, 49 free\nsessions: 0, found in 1 read\n"
     expect image().size == 4096
   })
 }
@@ -46,5 +47,52 @@ test "what isn't a disc is rejected" with scenarios {
     write_file("disc", image() + List.filled(4097, u8(0)))
     expect run_command("status disc")
       == failure(3, "the image is longer than the disc that its label describes")
+  })
+}
+
+// Runs a command that has to be refused, and checks that it left the disc alone.
+fn expect_refusal(arguments: Str, message: Str) {
+  before = image()
+  expect run_command(arguments) == failure(1, message)
+  expect image() == before
+}
+
+test "files and folders are added, and read back" with scenarios {
+  with_disc(50, () => {
+    expect output_of("burn disc --add puffin /2027/birds/puffin --add seal 2027/seal")
+      == "session 1 took 4 sectors (2 data, 1 directory, 1 table), leaving 45\n"
+    write_file("more/birds/tern", "a tern".repeat(1000))
+    write_file("more/empty", "")
+    expect output_of("burn disc --add more 2027")
+      == "session 2 took 4 sectors (2 data, 1 directory, 1 table), leaving 41\n"
+
+    expect output_of("cat disc 2027/birds/puffin") == "a puffin"
+    expect output_of("cat disc 2027/birds/tern") == "a tern".repeat(1000)
+    expect output_of("cat disc 2027/empty") == ""
+    expect output_of("status disc")
+      == "sectors: 50 in all, 9 used, 41 free\nsessions: 2, found in 2 reads\n"
+    expect output_of("burn disc") == "nothing has changed, so there's no session to burn\n"
+  })
+}
+
+test "one bad change refuses the whole session" with scenarios {
+  with_disc(50, () => {
+    _ = output_of("burn disc --add puffin birds/puffin")
+    first = "burn disc --add seal seal"
+    expect_refusal("{first} --add seal birds/puffin", "/birds/puffin is already on the disc")
+    expect_refusal("{first} --add seal /", "/ is already on the disc")
+    expect_refusal("{first} --add seal seal/pup", "/seal is a file, not a directory")
+    expect_refusal("{first} --add seal ../x", "../x: a path on the disc can't have . or .. in it")
+    expect_refusal("{first} --add disc copy", "disc is the disc itself")
+    expect_refusal("cat disc birds", "/birds is a directory, not a file")
+    expect_refusal("cat disc seal", "/seal isn't on the disc")
+  })
+}
+
+test "the data, the directories and the table all have to fit" with scenarios {
+  sectors = each(2, 3)
+  with_disc(sectors, () => {
+    message = "the session needs 3 sectors, and the disc has {sectors - 1} free"
+    expect_refusal("burn disc --add puffin puffin", message)
   })
 }

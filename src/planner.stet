@@ -1,0 +1,77 @@
+// Lays out a session: finds what a draft has really changed, and gives each piece its place. The
+// preview and the burn both work from the plan that comes out.
+import ./burner { Plan }
+import ./directory
+import ./draft { Draft }
+import ./failures { Damage, Refusal }
+import ./redirections
+import ./redirections { Number, Redirection }
+import ./sector { Address }
+import ./source { Source }
+import ./span
+import ./span { Pack, Span }
+
+type Changed { files: List<(Number, Source)> = [], records: List<(Number, List<u8>)> = [] }
+
+fn is_new(draft: Draft, number: Number) -> Bool { number >= draft.base.session.summary.table.count }
+
+fn has_record(edit draft: Draft, number: Number, record: [u8]) -> Bool {
+  if is_new(draft, number) { return false }
+  place = draft.base.span_of(number)
+  place.size == record.size and draft.base.record_at(place) == record
+}
+
+fn find_changes(edit draft: Draft) -> Changed {
+  var changed = Changed {}, waiting: List<Number> = [redirections.root], seen = Set<Number>()
+  while waiting.pop() is some(number) {
+    if seen.has(number) { fail Damage.bad_directory }
+    seen.add(number)
+    if draft.files.get(number) is some(file) {
+      changed.files.push((number, file))
+    } else if draft.directories.get(number) is some(entries) {
+      for _, entry in entries { waiting.push(entry.number) }
+      record = directory.encode(entries)
+      if not has_record(edit draft, number, record) { changed.records.push((number, record)) }
+    }
+  }
+
+  changed.files.sort_by_int(((number, _)) => number)
+  changed
+}
+
+// Returns the first free sector after `bytes` that start at `first`.
+fn sector_after(first: Address, bytes: Int) -> Address {
+  size = span.Offset.of(bytes) else fail Refusal.too_large
+  Address.of(first + sector.count_for(size)) else fail Refusal.too_large
+}
+
+// Returns none if the draft leaves everything as it was.
+pub fn plan(edit draft: Draft) -> Plan? {
+  changed = find_changes(edit draft)
+  if changed.files.is_empty() and changed.records.is_empty() { return none }
+
+  follows = draft.base.session
+  first_sector = draft.base.disc.used
+  var places = Map<Number, Span>(), next: Address = first_sector
+  for (number, file) in changed.files {
+    at = span.start_of(next)
+    next = sector_after(next, file.size())
+    places[number] = Span { at, size: file.size() }
+  }
+
+  var directories = Pack.new(next)
+  for (number, record) in changed.records { places[number] = directories.add(record) }
+
+  var pages = Pack.new(sector_after(next, directories.bytes.size))
+  var entries = places.map((number, to) => Redirection { number, to })
+  entries.sort_by_int(entry => entry.number)
+  revised = follows.summary.table.revised(entries, edit pages, place => draft.base.record_at(place))
+  Plan {
+    follows,
+    first_sector,
+    files: changed.files.map(((_, file)) => file),
+    directories: directories.bytes,
+    pages: pages.bytes,
+    table: revised,
+  }
+}
