@@ -37,6 +37,15 @@ fn describe(usage: session.Usage) -> Text {
 
 const nothing_to_burn = "nothing has changed, so there's no session to burn"
 
+pub fn preview(path: Path, changes: [Change]) {
+  var draft = draft_of(drive.open_to_read(path), changes)
+  plan = planner.plan(edit draft) else return Console.print(nothing_to_burn)
+  Console.print("session {plan.follows.number + 1} needs {describe(plan.usage())}")
+  burner.check_room(draft.base.disc, plan)
+  left = draft.base.disc.free() - plan.usage().total()
+  Console.print("it fits, and would leave {left.with_commas()}")
+}
+
 pub fn burn(path: Path, changes: [Change]) {
   var draft = draft_of(drive.open_to_burn(path), changes)
   plan = planner.plan(edit draft) else return Console.print(nothing_to_burn)

@@ -9,10 +9,11 @@ import ./failures { Damage, Refusal }
 
 // Keeps files in sessions on a simulated write-once disc.
 type Command =
-  | new(disc: cli.File, Blank)       // make a blank disc
-  | burn(disc: cli.File, Changes)    // append the changes, in order, as one session
-  | status(disc: cli.File)           // show the free space, and find the newest complete session
-  | cat(disc: cli.File, path: Text)  // print a file
+  | new(disc: cli.File, Blank)        // make a blank disc
+  | preview(disc: cli.File, Changes)  // show the sectors that a burn would take
+  | burn(disc: cli.File, Changes)     // append the changes, in order, as one session
+  | status(disc: cli.File)            // show the free space, and find the newest complete session
+  | cat(disc: cli.File, path: Text)   // print a file
 
 data Blank {
   sectors: drive.Capacity = 175_000,  // the disc's capacity, in sectors that hold 4,080 bytes
@@ -37,6 +38,7 @@ fn Changes.with_paths(self) -> List<commands.Change> {
 fn run(command: Command) {
   match command {
     :new(disc, blank) => drive.create(disc.path(), blank.sectors)
+    :preview(disc, changes) => commands.preview(disc.path(), changes.with_paths())
     :burn(disc, changes) => commands.burn(disc.path(), changes.with_paths())
     :status(disc) => commands.status(disc.path())
     :cat(disc, path) => commands.cat(disc.path(), path)

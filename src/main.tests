@@ -96,3 +96,18 @@ test "the data, the directories and the table all have to fit" with scenarios {
     expect_refusal("burn disc --add puffin puffin", message)
   })
 }
+
+test "a preview burns nothing, and says whether the session fits" with scenarios {
+  with_disc(4, () => {
+    expect output_of("preview disc --add puffin puffin")
+      == "session 1 needs 3 sectors (1 data, 1 directory, 1 table)\nit fits, and would leave 0\n"
+    expect run_command("preview disc --add puffin puffin --add seal seal") == CommandResult {
+      ..failure(1, "the session needs 4 sectors, and the disc has 3 free"),
+      stdout: "session 1 needs 4 sectors (2 data, 1 directory, 1 table)\n",
+    }
+
+    expect image().size == 4096
+    expect output_of("burn disc --add puffin puffin")
+      == "session 1 took 3 sectors (1 data, 1 directory, 1 table), leaving 0\n"
+  })
+}
