@@ -11,7 +11,7 @@ import ./session
 import ./source
 import ./volume { Volume }
 
-pub type Change = add(source: Path, path: Text)
+pub type Change = add(source: Path, path: Text) | correct(source: Path, path: Text)
 
 fn newest_volume(take disc: Drive) -> Volume {
   newest = session.newest(edit disc)
@@ -24,6 +24,7 @@ fn draft_of(take disc: Drive, changes: [Change]) -> Draft {
   for change in changes {
     match change {
       :add(from, to) => draft.add(source.scan(from, image), location.parse(to))
+      :correct(from, to) => draft.correct(source.scan(from, image), location.parse(to))
     }
   }
 

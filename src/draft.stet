@@ -59,18 +59,45 @@ fn Draft.link(edit self, path: Location, entry: Entry) {
   @directories[parent][path.names[path.names.size - 1]] = entry
 }
 
-// A folder's contents join those of a directory that's already there, but no file is replaced.
-pub fn Draft.add(edit self, items: [Item], top: Location) {
+// A folder's contents join those of a directory that's already there. A file that replaces another
+// takes over its number, so no directory has to change.
+fn Draft.put(edit self, items: [Item], top: Location, may_replace: Bool) {
   for item in items {
     path = top.joined(item.below)
     kind: directory.Kind = if item.source is none { :directory } else { :file }
-    if @entry_at(path) is some(existing) {
-      if existing.kind is :file or kind is :file { fail Refusal.exists(path.text()) }
-      continue
+    existing = @entry_at(path)
+    if existing is some(found) and refusal_to_put(kind, found.kind, may_replace, path) is some(no) {
+      fail no
     }
 
-    entry = @new_entry(kind)
-    @link(path, entry)
+    entry = existing else @create(path, kind)
     if item.source is some(file) { @files[entry.number] = file }
   }
+}
+
+fn refusal_to_put(
+  kind: directory.Kind,
+  over: directory.Kind,
+  may_replace: Bool,
+  path: Location,
+) -> Refusal? {
+  match (kind, over) {
+    (:directory, :directory) => none
+    (:directory, :file) => :not_directory(path.text())
+    (:file, :directory) => :not_file(path.text())
+    (:file, :file) => if may_replace { none } else { :exists(path.text()) }
+  }
+}
+
+fn Draft.create(edit self, path: Location, kind: directory.Kind) -> Entry {
+  entry = @new_entry(kind)
+  @link(path, entry)
+  entry
+}
+
+pub fn Draft.add(edit self, items: [Item], path: Location) { @put(items, path, may_replace: false) }
+
+pub fn Draft.correct(edit self, items: [Item], path: Location) {
+  if @entry_at(path) is none { fail Refusal.missing(path.text()) }
+  @put(items, path, may_replace: true)
 }

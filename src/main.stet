@@ -22,16 +22,22 @@ data Blank {
 data Changes { changes: List<Change> }
 
 type Change =
-  | add(source: cli.File, path: Text)  // add a file, or a folder and all that's in it
+  | add(source: cli.File, path: Text)      // add a file, or a folder and all that's in it
+  | correct(source: cli.File, path: Text)  // replace a file, or bring a directory up to date
 
 Command is cli.Cli
 Changes is cli.Cli
-Change is cli.Cli { add as "--add SOURCE PATH" }
+
+Change is cli.Cli {
+  add as "--add SOURCE PATH", correct as "--correct SOURCE PATH"
+}
+
 Blank is cli.Cli
 
 fn Changes.with_paths(self) -> List<commands.Change> {
   @changes.map(change => match change {
     :add(source, path) => commands.Change.add(source.path(), path)
+    :correct(source, path) => commands.Change.correct(source.path(), path)
   })
 }
 

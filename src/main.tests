@@ -80,7 +80,7 @@ test "one bad change refuses the whole session" with scenarios {
     _ = output_of("burn disc --add puffin birds/puffin")
     first = "burn disc --add seal seal"
     expect_refusal("{first} --add seal birds/puffin", "/birds/puffin is already on the disc")
-    expect_refusal("{first} --add seal /", "/ is already on the disc")
+    expect_refusal("{first} --add seal /", "/ is a directory, not a file")
     expect_refusal("{first} --add seal seal/pup", "/seal is a file, not a directory")
     expect_refusal("{first} --add seal ../x", "../x: a path on the disc can't have . or .. in it")
     expect_refusal("{first} --add disc copy", "disc is the disc itself")
@@ -109,5 +109,44 @@ test "a preview burns nothing, and says whether the session fits" with scenarios
     expect image().size == 4096
     expect output_of("burn disc --add puffin puffin")
       == "session 1 took 3 sectors (1 data, 1 directory, 1 table), leaving 0\n"
+  })
+}
+
+test "a correction rewrites no directory, however deep the file is" with scenarios {
+  with_disc(50, () => {
+    _ = output_of("burn disc --add puffin a/b/c/d/e/f/stamp")
+    expect output_of("burn disc --correct seal a/b/c/d/e/f/stamp")
+      == "session 2 took 2 sectors (1 data, 0 directory, 1 table), leaving 44\n"
+    expect output_of("cat disc a/b/c/d/e/f/stamp") == "a seal"
+    expect_refusal("burn disc --correct seal a/stamp", "/a/stamp isn't on the disc")
+    expect_refusal("burn disc --correct seal a", "/a is a directory, not a file")
+  })
+}
+
+test "correcting a directory burns only the files that differ" with scenarios {
+  with_disc(50, () => {
+    for name in ["same", "retouched"] { write_file("art/{name}", "x".repeat(5000)) }
+    _ = output_of("burn disc --add art art --add seal art/seal")
+    expect output_of("burn disc --correct art art").starts_with("nothing has changed")
+
+    write_file("art/retouched", "x".repeat(4999) + "y")
+    write_file("art/new", "new")
+    expect output_of("burn disc --correct art art")
+      == "session 2 took 5 sectors (3 data, 1 directory, 1 table), leaving 37\n"
+    expect output_of("cat disc art/retouched").ends_with("xy")
+    expect output_of("cat disc art/seal") == "a seal"
+    expect_refusal("burn disc --correct art art/seal", "/art/seal is a file, not a directory")
+  })
+}
+
+test "a correction replaces a damaged copy" with scenarios {
+  with_disc(50, () => {
+    _ = output_of("burn disc --add puffin puffin")
+    var damaged = image()
+    damaged[4096] ^= 1
+    write_file("disc", damaged)
+    expect run_command("cat disc puffin") == failure(3, "sector 1 is damaged")
+    _ = output_of("burn disc --correct puffin puffin")
+    expect output_of("cat disc puffin") == "a puffin"
   })
 }

@@ -10,15 +10,38 @@ import ./sector { Address }
 import ./source { Source }
 import ./span
 import ./span { Pack, Span }
+import ./volume { Volume }
 
 type Changed { files: List<(Number, Source)> = [], records: List<(Number, List<u8>)> = [] }
 
-fn is_new(draft: Draft, number: Number) -> Bool { number >= draft.base.session.summary.table.count }
+// Returns none for a number that's new in the draft.
+fn burned_span(edit base: Volume, number: Number) -> Span? {
+  if number < base.session.summary.table.count { base.span_of(number) } else { none }
+}
 
-fn has_record(edit draft: Draft, number: Number, record: [u8]) -> Bool {
-  if is_new(draft, number) { return false }
-  place = draft.base.span_of(number)
-  place.size == record.size and draft.base.record_at(place) == record
+fn has_record(edit base: Volume, number: Number, record: [u8]) -> Bool {
+  place = burned_span(edit base, number) else return false
+  place.size == record.size and base.record_at(place) == record
+}
+
+type Differs {}
+
+// This compares the bytes, since a file's size and time can't show that it's unchanged.
+fn has_contents(edit base: Volume, number: Number, file: Source) -> Bool {
+  place = burned_span(edit base, number) else return false
+  if place.size != file.size() { return false }
+
+  var at = place.at
+  file.each_chunk(chunk => {
+    // A damaged copy differs, so that a correction can replace it.
+    burned = base.chunk_at(Span { at, size: chunk.size }) catch Damage(_) { fail Differs {} }
+    if burned != chunk { fail Differs {} }
+    at += chunk.size
+  }) catch Differs(_) {
+    return false
+  }
+
+  true
 }
 
 fn find_changes(edit draft: Draft) -> Changed {
@@ -27,11 +50,11 @@ fn find_changes(edit draft: Draft) -> Changed {
     if seen.has(number) { fail Damage.bad_directory }
     seen.add(number)
     if draft.files.get(number) is some(file) {
-      changed.files.push((number, file))
+      if not has_contents(edit draft.base, number, file) { changed.files.push((number, file)) }
     } else if draft.directories.get(number) is some(entries) {
       for _, entry in entries { waiting.push(entry.number) }
       record = directory.encode(entries)
-      if not has_record(edit draft, number, record) { changed.records.push((number, record)) }
+      if not has_record(edit draft.base, number, record) { changed.records.push((number, record)) }
     }
   }
 

@@ -55,12 +55,18 @@ pub fn Volume.record_at(edit self, place: Span) -> List<u8> {
   record
 }
 
+// Reads part of a file, which has to start where a sector does.
+pub fn Volume.chunk_at(edit self, place: Span) -> List<u8> {
+  if place.at % sector.payload_size != 0 { fail Damage.bad_table }
+  var bytes = @payloads(place.at / sector.payload_size, sector.count_for(place.size))
+  bytes.truncate(place.size)
+  bytes
+}
+
 // Passes on a file's contents, in pieces of `chunk_size`. Each is checked before it's passed on.
 pub fn Volume.each_chunk<E>(edit self, place: Span, f: fn([u8]) fails E | Damage | io.Error) {
-  if place.at % sector.payload_size != 0 { fail Damage.bad_table }
   for done in 0..place.size by chunk_size {
-    size = min(place.size - done, chunk_size)
-    f(@payloads((place.at + done) / sector.payload_size, sector.count_for(size))[..size])
+    f(@chunk_at(Span { at: place.at + done, size: min(place.size - done, chunk_size) }))
   }
 }
 
