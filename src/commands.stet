@@ -11,7 +11,11 @@ import ./session
 import ./source
 import ./volume { Volume }
 
-pub type Change = add(source: Path, path: Text) | correct(source: Path, path: Text)
+pub type Change =
+  | add(source: Path, path: Text)
+  | correct(source: Path, path: Text)
+  | move(from: Text, to: Text)
+  | remove(path: Text)
 
 fn newest_volume(take disc: Drive) -> Volume {
   newest = session.newest(edit disc)
@@ -25,6 +29,8 @@ fn draft_of(take disc: Drive, changes: [Change]) -> Draft {
     match change {
       :add(from, to) => draft.add(source.scan(from, image), location.parse(to))
       :correct(from, to) => draft.correct(source.scan(from, image), location.parse(to))
+      :move(from, to) => draft.move(location.parse(from), location.parse(to))
+      :remove(path) => draft.remove(location.parse(path))
     }
   }
 

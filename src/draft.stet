@@ -1,5 +1,6 @@
 // The next session while it's being put together. Changes are made to copies of the directories
-// that they pass through, and nothing is burned.
+// that they pass through, and nothing is burned. A change that fails may be half made, so the
+// draft has to be dropped.
 import ./directory
 import ./directory { Directory, Entry }
 import ./failures { Refusal }
@@ -100,4 +101,22 @@ pub fn Draft.add(edit self, items: [Item], path: Location) { @put(items, path, m
 pub fn Draft.correct(edit self, items: [Item], path: Location) {
   if @entry_at(path) is none { fail Refusal.missing(path.text()) }
   @put(items, path, may_replace: true)
+}
+
+// Takes a name out of its directory. What it led to keeps its number, and stays on the disc.
+fn Draft.unlink(edit self, path: Location) -> Entry {
+  name = path.names.last() else fail Refusal.root_is_fixed
+  entry = @entry_at(path) else fail Refusal.missing(path.text())
+  parent = @entry_at(path.ancestor(path.names.size - 1)) else panic("it holds the entry")
+  _ = @directories[parent.number].swap_remove(name)
+  entry
+}
+
+pub fn Draft.remove(edit self, path: Location) { _ = @unlink(path) }
+
+pub fn Draft.move(edit self, from: Location, to: Location) {
+  if @entry_at(to) is not none { fail Refusal.exists(to.text()) }
+  entry = @unlink(from)
+  if to.is_within(from) { fail Refusal.into_itself(from.text()) }
+  @link(to, entry)
 }

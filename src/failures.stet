@@ -7,6 +7,8 @@ pub type Refusal =
   | exists(Text)
   | not_file(Text)
   | not_directory(Text)
+  | root_is_fixed
+  | into_itself(Text)
   | special_file(Text)
   | own_image(Text)
   | too_large
@@ -20,6 +22,8 @@ pub Refusal is Shown {
       :exists(path) => "{path} is already on the disc"
       :not_file(path) => "{path} is a directory, not a file"
       :not_directory(path) => "{path} is a file, not a directory"
+      :root_is_fixed => "the root directory can't be moved or removed"
+      :into_itself(path) => "{path} can't be moved into itself"
       :special_file(path) => "{path} is a link or a special file, which a disc can't hold"
       :own_image(path) => "{path} is the disc itself"
       :too_large => "the session needs more sectors than the largest disc has"

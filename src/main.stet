@@ -24,12 +24,17 @@ data Changes { changes: List<Change> }
 type Change =
   | add(source: cli.File, path: Text)      // add a file, or a folder and all that's in it
   | correct(source: cli.File, path: Text)  // replace a file, or bring a directory up to date
+  | move(from: Text, to: Text)             // move or rename a file or a directory
+  | remove(path: Text)                     // remove a file, or a directory and all that's in it
 
 Command is cli.Cli
 Changes is cli.Cli
 
 Change is cli.Cli {
-  add as "--add SOURCE PATH", correct as "--correct SOURCE PATH"
+  add as "--add SOURCE PATH",
+  correct as "--correct SOURCE PATH",
+  move as "--move FROM TO",
+  remove as "--remove PATH"
 }
 
 Blank is cli.Cli
@@ -38,6 +43,8 @@ fn Changes.with_paths(self) -> List<commands.Change> {
   @changes.map(change => match change {
     :add(source, path) => commands.Change.add(source.path(), path)
     :correct(source, path) => commands.Change.correct(source.path(), path)
+    :move(from, to) => commands.Change.move(from, to)
+    :remove(path) => commands.Change.remove(path)
   })
 }
 

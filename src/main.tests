@@ -150,3 +150,50 @@ test "a correction replaces a damaged copy" with scenarios {
     expect output_of("cat disc puffin") == "a puffin"
   })
 }
+
+// The names are long, so that each of these directories is a little over one sector.
+fn write_wide_folders(folders: [Str]) {
+  for folder in folders {
+    for index in 0..21 { write_file("{folder}/{index.zero_pad(200)}", "") }
+  }
+}
+
+test "a move or a removal rewrites only the directories whose names changed" with scenarios {
+  with_disc(50, () => {
+    write_wide_folders(["art", "art/a", "art/a/b", "art/a/b/c", "art/a/b/c/d", "art/a/e"])
+    _ = output_of("burn disc --add art / --add puffin a/b/c/d/puffin")
+
+    // One directory takes two sectors, and two take three.
+    expect output_of("burn disc --move a/b/c a/b/new").contains("(0 data, 2 directory, 1 table)")
+    expect output_of("burn disc --move a/b/new a/e/c").contains("(0 data, 3 directory, 1 table)")
+    expect output_of("cat disc a/e/c/d/puffin") == "a puffin"
+    expect output_of("burn disc --remove a/e/c").contains("(0 data, 2 directory, 1 table)")
+    expect_refusal("cat disc a/e/c/d/puffin", "/a/e/c/d/puffin isn't on the disc")
+  })
+}
+
+test "changes apply in order, and those that cancel out burn nothing" with scenarios {
+  with_disc(50, () => {
+    _ = output_of("burn disc --add puffin a --add seal b")
+    _ = output_of("burn disc --move a spare --move b a --move spare b")
+    expect output_of("cat disc a") == "a seal" and output_of("cat disc b") == "a puffin"
+
+    undone = "--add seal c/d --remove c --move a e --move e a --correct puffin a --correct seal a"
+    expect output_of("burn disc {undone}").starts_with("nothing has changed")
+    expect output_of("burn disc {undone} --add puffin f").contains("(1 data, 1 directory, 1 table)")
+    expect output_of("cat disc f") == "a puffin"
+  })
+}
+
+test "a move never replaces anything, or cuts a directory off" with scenarios {
+  with_disc(50, () => {
+    _ = output_of("burn disc --add puffin birds/puffin --add seal seal")
+    expect_refusal("burn disc --move seal birds/puffin", "/birds/puffin is already on the disc")
+    expect_refusal("burn disc --move seal birds", "/birds is already on the disc")
+    expect_refusal("burn disc --move birds birds/old/birds", "/birds can't be moved into itself")
+    expect_refusal("burn disc --move tern birds/tern", "/tern isn't on the disc")
+    expect_refusal("burn disc --move / old", "the root directory can't be moved or removed")
+    expect_refusal("burn disc --remove /", "the root directory can't be moved or removed")
+    expect_refusal("burn disc --remove birds/tern", "/birds/tern isn't on the disc")
+  })
+}

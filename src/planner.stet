@@ -85,9 +85,14 @@ pub fn plan(edit draft: Draft) -> Plan? {
   var directories = Pack.new(next)
   for (number, record) in changed.records { places[number] = directories.add(record) }
 
-  var pages = Pack.new(sector_after(next, directories.bytes.size))
+  // A number that was made and then removed in this draft still needs its slot in the table.
+  for number in follows.summary.table.count..draft.next_number {
+    if not places.has(number) { places[number] = span.empty }
+  }
+
   var entries = places.map((number, to) => Redirection { number, to })
   entries.sort_by_int(entry => entry.number)
+  var pages = Pack.new(sector_after(next, directories.bytes.size))
   revised = follows.summary.table.revised(entries, edit pages, place => draft.base.record_at(place))
   Plan {
     follows,
