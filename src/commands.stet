@@ -1,5 +1,7 @@
 // What each command does and prints.
 import io
+import time
+import unicode
 import ./burner
 import ./draft { Draft }
 import ./drive
@@ -7,6 +9,7 @@ import ./drive { Drive }
 import ./failures { Refusal }
 import ./location
 import ./planner
+import ./sector { SessionNumber }
 import ./session
 import ./source
 import ./volume { Volume }
@@ -20,6 +23,13 @@ pub type Change =
 fn newest_volume(take disc: Drive) -> Volume {
   newest = session.newest(edit disc)
   Volume.new(disc, newest)
+}
+
+fn open_volume(path: Path, number: SessionNumber?) -> Volume {
+  var disc = drive.open_to_read(path)
+  wanted = number else return newest_volume(disc)
+  found = session.numbered(edit disc, wanted)
+  Volume.new(disc, found)
 }
 
 fn draft_of(take disc: Drive, changes: [Change]) -> Draft {
@@ -61,8 +71,8 @@ pub fn burn(path: Path, changes: [Change]) {
   Console.print("session {plan.follows.number + 1} took {describe(plan.usage())}, leaving {left}")
 }
 
-pub fn cat(path: Path, wanted: Str) {
-  var opened = newest_volume(drive.open_to_read(path))
+pub fn cat(path: Path, wanted: Str, number: SessionNumber?) {
+  var opened = open_volume(path, number)
   file = location.parse(wanted)
   entry = opened.find(file)
   if entry.kind is :directory { fail Refusal.not_file(file.text()) }
@@ -79,4 +89,22 @@ pub fn status(path: Path) {
   if ignored > 0 {
     Console.print("unfinished: {ignored.with_noun("sector")}, ignored")
   }
+}
+
+pub fn sessions(path: Path) {
+  var disc = drive.open_to_read(path)
+  var rows: List<List<Text>> = [["session", "burned", "sectors", "data", "directory", "table"]]
+  for closed in session.all(edit disc) {
+    session.Summary { burned_at, usage, .. } = closed.summary
+    rows.push([
+      "{closed.number}",
+      "{time.date(burned_at)} {time.time_of_day(burned_at)} UTC",
+      "{closed.closing + 1 - usage.total()}-{closed.closing}",
+      "{usage.data}",
+      "{usage.directories}",
+      "{usage.table}",
+    ])
+  }
+
+  io.write_stdout(unicode.format_table(rows, [:right, :left, :right, :right, :right, :right]))
 }

@@ -11,6 +11,7 @@ pub type Refusal =
   | into_itself(Text)
   | special_file(Text)
   | own_image(Text)
+  | no_session(wanted: Int, complete: Int)
   | too_large
   | no_room(needed: Int, free: Int)
 
@@ -26,6 +27,8 @@ pub Refusal is Shown {
       :into_itself(path) => "{path} can't be moved into itself"
       :special_file(path) => "{path} is a link or a special file, which a disc can't hold"
       :own_image(path) => "{path} is the disc itself"
+      :no_session(wanted, complete) =>
+        "there's no session {wanted}, as the disc has {complete.with_noun("complete session")}"
       :too_large => "the session needs more sectors than the largest disc has"
       :no_room(needed, free) =>
         "the session needs {needed.with_noun("sector")}, and the disc has {free.with_commas()} free"

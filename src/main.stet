@@ -6,18 +6,26 @@ import system
 import ./commands
 import ./drive
 import ./failures { Damage, Refusal }
+import ./sector
 
 // Keeps files in sessions on a simulated write-once disc.
 type Command =
-  | new(disc: cli.File, Blank)        // make a blank disc
+  | new(disc: cli.File, Blank)  // make a blank disc
   | preview(disc: cli.File, Changes)  // show the sectors that a burn would take
-  | burn(disc: cli.File, Changes)     // append the changes, in order, as one session
-  | status(disc: cli.File)            // show the free space, and find the newest complete session
-  | cat(disc: cli.File, path: Text)   // print a file
+  | burn(disc: cli.File, Changes)  // append the changes, in order, as one session
+  | status(disc: cli.File)  // show the free space, and find the newest complete session
+  | sessions(disc: cli.File)  // list the complete sessions
+  | cat(disc: cli.File, path: Text, View)  // print a file
 
 data Blank {
   sectors: drive.Capacity = 175_000,  // the disc's capacity, in sectors that hold 4,080 bytes
 }
+
+data View {
+  session: SessionNumber?,  // open this session, and not the newest
+}
+
+type SessionNumber = Int where 1 <= it <= sector.max_count
 
 data Changes { changes: List<Change> }
 
@@ -38,6 +46,7 @@ Change is cli.Cli {
 }
 
 Blank is cli.Cli
+View is cli.Cli
 
 fn Changes.with_paths(self) -> List<commands.Change> {
   @changes.map(change => match change {
@@ -54,7 +63,8 @@ fn run(command: Command) {
     :preview(disc, changes) => commands.preview(disc.path(), changes.with_paths())
     :burn(disc, changes) => commands.burn(disc.path(), changes.with_paths())
     :status(disc) => commands.status(disc.path())
-    :cat(disc, path) => commands.cat(disc.path(), path)
+    :sessions(disc) => commands.sessions(disc.path())
+    :cat(disc, path, view) => commands.cat(disc.path(), path, view.session)
   }
 }
 

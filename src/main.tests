@@ -197,3 +197,25 @@ test "a move never replaces anything, or cuts a directory off" with scenarios {
     expect_refusal("burn disc --remove birds/tern", "/birds/tern isn't on the disc")
   })
 }
+
+test "earlier sessions are listed, and read as they did" with scenarios {
+  with_disc(50, () => {
+    for change in ["--add puffin stamp", "--correct seal stamp", "--remove stamp"] {
+      _ = output_of("burn disc {change}")
+    }
+
+    expect output_of("cat disc stamp --session 1") == "a puffin"
+    expect output_of("cat disc stamp --session 2") == "a seal"
+    expect_refusal("cat disc stamp --session 3", "/stamp isn't on the disc")
+    expect_refusal(
+      "cat disc stamp --session 4",
+      "there's no session 4, as the disc has 3 complete sessions",
+    )
+    expect output_of("sessions disc").lines() == [
+      "session  burned                   sectors  data  directory  table",
+      "      1  2027-03-01 09:00:00 UTC      1-3     1          1      1",
+      "      2  2027-03-01 09:00:00 UTC      4-5     1          0      1",
+      "      3  2027-03-01 09:00:00 UTC      6-6     0          0      1",
+    ]
+  })
+}

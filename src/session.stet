@@ -2,7 +2,7 @@
 // ends with a summary, in a sector that's tagged as closing. Until that's intact, it doesn't exist.
 import cursor
 import ./drive { Drive }
-import ./failures { Damage }
+import ./failures { Damage, Refusal }
 import ./redirections
 import ./sector { Address, SessionNumber, Tag }
 import ./span
@@ -88,4 +88,39 @@ fn preceding(edit disc: Drive, tag: Tag) -> Session {
 pub fn newest(edit disc: Drive) -> Session {
   last = last_intact(edit disc, 1, disc.used) else return blank
   if last.tag.kind is :closing { closed_by(last) } else { preceding(edit disc, last.tag) }
+}
+
+// Returns the complete sessions, oldest first.
+pub fn all(edit disc: Drive) -> List<Session> {
+  var sessions = List<Session>(), current = newest(edit disc)
+  while current.number > 0 {
+    sessions.push(current)
+    tag = Tag { kind: :closing, session: current.number, previous: current.previous }
+    current = preceding(edit disc, tag)
+  }
+
+  sessions.reversed()
+}
+
+// Every sector of the next session points to this one, and session numbers never fall along the
+// disc. So a binary search finds it, and needs no other session to be readable.
+pub fn numbered(edit disc: Drive, number: SessionNumber) -> Session {
+  last = last_intact(edit disc, 1, disc.used) else fail Refusal.no_session(number, 0)
+  if last.tag.session == number and last.tag.kind is :closing { return closed_by(last) }
+  if last.tag.session <= number {
+    complete = if last.tag.kind is :closing { last.tag.session } else { last.tag.session - 1 }
+    fail Refusal.no_session(number, complete)
+  }
+
+  var low: Address = 1, high = last.address, found = last.tag
+  while found.session != number + 1 {
+    if low >= high { fail Damage.bad_session(number) }
+    middle = (low + high) / 2
+    match last_intact(edit disc, low, middle + 1) {
+      some(probe) if probe.tag.session > number => (high, found) = (probe.address, probe.tag)
+      else => low = middle + 1
+    }
+  }
+
+  preceding(edit disc, found)
 }

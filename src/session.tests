@@ -83,3 +83,55 @@ test "a closing sector that later sectors point to has to be intact" {
   Fs.files["disc"][sector.size] ^= 1
   expect find_newest() fails :bad_session(1)
 }
+
+// Returns where a session closed, and the reads that it took to find.
+fn find_numbered(number: Int) -> (Int, Int) {
+  var disc = drive.open_to_read("disc")
+  closing = numbered(edit disc, number).closing
+  (closing, disc.sectors_read)
+}
+
+// `lost_bytes` are missing from the end of the session.
+data Attempt { size: SessionSize, lost_bytes: LostBytes? }
+type SessionSize = Int where 1 <= it <= 5
+type LostBytes = Int where 1 <= it <= 20_480
+
+test "every complete session is found among unfinished ones" (attempts: List<Attempt>) {
+  drive.create("disc", 1000)
+  var closings = List<Int>()
+  for attempt in attempts.first_items(20) {
+    burn_session(attempt.size)
+    match attempt.lost_bytes {
+      some(lost) => cut_off(min(lost, attempt.size * sector.size))
+      none => closings.push(Fs.files["disc"].size / sector.size - 1)
+    }
+  }
+
+  for index, closing in closings { expect find_numbered(index + 1).0 == closing }
+  expect find_numbered(closings.size + 1) fails Refusal.no_session(_, _)
+  var disc = drive.open_to_read("disc")
+  expect all(edit disc).map(found => Int(found.closing)) == closings
+}
+
+test "any one of 250 sessions takes at most 12 reads" {
+  drive.create("disc", 1000)
+  for _ in 0..250 { burn_session(2) }
+  for number in 1..=250 {
+    (closing, reads) = find_numbered(number)
+    expect closing == 2 * number and reads <= 12
+  }
+}
+
+test "a damaged closing sector hides no other session" {
+  drive.create("disc", 100)
+  for _ in 0..9 { burn_session(2) }
+  damaged = each(1..9)
+  Fs.files["disc"][2 * damaged * sector.size] ^= 1
+  for number in 1..=9 {
+    if number == damaged {
+      expect find_numbered(number) fails Damage.bad_session(_)
+    } else {
+      expect find_numbered(number).0 == 2 * number
+    }
+  }
+}
