@@ -1,18 +1,20 @@
 // What each command does and prints.
+import file_details
 import io
+import printf
 import time
 import unicode
 import ./burner
 import ./draft { Draft }
 import ./drive
 import ./drive { Drive }
-import ./failures { Refusal }
+import ./failures { Damage, Refusal }
 import ./location
 import ./planner
 import ./sector { SessionNumber }
 import ./session
 import ./source
-import ./volume { Volume }
+import ./volume { Found, Volume }
 
 pub type Change =
   | add(source: Path, path: Text)
@@ -78,6 +80,52 @@ pub fn cat(path: Path, wanted: Str, number: SessionNumber?) {
   if entry.kind is :directory { fail Refusal.not_file(file.text()) }
   place = opened.span_of(entry.number)
   io.with_stdout(add => opened.each_chunk(place, add))
+}
+
+// Returns all that's below a directory, or else just the file, by its own name.
+fn contents(edit opened: Volume, wanted: Str) -> List<Found> {
+  top = location.parse(wanted)
+  entry = opened.find(top)
+  if entry.kind is :directory { return opened.walk(entry.number) }
+  [Found { path: top.names.last() else panic("the root is a directory"), entry }]
+}
+
+pub fn list(path: Path, wanted: Str, number: SessionNumber?) {
+  var opened = open_volume(path, number)
+  for found in contents(edit opened, wanted) {
+    (size, suffix) = match found.entry.kind {
+      :file => ("{opened.span_of(found.entry.number).size}", "")
+      :directory => ("-", "/")
+    }
+
+    Console.print("{size.pad_start(10)}  {printf.replace_control_chars(found.path)}{suffix}")
+  }
+}
+
+// The folder has to be new, so that nothing is replaced. A damaged file is reported and left out,
+// so that the rest are still recovered.
+pub fn extract(path: Path, out: Path, wanted: Str, number: SessionNumber?) {
+  var opened = open_volume(path, number), damaged = 0
+  everything = contents(edit opened, wanted)
+  file_details.make_folder(out, 0x1ff)
+  folder = io.Folder.open_to_edit(out)
+  for found in everything {
+    // Two names may be the same to a host that ignores case.
+    if folder.exists(found.path) { fail folder.error(found.path, :exists) }
+    extract_one(edit opened, found, folder) catch Damage(damage) {
+      io.print_error("wov: {printf.replace_control_chars(found.path)}: {damage}")
+      damaged += 1
+    }
+  }
+
+  folder.sync_tree()
+  if damaged > 0 { fail Damage.files_left_out(damaged) }
+}
+
+fn extract_one(edit opened: Volume, found: Found, folder: io.Folder) {
+  if found.entry.kind is :directory { return folder.make_folders(found.path, durable: false) }
+  place = opened.span_of(found.entry.number)
+  folder.save_with(found.path, durable: false, add => opened.each_chunk(place, add))
 }
 
 pub fn status(path: Path) {

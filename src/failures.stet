@@ -44,6 +44,7 @@ pub type Damage =
   | bad_table
   | bad_directory
   | bad_session(Int)
+  | files_left_out(Int)
 
 pub Damage is Shown {
   fn text(self) -> Text {
@@ -54,6 +55,7 @@ pub Damage is Shown {
       :bad_table => "the table of redirections is damaged"
       :bad_directory => "a directory is damaged"
       :bad_session(number) => "the closing sector of session {number} is damaged"
+      :files_left_out(count) => "left out {count.with_noun("damaged file")}"
     }
   }
 }

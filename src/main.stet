@@ -15,6 +15,8 @@ type Command =
   | burn(disc: cli.File, Changes)  // append the changes, in order, as one session
   | status(disc: cli.File)  // show the free space, and find the newest complete session
   | sessions(disc: cli.File)  // list the complete sessions
+  | list(disc: cli.File, path: Text?, View)  // list the files, with their sizes
+  | extract(disc: cli.File, folder: cli.File, path: Text?, View)  // copy files to a new folder
   | cat(disc: cli.File, path: Text, View)  // print a file
 
 data Blank {
@@ -64,6 +66,9 @@ fn run(command: Command) {
     :burn(disc, changes) => commands.burn(disc.path(), changes.with_paths())
     :status(disc) => commands.status(disc.path())
     :sessions(disc) => commands.sessions(disc.path())
+    :list(disc, path, view) => commands.list(disc.path(), path else "/", view.session)
+    :extract(disc, folder, path, view) =>
+      commands.extract(disc.path(), folder.path(), path else "/", view.session)
     :cat(disc, path, view) => commands.cat(disc.path(), path, view.session)
   }
 }

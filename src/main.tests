@@ -1,5 +1,5 @@
 // These tests run the real main on a simulated machine.
-import server/scenarios { CommandResult, read_file_bytes, run_command, write_file }
+import server/scenarios { CommandResult, read_file, read_file_bytes, run_command, write_file }
 
 // Runs a command that has to succeed, and returns what it printed.
 fn output_of(arguments: Str) -> Text {
@@ -139,12 +139,16 @@ test "correcting a directory burns only the files that differ" with scenarios {
   })
 }
 
+fn damage_sector(address: Int) {
+  var damaged = image()
+  damaged[address * 4096] ^= 1
+  write_file("disc", damaged)
+}
+
 test "a correction replaces a damaged copy" with scenarios {
   with_disc(50, () => {
     _ = output_of("burn disc --add puffin puffin")
-    var damaged = image()
-    damaged[4096] ^= 1
-    write_file("disc", damaged)
+    damage_sector(1)
     expect run_command("cat disc puffin") == failure(3, "sector 1 is damaged")
     _ = output_of("burn disc --correct puffin puffin")
     expect output_of("cat disc puffin") == "a puffin"
@@ -217,5 +221,46 @@ test "earlier sessions are listed, and read as they did" with scenarios {
       "      2  2027-03-01 09:00:00 UTC      4-5     1          0      1",
       "      3  2027-03-01 09:00:00 UTC      6-6     0          0      1",
     ]
+  })
+}
+
+test "a session is listed, from any path" with scenarios {
+  with_disc(50, () => {
+    expect output_of("list disc") == ""
+    write_file("art/two\nlines", "")
+    _ = output_of("burn disc --add seal seal --add puffin birds/puffin --add art birds")
+    _ = output_of("burn disc --remove birds")
+    expect output_of("list disc") == "         6  seal\n"
+    expect output_of("list disc --session 1").lines() == [
+      "         -  birds/",
+      "         8  birds/puffin",
+      "         0  birds/two\u{fffd}lines",
+      "         6  seal",
+    ]
+
+    expect output_of("list disc birds/puffin --session 1") == "         8  puffin\n"
+  })
+}
+
+test "a session is extracted, and only to a new folder" with scenarios {
+  with_disc(50, () => {
+    _ = output_of("burn disc --add seal seal --add puffin birds/puffin")
+    _ = output_of("burn disc --correct seal birds/puffin")
+    _ = output_of("extract disc first --session 1")
+    expect read_file("first/birds/puffin") == "a puffin" and read_file("first/seal") == "a seal"
+    _ = output_of("extract disc second birds")
+    expect read_file("second/puffin") == "a seal"
+    expect run_command("extract disc first").exit_code == 4
+    expect read_file("first/birds/puffin") == "a puffin"
+  })
+}
+
+test "a damaged file doesn't stop the rest from being extracted" with scenarios {
+  with_disc(50, () => {
+    _ = output_of("burn disc --add puffin puffin --add seal seal")
+    damage_sector(1)
+    expect run_command("extract disc out")
+      == failure(3, "puffin: sector 1 is damaged\nwov: left out 1 damaged file")
+    expect read_file("out/puffin") is none and read_file("out/seal") == "a seal"
   })
 }

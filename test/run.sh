@@ -10,3 +10,15 @@ head -c 100000 /dev/urandom > art/birds/puffin.tif
 echo 'a seal' > art/seal.txt
 "$PROGRAM" burn disc --add art 2027 | grep -qF 'session 1 took 28 sectors'
 "$PROGRAM" cat disc 2027/birds/puffin.tif | cmp - art/birds/puffin.tif
+
+mkdir art/empty
+echo 'not UTF-8' > "art/$(printf 'caf\351')"
+cp -R art first
+"$PROGRAM" burn disc --correct art 2027 > /dev/null
+echo 'a grey seal' > art/seal.txt
+mv art/birds art/seabirds
+"$PROGRAM" burn disc --move 2027/birds 2027/seabirds --correct art 2027 | grep -qF 'took 3 sectors'
+"$PROGRAM" extract disc second 2027 --session 2
+"$PROGRAM" extract disc third 2027
+diff -r first second
+diff -r art third
