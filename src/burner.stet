@@ -1,6 +1,6 @@
 // Burns a planned session.
 import ./drive { Drive }
-import ./failures { Refusal }
+import ./failures { Interrupted, Refusal }
 import ./redirections
 import ./sector { Tag }
 import ./session { Session, Summary, Usage }
@@ -65,17 +65,46 @@ pub fn burn(edit disc: Drive, plan: Plan, now: Moment) {
   check_room(disc, plan)
   body = Tag { kind: :body, session: plan.follows.number + 1, previous: plan.follows.closing }
   ending = closing_table(plan, now)
-  last_payload_at = ending.size - sector.payload_size
+  last_at = ending.size - sector.payload_size
+  burn_body(edit disc, body, plan, ending[..last_at]) catch cause {
+    fail Interrupted { cause, may_be_complete: false }
+  }
 
+  burn_sector(edit disc, Tag { ..body, kind: :closing }, ending[last_at..]) catch cause {
+    fail Interrupted { cause, may_be_complete: not withdraw(edit disc, body) }
+  }
+}
+
+// This ends with a sync, so that no power cut can keep the closing sector and lose one of these.
+fn burn_body(edit disc: Drive, tag: Tag, plan: Plan, pages: [u8]) {
   var batch = Batch {}
-  for file in plan.files { file.each_chunk(chunk => batch.add(edit disc, body, chunk)) }
-  batch.add(edit disc, body, plan.directories)
-  batch.add(edit disc, body, ending[..last_payload_at])
+  for file in plan.files { file.each_chunk(chunk => batch.add(edit disc, tag, chunk)) }
+  batch.add(edit disc, tag, plan.directories)
+  batch.add(edit disc, tag, pages)
   batch.flush(edit disc)
+  disc.sync()
+}
 
-  // A power cut must never keep the closing sector and lose one that it refers to.
+fn burn_sector(edit disc: Drive, tag: Tag, payload: [u8]) {
+  require payload.size <= sector.payload_size
+
+  var raw = copy payload
+  raw.grow_to(sector.size, 0)
+  sector.seal(edit raw, disc.used, tag)
+  disc.burn(raw)
   disc.sync()
-  batch.add(edit disc, Tag { ..body, kind: :closing }, ending[last_payload_at..])
-  batch.flush(edit disc)
-  disc.sync()
+}
+
+// A closing sector whose sync has failed still reads back, until the host loses it. No session may
+// build on that one, so it's followed by a sector which says that the session is still unfinished.
+fn withdraw(edit disc: Drive, body: Tag) -> Bool {
+  if disc.free() == 0 { return false }
+  {
+    disc.reopen()
+    burn_sector(edit disc, body, [])
+  } catch _ {
+    return false
+  }
+
+  true
 }

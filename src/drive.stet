@@ -10,7 +10,9 @@ const magic = "wov disc, format 1\n"
 pub type Capacity = Int where 2 <= it <= sector.max_count
 
 pub unique type Drive {
+  path: Path,
   file: io.File,
+  failed_files: List<io.File> = [],  // These stay open, since the first holds the lock.
   pub readonly capacity: Capacity,
   pub readonly used: sector.Count,  // This includes a last sector that's only partly written.
   pub readonly sectors_read: Int,
@@ -36,7 +38,8 @@ fn capacity_in(label: [u8]) -> Capacity? {
 pub fn open_to_read(path: Path) -> Drive {
   file = io.open(path)
   file.lock(shared: true)
-  drive = load(file)
+  settle(file)
+  drive = load(path, file)
   drive.file.unlock()
   drive
 }
@@ -45,19 +48,23 @@ pub fn open_to_read(path: Path) -> Drive {
 pub fn open_to_burn(path: Path) -> Drive {
   file = io.open_to_write(path, create: false)
   file.lock()
-
-  // The last burn may have been killed before its own sync, and the next will build on it.
-  file.sync()
-  load(file)
+  settle(file)
+  load(path, file)
 }
 
-fn load(take file: io.File) -> Drive {
+// A burn may have been killed before its last sync. Its session mustn't be shown or built on while
+// a power cut could still take it away. Storage that's read-only has nothing to sync.
+fn settle(file: io.File) {
+  file.sync() catch io.Error { reason: :read_only | :unsupported, .. } {}
+}
+
+fn load(path: Path, take file: io.File) -> Drive {
   label = file.read_exact(0, sector.size) else fail Damage.not_a_disc
   capacity = capacity_in(label) else fail Damage.not_a_disc
   used = file.size().ceil_div(sector.size)
   if used == 0 { fail Damage.not_a_disc }
   if used > capacity { fail Damage.overfull }
-  Drive { file, capacity, used, sectors_read: 1 }
+  Drive { path, file, capacity, used, sectors_read: 1 }
 }
 
 pub fn Drive.free(self) -> sector.Count { @capacity - @used }
@@ -83,3 +90,10 @@ pub fn Drive.burn(edit self, raw: [u8]) {
 pub fn Drive.sync(self) { @file.sync() }
 
 pub fn Drive.stat(self) -> io.Stat { @file.stat() }
+
+// A handle whose sync has failed refuses every later write, so this opens another.
+pub fn Drive.reopen(edit self) {
+  file = io.open_to_write(@path, create: false)
+  if not file.stat().is_same_file(@stat()) { fail file.error(:changed) }
+  @failed_files.push(replace(edit @file, file))
+}

@@ -1,4 +1,5 @@
 // The ways that a command can fail, apart from the host's own errors.
+import io
 
 // What was asked for can't be done. Nothing has been burned.
 pub type Refusal =
@@ -57,5 +58,20 @@ pub Damage is Shown {
       :bad_session(number) => "the closing sector of session {number} is damaged"
       :files_left_out(count) => "left out {count.with_noun("damaged file")}"
     }
+  }
+}
+
+// A burn was stopped by one of the host's errors.
+pub data Interrupted { cause: io.Error, may_be_complete: Bool }
+
+pub Interrupted is Shown {
+  fn text(self) -> Text {
+    outcome = if @may_be_complete {
+      "The session may seem complete, but may not survive a power cut"
+    } else {
+      "The session is unfinished, and will be ignored"
+    }
+
+    "{@cause.unquoted()}. {outcome}"
   }
 }

@@ -5,7 +5,7 @@ import io
 import system
 import ./commands
 import ./drive
-import ./failures { Damage, Refusal }
+import ./failures { Damage, Interrupted, Refusal }
 import ./sector
 
 // Keeps files in sessions on a simulated write-once disc.
@@ -83,6 +83,7 @@ fn main() -> u8 {
     return match failure {
       Refusal(refusal) => report(1, refusal.text())
       Damage(damage) => report(3, damage.text())
+      Interrupted(burn) => report(4, burn.text())
       io.Error(error) => report(4, "{error.unquoted()}")
     }
   }

@@ -1,5 +1,9 @@
 // These tests run the real main on a simulated machine.
-import server/scenarios { CommandResult, read_file, read_file_bytes, run_command, write_file }
+import sim
+import server/scenarios {
+  CommandResult, check_all_or_nothing, check_concurrent, power_loss, read_file, read_file_bytes,
+  run_command, write_file,
+}
 
 // Runs a command that has to succeed, and returns what it printed.
 fn output_of(arguments: Str) -> Text {
@@ -262,5 +266,67 @@ test "a damaged file doesn't stop the rest from being extracted" with scenarios 
     expect run_command("extract disc out")
       == failure(3, "puffin: sector 1 is damaged\nwov: left out 1 damaged file")
     expect read_file("out/puffin") is none and read_file("out/seal") == "a seal"
+  })
+}
+
+const second_session = "burn disc --correct large birds/puffin --move birds 2027 --add seal seal"
+
+fn with_first_session(scene: fn()) {
+  with_disc(50, () => {
+    write_file("large", "0123456789".repeat(900))
+    _ = output_of("burn disc --add puffin birds/puffin")
+    scene()
+  })
+}
+
+// With both of these faults at once, the simulator insists that a file is cut back after a failed
+// sync, which a write-once disc can't be. So each is left out in turn, and burner.tests has the
+// pair.
+fn all_faults_but() -> List<sim.FaultKind> { [each(sim.FaultKind.error, sim.FaultKind.power_loss)] }
+
+test "whatever fails, a session is burned whole or not at all" with scenarios {
+  reads: List<Text> = ["list disc", "cat disc 2027/puffin", "cat disc birds/puffin --session 1"]
+  except = all_faults_but()
+  with_first_session(() => {
+    check_all_or_nothing(second_session, reads: reads, except: except, ignored_files: ["disc"])
+  })
+}
+
+test "whatever fails, a disc is made whole or not at all" with scenarios {
+  with_disc(2, () => check_all_or_nothing("new other", reads: ["status other"]))
+}
+
+test "after any failure, the next session lasts, and no byte has been rewritten" with scenarios {
+  with_first_session(() => {
+    before = image()
+    simulate(except: all_faults_but(), () => { _ = run_command(second_session) })
+    seen = output_of("list disc")
+    interrupted = image()
+    _ = output_of("burn disc --add puffin later")
+    expect interrupted.starts_with(before) and image().starts_with(interrupted)
+
+    listed = output_of("list disc")
+    power_loss()
+    expect output_of("list disc") == listed
+    expect output_of("cat disc later") == "a puffin"
+    expect output_of("cat disc birds/puffin --session 1") == "a puffin"
+    expect output_of("list disc --session {output_of("sessions disc").lines().size - 2}") == seen
+  })
+}
+
+table Concurrent | arguments: Str {
+  add            | "burn disc --add seal birds/seal"
+  correct        | "burn disc --correct large birds/puffin"
+  move           | "burn disc --move birds 2027"
+  preview        | "preview disc --add seal birds/seal"
+  list           | "list disc"
+  status         | "status disc"
+}
+
+test "two commands at once act as if one ran after the other" with scenarios {
+  first = each(Concurrent.all)
+  second = each(Concurrent.all)
+  with_first_session(() => {
+    check_concurrent(first.arguments, second.arguments, reads: ["list disc", "status disc"])
   })
 }

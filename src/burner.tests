@@ -1,0 +1,78 @@
+import io
+import system { FakeDisk }
+import ./draft { Draft }
+import ./drive
+import ./location
+import ./planner
+import ./source
+import ./volume { Volume }
+
+with Fs, Disk, FileInfo, FileControl = FakeDisk.new()
+
+fn artwork(name: Str) -> List<u8> { copy name.repeat(2000).bytes }
+
+fn newest_of(take disc: Drive) -> Volume {
+  newest = session.newest(edit disc)
+  Volume.new(disc, newest)
+}
+
+// Burns a session that adds one file. `meanwhile` runs between the plan and the burn.
+fn add_file(name: Str, meanwhile: fn() = nothing) {
+  Fs.files["art"] = artwork(name)
+  var next = Draft.new(newest_of(drive.open_to_burn("disc")))
+  next.add(source.scan("art", next.base.disc.stat()), location.parse(name))
+  plan = planner.plan(edit next) else panic("it adds a file")
+  meanwhile()
+  burn(edit next.base.disc, plan, Moment.epoch())
+}
+
+fn nothing() {}
+
+// Returns the names in the newest session, and checks each file's contents.
+fn names_on_disc() -> List<Text> {
+  var newest = newest_of(drive.open_to_read("disc"))
+  newest.walk(redirections.root).map(found => {
+    place = newest.span_of(found.entry.number)
+    expect newest.chunk_at(place) == artwork(found.path)
+    found.path
+  })
+}
+
+// A burn makes four changes: it writes and syncs its body, and then its closing sector.
+test "a session that the host fails to save is ignored, even after a later power cut" {
+  drive.create("disc", 50)
+  add_file("first")
+  failing = each(0..4)
+  expect add_file("second", () => { Fs.failing_changes = [failing] }) fails Interrupted {
+    may_be_complete: false,
+    ..,
+  }
+
+  expect names_on_disc() == ["first"]
+
+  before = copy Fs.files["disc"]
+  goes_on = each(false, true)
+  if goes_on { add_file("third") }
+  expect Fs.files["disc"].starts_with(before)
+  Disk.restart(each(0..10))
+  expected: List<Text> = if goes_on { ["first", "third"] } else { ["first"] }
+  expect names_on_disc() == expected
+}
+
+test "a closing sector that can't be withdrawn is reported as uncertain" {
+  drive.create("disc", 6)
+  expect add_file("first", () => { Fs.failing_changes = [3] }) fails Interrupted {
+    may_be_complete: true,
+    ..,
+  }
+}
+
+test "a file that changes after the plan leaves the session unfinished" {
+  drive.create("disc", 50)
+  expect add_file("first", () => io.save("art", artwork("other"))) fails Interrupted {
+    cause: io.Error { reason: :changed, .. },
+    may_be_complete: false,
+  }
+
+  expect names_on_disc() == []
+}
