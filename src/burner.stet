@@ -1,4 +1,5 @@
 // Burns a planned session.
+import io
 import ./drive { Drive }
 import ./failures { Interrupted, Refusal }
 import ./redirections
@@ -18,34 +19,75 @@ pub data Plan {
   table: redirections.Table,
 }
 
+spec fn sectors_holding(bytes: Int) -> Int { (bytes + 4079) / 4080 }
+
+spec fn data_sectors(files: [Source]) -> Int { files.sum(file => sectors_holding(file.size)) }
+
+spec fn Plan.sectors_needed(self) -> Int {
+  data_sectors(@files)
+    + sectors_holding(@directories.size)
+    + sectors_holding(@pages.size + session.summary_size)
+}
+
 pub fn Plan.usage(self) -> Usage {
+  claim result.total() == @sectors_needed()
+
   Usage {
-    data: @files.sum(file => sector.count_for(file.size())),
+    data: @files.sum(file => sector.count_for(file.size)),
     directories: sector.count_for(@directories.size),
     table: sector.count_for(@pages.size + session.summary_size),
   }
 }
 
 pub fn check_room(disc: Drive, plan: Plan) {
+  claim fails == (plan.sectors_needed() > disc.free())
+
   needed = plan.usage().total()
   if needed > disc.free() { fail Refusal.no_room(needed, disc.free()) }
 }
 
 // Sealed sectors that are waiting to be burned together.
 type Batch { raw: List<u8> = [] }
+  claim @raw.size % sector.size == 0
+
+// Returns the address that the next sector will have.
+spec fn Batch.end(self, disc: Drive) -> Int { disc.used + @raw.size / sector.size }
 
 // Adds as many sectors as the bytes fill, and pads the last with zeros.
 fn Batch.add(edit self, edit disc: Drive, tag: Tag, bytes: [u8]) {
-  for payload in bytes.chunks(sector.payload_size) {
+  claim if succeeds {
+    @end(disc) == (old self).end(old disc) + sectors_holding(bytes.size)
+  }
+
+  for index in 0..sector.count_for(bytes.size) {
+    invariant @raw.size % sector.size == 0 and @end(disc) == (old self).end(old disc) + index
+
     if @raw.size >= batch_size { @flush(edit disc) }
     at = @raw.size
-    @raw.extend(payload)
+    @raw.extend(bytes[index * sector.payload_size..].first_items(sector.payload_size))
     @raw.grow_to(at + sector.size, 0)
     sector.seal(edit @raw[at..], disc.used + at / sector.size, tag)
   }
 }
 
+fn Batch.add_file(edit self, edit disc: Drive, tag: Tag, file: Source) {
+  claim if succeeds {
+    @end(disc) == (old self).end(old disc) + sectors_holding(file.size)
+  }
+
+  var reader = file.open()
+  while reader.remaining > 0 {
+    invariant @end(disc) + sectors_holding(reader.remaining)
+      == (old self).end(old disc) + sectors_holding(file.size)
+
+    reader.advance()
+    @add(edit disc, tag, reader.chunk)
+  }
+}
+
 fn Batch.flush(edit self, edit disc: Drive) {
+  claim if succeeds { @raw.is_empty() and disc.used == (old self).end(old disc) }
+
   if not @raw.is_empty() { disc.burn(@raw) }
   @raw.clear()
 }
@@ -62,6 +104,19 @@ fn closing_table(plan: Plan, now: Moment) -> List<u8> {
 pub fn burn(edit disc: Drive, plan: Plan, now: Moment) {
   require plan.first_sector == disc.used
 
+  // A session is refused just when it doesn't fit, and then nothing is written.
+  claim (fails Refusal) == (plan.sectors_needed() > old disc.free())
+  claim if plan.sectors_needed() > old disc.free() { io.File.write_at never called }
+
+  // It takes exactly the sectors that the preview names.
+  claim if succeeds { disc.used == old disc.used + plan.sectors_needed() }
+
+  // It's closed only once all the rest is durable.
+  claim before burn_sector(_, _, _) { burn_body returned _ }
+  claim if succeeds {
+    last burn_sector(_, tag, _) returned _ and tag.kind is :closing
+  }
+
   check_room(disc, plan)
   body = Tag { kind: :body, session: plan.follows.number + 1, previous: plan.follows.closing }
   ending = closing_table(plan, now)
@@ -77,8 +132,25 @@ pub fn burn(edit disc: Drive, plan: Plan, now: Moment) {
 
 // This ends with a sync, so that no power cut can keep the closing sector and lose one of these.
 fn burn_body(edit disc: Drive, tag: Tag, plan: Plan, pages: [u8]) {
+  claim if succeeds {
+    disc.used
+      == old disc.used
+        + data_sectors(plan.files)
+        + sectors_holding(plan.directories.size)
+        + sectors_holding(pages.size)
+  }
+
+  claim if succeeds {
+    after io.File.write_at(_, _, _) returned _ { io.File.sync returned _ }
+  }
+
   var batch = Batch {}
-  for file in plan.files { file.each_chunk(chunk => batch.add(edit disc, tag, chunk)) }
+  for index, file in plan.files {
+    invariant batch.end(disc) == old disc.used + data_sectors(plan.files[..index])
+
+    batch.add_file(edit disc, tag, file)
+  }
+
   batch.add(edit disc, tag, plan.directories)
   batch.add(edit disc, tag, pages)
   batch.flush(edit disc)
@@ -87,6 +159,9 @@ fn burn_body(edit disc: Drive, tag: Tag, plan: Plan, pages: [u8]) {
 
 fn burn_sector(edit disc: Drive, tag: Tag, payload: [u8]) {
   require payload.size <= sector.payload_size
+  claim if succeeds {
+    after io.File.write_at(_, _, _) returned _ { io.File.sync returned _ }
+  }
 
   var raw = copy payload
   raw.grow_to(sector.size, 0)

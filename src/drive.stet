@@ -17,6 +17,8 @@ pub unique type Drive {
   pub readonly used: sector.Count,  // This includes a last sector that's only partly written.
   pub readonly sectors_read: Int,
 } where 1 <= used <= capacity
+  // A sector that's been used never becomes free again.
+  claim every method { @used >= old @used and @capacity == old @capacity }
 
 // Makes a blank disc. It fails if anything has that name already.
 pub fn create(path: Path, capacity: Capacity) {
@@ -59,6 +61,11 @@ fn settle(file: io.File) {
 }
 
 fn load(path: Path, take file: io.File) -> Drive {
+  // Every byte that's in the image counts as used.
+  claim if succeeds {
+    last io.File.size returned size and size <= result.used * sector.size
+  }
+
   label = file.read_exact(0, sector.size) else fail Damage.not_a_disc
   capacity = capacity_in(label) else fail Damage.not_a_disc
   used = file.size().ceil_div(sector.size)
@@ -80,6 +87,14 @@ pub fn Drive.read(edit self, first: Address, count: sector.Count) -> List<u8> {
 // Writes whole sectors after the last one that's used. Nothing else writes to a disc.
 pub fn Drive.burn(edit self, raw: [u8]) {
   require raw.size % sector.size == 0 and raw.size / sector.size <= @free()
+
+  // It writes just once, to sectors that were free, and they're used from then on.
+  claim io.File.write_at.calls.size <= 1
+  claim before io.File.write_at(_, at, data) {
+    at == old @used * sector.size and data == raw and at + data.size <= old @capacity * sector.size
+  }
+
+  claim @used == old @used + raw.size / sector.size
 
   // They count as used even if the write fails, since part of it may have landed.
   first = @used

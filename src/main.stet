@@ -8,6 +8,18 @@ import ./drive
 import ./failures { Damage, Interrupted, Refusal }
 import ./sector
 
+// The only ways to change a file are to burn a sector, and to make a disc or a folder that's new.
+claim never uses files except [
+  files.read,
+  io.open_to_write,
+  io.File.lock,
+  io.File.unlock,
+  io.File.sync,
+  drive.Drive.burn,
+  drive.create,
+  commands.extract,
+]
+
 // Keeps files in sessions on a simulated write-once disc.
 type Command =
   | new(disc: cli.File, Blank)  // make a blank disc

@@ -24,21 +24,19 @@ fn has_record(edit base: Volume, number: Number, record: [u8]) -> Bool {
   place.size == record.size and base.record_at(place) == record
 }
 
-type Differs {}
-
 // This compares the bytes, since a file's size and time can't show that it's unchanged.
 fn has_contents(edit base: Volume, number: Number, file: Source) -> Bool {
   place = burned_span(edit base, number) else return false
-  if place.size != file.size() { return false }
+  if place.size != file.size { return false }
 
-  var at = place.at
-  file.each_chunk(chunk => {
+  var reader = file.open()
+  while reader.remaining > 0 {
+    at = place.at + place.size - reader.remaining
+    reader.advance()
+
     // A damaged copy differs, so that a correction can replace it.
-    burned = base.chunk_at(Span { at, size: chunk.size }) catch Damage(_) { fail Differs {} }
-    if burned != chunk { fail Differs {} }
-    at += chunk.size
-  }) catch Differs(_) {
-    return false
+    burned = base.chunk_at(Span { at, size: reader.chunk.size }) catch Damage(_) { return false }
+    if burned != reader.chunk { return false }
   }
 
   true
@@ -63,9 +61,8 @@ fn find_changes(edit draft: Draft) -> Changed {
 }
 
 // Returns the first free sector after `bytes` that start at `first`.
-fn sector_after(first: Address, bytes: Int) -> Address {
-  size = span.Offset.of(bytes) else fail Refusal.too_large
-  Address.of(first + sector.count_for(size)) else fail Refusal.too_large
+fn sector_after(first: Address, bytes: Size) -> Address {
+  Address.of(first + sector.count_for(bytes)) else fail Refusal.too_large
 }
 
 // Returns none if the draft leaves everything as it was.
@@ -78,8 +75,8 @@ pub fn plan(edit draft: Draft) -> Plan? {
   var places = Map<Number, Span>(), next: Address = first_sector
   for (number, file) in changed.files {
     at = span.start_of(next)
-    next = sector_after(next, file.size())
-    places[number] = Span { at, size: file.size() }
+    next = sector_after(next, file.size)
+    places[number] = Span { at, size: file.size }
   }
 
   var directories = Pack.new(next)

@@ -1,10 +1,11 @@
 // Files on the host that are to be burned.
 import io
 import ./failures { Refusal }
+import ./span
 import ./volume { chunk_size }
 
 // A session is planned from `stat`, so the file has to stay as it was until it's burned.
-pub type Source { path: Path, stat: io.Stat }
+pub type Source { path: Path, stat: io.Stat, pub readonly size: span.Offset }
 
 // `below` is the path from the folder that was scanned, and "" for that folder or file itself.
 // A folder has no source.
@@ -29,25 +30,38 @@ fn item_for(below: Str, path: Path, stat: io.Stat, disc: io.Stat) -> Item {
   if stat.kind is not :file { fail Refusal.special_file(io.error(path, :not_file).path) }
   file = io.open(path)
   if stat.is_same_file(disc) { fail Refusal.own_image(file.name) }
+  size = span.Offset.of(stat.size) else fail Refusal.too_large
 
   // Some files, such as those in /proc, don't end where their size says.
-  tail = file.read_exact(max(stat.size - 1, 0), min(stat.size, 1))
-  if tail is none or file.read_exact(stat.size, 1) is not none { fail file.error(:changed) }
-  Item { below, source: Source { path, stat } }
+  tail = file.read_exact(max(size - 1, 0), min(size, 1))
+  if tail is none or file.read_exact(size, 1) is not none { fail file.error(:changed) }
+  Item { below, source: Source { path, stat, size } }
 }
 
-pub fn Source.size(self) -> Int { @stat.size }
+// Reads a source from start to end, in pieces of `chunk_size`.
+pub unique type Reader {
+  file: io.File,
+  stat: io.Stat,
+  pub readonly chunk: List<u8> = [],
+  pub readonly remaining: span.Offset,
+}
 
-// Passes on the contents in pieces of `chunk_size`. It fails if the file has changed since the
-// scan.
-pub fn Source.each_chunk<E>(self, f: fn([u8]) fails E | io.Error) {
-  file = io.open(@path)
-  var buffer = List.filled(min(@size(), chunk_size), u8(0))
-  for at in 0..@size() by chunk_size {
-    size = min(@size() - at, chunk_size)
-    if file.read_at(at, edit buffer[..size]) != size { fail file.error(:changed) }
-    f(buffer[..size])
-  }
+pub fn Source.open(self) -> Reader {
+  claim if succeeds { result.remaining == @size }
 
-  if file.stat() != @stat { fail file.error(:changed) }
+  Reader { file: io.open(@path), stat: @stat, remaining: @size }
+}
+
+// Reads the next chunk. If the file has changed since the scan, this fails by the last one.
+pub fn Reader.advance(edit self) {
+  require @remaining > 0
+  claim if succeeds { @chunk.size == min(old @remaining, chunk_size) }
+  claim if succeeds { @remaining == old @remaining - @chunk.size }
+
+  size = min(@remaining, chunk_size)
+  @chunk.grow_to(size, 0)
+  @chunk.truncate(size)
+  got = @file.read_at(@stat.size - @remaining, edit @chunk)
+  @remaining -= size
+  if got != size or (@remaining == 0 and @file.stat() != @stat) { fail @file.error(:changed) }
 }

@@ -15,8 +15,18 @@ fn seal() -> Source {
   scan_for_disc("art/seal")[0].source else panic("it's a file")
 }
 
+fn Source.chunk_sizes(self) -> List<Int> {
+  var reader = @open(), sizes = List<Int>()
+  while reader.remaining > 0 {
+    reader.advance()
+    sizes.push(reader.chunk.size)
+  }
+
+  sizes
+}
+
 test "a folder is listed with all that's in it" {
-  expect scan_for_disc("art").map(item => (item.below, item.source?.size()))
+  expect scan_for_disc("art").map(item => (item.below, item.source?.size))
     == [("", none), ("birds", none), ("birds/puffin", 16), ("seal", 8)]
 }
 
@@ -33,13 +43,11 @@ test "a file that can't be read is found by the scan" {
 
 test "a file comes in whole chunks, and then the rest" {
   io.save("art/seal", List.filled(2 * chunk_size + 5, u8(1)))
-  var sizes = List<Int>()
-  seal().each_chunk(chunk => sizes.push(chunk.size))
-  expect sizes == [chunk_size, chunk_size, 5]
+  expect seal().chunk_sizes() == [chunk_size, chunk_size, 5]
 }
 
 test "a change since the scan is noticed" {
   scanned = seal()
   io.save("art/seal", each("short", "the same", "much longer"))
-  expect scanned.each_chunk(_ => {}) fails io.Error { reason: :changed, .. }
+  expect scanned.chunk_sizes() fails io.Error { reason: :changed, .. }
 }

@@ -23,9 +23,11 @@ pub unique type Volume {
 
 pub fn Volume.new(take disc: Drive, opened: Session) -> Volume { Volume { disc, session: opened } }
 
-// Returns the payloads of a run of sectors, end to end. It never reads past the session's closing
-// sector, so nothing that's burned later can change what the session holds.
+// Returns the payloads of a run of sectors, end to end.
 fn Volume.payloads(edit self, first: Int, count: Int) -> List<u8> {
+  // It never reads past the session's closing sector, so no later burn can change its answer.
+  claim before Drive.read(_, address, sectors) { address + sectors <= old @session.closing + 1 }
+
   if first < 1 or first + count > @session.closing + 1 { fail Damage.bad_table }
   var bytes = @disc.read(first, count)
   for index in 0..count {
