@@ -60,6 +60,7 @@ fn Batch.add(edit self, edit disc: Drive, tag: Tag, bytes: [u8]) {
   }
 
   for index in 0..sector.count_for(bytes.size) {
+    // A flush moves sectors from the batch to the disc, and leaves the next address as it was.
     invariant @raw.size % sector.size == 0 and @end(disc) == (old self).end(old disc) + index
 
     if @raw.size >= batch_size { @flush(edit disc) }
@@ -146,6 +147,7 @@ fn burn_body(edit disc: Drive, tag: Tag, plan: Plan, pages: [u8]) {
 
   var batch = Batch {}
   for index, file in plan.files {
+    // Each file starts where the planner put it, just after the sectors of those before it.
     invariant batch.end(disc) == old disc.used + data_sectors(plan.files[..index])
 
     batch.add_file(edit disc, tag, file)
