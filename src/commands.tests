@@ -2,6 +2,7 @@
 // paths to contents. It knows nothing of sectors, numbers or tables.
 import random
 import system { FakeDisk, FakeStdout }
+import ./sector
 
 with Fs, Disk, FileInfo, FileControl = FakeDisk.new(), Console, Stdout = FakeStdout.new()
 
@@ -146,4 +147,52 @@ test "every session reads as the model says, whatever is burned later" (seed: u3
   }
 
   for index, expected in history { expect read_back(index + 1) == expected }
+}
+
+// Changes one byte of a sector and mends its checksum, as the maker of a hostile image could.
+fn forge(address: Int, at: Int, byte: u8) {
+  var raw = copy Fs.files["disc"][address * sector.size..(address + 1) * sector.size]
+  kind = sector.tag_of(raw, address)?.kind else panic("it was just burned")
+  raw[at] = byte
+  tag = sector.Tag { kind, session: raw.load_le32(4080), previous: raw.load_le32(4084) }
+  sector.seal(edit raw, address, tag)
+  Fs.files["disc"][address * sector.size..(address + 1) * sector.size].copy_from(raw)
+}
+
+test "no image makes a command panic or rewrite a sector" {
+  Fs.files["red"] = copy "1d red".bytes
+  drive.create("disc", 20)
+  burn("disc", [:add("red", "a/b"), :add("red", "c")])
+  burn("disc", [:move("c", "a/d")])
+
+  // These are the bytes in use: the directories, and then the table, its summary and its tag.
+  (address, at) = each(
+    List.filled_by(16, i => (5, i))
+      + List.filled_by(48, i => (6, i))
+      + List.filled_by(48, i => (6, sector.payload_size - 40 + i))
+  )
+
+  forge(address, at, each(0, 1, 4, 0xff))
+  before = copy Fs.files["disc"]
+
+  status("disc") catch _ {}
+  sessions("disc") catch _ {}
+  list("disc", "/", 1) catch _ {}
+  extract("disc", "out", "/", none) catch _ {}
+  burn("disc", [:add("red", "e/f"), :correct("red", "a/d"), :move("a/b", "g")]) catch _ {}
+  burn("disc", [:add("red", "e/h"), :add("red", "a/b/i/j")]) catch _ {}
+  expect Fs.files["disc"].starts_with(before)
+}
+
+test "a summary or a directory that names more than its session could hold is damage" {
+  Fs.files["red"] = copy "1d red".bytes
+  drive.create("disc", 20)
+  burn("disc", [:add("red", "a")])
+  (address, at, damage) = each(
+    (2, 1, Damage.bad_directory),                          // This is the file's virtual number.
+    (3, sector.payload_size - 18, Damage.bad_session(1)),  // This is the size of the table.
+  )
+
+  forge(address, at, 2)
+  expect burn("disc", [:add("red", "b")]) fails Damage(found) and found == damage
 }

@@ -70,7 +70,10 @@ fn closed_by(closing: Intact) -> Session {
   if closing.tag.kind is not :closing or number == 0 { fail damage }
   bytes = closing.raw[sector.payload_size - summary_size..sector.payload_size]
   summary = (read_summary(bytes) catch _ { none }) else fail damage
-  if not 1 <= summary.usage.total() <= closing.address { fail damage }
+
+  // Each session takes a sector at least, and each virtual number takes a span in some page.
+  if number > closing.address or not 1 <= summary.usage.total() <= closing.address { fail damage }
+  if summary.table.count * span.encoded_size > span.start_of(closing.address) { fail damage }
   Session { number, closing: closing.address, previous: closing.tag.previous, summary }
 }
 

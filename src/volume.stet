@@ -79,7 +79,10 @@ pub fn Volume.span_of(edit self, number: Number) -> Span {
 
 pub fn Volume.directory(edit self, number: Number) -> Directory {
   place = @span_of(number)
-  directory.decode(@record_at(place))
+  entries = directory.decode(@record_at(place))
+  count = @session.summary.table.count
+  if entries.any((_, entry) => entry.number >= count) { fail Damage.bad_directory }
+  entries
 }
 
 pub fn Volume.find(edit self, path: Location) -> Entry {
