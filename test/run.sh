@@ -22,3 +22,12 @@ mv art/birds art/seabirds
 "$PROGRAM" extract disc third 2027
 diff -r first second
 diff -r art third
+
+# Burns that start together take turns.
+for copy in 1 2 3 4 5 6 7 8; do
+  "$PROGRAM" burn disc --add art "copies/$copy" > /dev/null &
+done
+wait
+"$PROGRAM" status disc | grep -qF 'sessions: 11,'
+"$PROGRAM" extract disc copies copies
+for copy in 1 2 3 4 5 6 7 8; do diff -r art "copies/$copy"; done
