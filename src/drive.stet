@@ -39,6 +39,7 @@ fn capacity_in(label: [u8]) -> Capacity? {
 // has found can never change.
 pub fn open_to_read(path: Path) -> Drive {
   file = io.open(path)
+  if file.stat().kind is not :file { fail Damage.not_a_disc }  // A pipe would wait for a writer.
   file.lock(shared: true)
   settle(file)
   drive = load(path, file)

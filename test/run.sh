@@ -31,3 +31,9 @@ wait
 "$PROGRAM" status disc | grep -qF 'sessions: 11,'
 "$PROGRAM" extract disc copies copies
 for copy in 1 2 3 4 5 6 7 8; do diff -r art "copies/$copy"; done
+
+# A named pipe isn't a disc, and isn't waited for.
+mkfifo pipe
+code=0
+timeout 20 "$PROGRAM" status pipe 2> /dev/null || code=$?
+[ "$code" = 3 ]
