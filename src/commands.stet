@@ -8,7 +8,7 @@ import ./burner
 import ./draft { Draft }
 import ./drive
 import ./drive { Drive }
-import ./failures { Damage, Refusal }
+import ./failures { Damage, Incomplete, Refusal }
 import ./location
 import ./planner
 import ./sector { SessionNumber }
@@ -102,27 +102,33 @@ pub fn list(path: Path, wanted: Str, number: SessionNumber?) {
   }
 }
 
-// The folder has to be new, so that nothing is replaced. A damaged file is reported and left out,
-// so that the rest are still recovered.
+// The folder has to be new, so that nothing is replaced. A file that's damaged, or whose name the
+// host won't take, is reported and left out, so that the rest are still recovered.
 pub fn extract(path: Path, out: Path, wanted: Str, number: SessionNumber?) {
-  var opened = open_volume(path, number), damaged = 0
+  var opened = open_volume(path, number), left_out = 0
   everything = contents(edit opened, wanted)
   file_details.make_folder(out, 0x1ff)
   folder = io.Folder.open_to_edit(out)
   for found in everything {
-    // Two names may be the same to a host that ignores case.
-    if folder.exists(found.path) { fail folder.error(found.path, :exists) }
-    extract_one(edit opened, found, folder) catch Damage(damage) {
-      io.print_error("wov: {printf.replace_control_chars(found.path)}: {damage}")
-      damaged += 1
+    extract_one(edit opened, found, folder) catch failure {
+      why = match failure {
+        Damage(damage) => damage.text()
+        io.Error { reason: :invalid | :exists, .. } => "the host can't make a file of this name"
+        io.Error(error) => fail error
+      }
+
+      io.print_error("wov: {printf.replace_control_chars(found.path)}: {why}")
+      left_out += 1
     }
   }
 
   folder.sync_tree()
-  if damaged > 0 { fail Damage.files_left_out(damaged) }
+  if left_out > 0 { fail Incomplete { left_out } }
 }
 
 fn extract_one(edit opened: Volume, found: Found, folder: io.Folder) {
+  // Two names may be the same to a host that ignores case.
+  if folder.exists(found.path) { fail folder.error(found.path, :exists) }
   if found.entry.kind is :directory { return folder.make_folders(found.path, durable: false) }
   place = opened.span_of(found.entry.number)
   folder.save_with(found.path, durable: false, add => opened.each_chunk(place, add))

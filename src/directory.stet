@@ -8,7 +8,7 @@ import ./failures { Damage }
 import ./redirections
 import ./redirections { Number }
 
-// Any name that a file on the host could have.
+// A name can't lead out of its directory, here or on the host.
 pub type Name = Text where is_name(it)
 
 pub fn is_name(text: Str) -> Bool {

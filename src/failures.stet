@@ -45,7 +45,6 @@ pub type Damage =
   | bad_table
   | bad_directory
   | bad_session(Int)
-  | files_left_out(Int)
 
 pub Damage is Shown {
   fn text(self) -> Text {
@@ -56,7 +55,6 @@ pub Damage is Shown {
       :bad_table => "the table of redirections is damaged"
       :bad_directory => "a directory is damaged"
       :bad_session(number) => "the closing sector of session {number} is damaged"
-      :files_left_out(count) => "left out {count.with_noun("damaged file")}"
     }
   }
 }
@@ -74,4 +72,11 @@ pub Interrupted is Shown {
 
     "{@cause.unquoted()}. {outcome}"
   }
+}
+
+// An extraction went on past files that it couldn't copy.
+pub data Incomplete { left_out: Int }
+
+pub Incomplete is Shown {
+  fn text(self) -> Text { "left out {@left_out.with_noun("file")}" }
 }

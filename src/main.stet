@@ -5,7 +5,7 @@ import io
 import system
 import ./commands
 import ./drive
-import ./failures { Damage, Interrupted, Refusal }
+import ./failures { Damage, Incomplete, Interrupted, Refusal }
 import ./sector
 
 // The only ways to change a file are to burn a sector, and to make a disc or a folder that's new.
@@ -95,6 +95,7 @@ fn main() -> u8 {
     return match failure {
       Refusal(refusal) => report(1, refusal.text())
       Damage(damage) => report(3, damage.text())
+      Incomplete(extraction) => report(3, extraction.text())
       Interrupted(burn) => report(4, burn.text())
       io.Error(error) => report(4, "{error.unquoted()}")
     }

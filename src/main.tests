@@ -264,8 +264,18 @@ test "a damaged file doesn't stop the rest from being extracted" with scenarios 
     _ = output_of("burn disc --add puffin puffin --add seal seal")
     damage_sector(1)
     expect run_command("extract disc out")
-      == failure(3, "puffin: sector 1 is damaged\nwov: left out 1 damaged file")
+      == failure(3, "puffin: sector 1 is damaged\nwov: left out 1 file")
     expect read_file("out/puffin") is none and read_file("out/seal") == "a seal"
+  })
+}
+
+test "nor does a name that's too long for the host" with scenarios {
+  with_disc(50, () => {
+    name = "a".repeat(300)
+    _ = output_of("burn disc --add puffin {name} --add seal seal")
+    expect run_command("extract disc out")
+      == failure(3, "{name}: the host can't make a file of this name\nwov: left out 1 file")
+    expect read_file("out/seal") == "a seal" and output_of("cat disc {name}") == "a puffin"
   })
 }
 
