@@ -1,3 +1,4 @@
+import crc
 import io
 import system { FakeDisk }
 import ./draft { Draft }
@@ -75,4 +76,12 @@ test "a file that changes after the plan leaves the session unfinished" {
   }
 
   expect names_on_disc() == []
+}
+
+// Discs that are already burned can't be converted, so a change here needs a new format's label.
+test "the format is as it was first released" {
+  drive.create("disc", 50)
+  add_file("birds/puffin")
+  add_file("seal")
+  expect crc.crc32(0, Fs.files["disc"]) == 1_257_010_879
 }
