@@ -1,3 +1,84 @@
 # wov
 
-A file system for simulated write-once discs. SPEC.md says what it's for.
+A file system for simulated write-once discs. `wov` appends additions, corrections, moves and
+removals to a disc image as a new session, and can open any session that came before.
+
+## Using it
+`stet build -o wov` builds it. Then:
+
+    $ mkdir -p art/birds
+    $ echo 'puffin, 1d' > art/birds/puffin.svg
+    $ echo 'puffin, 2d' > revalued.svg
+    $ ./wov new island.disc --sectors 1000
+    $ ./wov burn island.disc --add art /2027
+    session 1 took 3 sectors (1 data, 1 directory, 1 table), leaving 996
+    $ ./wov preview island.disc --correct revalued.svg /2027/birds/puffin.svg
+    session 2 needs 2 sectors (1 data, 0 directory, 1 table)
+    it fits, and would leave 994
+    $ ./wov burn island.disc --correct revalued.svg /2027/birds/puffin.svg --move /2027/birds /seabirds
+    session 2 took 3 sectors (1 data, 1 directory, 1 table), leaving 993
+    $ ./wov list island.disc
+             -  2027/
+             -  seabirds/
+            11  seabirds/puffin.svg
+    $ ./wov cat island.disc /2027/birds/puffin.svg --session 1
+    puffin, 1d
+    $ ./wov extract island.disc first-issue --session 1
+    $ ./wov status island.disc
+    sectors: 1000 in all, 7 used, 993 free
+    sessions: 2, found in 2 reads
+
+`wov sessions DISC` lists the sessions, with their dates and sectors. `preview` and `burn` take any
+number of these changes, which apply in order. If one is refused, nothing is burned.
+
+| Change | What it does |
+|-|-|
+| `--add SOURCE PATH` | Adds a file, or a folder's contents. It never replaces a file. |
+| `--correct SOURCE PATH` | Replaces a file. Given a folder, it burns the files that are new or differ. |
+| `--move FROM TO` | Moves or renames. TO is the whole new path, and has to be free. |
+| `--remove PATH` | Removes a file, or a directory and all that's in it. |
+
+It exits with 1 if it refuses, 2 for a wrong command line, 3 for a damaged disc or an incomplete
+extraction, and 4 for an error on the host, such as a missing source or a full disk.
+
+## The disc
+The image holds the sectors burned so far. Each is 4,080 bytes of payload and a tag with its
+session's number, the address that closed the session before, a CRC-32C and its kind.
+
+    label | data, directories, table | unfinished... | data, directories, table | blank
+
+- A directory maps names to virtual numbers, and the table redirects each number to its bytes. So a
+  correction changes only the table, and a move changes only the directories that lose or gain a name.
+- The table is a tree of 64-entry pages, and a session burns just the pages that it changed. One
+  correction among 150,000 files takes its data and one more sector.
+- The last intact sector either closes the newest session or points to it. With the label, that's two
+  reads, or three after an unfinished session, and one more for each torn sector at the very end. An
+  earlier session is found by a binary search of the tags.
+
+On a four-core test machine, burning a 700 MB file took 0.9 s and 3 MB of memory, where `dd` with a
+sync took 0.7 s. Burning 150,000 small files took 2 s and 90 MB.
+
+## What's proved, and what isn't
+**Proved**
+- Opening a disc counts every byte of its image as used. The drive writes only just past the used
+  sectors and within the capacity, and a used sector never becomes free again. Apart from `new` and
+  `extract`, nothing else in the program can change a file's contents.
+- A planned session is refused for room exactly when its data, directories and closing table don't
+  all fit, and then nothing is written.
+- A burn that succeeds takes exactly the sectors that its plan counts, which is the count that a
+  preview works out. Printing that count is only tested.
+- A burn writes its closing sector only after it has synced all the rest, and succeeds only after
+  syncing that too.
+- The one function that reads a session's contents never reads past its closing sector.
+- Sealing and checking a sector can't panic.
+
+**Only tested**
+- That each session holds the right names and contents, and still does after later ones. Generated
+  histories are compared with a model that copies each session whole.
+- That an unfinished session is ignored and a finished one lasts, with a kill, a power cut or a disk
+  error at each file operation, and that commands which run at once take turns.
+- That only changed records are burned, and how many reads it takes to find a session.
+- That `new` and `extract` replace nothing, and that a forged image causes no panic.
+
+**Checked on every run:** the checksum of each sector that's read, and that no source has changed
+size or modification time since the session was planned.
