@@ -61,8 +61,8 @@ sync took 0.7 s. Burning 150,000 small files took 2 s and 90 MB.
 ## What's proved, and what isn't
 **Proved**
 - Opening a disc counts every byte of its image as used. The drive writes only just past the used
-  sectors and within the capacity, and a used sector never becomes free again. Apart from `new` and
-  `extract`, nothing else in the program can change a file's contents.
+  sectors and within the capacity, and a used sector stays used for the rest of the run. Apart from
+  `new` and `extract`, nothing else in the program can change a file's contents.
 - A planned session is refused for room exactly when its data, directories and closing table don't
   all fit, and then nothing is written.
 - A burn that succeeds takes exactly the sectors that its plan counts, which is the count that a

@@ -113,6 +113,7 @@ pub fn burn(edit disc: Drive, plan: Plan, now: Moment) {
   claim if succeeds { disc.used == old disc.used + plan.sectors_needed() }
 
   // It's closed only once all the rest is durable.
+  claim before burn_body(_, tag, _, _) { tag.kind is :body }
   claim before burn_sector(_, _, _) { burn_body returned _ }
   claim if succeeds {
     last burn_sector(_, tag, _) returned _ and tag.kind is :closing
