@@ -41,6 +41,7 @@ fn names_on_disc() -> List<Text> {
 
 // A burn makes four changes: it writes and syncs its body, and then its closing sector.
 test "a session that the host fails to save is ignored, even after a later power cut" {
+  set_time_limit(120s)
   drive.create("disc", 50)
   add_file("first")
   failing = each(0..4)

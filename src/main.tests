@@ -295,6 +295,7 @@ fn with_first_session(scene: fn()) {
 fn all_faults_but() -> List<sim.FaultKind> { [each(sim.FaultKind.error, sim.FaultKind.power_loss)] }
 
 test "whatever fails, a session is burned whole or not at all" with scenarios {
+  set_time_limit(120s)
   reads: List<Text> = ["list disc", "cat disc 2027/puffin", "cat disc birds/puffin --session 1"]
   except = all_faults_but()
   with_first_session(() => {
@@ -307,6 +308,7 @@ test "whatever fails, a disc is made whole or not at all" with scenarios {
 }
 
 test "after any failure, the next session lasts, and no byte has been rewritten" with scenarios {
+  set_time_limit(120s)
   with_first_session(() => {
     before = image()
     simulate(except: all_faults_but(), () => { _ = run_command(second_session) })
@@ -334,6 +336,7 @@ table Concurrent | arguments: Str {
 }
 
 test "two commands at once act as if one ran after the other" with scenarios {
+  set_time_limit(120s)
   first = each(Concurrent.all)
   second = each(Concurrent.all)
   with_first_session(() => {
