@@ -149,6 +149,48 @@ test "every session reads as the model says, whatever is burned later" (seed: u3
   for index, expected in history { expect read_back(index + 1) == expected }
 }
 
+// This is two whole chunks and then three sectors, and no two of its sectors are alike.
+fn master() -> List<u8> {
+  List.filled_by(2 * volume.chunk_size + 9000, i => u8(i % 251))
+}
+
+fn burn_master() {
+  Fs.files["master"] = master()
+  drive.create("disc", 2000)
+  burn("disc", [:add("master", "master")])
+  _ = printed()
+}
+
+test "a correction to any one byte of a long file is burned" {
+  burn_master()
+  expect previewed([:correct("master", "master")]) == 0
+
+  chunk = volume.chunk_size
+  for at in [0, 4080, chunk - 1, chunk, 2 * chunk - 1, 2 * chunk, 2 * chunk + 8999] {
+    Fs.files["master"][at] ^= 1
+    expect previewed([:correct("master", "master")]) == 515 + 1
+    Fs.files["master"][at] ^= 1
+  }
+
+  Fs.files["master"][2 * chunk + 8999] ^= 1
+  burn("disc", [:correct("master", "master")])
+  Console.out.clear()
+  cat("disc", "master", none)
+  expect Console.out == Fs.files["master"]
+}
+
+test "so is one that only shortens it, or only adds the zeros that pad its last sector" {
+  burn_master()
+  if each(false, true) { Fs.files["master"].push(0) } else { _ = Fs.files["master"].pop() }
+  expect previewed([:correct("master", "master")]) == 515 + 1
+}
+
+test "a correction replaces a long file whose copy is damaged near its end" {
+  burn_master()
+  Fs.files["disc"][515 * sector.size + 4000] ^= 1  // This byte is padding.
+  expect previewed([:correct("master", "master")]) == 515 + 1
+}
+
 // Changes one byte of a sector and mends its checksum, as the maker of a hostile image could.
 fn forge(address: Int, at: Int, byte: u8) {
   var raw = copy Fs.files["disc"][address * sector.size..(address + 1) * sector.size]

@@ -71,6 +71,29 @@ test "a damaged sector is reported, and the other files still read" {
   expect volume.contents("z") == []
 }
 
+// The file starts in sector 3, and has two whole chunks and then three sectors.
+test "damage anywhere in a long file is reported, and nothing from there on is handed out" {
+  artwork = List.filled_by(2 * chunk_size + 9000, i => u8(i % 251))
+  var volume = sample(artwork)
+  place = volume.span_of(2)
+  for index in [0, 1, 100, 255, 256, 257, 511, 512, 513, 514] {
+    at = (3 + index) * sector.size + 100
+    Fs.files["disc"][at] ^= 1
+    var handed_out = List<u8>()
+    expect volume.each_chunk(place, chunk => handed_out.extend(chunk)) fails Damage(damage)
+      and damage == :bad_sector(3 + index)
+    expect handed_out == artwork[..index / 256 * chunk_size]
+    Fs.files["disc"][at] ^= 1
+  }
+}
+
+test "so is damage anywhere in a long directory" {
+  var volume = volume_of([listing([("a".repeat(9000), :file, 1)]), []])
+  address = each(1..=3)
+  Fs.files["disc"][address * sector.size + 100] ^= 1
+  expect volume.walk(0) fails Damage(damage) and damage == :bad_sector(address)
+}
+
 test "a directory that holds itself is damage" {
   var volume = volume_of([listing([("a", :directory, 1)]), listing([("b", :directory, 0)])])
   expect volume.walk(0) fails Damage.bad_directory

@@ -32,6 +32,18 @@ wait
 "$PROGRAM" extract disc copies copies
 for copy in 1 2 3 4 5 6 7 8; do diff -r art "copies/$copy"; done
 
+# A correction to the last byte of a 3 MB master is burned, and damage inside one is reported.
+"$PROGRAM" new masters --sectors 2000
+head -c 2999999 /dev/urandom > draft
+{ cat draft; printf a; } > master
+"$PROGRAM" burn masters --add master master > /dev/null
+{ cat draft; printf b; } > master
+"$PROGRAM" burn masters --correct master master | grep -qF 'took 737 sectors'
+"$PROGRAM" cat masters master | cmp - master
+dd if=/dev/zero of=masters bs=4096 seek=700 count=1 conv=notrunc 2> /dev/null
+if "$PROGRAM" cat masters master --session 1 > /dev/null 2> damage; then exit 1; fi
+grep -qF 'sector 700 is damaged' damage
+
 # A named pipe isn't a disc, and isn't waited for.
 mkfifo pipe
 code=0
