@@ -279,6 +279,38 @@ test "nor does a name that's too long for the host" with scenarios {
   })
 }
 
+test "status counts the sectors that follow the newest complete session" with scenarios {
+  with_disc(50, () => {
+    write_file("large", "0123456789".repeat(900))
+    _ = output_of("burn disc --add puffin puffin")
+    _ = output_of("burn disc --add large large")
+    whole = image()
+
+    // The first session is sectors 1 to 3, and the second is 4 to 8.
+    cases: List<(Int, Int, Text, Text)> = [
+      (0, 1, "0, found in 1 read", ""),
+      (1, 2, "0, found in 2 reads", "unfinished: 1 sector, ignored\n"),
+      (2 * 4096, 3, "0, found in 2 reads", "unfinished: 2 sectors, ignored\n"),
+      (3 * 4096, 4, "1, found in 2 reads", ""),
+      (3 * 4096 + 1, 5, "1, found in 3 reads", "unfinished: 1 sector, ignored\n"),
+      (7 * 4096, 8, "1, found in 3 reads", "unfinished: 4 sectors, ignored\n"),
+      (8 * 4096 - 1, 9, "1, found in 4 reads", "unfinished: 5 sectors, ignored\n"),
+    ]
+
+    for (kept, used, sessions, unfinished) in cases {
+      write_file("disc", whole[..4096 + kept])
+      expect output_of("status disc")
+        == "sectors: 50 in all, {used} used, {50 - used} free\nsessions: {sessions}\n{unfinished}"
+    }
+
+    // They stay spent, but they no longer follow the newest session.
+    _ = output_of("burn disc --add seal seal")
+    expect output_of("status disc")
+      == "sectors: 50 in all, 12 used, 38 free\nsessions: 2, found in 2 reads\n"
+    expect output_of("sessions disc").lines()[2].contains(" 9-11 ")
+  })
+}
+
 const second_session = "burn disc --correct large birds/puffin --move birds 2027 --add seal seal"
 
 fn with_first_session(scene: fn()) {

@@ -67,6 +67,40 @@ test "a session that stops anywhere is ignored, and the next is burned beyond it
   expect Fs.files["disc"].size == before.size.round_up(4096) + 4096
 }
 
+// A power cut can leave a long run of these, if the host saved the image's size and not its bytes.
+fn add_spoiled(sectors: Int, filler: u8) { Fs.files["disc"].grow_by(sectors * sector.size, filler) }
+
+test "any number of torn or blank sectors at the end hide no session, and cost a read each" {
+  drive.create("disc", 1000)
+  for _ in 0..3 { burn_session(2) }
+  has_unfinished = each(false, true)
+  if has_unfinished {
+    burn_session(3)
+    cut_off(sector.size)
+  }
+
+  spoiled = each(1, 8, 9, 257, 900)
+  add_spoiled(spoiled, each(0, 0xa5))
+  expect find_newest() == (3, spoiled + if has_unfinished { 3 } else { 2 })
+  for number in 1..=3 { expect find_numbered(number).0 == 2 * number }
+
+  burn_session(1)
+  expect find_newest() == (4, 2)
+  for number in 1..=3 { expect find_numbered(number).0 == 2 * number }
+}
+
+test "nor do long runs of them between sessions" {
+  drive.create("disc", 1000)
+  var closings = List<Int>()
+  for spoiled in [40, 0, 300, 9, 0, 0, 100] {
+    add_spoiled(spoiled, 0)
+    burn_session(2)
+    closings.push(Fs.files["disc"].size / sector.size - 1)
+  }
+
+  for index, closing in closings { expect find_numbered(index + 1).0 == closing }
+}
+
 test "a session fits exactly, or burns nothing" {
   drive.create("disc", 6)
   expect burn_session(6) fails :no_room(6, 5)
