@@ -2,17 +2,21 @@
 // paths to contents. It knows nothing of sectors, numbers or tables.
 import random
 import system { FakeDisk, FakeStdout }
+import ./directory
 import ./sector
 
 with Fs, Disk, FileInfo, FileControl = FakeDisk.new(), Console, Stdout = FakeStdout.new()
 
-type Node = file(Text) | folder
+type Contents = file(Text) | folder
+
+// `was` is its path in the session before, or none if it's new.
+data Node { contents: Contents, was: Text? = none }
 type Tree = Map<Text, Node>
 
 // The host's files. Two have the same size, and one takes more than a sector.
 fn host() -> Tree {
-  Map.of_pairs([
-    ("empty", Node.file("")),
+  files: List<(Text, Contents)> = [
+    ("empty", :file("")),
     ("red", :file("1d red")),
     ("tan", :file("1d tan")),
     ("sheet", :file("sheet".repeat(900))),
@@ -20,7 +24,9 @@ fn host() -> Tree {
     ("issue/a", :file("1d red")),
     ("issue/b", :folder),
     ("issue/b/a", :file("proof")),
-  ])
+  ]
+
+  Map.of(files, ((path, contents)) => (path, Node { contents }))
 }
 
 // Returns what's at or below `from`, as it would be at `to`.
@@ -34,16 +40,18 @@ fn rebased(tree: Tree, from: Str, to: Str) -> List<(Text, Node)> {
 fn with_nodes(take tree: Tree, nodes: [(Text, Node)], may_replace: Bool) -> Tree? {
   for (path, node) in nodes {
     for at, byte in path.bytes {
-      if byte == '/' and tree.get_or_insert(path[..at], :folder) is not :folder { return none }
+      if byte != '/' { continue }
+      above = tree.get_or_insert(path[..at], Node { contents: :folder })
+      if above.contents is not :folder { return none }
     }
 
-    if tree.get(path) is some(had) {
-      if (had is :folder) != (node is :folder) or (had is :file(_) and not may_replace) {
-        return none
-      }
+    if edit tree.get(path) is some(had) {
+      is_folder = had.contents is :folder
+      if is_folder != (node.contents is :folder) or not (is_folder or may_replace) { return none }
+      had.contents = node.contents
+    } else {
+      tree[path] = node
     }
-
-    tree[path] = node
   }
 
   tree
@@ -77,6 +85,90 @@ fn moved(tree: Tree, from: Str, to: Str) -> Tree? {
   with_nodes(try without(tree, from), rebased(tree, from, to), false)
 }
 
+// Returns the tree as the next session finds it.
+fn settled(tree: Tree) -> Tree {
+  Map.of(tree.keys(), path => (path, Node { contents: tree[path].contents, was: path }))
+}
+
+// Returns a directory's own names, each with where it was before. The root's path is "".
+fn names_in(tree: Tree, folder: Str) -> Map<Text, Text?> {
+  var names = Map<Text, Text?>()
+  for path, node in tree {
+    (above, name) = path.cut_last('/')
+    if folder == if name is none { "" } else { above } { names[name else path] = node.was }
+  }
+
+  names
+}
+
+// Returns what a session has to burn: what's new, the files whose contents differ, and the
+// directories whose own names do.
+fn changed_paths(before: Tree, after: Tree) -> Set<Text> {
+  var changed = Set<Text>()
+  if names_in(after, "") != names_in(before, "") { changed.add("") }
+  for path, node in after {
+    is_same = node.was is some(was)
+      and node.contents == before[was].contents
+      and names_in(after, path) == names_in(before, was)
+    if not is_same { changed.add(path) }
+  }
+
+  changed
+}
+
+// Returns the bytes in the pages that lead to these numbers, in a table that has `count` of them.
+fn page_bytes(numbers: [Int], count: Int) -> Int {
+  if count == 1 { return 0 }
+  pages = Set.of(numbers.map(number => number / 64)).keys()
+  pages.sum(page => 12 * min(count - 64 * page, 64)) + page_bytes(pages, count.ceil_div(64))
+}
+
+// Returns the bytes that some sectors hold, without the zeros at the end.
+fn bytes_in(first: Int, count: Int) -> Int {
+  var payloads = List<u8>()
+  for address in first..first + count {
+    payloads.extend(Fs.files["disc"][address * 4096..][..4080])
+  }
+
+  (payloads.find_last_where(byte => byte != 0) else -1) + 1
+}
+
+// Checks that the newest session redirects just these paths, and holds no byte that they don't
+// need.
+fn expect_only_burned(changed: Set<Text>) {
+  var now = open_volume("disc", none)
+  var earlier = open_volume("disc", now.session.number - 1)
+  session.Summary { usage, table: revised, .. } = now.session.summary
+  known = earlier.session.summary.table.count
+
+  var redirected = Set<Text>(), data = 0, directory_bytes = 0
+  var numbers = List.filled_by(revised.count - known, i => known + i)
+  for Found { path, entry } in now.walk(0) + [Found { path: "", entry: directory.root }] {
+    place = now.span_of(entry.number)
+    if entry.number < known and place == earlier.span_of(entry.number) { continue }
+    redirected.add(path)
+    numbers.push(entry.number)
+    if entry.kind is :file {
+      data += place.size.ceil_div(4080)
+    } else {
+      directory_bytes += place.size
+    }
+  }
+
+  expect redirected == changed
+  pages = page_bytes(numbers, revised.count)
+  expect usage == session.Usage {
+    data,
+    directories: directory_bytes.ceil_div(4080),
+    table: (pages + 40).ceil_div(4080),
+  }
+
+  // Small records share a sector, so count their bytes too. The top page comes last.
+  table_at = now.session.closing + 1 - usage.table
+  expect bytes_in(table_at - usage.directories, usage.directories) == directory_bytes
+  expect revised.top.at + revised.top.size == table_at * 4080 + pages
+}
+
 // Returns what was printed since the last call.
 fn printed() -> Text { replace(edit Console.out, []).utf8_lossy() }
 
@@ -85,10 +177,10 @@ fn read_back(number: SessionNumber?) -> Tree {
   var tree = Map<Text, Node>()
   for line in printed().lines() {
     if line[12..].strip_suffix("/") is some(path) {
-      tree[path] = :folder
+      tree[path] = Node { contents: :folder, was: path }
     } else {
       cat("disc", line[12..], number)
-      tree[line[12..]] = :file(printed())
+      tree[line[12..]] = Node { contents: :file(printed()), was: line[12..] }
     }
   }
 
@@ -106,9 +198,12 @@ fn previewed(changes: [Change]) -> Int {
   report.words().get(3)?.to_int() else panic("the fourth word is the count")
 }
 
-test "every session reads as the model says, whatever is burned later" (seed: u32) {
+// These leave no trace but 40 spent numbers, so that a small tree's table has several pages.
+fn spend_numbers() -> List<Change> { [:add("red", "spent/".repeat(40)), :remove("spent")] }
+
+test "every session holds just what changed, and reads as the model says ever after" (seed: u32) {
   for path, node in host() {
-    if node is :file(text) { Fs.files[path] = copy text.bytes }
+    if node.contents is :file(text) { Fs.files[path] = copy text.bytes }
   }
 
   var rng = random.new(seed), history = List<Tree>()
@@ -116,7 +211,8 @@ test "every session reads as the model says, whatever is burned later" (seed: u3
   drive.create("disc", capacity)
   for _ in 0..30 {
     newest = history.last() else Map<Text, Node>()
-    var changes = List<Change>(), outcome: Tree? = copy newest
+    var changes = if rng.below(3) == 0 { spend_numbers() } else { List<Change>() }
+    var outcome: Tree? = copy newest
     for _ in 0..1 + rng.below(3) {
       (change, next) = random_change(edit rng, outcome else break)
       changes.push(change)
@@ -131,12 +227,17 @@ test "every session reads as the model says, whatever is burned later" (seed: u3
       _ = printed()
       expect Fs.files["disc"].starts_with(before)
       expect Fs.files["disc"].size.ceil_div(4096) == used + needed
+      changed = changed_paths(newest, expected)
+      expect (needed == 0) == changed.is_empty()
       if needed == 0 {
         expect expected == newest
-      } else if rng.below(5) == 0 {
-        Fs.files["disc"].truncate(used * 4096 + rng.below(needed * 4096))  // It never finished.
       } else {
-        history.push(expected)
+        expect_only_burned(changed)
+        if rng.below(5) == 0 {
+          Fs.files["disc"].truncate(used * 4096 + rng.below(needed * 4096))  // It never finished.
+        } else {
+          history.push(settled(expected))
+        }
       }
     } else {
       expect burn("disc", changes) fails Refusal(_)
