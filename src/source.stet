@@ -49,7 +49,11 @@ pub unique type Reader {
 pub fn Source.open(self) -> Reader {
   claim if succeeds { result.remaining == @size }
 
-  Reader { file: io.open(@path), stat: @stat, remaining: @size }
+  file = io.open(@path)
+
+  // An empty file has no last chunk at which to notice a change.
+  if @size == 0 and file.stat() != @stat { fail file.error(:changed) }
+  Reader { file, stat: @stat, remaining: @size }
 }
 
 // Reads the next chunk. If the file has changed since the scan, this fails by the last one.

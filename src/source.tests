@@ -51,3 +51,11 @@ test "a change since the scan is noticed" {
   io.save("art/seal", each("short", "the same", "much longer"))
   expect scanned.chunk_sizes() fails io.Error { reason: :changed, .. }
 }
+
+test "so is a change to a file that was empty" {
+  io.save("art/seal", "")
+  scanned = seal()
+  expect scanned.chunk_sizes() == []
+  io.save("art/seal", "exported at last")
+  expect scanned.chunk_sizes() fails io.Error { reason: :changed, .. }
+}
