@@ -2,6 +2,7 @@
 // a label that gives the disc's capacity. What lies beyond the end of the file is blank.
 import io
 import ./failures { Damage }
+import ./image
 import ./sector { Address, Tag }
 
 const magic = "wov disc, format 1\n"
@@ -77,8 +78,19 @@ fn load(path: Path, take file: io.File) -> Drive {
 
 pub fn Drive.free(self) -> sector.Count { @capacity - @used }
 
+pub spec fn Drive.name(self) -> Str { @file.name }
+
+// Whether every read of the image so far has agreed with these bytes.
+pub spec fn Drive.holds(self, bytes: [u8]) -> Bool { io.holds(@name(), bytes) }
+
 // Returns a run of sectors with their tags, unchecked. It's short if the image ends first.
 pub fn Drive.read(edit self, first: Address, count: sector.Count) -> List<u8> {
+  claim @name() == (old self).name() and @used == old @used
+  claim if succeeds { @sectors_read == old @sectors_read + count }
+  claim every bytes: List<u8> {
+    if succeeds and @holds(bytes) { result == image.sectors_at(bytes, first, count) }
+  }
+
   var raw = List.filled(count * sector.size, u8(0))
   raw.truncate(@file.read_at(first * sector.size, edit raw))
   @sectors_read += count

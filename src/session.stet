@@ -1,8 +1,10 @@
 // A session is its files' data, then its changed directories, and then its closing table. The table
 // ends with a summary, in a sector that's tagged as closing. Until that's intact, it doesn't exist.
 import cursor
+import io
 import ./drive { Drive }
 import ./failures { Damage, Refusal }
+import ./image
 import ./redirections
 import ./sector { Address, SessionNumber, Tag }
 import ./span
@@ -48,16 +50,102 @@ fn read_summary(bytes: [u8]) -> Summary? {
   Summary { burned_at, usage, table: redirections.Table { count, top: span.read(edit input) } }
 }
 
+// Whether this session's closing sector is intact in an image, with a summary that could be true.
+spec fn Session.closes_in(self, bytes: [u8]) -> Bool {
+  raw = image.sectors_at(bytes, @closing, 1)
+  image.tag_at(bytes, @closing) == Tag { kind: :closing, session: @number, previous: @previous }
+    and raw.size == 4096
+    and read_summary(raw[4040..4080]) returns some(summary)
+    and summary == @summary
+    and 1 <= @number <= @closing
+    and 1 <= @summary.usage.total() <= @closing
+    and @summary.table.count * 12 <= @closing * 4080
+}
+
+// Whether an image holds just these complete sessions, starting with `blank`. Any number of torn
+// sectors and unfinished attempts may come before each, and after the last.
+pub spec fn is_history(sessions: [Session], bytes: [u8], used: Int) -> Bool {
+  sessions.size >= 1
+    and sessions[0] == blank
+    and (every number in 1..sessions.size {
+      closed = sessions[number]
+      closed.number == number and closed.closing < used and closed.closes_in(bytes)
+    })
+    and (every address in 1..used {
+      if image.tag_at(bytes, address) is some(tag) { has_place(sessions, address, tag) }
+    })
+    and (every later in 0..sessions.size {
+      every earlier in 0..later { sessions[earlier].closing < sessions[later].closing }
+    })
+    and ends_well(sessions, bytes, used)
+}
+
+// A sector lies after the end of the session that it points to, and no later than its own.
+spec fn has_place(sessions: [Session], address: Int, tag: Tag) -> Bool {
+  1 <= tag.session <= sessions.size
+    and tag.previous == sessions[tag.session - 1].closing
+    and tag.previous < address
+    and (tag.session == sessions.size or address <= sessions[tag.session].closing)
+}
+
+// A closing sector that was withdrawn is followed by one that says so.
+spec fn ends_well(sessions: [Session], bytes: [u8], used: Int) -> Bool {
+  last = image.last_intact(bytes, 1, used)
+  if last >= 1 and image.tag_at(bytes, last) is some(tag) and tag.kind is :closing {
+    tag.session < sessions.size
+  } else {
+    true
+  }
+}
+
 type Intact { address: Address, tag: Tag, raw: List<u8> }
 
+spec fn Intact.is_in(self, bytes: [u8]) -> Bool {
+  image.tag_at(bytes, @address) == @tag and @raw == image.sectors_at(bytes, @address, 1)
+}
+
 fn read_intact(edit disc: Drive, address: Address) -> Intact? {
+  claim disc.name() == (old disc).name() and disc.used == old disc.used
+  claim if succeeds { disc.sectors_read == old disc.sectors_read + 1 }
+  claim every bytes: List<u8> {
+    if succeeds and disc.holds(bytes) {
+      match result {
+        some(found) => found.address == address and found.is_in(bytes)
+        none => image.tag_at(bytes, address) is none
+      }
+    }
+  }
+
   raw = disc.read(address, 1)
   Intact { address, tag: try sector.tag_of(raw, address), raw }
 }
 
 // Steps back over torn sectors, and returns the last one in `from..to` that's whole.
 fn last_intact(edit disc: Drive, from: Address, to: Address) -> Intact? {
+  claim disc.name() == (old disc).name() and disc.used == old disc.used
+  claim every bytes: List<u8> {
+    if succeeds and disc.holds(bytes) {
+      last = image.last_intact(bytes, from, to)
+      match result {
+        some(found) => found.address == last and last >= from and found.is_in(bytes)
+        none => last < from
+      }
+    }
+  }
+
+  claim if succeeds {
+    disc.sectors_read == old disc.sectors_read + max(to - (result?.address else from), 0)
+  }
+
   for address in reverse from..to {
+    invariant disc.name() == (old disc).name() and disc.used == old disc.used
+    invariant disc.sectors_read == old disc.sectors_read + max(to - address, 0)
+    invariant every bytes: List<u8> {
+      if disc.holds(bytes) {
+        image.last_intact(bytes, from, to) == image.last_intact(bytes, from, address)
+      }
+    }
+
     if read_intact(edit disc, address) is some(found) { return found }
   }
 
@@ -65,6 +153,20 @@ fn last_intact(edit disc: Drive, from: Address, to: Address) -> Intact? {
 }
 
 fn closed_by(closing: Intact) -> Session {
+  claim every bytes: List<u8> {
+    if succeeds and closing.is_in(bytes) {
+      result.closing == closing.address and result.closes_in(bytes)
+    }
+  }
+
+  claim every bytes: List<u8> {
+    every closed: Session {
+      if closing.is_in(bytes) and closed.closing == closing.address and closed.closes_in(bytes) {
+        succeeds and result == closed
+      }
+    }
+  }
+
   number = closing.tag.session
   damage = Damage.bad_session(number)
   if closing.tag.kind is not :closing or number == 0 { fail damage }
@@ -79,6 +181,25 @@ fn closed_by(closing: Intact) -> Session {
 
 // Returns the session that was the newest when a sector with this tag was burned.
 fn preceding(edit disc: Drive, tag: Tag) -> Session {
+  claim disc.name() == (old disc).name() and disc.used == old disc.used
+  claim if succeeds {
+    result.number == tag.session - 1 and disc.sectors_read <= old disc.sectors_read + 1
+  }
+
+  claim every bytes: List<u8> {
+    if succeeds and disc.holds(bytes) { result == blank or result.closes_in(bytes) }
+  }
+
+  claim every bytes: List<u8> {
+    every closed: Session {
+      if disc.holds(bytes)
+          and closed.number == tag.session - 1
+          and (closed == blank or (closed.closing == tag.previous and closed.closes_in(bytes))) {
+        fails io.Error or (succeeds and result == closed)
+      }
+    }
+  }
+
   if tag.session == 1 { return blank }
   damage = Damage.bad_session(tag.session - 1)
   closing = read_intact(edit disc, tag.previous) else fail damage
@@ -89,6 +210,38 @@ fn preceding(edit disc: Drive, tag: Tag) -> Session {
 // The last intact sector either closes the newest complete session or points to it. So this takes
 // two reads at most, and one more for each torn sector at the end of the disc.
 pub fn newest(edit disc: Drive) -> Session {
+  claim never uses files except [files.read]
+  claim disc.name() == (old disc).name() and disc.used == old disc.used
+
+  // It finds the newest complete session, whatever follows it, unless the host fails.
+  claim every bytes: List<u8> {
+    every sessions: List<Session> {
+      if disc.holds(bytes) and is_history(sessions, bytes, disc.used) {
+        fails io.Error or (succeeds and result == sessions[sessions.size - 1])
+      }
+    }
+  }
+
+  // On any image at all, it calls the disc blank only if no intact sector says otherwise, and
+  // returns no other session without its closing sector.
+  claim every bytes: List<u8> {
+    if succeeds and disc.holds(bytes) {
+      last = image.last_intact(bytes, 1, disc.used)
+      (result == blank or result.closes_in(bytes)) and match image.tag_at(bytes, last) {
+        some(tag) if last >= 1 => result.number
+          == if tag.kind is :closing { tag.session } else { tag.session - 1 }
+        else => result == blank
+      }
+    }
+  }
+
+  claim every bytes: List<u8> {
+    if succeeds and disc.holds(bytes) {
+      torn_at_end = disc.used - 1 - image.last_intact(bytes, 1, disc.used)
+      disc.sectors_read <= old disc.sectors_read + 2 + torn_at_end
+    }
+  }
+
   last = last_intact(edit disc, 1, disc.used) else return blank
   if last.tag.kind is :closing { closed_by(last) } else { preceding(edit disc, last.tag) }
 }

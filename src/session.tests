@@ -144,7 +144,14 @@ test "every complete session is found among unfinished ones" (attempts: List<Att
   for index, closing in closings { expect find_numbered(index + 1).0 == closing }
   expect find_numbered(closings.size + 1) fails Refusal.no_session(_, _)
   var disc = drive.open_to_read("disc")
-  expect all(edit disc).map(found => Int(found.closing)) == closings
+  sessions = all(edit disc)
+  expect sessions.map(found => Int(found.closing)) == closings
+
+  // The searches are proved for images that are histories, so real ones have to be.
+  bytes = copy Fs.files["disc"]
+  claim is_history([blank] + sessions, bytes, disc.used)
+  claim sessions.is_empty()
+    or not is_history([blank] + sessions[..sessions.size - 1], bytes, disc.used)
 }
 
 test "any one of 250 sessions takes at most 12 reads" {

@@ -1,0 +1,26 @@
+// What the bytes of a disc's image mean, for claims. None of this is built.
+import ./sector
+import ./sector { Tag }
+
+// Returns a run of sectors, which is short if the image ends first.
+pub spec fn sectors_at(bytes: [u8], first: Int, count: Int) -> [u8] {
+  from = (first * 4096).clamp(0, bytes.size)
+  bytes[from..(from + count * 4096).clamp(from, bytes.size)]
+}
+
+// Returns none if the sector is blank, torn or damaged.
+pub spec fn tag_at(bytes: [u8], address: Int) -> Tag? {
+  if address < 0 or address > sector.max_count or (address + 1) * 4096 > bytes.size { return none }
+  sector.tag_of(bytes[address * 4096..(address + 1) * 4096], address)
+}
+
+// Returns the last sector in `from..to` that's intact, or `from - 1` if there's none.
+pub spec fn last_intact(bytes: [u8], from: Int, to: Int) -> Int {
+  decreases max(to - from, 0)
+  claim from - 1 <= result < max(to, from)
+  claim result < from or tag_at(bytes, result) is not none
+  claim every address in result + 1..to { tag_at(bytes, address) is none }
+
+  if to <= from { return from - 1 }
+  if tag_at(bytes, to - 1) is none { last_intact(bytes, from, to - 1) } else { to - 1 }
+}
