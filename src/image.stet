@@ -24,3 +24,27 @@ pub spec fn last_intact(bytes: [u8], from: Int, to: Int) -> Int {
   if to <= from { return from - 1 }
   if tag_at(bytes, to - 1) is none { last_intact(bytes, from, to - 1) } else { to - 1 }
 }
+
+// Counts the sectors below an address that aren't intact.
+pub spec fn torn_below(bytes: [u8], end: Int) -> Int {
+  decreases max(end, 0)
+  claim result >= 0
+
+  if end <= 0 { return 0 }
+  torn_below(bytes, end - 1) + if tag_at(bytes, end - 1) is none { 1 } else { 0 }
+}
+
+// The sectors that a search steps back over are among the torn ones in its range.
+pub spec fn steps_back(bytes: [u8], from: Int, to: Int) -> Bool {
+  last = last_intact(bytes, from, to)
+  torn_below(bytes, to) - torn_below(bytes, max(last, from)) == to - 1 - last
+    and torn_below(bytes, from) <= torn_below(bytes, max(last, from))
+}
+
+pub proof fn steps_are_torn(bytes: [u8], from: Int, to: Int) {
+  require 0 <= from <= to
+  decreases to
+  claim steps_back(bytes, from, to)
+
+  if from < to { steps_are_torn(bytes, from, to - 1) }
+}

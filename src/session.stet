@@ -98,6 +98,18 @@ spec fn ends_well(sessions: [Session], bytes: [u8], used: Int) -> Bool {
   }
 }
 
+// The last intact sector closes the newest complete session, or belongs to an attempt at the next.
+proof fn last_tag_tells(sessions: [Session], bytes: [u8], used: Int) {
+  require is_history(sessions, bytes, used)
+
+  about is_history(sessions, bytes, used)
+  spec last = image.last_intact(bytes, 1, used)
+  claim last >= sessions[sessions.size - 1].closing
+  claim if last >= 1 and image.tag_at(bytes, last) is some(tag) {
+    tag.session == if tag.kind is :closing { sessions.size - 1 } else { sessions.size }
+  }
+}
+
 type Intact { address: Address, tag: Tag, raw: List<u8> }
 
 spec fn Intact.is_in(self, bytes: [u8]) -> Bool {
@@ -248,8 +260,28 @@ pub fn newest(edit disc: Drive) -> Session {
 
 // Returns the complete sessions, oldest first.
 pub fn all(edit disc: Drive) -> List<Session> {
+  claim never uses files except [files.read]
+  claim every bytes: List<u8> {
+    every history: List<Session> {
+      if disc.holds(bytes) and is_history(history, bytes, disc.used) {
+        fails io.Error or (succeeds and result == history[1..])
+      }
+    }
+  }
+
   var sessions = List<Session>(), current = newest(edit disc)
   while current.number > 0 {
+    invariant disc.name() == (old disc).name() and disc.used == old disc.used
+    invariant every bytes: List<u8> {
+      every history: List<Session> {
+        if disc.holds(bytes) and is_history(history, bytes, disc.used) {
+          current.number + sessions.size == history.size - 1
+            and current == history[current.number]
+            and every back, found in sessions { found == history[history.size - 1 - back] }
+        }
+      }
+    }
+
     sessions.push(current)
     tag = Tag { kind: :closing, session: current.number, previous: current.previous }
     current = preceding(edit disc, tag)
@@ -258,9 +290,60 @@ pub fn all(edit disc: Drive) -> List<Session> {
   sessions.reversed()
 }
 
+// Returns how often a range of this size can be halved before it's empty.
+spec fn halvings(size: Int) -> Int {
+  decreases max(size, 0)
+  claim result >= 0 and (size <= 0 or 1 << result <= 2 * size)
+
+  if size <= 0 { 0 } else { 1 + halvings(size / 2) }
+}
+
+proof fn halvings_rise(smaller: Int, larger: Int) {
+  require smaller <= larger
+  decreases max(larger, 0)
+  claim halvings(smaller) <= halvings(larger)
+
+  if smaller > 0 { halvings_rise(smaller / 2, larger / 2) }
+}
+
 // Every sector of the next session points to this one, and session numbers never fall along the
 // disc. So a binary search finds it, and needs no other session to be readable.
 pub fn numbered(edit disc: Drive, number: SessionNumber) -> Session {
+  claim never uses files except [files.read]
+
+  // It finds any complete session, whatever was burned later, and refuses every other number.
+  claim every bytes: List<u8> {
+    every sessions: List<Session> {
+      if disc.holds(bytes) and is_history(sessions, bytes, disc.used) and number >= 1 {
+        fails io.Error
+          or if number < sessions.size {
+            succeeds and result == sessions[number]
+          } else {
+            fails Refusal.no_session(wanted, complete)
+              and wanted == number
+              and complete == sessions.size - 1
+          }
+      }
+    }
+  }
+
+  // On any image at all, it never returns another session, or one without its closing sector.
+  claim if succeeds { result.number == number }
+  claim every bytes: List<u8> {
+    if succeeds and disc.holds(bytes) { result == blank or result.closes_in(bytes) }
+  }
+
+  claim every bytes: List<u8> {
+    if succeeds and disc.holds(bytes) {
+      disc.sectors_read
+        <= old disc.sectors_read + 2 + halvings(disc.used) + image.torn_below(bytes, disc.used)
+    }
+  }
+
+  prove every bytes: List<u8> { image.steps_back(bytes, 1, disc.used) } by {
+    image.steps_are_torn(bytes, 1, disc.used)
+  }
+
   last = last_intact(edit disc, 1, disc.used) else fail Refusal.no_session(number, 0)
   if last.tag.session == number and last.tag.kind is :closing { return closed_by(last) }
   if last.tag.session <= number {
@@ -269,13 +352,57 @@ pub fn numbered(edit disc: Drive, number: SessionNumber) -> Session {
   }
 
   var low: Address = 1, high = last.address, found = last.tag
+  proof halvings_rise(high - low, disc.used)
   while found.session != number + 1 {
+    invariant disc.name() == (old disc).name() and disc.used == old disc.used
+    invariant 1 <= low <= high < disc.used and found.session > number
+    invariant every bytes: List<u8> {
+      if disc.holds(bytes) { image.tag_at(bytes, high) == found }
+    }
+
+    // The next session's closing sector stays in range.
+    invariant every bytes: List<u8> {
+      every sessions: List<Session> {
+        if disc.holds(bytes)
+            and is_history(sessions, bytes, disc.used)
+            and found.session > number + 1 {
+          number + 1 < sessions.size and low <= sessions[number + 1].closing < high
+        }
+      }
+    }
+
+    invariant every bytes: List<u8> {
+      image.torn_below(bytes, low) <= image.torn_below(bytes, high)
+    }
+
+    // Each probe halves the range, and leaves the torn sectors that it read outside it.
+    invariant every bytes: List<u8> {
+      if disc.holds(bytes) {
+        disc.sectors_read
+            + halvings(high - low)
+            + image.torn_below(bytes, high)
+            - image.torn_below(bytes, low)
+          <= old disc.sectors_read + 1 + halvings(disc.used) + image.torn_below(bytes, disc.used)
+      }
+    }
+
+    spec half = (high - low) / 2
     if low >= high { fail Damage.bad_session(number) }
     middle = (low + high) / 2
+    prove every bytes: List<u8> {
+      image.steps_back(bytes, low, middle + 1)
+        and image.torn_below(bytes, middle + 1) <= image.torn_below(bytes, high)
+    } by {
+      image.steps_are_torn(bytes, low, middle + 1)
+      image.steps_are_torn(bytes, middle + 1, high)
+    }
+
     match last_intact(edit disc, low, middle + 1) {
       some(probe) if probe.tag.session > number => (high, found) = (probe.address, probe.tag)
       else => low = middle + 1
     }
+
+    proof halvings_rise(high - low, half)
   }
 
   preceding(edit disc, found)
