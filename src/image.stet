@@ -14,6 +14,27 @@ pub spec fn tag_at(bytes: [u8], address: Int) -> Tag? {
   sector.tag_of(bytes[address * 4096..(address + 1) * 4096], address)
 }
 
+// Returns the payloads of the whole sectors, end to end. Spans are positions in this.
+pub spec fn payloads(bytes: [u8]) -> [u8] {
+  opaque
+
+  claim result.size == bytes.size / 4096 * 4080
+  claim every at in 0..result.size { result[at] == bytes[at / 4080 * 4096 + at % 4080] }
+
+  range_list(0, bytes.size / 4096 * 4080).map(at => bytes[at / 4080 * 4096 + at % 4080])
+}
+
+// Whether the payloads have these contents at a position, and only in sectors that are intact.
+pub spec fn has_at(bytes: [u8], at: Int, contents: [u8]) -> Bool {
+  every index in 0..contents.size { has_byte(bytes, at + index, contents[index]) }
+}
+
+pub spec fn has_byte(bytes: [u8], at: Int, byte: u8) -> Bool {
+  0 <= at < payloads(bytes).size
+    and payloads(bytes)[at] == byte
+    and tag_at(bytes, at / 4080) is not none
+}
+
 // Returns the last sector in `from..to` that's intact, or `from - 1` if there's none.
 pub spec fn last_intact(bytes: [u8], from: Int, to: Int) -> Int {
   decreases max(to - from, 0)

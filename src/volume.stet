@@ -4,6 +4,7 @@ import ./directory
 import ./directory { Directory, Entry }
 import ./drive { Drive }
 import ./failures { Damage, Refusal }
+import ./image
 import ./location { Location }
 import ./redirections { Number }
 import ./sector
@@ -20,18 +21,63 @@ pub unique type Volume {
   // The payloads that hold directories and pages, which many lookups share.
   cache: Map<sector.Address, List<u8>> = Map(),
 }
+  claim every method { @session == old @session }
 
-pub fn Volume.new(take disc: Drive, opened: Session) -> Volume { Volume { disc, session: opened } }
+// Whether the cache has only what's intact in this image.
+pub spec fn Volume.is_view_of(self, bytes: [u8]) -> Bool {
+  every address, payload in @cache {
+    payload.size == 4080 and image.has_at(bytes, address * 4080, payload)
+  }
+}
+
+pub fn Volume.new(take disc: Drive, opened: Session) -> Volume {
+  claim every bytes: List<u8> { result.is_view_of(bytes) }
+
+  Volume { disc, session: opened }
+}
+
+// Whether these sectors all belong to the session or an earlier one, and are intact.
+pub spec fn Volume.can_read(self, stored: [u8], first: Int, count: Int) -> Bool {
+  1 <= first
+    and first + count <= @session.closing + 1
+    and every address in first..first + count { image.tag_at(stored, address) is not none }
+}
 
 // Returns the payloads of a run of sectors, end to end.
 fn Volume.payloads(edit self, first: Int, count: Int) -> List<u8> {
   // It never reads past the session's closing sector, so no later burn can change its answer.
   claim before Drive.read(_, address, sectors) { address + sectors <= old @session.closing + 1 }
 
+  claim @disc.name() == (old @disc).name() and identical(@cache, old @cache)
+  claim if succeeds { result.size == count * 4080 }
+  claim every stored: List<u8> {
+    if succeeds and @disc.holds(stored) { image.has_at(stored, first * 4080, result) }
+  }
+
+  claim every stored: List<u8> {
+    if @disc.holds(stored) and @can_read(stored, first, count) { succeeds or fails io.Error }
+  }
+
   if first < 1 or first + count > @session.closing + 1 { fail Damage.bad_table }
   var bytes = @disc.read(first, count)
+  spec raw = bytes
   for index in 0..count {
+    invariant bytes.size == raw.size and index * 4096 <= raw.size
+    invariant every k in index * 4096..raw.size { bytes[k] == raw[k] }
+    invariant every k in 0..index * 4080 { bytes[k] == raw[k / 4080 * 4096 + k % 4080] }
+    invariant every stored: List<u8> {
+      if @disc.holds(stored) {
+        every address in first..first + index { image.tag_at(stored, address) is not none }
+      }
+    }
+
     at = index * sector.size
+    prove every stored: List<u8> {
+      if @disc.holds(stored) and at + 4096 <= bytes.size {
+        bytes[at..at + 4096] == stored[(first + index) * 4096..(first + index + 1) * 4096]
+      }
+    }
+
     if sector.tag_of(bytes.slice(at, at + sector.size) else [], first + index) is none {
       fail Damage.bad_sector(first + index)
     }
@@ -45,8 +91,24 @@ fn Volume.payloads(edit self, first: Int, count: Int) -> List<u8> {
 
 // Reads a directory's record or a page of the table.
 pub fn Volume.record_at(edit self, place: Span) -> List<u8> {
+  claim never uses files except [files.read]
+  claim @disc.name() == (old @disc).name()
+  claim if succeeds { result.size == place.size }
+  claim every stored: List<u8> {
+    if @disc.holds(stored) and (old self).is_view_of(stored) {
+      @is_view_of(stored) and if succeeds { image.has_at(stored, place.at, result) }
+    }
+  }
+
   var record = List<u8>()
   while record.size < place.size {
+    invariant @disc.name() == (old @disc).name() and record.size <= place.size
+    invariant every stored: List<u8> {
+      if @disc.holds(stored) and (old self).is_view_of(stored) {
+        @is_view_of(stored) and image.has_at(stored, place.at, record)
+      }
+    }
+
     at = place.at + record.size
     address = sector.Address.of(at / sector.payload_size) else fail Damage.bad_table
     if not @cache.has(address) { @cache[address] = @payloads(address, 1) }
@@ -59,6 +121,19 @@ pub fn Volume.record_at(edit self, place: Span) -> List<u8> {
 
 // Reads part of a file, which has to start where a sector does.
 pub fn Volume.chunk_at(edit self, place: Span) -> List<u8> {
+  claim never uses files except [files.read]
+  claim @disc.name() == (old @disc).name() and identical(@cache, old @cache)
+  claim if succeeds { result.size == place.size }
+  claim every stored: List<u8> {
+    if succeeds and @disc.holds(stored) { image.has_at(stored, place.at, result) }
+  }
+
+  claim every stored: List<u8> {
+    is_sound =
+      place.at % 4080 == 0 and @can_read(stored, place.at / 4080, (place.size + 4079) / 4080)
+    if @disc.holds(stored) and is_sound { succeeds or fails io.Error }
+  }
+
   if place.at % sector.payload_size != 0 { fail Damage.bad_table }
   var bytes = @payloads(place.at / sector.payload_size, sector.count_for(place.size))
   bytes.truncate(place.size)
