@@ -3,6 +3,7 @@
 // that it changed, and shares the rest with the sessions before it.
 import cursor
 import ./failures { Damage }
+import ./image
 import ./span { Pack, Span }
 
 // With 64 entries to a page, one change to a table of 16 million numbers fits in a single sector.
@@ -24,9 +25,71 @@ pub const blank = Table { count: 1, top: span.empty }
 
 pub data Redirection { number: Number, to: Span }
 
-fn Table.height(self) -> Int { u64(@count - 1).bit_width().ceil_div(page_bits) }
+// Returns the index of the span that leads to this one, some levels above it.
+spec fn above(index: Int, levels: Int) -> Int {
+  decreases max(levels, 0)
+  claim if index >= 0 { 0 <= result <= index }
 
-fn Table.width(self, level: Int) -> Int { ((@count - 1) >> (level * page_bits)) + 1 }
+  if levels <= 0 { index } else { above(index, levels - 1) / 64 }
+}
+
+// Returns the span in a page's slot, or none if there's no such slot.
+spec fn slot_of(stored: [u8], page: Span?, slot: Int) -> Span? {
+  place = try page
+  if (slot + 1) * 12 > place.size { return none }
+  span.encoded_at(image.payloads(stored), place.at + slot * 12)
+}
+
+// Returns span number `index` of a level, as an image has it.
+spec fn Table.stored_span(self, stored: [u8], level: Int, index: Int) -> Span? {
+  decreases max(@height() - level, 0)
+
+  if level >= @height() { return @top }
+  slot_of(stored, @stored_span(stored, level + 1, index / 64), index % 64)
+}
+
+// Returns where the table leads a number, in an image that has its pages.
+pub spec fn Table.leads(self, stored: [u8], number: Int) -> Span? {
+  if 0 <= number < @count { @stored_span(stored, 0, number) } else { none }
+}
+
+// Whether each page that was loaded so far is what this image has in that place.
+pub spec fn loads_from(stored: [u8]) -> Bool {
+  every load_page(place, _) returned page {
+    page.size == place.size and image.has_at(stored, place.at, page)
+  }
+}
+
+// Claims can't name a callback's calls, so they all go through here.
+fn load_page<E>(place: Span, load: fn(Span) -> List<u8> fails E | Damage) -> List<u8> {
+  load(place)
+}
+
+proof fn above_is_shift(index: Int, levels: Int) {
+  require 0 <= index and 0 <= levels <= 8
+  claim above(index, levels) == index >> (levels * 6) by { cases levels }
+
+  unfold above(index, levels) 9
+}
+
+fn Table.height(self) -> Int {
+  claim 0 <= result <= 8
+  claim every level in 0..=8 { (above(@count - 1, level) == 0) == (level >= result) }
+
+  prove every level in 0..=8 { above(@count - 1, level) == (@count - 1) >> (level * 6) } by {
+    above_is_shift(@count - 1, level)
+  }
+
+  u64(@count - 1).bit_width().ceil_div(page_bits)
+}
+
+fn Table.width(self, level: Int) -> Int {
+  proved require 0 <= level <= 8
+  claim result == above(@count - 1, level) + 1
+
+  proof above_is_shift(@count - 1, level)
+  ((@count - 1) >> (level * page_bits)) + 1
+}
 
 // Returns span number `index` of a level. `load` reads a span from the disc.
 fn Table.span_at<E>(
@@ -35,23 +98,46 @@ fn Table.span_at<E>(
   index: Int,
   load: fn(Span) -> List<u8> fails E | Damage,
 ) -> Span {
+  proved require 0 <= level <= @height() and 0 <= index
+  claim every stored: List<u8> {
+    if succeeds and loads_from(stored) { @stored_span(stored, level, index) == result }
+  }
+
   var found = @top
   for below in reverse level..@height() {
+    invariant every stored: List<u8> {
+      if loads_from(stored) {
+        @stored_span(stored, below, above(index, below - level)) == found
+      }
+    }
+
+    proof above_is_shift(index, below - level)
     slot = (index >> ((below - level) * page_bits)) % page_entries
-    found = span_in(load(found), slot)
+    found = span_in(load_page(found, load), slot)
   }
 
   found
 }
 
 fn span_in(page: [u8], slot: Int) -> Span {
+  claim if succeeds { span.encoded_at(page, slot * 12) == result }
+
   var input = cursor.new(page.slice(slot * span.encoded_size, page.size) else fail Damage.bad_table)
   span.read(edit input) catch _ { fail Damage.bad_table }
 }
 
 pub fn Table.look_up<E>(self, number: Number, load: fn(Span) -> List<u8> fails E | Damage) -> Span {
+  claim every stored: List<u8> {
+    if succeeds and loads_from(stored) { @leads(stored, number) == result }
+  }
+
   if number >= @count { fail Damage.bad_table }
   @span_at(0, number, load)
+}
+
+// Returns how many spans a level has, which is none above the top.
+spec fn Table.held(self, level: Int) -> Int {
+  if level > @height() { 0 } else { above(@count - 1, level) + 1 }
 }
 
 // Returns the spans in page number `index` of a level, or none of them if the table has no such
@@ -62,10 +148,18 @@ fn Table.page<E>(
   index: Int,
   load: fn(Span) -> List<u8> fails E | Damage,
 ) -> List<Span> {
+  proved require 0 <= level <= 8 and 0 <= index
+  claim if succeeds { result.size == (@held(level) - index * 64).clamp(0, 64) }
+  claim every stored: List<u8> {
+    if succeeds and loads_from(stored) {
+      every slot, found in result { @stored_span(stored, level, index * 64 + slot) == found }
+    }
+  }
+
   size = min(@width(level) - index * page_entries, page_entries)
   if size <= 0 or level > @height() { return [] }
   if level == @height() { return [@top] }
-  bytes = load(@span_at(level + 1, index, load))
+  bytes = load_page(@span_at(level + 1, index, load), load)
   List.filled_by(size, slot => span_in(bytes, slot))
 }
 

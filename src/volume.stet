@@ -6,6 +6,7 @@ import ./drive { Drive }
 import ./failures { Damage, Refusal }
 import ./image
 import ./location { Location }
+import ./redirections
 import ./redirections { Number }
 import ./sector
 import ./session { Session }
@@ -148,6 +149,20 @@ pub fn Volume.each_chunk<E>(edit self, place: Span, f: fn([u8]) fails E | Damage
 }
 
 pub fn Volume.span_of(edit self, number: Number) -> Span {
+  claim never uses files except [files.read]
+  claim @disc.name() == (old @disc).name()
+  claim every stored: List<u8> {
+    if @disc.holds(stored) and (old self).is_view_of(stored) {
+      @is_view_of(stored) and redirections.loads_from(stored)
+    }
+  }
+
+  claim every stored: List<u8> {
+    if succeeds and redirections.loads_from(stored) {
+      @session.summary.table.leads(stored, number) == result
+    }
+  }
+
   redirected = @session.summary.table
   redirected.look_up(number, place => @record_at(place))
 }
