@@ -1,6 +1,8 @@
 // The translation table, which redirects each virtual number to the span that holds its file or
 // directory. It's a tree of small pages. A session burns only the pages on the way to the numbers
 // that it changed, and shares the rest with the sessions before it.
+part proofs/redirections
+
 import cursor
 import ./failures { Damage }
 import ./image
@@ -24,14 +26,6 @@ pub const root: Number = 0
 pub const blank = Table { count: 1, top: span.empty }
 
 pub data Redirection { number: Number, to: Span }
-
-// Returns the index of the span that leads to this one, some levels above it.
-spec fn above(index: Int, levels: Int) -> Int {
-  decreases max(levels, 0)
-  claim if index >= 0 { 0 <= result <= index }
-
-  if levels <= 0 { index } else { above(index, levels - 1) / 64 }
-}
 
 // Returns the span in a page's slot, or none if there's no such slot.
 spec fn slot_of(stored: [u8], page: Span?, slot: Int) -> Span? {
@@ -63,13 +57,6 @@ pub spec fn loads_from(stored: [u8]) -> Bool {
 // Claims can't name a callback's calls, so they all go through here.
 fn load_page<E>(place: Span, load: fn(Span) -> List<u8> fails E | Damage) -> List<u8> {
   load(place)
-}
-
-proof fn above_is_shift(index: Int, levels: Int) {
-  require 0 <= index and 0 <= levels <= 8
-  claim above(index, levels) == index >> (levels * 6) by { cases levels }
-
-  unfold above(index, levels) 9
 }
 
 fn Table.height(self) -> Int {
@@ -135,11 +122,6 @@ pub fn Table.look_up<E>(self, number: Number, load: fn(Span) -> List<u8> fails E
   @span_at(0, number, load)
 }
 
-// Returns how many spans a level has, which is none above the top.
-spec fn Table.held(self, level: Int) -> Int {
-  if level > @height() { 0 } else { above(@count - 1, level) + 1 }
-}
-
 // Returns the spans in page number `index` of a level, or none of them if the table has no such
 // page yet. When a table grows taller, its old top is the first span in a new page.
 fn Table.page<E>(
@@ -163,6 +145,10 @@ fn Table.page<E>(
   List.filled_by(size, slot => span_in(bytes, slot))
 }
 
+pub spec fn has_number(changes: [Redirection], number: Int) -> Bool {
+  any change in changes { change.number == number }
+}
+
 // Returns the table with these redirections, and adds its new pages to `pack`. They have to be in
 // order, and new numbers have to follow on from the old ones with no gap.
 pub fn Table.revised<E>(
@@ -171,29 +157,178 @@ pub fn Table.revised<E>(
   edit pack: Pack,
   load: fn(Span) -> List<u8> fails E | Damage,
 ) -> Table {
+  require every at in 1..redirections.size { redirections[at - 1].number < redirections[at].number }
+  require redirections.is_empty() or redirections[0].number <= @count
+  claim pack.start() == (old pack).start()
+  claim if succeeds { result.count >= @count }
+
+  // Once its pages are burned, it has each of these redirections, and keeps every other one.
+  claim every stored: List<u8> {
+    if succeeds and loads_from(stored) and pack.is_in(stored) {
+      (every change in redirections { result.leads(stored, change.number) == change.to })
+        and every number in 0..@count {
+          has_number(redirections, number) or result.leads(stored, number) == @leads(stored, number)
+        }
+    }
+  }
+
   last = redirections.last() else return self
+  prove is_rising(redirections)
   var revised = Table { count: max(@count, last.number + 1), top: @top }
   var changes = copy redirections
   for level in 0..revised.height() {
-    var changes_above = List<Redirection>()
-    for group in changes.chunks_by(change => change.number / page_entries) {
-      index = group[0].number / page_entries
-      page = revised_page(@page(level, index, load), group)
-      changes_above.push(Redirection { number: index, to: pack.add(page) })
+    invariant changes[changes.size - 1].number <= above(revised.count - 1, level)
+
+    // Any top that gets this level right gets the lowest level right.
+    invariant every stored: List<u8> {
+      every finished: Table {
+        if loads_from(stored)
+            and pack.is_in(stored)
+            and finished.count == revised.count
+            and @becomes(finished, stored, level, changes) {
+          @becomes(finished, stored, 0, redirections)
+        }
+      }
     }
 
-    changes = changes_above
+    changes = @revised_level(level, changes, edit pack, load)
   }
 
   revised.top = changes[0].to
+  prove changes.size == 1 and changes[0].number == 0 and @held(revised.height()) <= 1
+  prove every stored: List<u8> { @becomes(revised, stored, revised.height(), changes) }
   revised
 }
 
-fn revised_page(take spans: List<Span>, changes: [Redirection]) -> List<u8> {
+// Adds the pages that these changes fall in, and returns their places as changes to the next level.
+fn Table.revised_level<E>(
+  self,
+  level: Int,
+  changes: [Redirection],
+  edit pack: Pack,
+  load: fn(Span) -> List<u8> fails E | Damage,
+) -> List<Redirection> {
+  proved require 0 <= level < 8
+    and is_rising(changes)
+    and changes.size > 0
+    and changes[0].number <= @held(level)
+  claim pack.start() == (old pack).start()
+  claim if succeeds {
+    is_rising(result)
+      and result.size > 0
+      and result[0].number <= @held(level + 1)
+      and result[result.size - 1].number == changes[changes.size - 1].number / 64
+  }
+
+  claim every stored: List<u8> {
+    if pack.is_in(stored) { (old pack).is_in(stored) }
+  }
+
+  claim every stored: List<u8> {
+    every finished: Table {
+      if succeeds
+          and loads_from(stored)
+          and pack.is_in(stored)
+          and level < finished.height()
+          and @becomes(finished, stored, level + 1, result) {
+        @becomes(finished, stored, level, changes)
+      }
+    }
+  }
+
+  var pages = List<Redirection>(), done = 0
+  while done < changes.size {
+    invariant is_rising(pages) and (done == 0) == pages.is_empty()
+    invariant if done > 0 {
+      pages[0].number == changes[0].number / 64
+        and pages[pages.size - 1].number == changes[done - 1].number / 64
+        and (done == changes.size or changes[done - 1].number / 64 < changes[done].number / 64)
+    }
+
+    invariant every stored: List<u8> {
+      if loads_from(stored) and pack.is_in(stored) {
+        every page in pages { @is_revised_by(page, stored, level, changes) }
+      }
+    }
+
+    index = changes[done].number / page_entries
+    end = changes.partition_point(change => change.number / page_entries <= index)
+    page = @add_page(level, index, changes[done..end], edit pack, load)
+    pages.push(page)
+    done = end
+  }
+
+  prove every stored: List<u8> {
+    every finished: Table {
+      if loads_from(stored)
+          and pack.is_in(stored)
+          and level < finished.height()
+          and @becomes(finished, stored, level + 1, pages) {
+        @becomes(finished, stored, level, changes)
+      }
+    }
+  } by {
+    level_follows(self, finished, stored, level, changes, pages)
+  }
+
+  pages
+}
+
+// Adds page number `index` of a level, with these changes, and returns its place.
+fn Table.add_page<E>(
+  self,
+  level: Int,
+  index: Number,
+  changes: [Redirection],
+  edit pack: Pack,
+  load: fn(Span) -> List<u8> fails E | Damage,
+) -> Redirection {
+  proved require 0 <= level < 8
+    and is_rising(changes)
+    and every change in changes { change.number / 64 == index }
+  claim pack.start() == (old pack).start()
+  claim if succeeds { result.number == index }
+  claim every stored: List<u8> {
+    if pack.is_in(stored) { (old pack).is_in(stored) }
+  }
+
+  claim every stored: List<u8> {
+    if succeeds and loads_from(stored) and pack.is_in(stored) {
+      @is_revised_by(result, stored, level, changes)
+    }
+  }
+
+  spans = with_changes(@page(level, index, load), changes)
+  place = pack.add(encoded(spans))
+  prove every stored: List<u8> {
+    if pack.is_in(stored) {
+      every slot, entry in spans { slot_of(stored, place, slot) == entry }
+    }
+  }
+
+  Redirection { number: index, to: place }
+}
+
+fn with_changes(take spans: List<Span>, changes: [Redirection]) -> List<Span> {
+  proved require is_rising(changes)
+    and every change in changes { change.number / 64 == changes[0].number / 64 }
+  claim result.size >= old spans.size
+  claim every change in changes { result.get(change.number % 64) == change.to }
+  claim every slot, kept in old spans {
+    (any change in changes { change.number % 64 == slot }) or result[slot] == kept
+  }
+
   for change in changes {
     slot = change.number % page_entries
     if slot == spans.size { spans.push(change.to) } else { spans[slot] = change.to }
   }
+
+  spans
+}
+
+fn encoded(spans: [Span]) -> List<u8> {
+  claim result.size == spans.size * 12
+  claim every slot, entry in spans { span.encoded_at(result, slot * 12) == entry }
 
   var page = List<u8>()
   for entry in spans { span.put(edit page, entry) }

@@ -3,6 +3,7 @@
 must only panic explicitly
 
 import cursor
+import ./image
 import ./sector
 
 pub const encoded_size = 12
@@ -71,10 +72,18 @@ pub fn Pack.new(first_sector: sector.Address) -> Pack { Pack { first_sector } }
 // Returns where the first record will be.
 pub spec fn Pack.start(self) -> Int { @first_sector * 4080 }
 
+// Whether an image has the records where they were meant to be.
+pub spec fn Pack.is_in(self, stored: [u8]) -> Bool { image.has_at(stored, @start(), @bytes) }
+
 // Returns where the record will be.
 pub fn Pack.add(edit self, record: [u8]) -> Span {
   claim @start() == (old self).start() and @bytes == old @bytes + record
   claim result.at == @start() + old @bytes.size and result.size == record.size
+  claim every stored: List<u8> {
+    if @is_in(stored) {
+      (old self).is_in(stored) and image.has_at(stored, result.at, record)
+    }
+  }
 
   at = start_of(@first_sector) + @bytes.size
   if at + record.size >= 1 << 48 {
