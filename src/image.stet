@@ -35,6 +35,16 @@ pub spec fn has_byte(bytes: [u8], at: Int, byte: u8) -> Bool {
     and tag_at(bytes, at / 4080) is not none
 }
 
+// Contents that start where a sector does have a byte at the start of each sector that they fill.
+pub proof fn fills_intact(bytes: [u8], at: Int, contents: [u8]) {
+  require at % 4080 == 0 and has_at(bytes, at, contents)
+  claim every address in at / 4080..at / 4080 + (contents.size + 4079) / 4080 {
+    tag_at(bytes, address) is not none
+  } by {
+    prove has_byte(bytes, at + (address * 4080 - at), contents[address * 4080 - at])
+  }
+}
+
 // Returns the last sector in `from..to` that's intact, or `from - 1` if there's none.
 pub spec fn last_intact(bytes: [u8], from: Int, to: Int) -> Int {
   decreases max(to - from, 0)

@@ -4,6 +4,7 @@ import ./burner { Plan }
 import ./directory
 import ./draft { Draft }
 import ./failures { Damage, Refusal }
+import ./image
 import ./redirections
 import ./redirections { Number, Redirection }
 import ./sector { Address }
@@ -14,25 +15,85 @@ import ./volume { Volume }
 
 type Changed { files: List<(Number, Source)> = [], records: List<(Number, List<u8>)> = [] }
 
+// Whether a table leads a number to just these contents.
+spec fn leads_to(version: redirections.Table, stored: [u8], number: Int, contents: [u8]) -> Bool {
+  version.leads(stored, number) is some(place)
+    and place.size == contents.size
+    and image.has_at(stored, place.at, contents)
+}
+
 // Returns none for a number that's new in the draft.
 fn burned_span(edit base: Volume, number: Number) -> Span? {
+  claim base.disc.name() == (old base).disc.name() and base.session == old base.session
+  claim every stored: List<u8> {
+    if succeeds and base.disc.holds(stored) and (old base).is_view_of(stored) {
+      base.is_view_of(stored) and result == base.session.summary.table.leads(stored, number)
+    }
+  }
+
   if number < base.session.summary.table.count { base.span_of(number) } else { none }
 }
 
 fn has_record(edit base: Volume, number: Number, record: [u8]) -> Bool {
+  claim never uses files except [files.read]
+  claim every stored: List<u8> {
+    if succeeds and base.disc.holds(stored) and (old base).is_view_of(stored) {
+      result == leads_to(base.session.summary.table, stored, number, record)
+    }
+  }
+
   place = burned_span(edit base, number) else return false
   place.size == record.size and base.record_at(place) == record
 }
 
 // This compares the bytes, since a file's size and time can't show that it's unchanged.
 fn has_contents(edit base: Volume, number: Number, file: Source) -> Bool {
+  claim never uses files except [files.read]
+
+  // A correction is dropped only if the disc has an intact copy of every byte. And it always is
+  // then, unless a forged table has put that copy where no file can be.
+  claim every stored: List<u8> {
+    every contents: List<u8> {
+      if succeeds
+          and base.disc.holds(stored)
+          and (old base).is_view_of(stored)
+          and file.holds(contents) {
+        version = base.session.summary.table
+        is_same = leads_to(version, stored, number, contents)
+        if result {
+          is_same
+        } else {
+          not is_same or not base.could_be_file(version.leads(stored, number) else span.empty)
+        }
+      }
+    }
+  }
+
   place = burned_span(edit base, number) else return false
   if place.size != file.size { return false }
 
   var reader = file.open()
   while reader.remaining > 0 {
+    invariant reader.is_of(file)
+      and (reader.remaining == 0 or (file.size - reader.remaining) % 4080 == 0)
+    invariant base.disc.name() == (old base).disc.name() and base.session == old base.session
+    invariant every stored: List<u8> {
+      every contents: List<u8> {
+        if base.disc.holds(stored) and file.holds(contents) {
+          image.has_at(stored, place.at, contents[..file.size - reader.remaining])
+        }
+      }
+    }
+
     at = place.at + place.size - reader.remaining
     reader.advance()
+    prove every stored: List<u8> {
+      every contents: List<u8> {
+        if file.holds(contents) and image.has_at(stored, place.at, contents) {
+          image.has_at(stored, at, reader.chunk)
+        }
+      }
+    }
 
     // A damaged copy differs, so that a correction can replace it.
     burned = base.chunk_at(Span { at, size: reader.chunk.size }) catch Damage(_) { return false }

@@ -6,6 +6,15 @@ import ./volume { chunk_size }
 
 // A session is planned from `stat`, so the file has to stay as it was until it's burned.
 pub type Source { path: Path, stat: io.Stat, pub readonly size: span.Offset }
+  claim @size == @stat.size
+
+pub spec fn Source.name(self) -> Str { @path.display() }
+
+// Whether these contents have the size that was scanned, and every read so far has agreed with
+// them.
+pub spec fn Source.holds(self, contents: [u8]) -> Bool {
+  contents.size == @size and io.holds(@name(), contents)
+}
 
 // `below` is the path from the folder that was scanned, and "" for that folder or file itself.
 // A folder has no source.
@@ -46,8 +55,12 @@ pub unique type Reader {
   pub readonly remaining: span.Offset,
 }
 
+pub spec fn Reader.is_of(self, source: Source) -> Bool {
+  @file.name == source.name() and @stat.size == source.size and @remaining <= source.size
+}
+
 pub fn Source.open(self) -> Reader {
-  claim if succeeds { result.remaining == @size }
+  claim if succeeds { result.remaining == @size and result.is_of(self) }
 
   file = io.open(@path)
 
@@ -61,6 +74,13 @@ pub fn Reader.advance(edit self) {
   require @remaining > 0
   claim if succeeds { @chunk.size == min(old @remaining, chunk_size) }
   claim if succeeds { @remaining == old @remaining - @chunk.size }
+  claim every source: Source {
+    if succeeds and (old self).is_of(source) {
+      @is_of(source) and every contents: List<u8> {
+        if source.holds(contents) { appears_at(contents, @chunk, source.size - old @remaining) }
+      }
+    }
+  }
 
   size = min(@remaining, chunk_size)
   @chunk.grow_to(size, 0)

@@ -44,6 +44,13 @@ pub spec fn Volume.can_read(self, stored: [u8], first: Int, count: Int) -> Bool 
     and every address in first..first + count { image.tag_at(stored, address) is not none }
 }
 
+// A file starts where a sector does, after the label, and ends within its session.
+pub spec fn Volume.could_be_file(self, place: Span) -> Bool {
+  place.at % 4080 == 0
+    and 4080 <= place.at
+    and place.at + place.size <= (@session.closing + 1) * 4080
+}
+
 // Returns the payloads of a run of sectors, end to end.
 fn Volume.payloads(edit self, first: Int, count: Int) -> List<u8> {
   // It never reads past the session's closing sector, so no later burn can change its answer.
@@ -130,12 +137,25 @@ pub fn Volume.chunk_at(edit self, place: Span) -> List<u8> {
   }
 
   claim every stored: List<u8> {
-    is_sound =
-      place.at % 4080 == 0 and @can_read(stored, place.at / 4080, (place.size + 4079) / 4080)
-    if @disc.holds(stored) and is_sound { succeeds or fails io.Error }
+    every contents: List<u8> {
+      is_there = contents.size == place.size and image.has_at(stored, place.at, contents)
+      if @disc.holds(stored) and @could_be_file(place) and is_there { succeeds or fails io.Error }
+    }
   }
 
   if place.at % sector.payload_size != 0 { fail Damage.bad_table }
+  prove every stored: List<u8> {
+    every contents: List<u8> {
+      if @could_be_file(place)
+          and contents.size == place.size
+          and image.has_at(stored, place.at, contents) {
+        @can_read(stored, place.at / 4080, (place.size + 4079) / 4080)
+      }
+    }
+  } by {
+    image.fills_intact(stored, place.at, contents)
+  }
+
   var bytes = @payloads(place.at / sector.payload_size, sector.count_for(place.size))
   bytes.truncate(place.size)
   bytes
