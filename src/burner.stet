@@ -1,7 +1,9 @@
 // Burns a planned session.
 import io
+import ./drive
 import ./drive { Drive }
 import ./failures { Interrupted, Refusal }
+import ./image
 import ./redirections
 import ./sector { Tag }
 import ./session { Session, Summary, Usage }
@@ -29,6 +31,33 @@ spec fn Plan.sectors_needed(self) -> Int {
     + sectors_holding(@pages.size + session.summary_size)
 }
 
+// Returns where a file will start among the payloads. The directories come after the last file.
+pub spec fn Plan.file_at(self, index: Int) -> Int {
+  require 0 <= index <= @files.size
+
+  (@first_sector + data_sectors(@files[..index])) * 4080
+}
+
+pub spec fn Plan.directories_at(self) -> Int { (@first_sector + data_sectors(@files)) * 4080 }
+
+pub spec fn Plan.pages_at(self) -> Int {
+  @directories_at() + sectors_holding(@directories.size) * 4080
+}
+
+// Whether an image has the first `count` files in their places, as they were read from the host.
+pub spec fn Plan.has_files_in(self, stored: [u8], count: Int) -> Bool {
+  every index in 0..min(count, @files.size) {
+    every contents: List<u8> {
+      if @files[index].holds(contents) { image.has_at(stored, @file_at(index), contents) }
+    }
+  }
+}
+
+pub spec fn Plan.has_records_in(self, stored: [u8]) -> Bool {
+  image.has_at(stored, @directories_at(), @directories)
+    and image.has_at(stored, @pages_at(), @pages)
+}
+
 pub fn Plan.usage(self) -> Usage {
   claim result.total() == @sectors_needed()
 
@@ -53,21 +82,67 @@ type Batch { raw: List<u8> = [] }
 // Returns the address that the next sector will have.
 spec fn Batch.end(self, disc: Drive) -> Int { disc.used + @raw.size / sector.size }
 
+// Whether an image has what's been burned so far, and then the sectors that are waiting.
+spec fn Batch.is_in(self, disc: Drive, stored: [u8]) -> Bool {
+  @raw.is_empty() or appears_at(stored, @raw, disc.used * 4096)
+}
+
 // Adds as many sectors as the bytes fill, and pads the last with zeros.
 fn Batch.add(edit self, edit disc: Drive, tag: Tag, bytes: [u8]) {
   claim if succeeds {
     @end(disc) == (old self).end(old disc) + sectors_holding(bytes.size)
   }
 
+  claim every stored: List<u8> {
+    if succeeds and drive.has_writes(stored) and @is_in(disc, stored) {
+      first = (old self).end(old disc)
+      (old self).is_in(old disc, stored)
+        and image.has_at(stored, first * 4080, bytes)
+        and image.has_tags(stored, first, @end(disc), tag)
+    }
+  }
+
   for index in 0..sector.count_for(bytes.size) {
     // A flush moves sectors from the batch to the disc, and leaves the next address as it was.
     invariant @raw.size % sector.size == 0 and @end(disc) == (old self).end(old disc) + index
+    invariant every stored: List<u8> {
+      if drive.has_writes(stored) and @is_in(disc, stored) {
+        first = (old self).end(old disc)
+        (old self).is_in(old disc, stored)
+          and image.has_at(stored, first * 4080, bytes[..min(index * 4080, bytes.size)])
+          and image.has_tags(stored, first, first + index, tag)
+      }
+    }
 
     if @raw.size >= batch_size { @flush(edit disc) }
-    at = @raw.size
-    @raw.extend(bytes[index * sector.payload_size..].first_items(sector.payload_size))
-    @raw.grow_to(at + sector.size, 0)
-    sector.seal(edit @raw[at..], disc.used + at / sector.size, tag)
+    @add_sector(disc, tag, bytes[index * sector.payload_size..].first_items(sector.payload_size))
+  }
+}
+
+fn Batch.add_sector(edit self, disc: Drive, tag: Tag, payload: [u8]) {
+  proved require payload.size <= 4080
+  claim @raw.size == old @raw.size + 4096
+  claim every stored: List<u8> {
+    if @is_in(disc, stored) {
+      address = (old self).end(disc)
+      (old self).is_in(disc, stored)
+        and image.has_at(stored, address * 4080, payload)
+        and image.tag_at(stored, address) == tag
+    }
+  }
+
+  at = @raw.size
+  @raw.extend(payload)
+  @raw.grow_to(at + sector.size, 0)
+  address = disc.used + at / sector.size
+  sector.seal(edit @raw[at..], address, tag)
+  prove @raw[at..][..payload.size] == payload
+  prove every stored: List<u8> {
+    if @is_in(disc, stored) {
+      image.has_at(stored, address * 4080, payload) and image.tag_at(stored, address) == tag
+    }
+  } by {
+    image.reads_back(stored, address, @raw[at..], tag, payload)
   }
 }
 
@@ -76,10 +151,35 @@ fn Batch.add_file(edit self, edit disc: Drive, tag: Tag, file: Source) {
     @end(disc) == (old self).end(old disc) + sectors_holding(file.size)
   }
 
+  claim every stored: List<u8> {
+    if succeeds and drive.has_writes(stored) and @is_in(disc, stored) {
+      first = (old self).end(old disc)
+      (old self).is_in(old disc, stored)
+        and image.has_tags(stored, first, @end(disc), tag)
+        and every contents: List<u8> {
+          if file.holds(contents) { image.has_at(stored, first * 4080, contents) }
+        }
+    }
+  }
+
   var reader = file.open()
   while reader.remaining > 0 {
     invariant @end(disc) + sectors_holding(reader.remaining)
       == (old self).end(old disc) + sectors_holding(file.size)
+    invariant reader.is_of(file)
+      and (reader.remaining == 0 or (file.size - reader.remaining) % 4080 == 0)
+    invariant every stored: List<u8> {
+      if drive.has_writes(stored) and @is_in(disc, stored) {
+        first = (old self).end(old disc)
+        (old self).is_in(old disc, stored)
+          and image.has_tags(stored, first, @end(disc), tag)
+          and every contents: List<u8> {
+            if file.holds(contents) {
+              image.has_at(stored, first * 4080, contents[..file.size - reader.remaining])
+            }
+          }
+      }
+    }
 
     reader.advance()
     @add(edit disc, tag, reader.chunk)
@@ -88,6 +188,9 @@ fn Batch.add_file(edit self, edit disc: Drive, tag: Tag, file: Source) {
 
 fn Batch.flush(edit self, edit disc: Drive) {
   claim if succeeds { @raw.is_empty() and disc.used == (old self).end(old disc) }
+  claim every stored: List<u8> {
+    if succeeds and drive.has_writes(stored) { (old self).is_in(old disc, stored) }
+  }
 
   if not @raw.is_empty() { disc.burn(@raw) }
   @raw.clear()
@@ -95,6 +198,9 @@ fn Batch.flush(edit self, edit disc: Drive) {
 
 // Returns the pages, then zeros, and then the summary, which ends where a sector's payload does.
 fn closing_table(plan: Plan, now: Moment) -> List<u8> {
+  claim result.size == sectors_holding(plan.pages.size + 40) * 4080
+  claim result[..plan.pages.size] == plan.pages
+
   usage = plan.usage()
   var bytes = copy plan.pages
   bytes.grow_to(usage.table * sector.payload_size - session.summary_size, 0)
@@ -112,6 +218,17 @@ pub fn burn(edit disc: Drive, plan: Plan, now: Moment) {
   // It takes exactly the sectors that the preview names.
   claim if succeeds { disc.used == old disc.used + plan.sectors_needed() }
 
+  // Every byte goes where the plan says, in a sector that names this session and the one before.
+  claim every stored: List<u8> {
+    if succeeds and drive.has_writes(stored) {
+      body = Tag { kind: :body, session: plan.follows.number + 1, previous: plan.follows.closing }
+      plan.has_files_in(stored, plan.files.size)
+        and plan.has_records_in(stored)
+        and image.has_tags(stored, old disc.used, disc.used - 1, body)
+        and image.tag_at(stored, disc.used - 1) == Tag { ..body, kind: :closing }
+    }
+  }
+
   // It's closed only once all the rest is durable.
   claim before burn_body(_, tag, _, _) { tag.kind is :body }
   claim before burn_sector(_, _, _) { burn_body returned _ }
@@ -123,12 +240,18 @@ pub fn burn(edit disc: Drive, plan: Plan, now: Moment) {
   body = Tag { kind: :body, session: plan.follows.number + 1, previous: plan.follows.closing }
   ending = closing_table(plan, now)
   last_at = ending.size - sector.payload_size
+  prove sectors_holding(last_at) + 1 == sectors_holding(plan.pages.size + 40)
   burn_body(edit disc, body, plan, ending[..last_at]) catch cause {
     fail Interrupted { cause, may_be_complete: false }
   }
 
   burn_sector(edit disc, Tag { ..body, kind: :closing }, ending[last_at..]) catch cause {
     fail Interrupted { cause, may_be_complete: not withdraw(edit disc, body) }
+  }
+
+  prove (disc.used - 1) * 4080 == plan.pages_at() + last_at
+  prove every stored: List<u8> {
+    if drive.has_writes(stored) { image.has_at(stored, plan.pages_at(), ending) }
   }
 }
 
@@ -146,12 +269,47 @@ fn burn_body(edit disc: Drive, tag: Tag, plan: Plan, pages: [u8]) {
     after io.File.write_at(_, _, _) returned _ { io.File.sync returned _ }
   }
 
+  claim every stored: List<u8> {
+    if succeeds and drive.has_writes(stored) and plan.first_sector == old disc.used {
+      plan.has_files_in(stored, plan.files.size)
+        and image.has_at(stored, plan.directories_at(), plan.directories)
+        and image.has_at(stored, plan.pages_at(), pages)
+        and image.has_tags(stored, old disc.used, disc.used, tag)
+    }
+  }
+
   var batch = Batch {}
   for index, file in plan.files {
     // Each file starts where the planner put it, just after the sectors of those before it.
     invariant batch.end(disc) == old disc.used + data_sectors(plan.files[..index])
+    invariant every stored: List<u8> {
+      if drive.has_writes(stored)
+          and batch.is_in(disc, stored)
+          and plan.first_sector == old disc.used {
+        plan.has_files_in(stored, index)
+          and image.has_tags(stored, old disc.used, batch.end(disc), tag)
+      }
+    }
 
     batch.add_file(edit disc, tag, file)
+    prove every stored: List<u8> {
+      every contents: List<u8> {
+        if drive.has_writes(stored)
+            and batch.is_in(disc, stored)
+            and plan.first_sector == old disc.used
+            and file.holds(contents) {
+          image.has_at(stored, plan.file_at(index), contents)
+        }
+      }
+    }
+
+    prove every stored: List<u8> {
+      if drive.has_writes(stored)
+          and batch.is_in(disc, stored)
+          and plan.first_sector == old disc.used {
+        plan.has_files_in(stored, index)
+      }
+    }
   }
 
   batch.add(edit disc, tag, plan.directories)
@@ -166,10 +324,17 @@ fn burn_sector(edit disc: Drive, tag: Tag, payload: [u8]) {
     after io.File.write_at(_, _, _) returned _ { io.File.sync returned _ }
   }
 
-  var raw = copy payload
-  raw.grow_to(sector.size, 0)
-  sector.seal(edit raw, disc.used, tag)
-  disc.burn(raw)
+  claim if succeeds { disc.used == old disc.used + 1 }
+  claim every stored: List<u8> {
+    if succeeds and drive.has_writes(stored) {
+      image.has_at(stored, old disc.used * 4080, payload)
+        and image.tag_at(stored, old disc.used) == tag
+    }
+  }
+
+  var batch = Batch {}
+  batch.add_sector(disc, tag, payload)
+  batch.flush(edit disc)
   disc.sync()
 }
 

@@ -97,6 +97,11 @@ pub fn Drive.read(edit self, first: Address, count: sector.Count) -> List<u8> {
   raw
 }
 
+// Whether an image has all that's been written so far, each in its place.
+pub spec fn has_writes(stored: [u8]) -> Bool {
+  every io.File.write_at(_, at, data) returned _ { appears_at(stored, data, at) }
+}
+
 // Writes whole sectors after the last one that's used. Nothing else writes to a disc.
 pub fn Drive.burn(edit self, raw: [u8]) {
   require raw.size % sector.size == 0 and raw.size / sector.size <= @free()
@@ -108,6 +113,9 @@ pub fn Drive.burn(edit self, raw: [u8]) {
   }
 
   claim @used == old @used + raw.size / sector.size
+  claim every stored: List<u8> {
+    if succeeds and has_writes(stored) { appears_at(stored, raw, old @used * 4096) }
+  }
 
   // They count as used even if the write fails, since part of it may have landed.
   first = @used

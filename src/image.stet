@@ -45,6 +45,22 @@ pub proof fn fills_intact(bytes: [u8], at: Int, contents: [u8]) {
   }
 }
 
+pub spec fn has_tags(bytes: [u8], from: Int, to: Int, tag: Tag) -> Bool {
+  every address in from..to { tag_at(bytes, address) == tag }
+}
+
+// A sealed sector reads back from the place that it was sealed for.
+pub proof fn reads_back(bytes: [u8], address: Int, raw: [u8], tag: Tag, payload: [u8]) {
+  require 0 <= address <= sector.max_count
+    and raw.size == 4096
+    and sector.tag_of(raw, address) == tag
+  require payload.size <= 4080 and raw[..payload.size] == payload
+  require appears_at(bytes, raw, address * 4096)
+  claim tag_at(bytes, address) == tag and has_at(bytes, address * 4080, payload)
+
+  prove bytes[address * 4096..(address + 1) * 4096] == raw
+}
+
 // Returns the last sector in `from..to` that's intact, or `from - 1` if there's none.
 pub spec fn last_intact(bytes: [u8], from: Int, to: Int) -> Int {
   decreases max(to - from, 0)

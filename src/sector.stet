@@ -49,12 +49,15 @@ fn checksum(raw: [u8], address: Address) -> u32 {
 // Writes the tag of a sector whose payload is already in place.
 pub fn seal(edit raw: [u8], address: Address, tag: Tag) {
   require raw.size == size
+  claim tag_of(raw, address) == tag and raw[..payload_size] == (old raw)[..payload_size]
 
   raw.store_le32(session_at, u32(tag.session))
   raw.store_le32(previous_at, u32(tag.previous))
   sum = checksum(raw, address)
+  spec summed = raw[..checksum_at]
   raw.store_le32(checksum_at, sum)
   raw.store_be32(mark_at, tag.kind.mark)
+  prove raw[..checksum_at] == summed
 }
 
 // Returns none if the sector is blank, torn or damaged.
