@@ -21,9 +21,9 @@ pub data Plan {
   table: redirections.Table,
 }
 
-spec fn sectors_holding(bytes: Int) -> Int { (bytes + 4079) / 4080 }
+pub spec fn sectors_holding(bytes: Int) -> Int { (bytes + 4079) / 4080 }
 
-spec fn data_sectors(files: [Source]) -> Int { files.sum(file => sectors_holding(file.size)) }
+pub spec fn data_sectors(files: [Source]) -> Int { files.sum(file => sectors_holding(file.size)) }
 
 spec fn Plan.sectors_needed(self) -> Int {
   data_sectors(@files)

@@ -1,12 +1,13 @@
 // Lays out a session: finds what a draft has really changed, and gives each piece its place. The
 // preview and the burn both work from the plan that comes out.
+import ./burner
 import ./burner { Plan }
 import ./directory
 import ./draft { Draft }
 import ./failures { Damage, Refusal }
 import ./image
 import ./redirections
-import ./redirections { Number, Redirection }
+import ./redirections { Number, Redirection, shows }
 import ./sector { Address }
 import ./source { Source }
 import ./span
@@ -14,6 +15,22 @@ import ./span { Pack, Span }
 import ./volume { Volume }
 
 type Changed { files: List<(Number, Source)> = [], records: List<(Number, List<u8>)> = [] }
+
+spec fn Changed.has(self, number: Int) -> Bool {
+  (any file in @files { file.0 == number }) or any record in @records { record.0 == number }
+}
+
+spec fn Changed.has_no_repeats(self) -> Bool {
+  (every i in 0..@files.size {
+    every j in 0..@files.size { i == j or @files[i].0 != @files[j].0 }
+  })
+    and (every i in 0..@records.size {
+      every j in 0..i { @records[i].0 != @records[j].0 }
+    })
+    and every file in @files {
+      every record in @records { file.0 != record.0 }
+    }
+}
 
 // Whether a table leads a number to just these contents.
 spec fn leads_to(version: redirections.Table, stored: [u8], number: Int, contents: [u8]) -> Bool {
@@ -26,8 +43,8 @@ spec fn leads_to(version: redirections.Table, stored: [u8], number: Int, content
 fn burned_span(edit base: Volume, number: Number) -> Span? {
   claim base.disc.name() == (old base).disc.name() and base.session == old base.session
   claim every stored: List<u8> {
-    if succeeds and base.disc.holds(stored) and (old base).is_view_of(stored) {
-      base.is_view_of(stored) and result == base.session.summary.table.leads(stored, number)
+    if succeeds and shows(old base, stored) {
+      base.caches_only(stored) and result == base.session.summary.table.leads(stored, number)
     }
   }
 
@@ -37,7 +54,7 @@ fn burned_span(edit base: Volume, number: Number) -> Span? {
 fn has_record(edit base: Volume, number: Number, record: [u8]) -> Bool {
   claim never uses files except [files.read]
   claim every stored: List<u8> {
-    if succeeds and base.disc.holds(stored) and (old base).is_view_of(stored) {
+    if succeeds and shows(old base, stored) {
       result == leads_to(base.session.summary.table, stored, number, record)
     }
   }
@@ -54,10 +71,7 @@ fn has_contents(edit base: Volume, number: Number, file: Source) -> Bool {
   // then, unless a forged table has put that copy where no file can be.
   claim every stored: List<u8> {
     every contents: List<u8> {
-      if succeeds
-          and base.disc.holds(stored)
-          and (old base).is_view_of(stored)
-          and file.holds(contents) {
+      if succeeds and shows(old base, stored) and file.holds(contents) {
         version = base.session.summary.table
         is_same = leads_to(version, stored, number, contents)
         if result {
@@ -104,8 +118,14 @@ fn has_contents(edit base: Volume, number: Number, file: Source) -> Bool {
 }
 
 fn find_changes(edit draft: Draft) -> Changed {
+  claim if succeeds { result.has_no_repeats() }
+
   var changed = Changed {}, waiting: List<Number> = [redirections.root], seen = Set<Number>()
   while waiting.pop() is some(number) {
+    invariant changed.has_no_repeats()
+    invariant every file in changed.files { seen.has(file.0) }
+    invariant every record in changed.records { seen.has(record.0) }
+
     if seen.has(number) { fail Damage.bad_directory }
     seen.add(number)
     if draft.files.get(number) is some(file) {
@@ -130,34 +150,108 @@ fn sector_after(first: Address, bytes: Size) -> Address {
 pub fn plan(edit draft: Draft) -> Plan? {
   changed = find_changes(edit draft)
   if changed.files.is_empty() and changed.records.is_empty() { return none }
+  lay_out(edit draft.base, changed, draft.next_number)
+}
 
-  follows = draft.base.session
-  first_sector = draft.base.disc.used
+fn lay_out(edit base: Volume, changed: Changed, next_number: Number) -> Plan {
+  proved require changed.has_no_repeats()
+  claim never uses files except [files.read]
+  claim if succeeds {
+    result.follows == old base.session
+      and result.first_sector == old base.disc.used
+      and identical(result.files, changed.files.map(file => file.1))
+  }
+
+  // `stored` is the image after the burn. Its table leads to each file where the burner puts it,
+  // and to each directory's new record. Every other number leads where it did.
+  claim every stored: List<u8> {
+    if succeeds and shows(old base, stored) and result.has_records_in(stored) {
+      earlier = old base.session.summary.table
+      (every index, file in changed.files {
+        result.table.leads(stored, file.0) is some(place)
+          and place.at == result.file_at(index)
+          and place.size == file.1.size
+      })
+        and (every record in changed.records { leads_to(result.table, stored, record.0, record.1) })
+        and every number in 0..earlier.count {
+          changed.has(number) or result.table.leads(stored, number) == earlier.leads(stored, number)
+        }
+    }
+  }
+
+  follows = base.session
+  first_sector = base.disc.used
+  files = changed.files.map(((_, file)) => file)
   var places = Map<Number, Span>(), next: Address = first_sector
-  for (number, file) in changed.files {
+  for index, (number, file) in changed.files {
+    invariant next == first_sector + burner.data_sectors(files[..index])
+    invariant every i in 0..index {
+      places.get(changed.files[i].0) is some(place)
+        and place.at == (first_sector + burner.data_sectors(files[..i])) * 4080
+        and place.size == files[i].size
+    }
+
+    invariant every placed, _ in places { changed.has(placed) }
+
     at = span.start_of(next)
     next = sector_after(next, file.size)
     places[number] = Span { at, size: file.size }
   }
 
   var directories = Pack.new(next)
-  for (number, record) in changed.records { places[number] = directories.add(record) }
+  spec file_places = places
+  for index, (number, record) in changed.records {
+    invariant directories.start() == next * 4080
+    invariant every placed, _ in places { changed.has(placed) }
+    invariant every file in changed.files { places.get(file.0) == file_places.get(file.0) }
+    invariant every i in 0..index {
+      places.get(changed.records[i].0) is some(place) and place.size == changed.records[i].1.size
+    }
+
+    invariant every stored: List<u8> {
+      if directories.is_in(stored) {
+        every i in 0..index {
+          image.has_at(stored, places[changed.records[i].0].at, changed.records[i].1)
+        }
+      }
+    }
+
+    places[number] = directories.add(record)
+  }
+
+  entries = in_order(places, follows.summary.table.count, next_number)
+  var pages = Pack.new(sector_after(next, directories.bytes.size))
+  revised = follows.summary.table.revised(entries, edit pages, edit base)
+  Plan {
+    follows,
+    first_sector,
+    files,
+    directories: directories.bytes,
+    pages: pages.bytes,
+    table: revised,
+  }
+}
+
+// Returns the redirections to these places. The numbers in `first_new..next_number` are new.
+fn in_order(
+  take places: Map<Number, Span>,
+  first_new: Number,
+  next_number: Number,
+) -> List<Redirection> {
+  claim every number, to in old places {
+    any entry in result { entry.number == number and entry.to == to }
+  }
+
+  claim every entry in result { (old places).has(entry.number) or entry.number >= first_new }
 
   // A number that was made and then removed in this draft still needs its slot in the table.
-  for number in follows.summary.table.count..draft.next_number {
+  for number in first_new..next_number {
+    invariant every placed, to in old places { places.get(placed) == to }
+
     if not places.has(number) { places[number] = span.empty }
   }
 
   var entries = places.map((number, to) => Redirection { number, to })
   entries.sort_by_int(entry => entry.number)
-  var pages = Pack.new(sector_after(next, directories.bytes.size))
-  revised = follows.summary.table.revised(entries, edit pages, place => draft.base.record_at(place))
-  Plan {
-    follows,
-    first_sector,
-    files: changed.files.map(((_, file)) => file),
-    directories: directories.bytes,
-    pages: pages.bytes,
-    table: revised,
-  }
+  entries
 }

@@ -4,6 +4,7 @@
 part proofs/redirections
 
 import cursor
+import io
 import ./failures { Damage }
 import ./image
 import ./span { Pack, Span }
@@ -27,6 +28,27 @@ pub const blank = Table { count: 1, top: span.empty }
 
 pub data Redirection { number: Number, to: Span }
 
+// Where a table's pages are read from.
+pub trait Shelf {
+  page_at(edit self, place: Span) -> List<u8> fails Damage | io.Error
+
+  // These are the file that it reads, and whether all that it has cached is in an image.
+  spec file_name(self) -> Str { "" }
+  spec is_view_of(self, _stored: [u8]) -> Bool { false }
+}
+
+// Whether a shelf began as a view of this image, and every read since has agreed with it.
+pub spec fn shows<S: Shelf>(shelf: S, stored: [u8]) -> Bool {
+  shelf.is_view_of(stored) and io.holds(shelf.file_name(), stored)
+}
+
+// Whether a shelf is still a view of the image that it began with.
+pub spec fn is_kept<S: Shelf>(shelf: S, began: S) -> Bool {
+  shelf.file_name() == began.file_name() and every stored: List<u8> {
+    if shows(began, stored) { shelf.is_view_of(stored) }
+  }
+}
+
 // Returns the span in a page's slot, or none if there's no such slot.
 spec fn slot_of(stored: [u8], page: Span?, slot: Int) -> Span? {
   place = try page
@@ -45,18 +67,6 @@ spec fn Table.stored_span(self, stored: [u8], level: Int, index: Int) -> Span? {
 // Returns where the table leads a number, in an image that has its pages.
 pub spec fn Table.leads(self, stored: [u8], number: Int) -> Span? {
   if 0 <= number < @count { @stored_span(stored, 0, number) } else { none }
-}
-
-// Whether each page that was loaded so far is what this image has in that place.
-pub spec fn loads_from(stored: [u8]) -> Bool {
-  every load_page(place, _) returned page {
-    page.size == place.size and image.has_at(stored, place.at, page)
-  }
-}
-
-// Claims can't name a callback's calls, so they all go through here.
-fn load_page<E>(place: Span, load: fn(Span) -> List<u8> fails E | Damage) -> List<u8> {
-  load(place)
 }
 
 fn Table.height(self) -> Int {
@@ -78,29 +88,26 @@ fn Table.width(self, level: Int) -> Int {
   ((@count - 1) >> (level * page_bits)) + 1
 }
 
-// Returns span number `index` of a level. `load` reads a span from the disc.
-fn Table.span_at<E>(
-  self,
-  level: Int,
-  index: Int,
-  load: fn(Span) -> List<u8> fails E | Damage,
-) -> Span {
+// Returns span number `index` of a level.
+fn Table.span_at(self, level: Int, index: Int, edit shelf: any Shelf) -> Span {
   proved require 0 <= level <= @height() and 0 <= index
+  claim is_kept(shelf, old shelf)
   claim every stored: List<u8> {
-    if succeeds and loads_from(stored) { @stored_span(stored, level, index) == result }
+    if succeeds and shows(old shelf, stored) { @stored_span(stored, level, index) == result }
   }
 
   var found = @top
   for below in reverse level..@height() {
+    invariant is_kept(shelf, old shelf)
     invariant every stored: List<u8> {
-      if loads_from(stored) {
+      if shows(old shelf, stored) {
         @stored_span(stored, below, above(index, below - level)) == found
       }
     }
 
     proof above_is_shift(index, below - level)
     slot = (index >> ((below - level) * page_bits)) % page_entries
-    found = span_in(load_page(found, load), slot)
+    found = span_in(shelf.page_at(found), slot)
   }
 
   found
@@ -113,27 +120,24 @@ fn span_in(page: [u8], slot: Int) -> Span {
   span.read(edit input) catch _ { fail Damage.bad_table }
 }
 
-pub fn Table.look_up<E>(self, number: Number, load: fn(Span) -> List<u8> fails E | Damage) -> Span {
+pub fn Table.look_up(self, number: Number, edit shelf: any Shelf) -> Span {
+  claim is_kept(shelf, old shelf)
   claim every stored: List<u8> {
-    if succeeds and loads_from(stored) { @leads(stored, number) == result }
+    if succeeds and shows(old shelf, stored) { @leads(stored, number) == result }
   }
 
   if number >= @count { fail Damage.bad_table }
-  @span_at(0, number, load)
+  @span_at(0, number, edit shelf)
 }
 
 // Returns the spans in page number `index` of a level, or none of them if the table has no such
 // page yet. When a table grows taller, its old top is the first span in a new page.
-fn Table.page<E>(
-  self,
-  level: Int,
-  index: Int,
-  load: fn(Span) -> List<u8> fails E | Damage,
-) -> List<Span> {
+fn Table.page(self, level: Int, index: Int, edit shelf: any Shelf) -> List<Span> {
   proved require 0 <= level <= 8 and 0 <= index
+  claim is_kept(shelf, old shelf)
   claim if succeeds { result.size == (@held(level) - index * 64).clamp(0, 64) }
   claim every stored: List<u8> {
-    if succeeds and loads_from(stored) {
+    if succeeds and shows(old shelf, stored) {
       every slot, found in result { @stored_span(stored, level, index * 64 + slot) == found }
     }
   }
@@ -141,7 +145,8 @@ fn Table.page<E>(
   size = min(@width(level) - index * page_entries, page_entries)
   if size <= 0 or level > @height() { return [] }
   if level == @height() { return [@top] }
-  bytes = load_page(@span_at(level + 1, index, load), load)
+  place = @span_at(level + 1, index, edit shelf)
+  bytes = shelf.page_at(place)
   List.filled_by(size, slot => span_in(bytes, slot))
 }
 
@@ -149,26 +154,36 @@ pub spec fn has_number(changes: [Redirection], number: Int) -> Bool {
   any change in changes { change.number == number }
 }
 
+// Whether this table has these redirections, and every other one that the earlier table has.
+pub spec fn Table.is_revision_of(
+  self,
+  earlier: Table,
+  changes: [Redirection],
+  stored: [u8],
+) -> Bool {
+  (every change in changes { @leads(stored, change.number) == change.to })
+    and every number in 0..earlier.count {
+      has_number(changes, number) or @leads(stored, number) == earlier.leads(stored, number)
+    }
+}
+
 // Returns the table with these redirections, and adds its new pages to `pack`. They have to be in
 // order, and new numbers have to follow on from the old ones with no gap.
-pub fn Table.revised<E>(
+pub fn Table.revised(
   self,
   redirections: [Redirection],
   edit pack: Pack,
-  load: fn(Span) -> List<u8> fails E | Damage,
+  edit shelf: any Shelf,
 ) -> Table {
   require every at in 1..redirections.size { redirections[at - 1].number < redirections[at].number }
   require redirections.is_empty() or redirections[0].number <= @count
-  claim pack.start() == (old pack).start()
+  claim pack.start() == (old pack).start() and is_kept(shelf, old shelf)
   claim if succeeds { result.count >= @count }
 
   // Once its pages are burned, it has each of these redirections, and keeps every other one.
   claim every stored: List<u8> {
-    if succeeds and loads_from(stored) and pack.is_in(stored) {
-      (every change in redirections { result.leads(stored, change.number) == change.to })
-        and every number in 0..@count {
-          has_number(redirections, number) or result.leads(stored, number) == @leads(stored, number)
-        }
+    if succeeds and shows(old shelf, stored) and pack.is_in(stored) {
+      result.is_revision_of(self, redirections, stored)
     }
   }
 
@@ -177,12 +192,13 @@ pub fn Table.revised<E>(
   var revised = Table { count: max(@count, last.number + 1), top: @top }
   var changes = copy redirections
   for level in 0..revised.height() {
+    invariant is_kept(shelf, old shelf)
     invariant changes[changes.size - 1].number <= above(revised.count - 1, level)
 
     // Any top that gets this level right gets the lowest level right.
     invariant every stored: List<u8> {
       every finished: Table {
-        if loads_from(stored)
+        if shows(old shelf, stored)
             and pack.is_in(stored)
             and finished.count == revised.count
             and @becomes(finished, stored, level, changes) {
@@ -191,7 +207,7 @@ pub fn Table.revised<E>(
       }
     }
 
-    changes = @revised_level(level, changes, edit pack, load)
+    changes = @revised_level(level, changes, edit pack, edit shelf)
   }
 
   revised.top = changes[0].to
@@ -201,18 +217,18 @@ pub fn Table.revised<E>(
 }
 
 // Adds the pages that these changes fall in, and returns their places as changes to the next level.
-fn Table.revised_level<E>(
+fn Table.revised_level(
   self,
   level: Int,
   changes: [Redirection],
   edit pack: Pack,
-  load: fn(Span) -> List<u8> fails E | Damage,
+  edit shelf: any Shelf,
 ) -> List<Redirection> {
   proved require 0 <= level < 8
     and is_rising(changes)
     and changes.size > 0
     and changes[0].number <= @held(level)
-  claim pack.start() == (old pack).start()
+  claim pack.start() == (old pack).start() and is_kept(shelf, old shelf)
   claim if succeeds {
     is_rising(result)
       and result.size > 0
@@ -227,7 +243,7 @@ fn Table.revised_level<E>(
   claim every stored: List<u8> {
     every finished: Table {
       if succeeds
-          and loads_from(stored)
+          and shows(old shelf, stored)
           and pack.is_in(stored)
           and level < finished.height()
           and @becomes(finished, stored, level + 1, result) {
@@ -238,6 +254,7 @@ fn Table.revised_level<E>(
 
   var pages = List<Redirection>(), done = 0
   while done < changes.size {
+    invariant is_kept(shelf, old shelf)
     invariant is_rising(pages) and (done == 0) == pages.is_empty()
     invariant if done > 0 {
       pages[0].number == changes[0].number / 64
@@ -246,21 +263,21 @@ fn Table.revised_level<E>(
     }
 
     invariant every stored: List<u8> {
-      if loads_from(stored) and pack.is_in(stored) {
+      if shows(old shelf, stored) and pack.is_in(stored) {
         every page in pages { @is_revised_by(page, stored, level, changes) }
       }
     }
 
     index = changes[done].number / page_entries
     end = changes.partition_point(change => change.number / page_entries <= index)
-    page = @add_page(level, index, changes[done..end], edit pack, load)
+    page = @add_page(level, index, changes[done..end], edit pack, edit shelf)
     pages.push(page)
     done = end
   }
 
   prove every stored: List<u8> {
     every finished: Table {
-      if loads_from(stored)
+      if shows(old shelf, stored)
           and pack.is_in(stored)
           and level < finished.height()
           and @becomes(finished, stored, level + 1, pages) {
@@ -275,30 +292,30 @@ fn Table.revised_level<E>(
 }
 
 // Adds page number `index` of a level, with these changes, and returns its place.
-fn Table.add_page<E>(
+fn Table.add_page(
   self,
   level: Int,
   index: Number,
   changes: [Redirection],
   edit pack: Pack,
-  load: fn(Span) -> List<u8> fails E | Damage,
+  edit shelf: any Shelf,
 ) -> Redirection {
   proved require 0 <= level < 8
     and is_rising(changes)
     and every change in changes { change.number / 64 == index }
-  claim pack.start() == (old pack).start()
+  claim pack.start() == (old pack).start() and is_kept(shelf, old shelf)
   claim if succeeds { result.number == index }
   claim every stored: List<u8> {
     if pack.is_in(stored) { (old pack).is_in(stored) }
   }
 
   claim every stored: List<u8> {
-    if succeeds and loads_from(stored) and pack.is_in(stored) {
+    if succeeds and shows(old shelf, stored) and pack.is_in(stored) {
       @is_revised_by(result, stored, level, changes)
     }
   }
 
-  spans = with_changes(@page(level, index, load), changes)
+  spans = with_changes(@page(level, index, edit shelf), changes)
   place = pack.add(encoded(spans))
   prove every stored: List<u8> {
     if pack.is_in(stored) {

@@ -1,5 +1,8 @@
-fn read_from(pack: Pack, place: Span) -> List<u8> {
-  copy pack.bytes[place.at..place.at + place.size]
+// Pages that are kept in memory.
+data Pages { bytes: List<u8> }
+
+Pages is Shelf {
+  fn page_at(edit self, place: Span) -> List<u8> { copy @bytes[place.at..place.at + place.size] }
 }
 
 fn numbered(from: Int, to: Int, version: Int) -> List<Redirection> {
@@ -10,12 +13,13 @@ fn numbered(from: Int, to: Int, version: Int) -> List<Redirection> {
 }
 
 fn revise(earlier: Table, redirections: [Redirection], edit pack: Pack) -> Table {
-  burned = copy pack
-  earlier.revised(redirections, edit pack, place => read_from(burned, place))
+  var burned = Pages { bytes: pack.bytes }
+  earlier.revised(redirections, edit pack, edit burned)
 }
 
 fn contents(version: Table, pack: Pack) -> List<Span> {
-  List.filled_by(version.count, number => version.look_up(number, place => read_from(pack, place)))
+  var burned = Pages { bytes: pack.bytes }
+  List.filled_by(version.count, number => version.look_up(number, edit burned))
 }
 
 data Revision { changed: List<u16>, added: u8 }
@@ -58,9 +62,8 @@ test "one change burns one page on each level" {
 }
 
 test "a number that the table lacks, or a short page, is damage" {
-  expect blank.look_up(1, _ => List<u8>()) fails :bad_table
-  expect Table { count: 2, top: span.empty }.look_up(
-    1,
-    _ => List.filled(23, u8(0)),
-  ) fails :bad_table
+  var burned = Pages { bytes: List.filled(23, u8(0)) }
+  expect blank.look_up(1, edit burned) fails Damage.bad_table
+  short = Table { count: 2, top: Span { at: 0, size: 23 } }
+  expect short.look_up(1, edit burned) fails Damage.bad_table
 }

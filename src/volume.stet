@@ -7,7 +7,7 @@ import ./failures { Damage, Refusal }
 import ./image
 import ./location { Location }
 import ./redirections
-import ./redirections { Number }
+import ./redirections { Number, Shelf }
 import ./sector
 import ./session { Session }
 import ./span { Span }
@@ -25,14 +25,14 @@ pub unique type Volume {
   claim every method { @session == old @session }
 
 // Whether the cache has only what's intact in this image.
-pub spec fn Volume.is_view_of(self, bytes: [u8]) -> Bool {
+pub spec fn Volume.caches_only(self, bytes: [u8]) -> Bool {
   every address, payload in @cache {
     payload.size == 4080 and image.has_at(bytes, address * 4080, payload)
   }
 }
 
 pub fn Volume.new(take disc: Drive, opened: Session) -> Volume {
-  claim every bytes: List<u8> { result.is_view_of(bytes) }
+  claim every bytes: List<u8> { result.caches_only(bytes) }
 
   Volume { disc, session: opened }
 }
@@ -103,8 +103,8 @@ pub fn Volume.record_at(edit self, place: Span) -> List<u8> {
   claim @disc.name() == (old @disc).name()
   claim if succeeds { result.size == place.size }
   claim every stored: List<u8> {
-    if @disc.holds(stored) and (old self).is_view_of(stored) {
-      @is_view_of(stored) and if succeeds { image.has_at(stored, place.at, result) }
+    if @disc.holds(stored) and (old self).caches_only(stored) {
+      @caches_only(stored) and if succeeds { image.has_at(stored, place.at, result) }
     }
   }
 
@@ -112,8 +112,8 @@ pub fn Volume.record_at(edit self, place: Span) -> List<u8> {
   while record.size < place.size {
     invariant @disc.name() == (old @disc).name() and record.size <= place.size
     invariant every stored: List<u8> {
-      if @disc.holds(stored) and (old self).is_view_of(stored) {
-        @is_view_of(stored) and image.has_at(stored, place.at, record)
+      if @disc.holds(stored) and (old self).caches_only(stored) {
+        @caches_only(stored) and image.has_at(stored, place.at, record)
       }
     }
 
@@ -168,23 +168,23 @@ pub fn Volume.each_chunk<E>(edit self, place: Span, f: fn([u8]) fails E | Damage
   }
 }
 
+pub Volume is Shelf {
+  fn page_at(edit self, place: Span) -> List<u8> { @record_at(place) }
+  spec fn file_name(self) -> Str { @disc.name() }
+  spec fn is_view_of(self, stored: [u8]) -> Bool { @caches_only(stored) }
+}
+
 pub fn Volume.span_of(edit self, number: Number) -> Span {
   claim never uses files except [files.read]
-  claim @disc.name() == (old @disc).name()
+  claim redirections.is_kept(self, old self)
   claim every stored: List<u8> {
-    if @disc.holds(stored) and (old self).is_view_of(stored) {
-      @is_view_of(stored) and redirections.loads_from(stored)
-    }
-  }
-
-  claim every stored: List<u8> {
-    if succeeds and redirections.loads_from(stored) {
+    if succeeds and redirections.shows(old self, stored) {
       @session.summary.table.leads(stored, number) == result
     }
   }
 
   redirected = @session.summary.table
-  redirected.look_up(number, place => @record_at(place))
+  redirected.look_up(number, edit self)
 }
 
 pub fn Volume.directory(edit self, number: Number) -> Directory {

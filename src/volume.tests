@@ -1,6 +1,5 @@
 import system { FakeDisk }
 import ./burner
-import ./redirections
 import ./redirections { Redirection }
 import ./span { Pack }
 
@@ -19,9 +18,9 @@ fn volume_of(records: [List<u8>], redirect: fn(Span) -> Span = unchanged) -> Vol
   }
 
   var pages = Pack.new(1 + sector.count_for(contents.bytes.size))
-  revised = redirections.blank.revised(entries, edit pages, _ => List<u8>())
   drive.create("disc", 1000)
-  var disc = drive.open_to_burn("disc")
+  var blank = Volume.new(drive.open_to_burn("disc"), session.blank)
+  revised = redirections.blank.revised(entries, edit pages, edit blank)
   plan = burner.Plan {
     follows: session.blank,
     first_sector: 1,
@@ -31,6 +30,7 @@ fn volume_of(records: [List<u8>], redirect: fn(Span) -> Span = unchanged) -> Vol
     table: revised,
   }
 
+  var disc = take blank.disc
   burner.burn(edit disc, plan, Moment.epoch())
   newest = session.newest(edit disc)
   Volume.new(disc, newest)
