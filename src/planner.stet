@@ -7,7 +7,7 @@ import ./draft { Draft }
 import ./failures { Damage, Refusal }
 import ./image
 import ./redirections
-import ./redirections { Number, Redirection, shows }
+import ./redirections { Number, Redirection, is_kept, shows }
 import ./sector { Address }
 import ./source { Source }
 import ./span
@@ -18,6 +18,14 @@ type Changed { files: List<(Number, Source)> = [], records: List<(Number, List<u
 
 spec fn Changed.has(self, number: Int) -> Bool {
   (any file in @files { file.0 == number }) or any record in @records { record.0 == number }
+}
+
+// Whether each file is the draft's own for its number, and each record is for one of its
+// directories.
+spec fn Changed.is_from(self, draft: Draft) -> Bool {
+  (every file in @files {
+    draft.files.get(file.0) is some(drafted) and identical(drafted, file.1)
+  }) and every record in @records { draft.directories.has(record.0) }
 }
 
 spec fn Changed.has_no_repeats(self) -> Bool {
@@ -41,10 +49,10 @@ spec fn leads_to(version: redirections.Table, stored: [u8], number: Int, content
 
 // Returns none for a number that's new in the draft.
 fn burned_span(edit base: Volume, number: Number) -> Span? {
-  claim base.disc.name() == (old base).disc.name() and base.session == old base.session
+  claim is_kept(base, old base) and base.session == old base.session
   claim every stored: List<u8> {
     if succeeds and shows(old base, stored) {
-      base.caches_only(stored) and result == base.session.summary.table.leads(stored, number)
+      result == base.session.summary.table.leads(stored, number)
     }
   }
 
@@ -53,6 +61,7 @@ fn burned_span(edit base: Volume, number: Number) -> Span? {
 
 fn has_record(edit base: Volume, number: Number, record: [u8]) -> Bool {
   claim never uses files except [files.read]
+  claim is_kept(base, old base) and base.session == old base.session
   claim every stored: List<u8> {
     if succeeds and shows(old base, stored) {
       result == leads_to(base.session.summary.table, stored, number, record)
@@ -66,6 +75,7 @@ fn has_record(edit base: Volume, number: Number, record: [u8]) -> Bool {
 // This compares the bytes, since a file's size and time can't show that it's unchanged.
 fn has_contents(edit base: Volume, number: Number, file: Source) -> Bool {
   claim never uses files except [files.read]
+  claim is_kept(base, old base) and base.session == old base.session
 
   // A correction is dropped only if the disc has an intact copy of every byte. And it always is
   // then, unless a forged table has put that copy where no file can be.
@@ -90,7 +100,7 @@ fn has_contents(edit base: Volume, number: Number, file: Source) -> Bool {
   while reader.remaining > 0 {
     invariant reader.is_of(file)
       and (reader.remaining == 0 or (file.size - reader.remaining) % 4080 == 0)
-    invariant base.disc.name() == (old base).disc.name() and base.session == old base.session
+    invariant is_kept(base, old base) and base.session == old base.session
     invariant every stored: List<u8> {
       every contents: List<u8> {
         if base.disc.holds(stored) and file.holds(contents) {
@@ -118,11 +128,13 @@ fn has_contents(edit base: Volume, number: Number, file: Source) -> Bool {
 }
 
 fn find_changes(edit draft: Draft) -> Changed {
-  claim if succeeds { result.has_no_repeats() }
+  claim is_kept(draft.base, old draft.base) and draft.base.session == old draft.base.session
+  claim if succeeds { result.has_no_repeats() and result.is_from(old draft) }
 
   var changed = Changed {}, waiting: List<Number> = [redirections.root], seen = Set<Number>()
   while waiting.pop() is some(number) {
-    invariant changed.has_no_repeats()
+    invariant is_kept(draft.base, old draft.base) and draft.base.session == old draft.base.session
+    invariant changed.has_no_repeats() and changed.is_from(old draft)
     invariant every file in changed.files { seen.has(file.0) }
     invariant every record in changed.records { seen.has(record.0) }
 
@@ -148,6 +160,23 @@ fn sector_after(first: Address, bytes: Size) -> Address {
 
 // Returns none if the draft leaves everything as it was.
 pub fn plan(edit draft: Draft) -> Plan? {
+  claim never uses files except [files.read]
+
+  // `stored` is the image after the burn. What the draft never touched leads where it did.
+  claim every stored: List<u8> {
+    if succeeds
+        and shows(old draft.base, stored)
+        and result is some(planned)
+        and planned.has_records_in(stored) {
+      earlier = old draft.base.session.summary.table
+      every number in 0..earlier.count {
+        (old draft).files.has(number)
+          or (old draft).directories.has(number)
+          or planned.table.leads(stored, number) == earlier.leads(stored, number)
+      }
+    }
+  }
+
   changed = find_changes(edit draft)
   if changed.files.is_empty() and changed.records.is_empty() { return none }
   lay_out(edit draft.base, changed, draft.next_number)
