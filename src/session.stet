@@ -1,5 +1,7 @@
 // A session is its files' data, then its changed directories, and then its closing table. The table
 // ends with a summary, in a sector that's tagged as closing. Until that's intact, it doesn't exist.
+part proofs/session
+
 import cursor
 import io
 import ./drive { Drive }
@@ -95,18 +97,6 @@ spec fn ends_well(sessions: [Session], bytes: [u8], used: Int) -> Bool {
     tag.session < sessions.size
   } else {
     true
-  }
-}
-
-// The last intact sector closes the newest complete session, or belongs to an attempt at the next.
-proof fn last_tag_tells(sessions: [Session], bytes: [u8], used: Int) {
-  require is_history(sessions, bytes, used)
-
-  about is_history(sessions, bytes, used)
-  spec last = image.last_intact(bytes, 1, used)
-  claim last >= sessions[sessions.size - 1].closing
-  claim if last >= 1 and image.tag_at(bytes, last) is some(tag) {
-    tag.session == if tag.kind is :closing { sessions.size - 1 } else { sessions.size }
   }
 }
 
@@ -296,14 +286,6 @@ spec fn halvings(size: Int) -> Int {
   claim result >= 0 and (size <= 0 or 1 << result <= 2 * size)
 
   if size <= 0 { 0 } else { 1 + halvings(size / 2) }
-}
-
-proof fn halvings_rise(smaller: Int, larger: Int) {
-  require smaller <= larger
-  decreases max(larger, 0)
-  claim halvings(smaller) <= halvings(larger)
-
-  if smaller > 0 { halvings_rise(smaller / 2, larger / 2) }
 }
 
 // Every sector of the next session points to this one, and session numbers never fall along the
