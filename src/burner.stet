@@ -200,6 +200,7 @@ fn Batch.flush(edit self, edit disc: Drive) {
 fn closing_table(plan: Plan, now: Moment) -> List<u8> {
   claim result.size == sectors_holding(plan.pages.size + 40) * 4080
   claim result[..plan.pages.size] == plan.pages
+  claim session.is_summary(result[result.size - 40..], plan.table, plan.sectors_needed())
 
   usage = plan.usage()
   var bytes = copy plan.pages
@@ -229,6 +230,15 @@ pub fn burn(edit disc: Drive, plan: Plan, now: Moment) {
     }
   }
 
+  // The closing sector names the plan's table.
+  claim every stored: List<u8> {
+    if succeeds and drive.has_writes(stored) {
+      closing = image.sectors_at(stored, disc.used - 1, 1)
+      closing.size == 4096
+        and session.is_summary(closing[4040..4080], plan.table, plan.sectors_needed())
+    }
+  }
+
   // It's closed only once all the rest is durable.
   claim before burn_body(_, tag, _, _) { tag.kind is :body }
   claim before burn_sector(_, _, _) { burn_body returned _ }
@@ -252,6 +262,14 @@ pub fn burn(edit disc: Drive, plan: Plan, now: Moment) {
   prove (disc.used - 1) * 4080 == plan.pages_at() + last_at
   prove every stored: List<u8> {
     if drive.has_writes(stored) { image.has_at(stored, plan.pages_at(), ending) }
+  }
+
+  prove every stored: List<u8> {
+    if drive.has_writes(stored) {
+      image.sectors_at(stored, disc.used - 1, 1)[4040..4080] == ending[ending.size - 40..]
+    }
+  } by {
+    image.fills_sector(stored, disc.used - 1, ending[last_at..])
   }
 }
 

@@ -135,6 +135,24 @@ fn extract_one(edit opened: Volume, found: Found, folder: io.Folder) {
 }
 
 pub fn status(path: Path) {
+  claim never uses files except [files.read, io.File.lock, io.File.unlock, io.File.sync]
+
+  // A third line counts the sectors after the newest complete session, if there are any.
+  claim every stored: List<u8> {
+    every history: List<session.Session> {
+      used = (stored.size + 4095) / 4096
+      if succeeds
+          and io.holds(path.display(), stored)
+          and session.is_history(history, stored, used) {
+        unfinished = used - (history[history.size - 1].closing + 1)
+        lines = Console.print.calls.map(call => call.args.t)
+        lines.size == (if unfinished == 0 { 2 } else { 3 })
+          and (unfinished == 0
+            or lines[2] == "unfinished: {unfinished.with_noun("sector")}, ignored")
+      }
+    }
+  }
+
   var disc = drive.open_to_read(path)
   newest = session.newest(edit disc)
   ignored = disc.used - 1 - newest.closing

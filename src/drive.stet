@@ -39,6 +39,11 @@ fn capacity_in(label: [u8]) -> Capacity? {
 // This waits for a burn that's under way. It then lets go of the lock, since the sectors that it
 // has found can never change.
 pub fn open_to_read(path: Path) -> Drive {
+  claim if succeeds { result.name() == path.display() }
+  claim every bytes: List<u8> {
+    if succeeds and result.holds(bytes) { result.used == (bytes.size + 4095) / 4096 }
+  }
+
   file = io.open(path)
   if file.stat().kind is not :file { fail Damage.not_a_disc }  // A pipe would wait for a writer.
   file.lock(shared: true)

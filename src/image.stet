@@ -61,6 +61,17 @@ pub proof fn reads_back(bytes: [u8], address: Int, raw: [u8], tag: Tag, payload:
   prove bytes[address * 4096..(address + 1) * 4096] == raw
 }
 
+pub proof fn fills_sector(bytes: [u8], address: Int, payload: [u8]) {
+  require payload.size == 4080 and has_at(bytes, address * 4080, payload)
+  claim sectors_at(bytes, address, 1).size == 4096
+    and sectors_at(bytes, address, 1)[..4080] == payload
+
+  prove has_byte(bytes, address * 4080, payload[0])
+  prove every at in 0..4080 { bytes[address * 4096 + at] == payload[at] } by {
+    prove has_byte(bytes, address * 4080 + at, payload[at])
+  }
+}
+
 // Returns the last sector in `from..to` that's intact, or `from - 1` if there's none.
 pub spec fn last_intact(bytes: [u8], from: Int, to: Int) -> Int {
   decreases max(to - from, 0)

@@ -35,7 +35,17 @@ pub const blank = Session {
   },
 }
 
+// Whether these bytes are read as a summary that has this table and this size.
+pub spec fn is_summary(bytes: [u8], version: redirections.Table, sectors: Int) -> Bool {
+  bytes.size == 40
+    and read_summary(bytes) returns some(found)
+    and found.table == version
+    and found.usage.total() == sectors
+}
+
 pub fn Summary.encode(self) -> List<u8> {
+  claim is_summary(result, @table, @usage.total())
+
   var bytes = List<u8>()
   bytes.put_be64(u64.wrap(@burned_at.seconds()))  // It's signed.
   for count in [@usage.data, @usage.directories, @usage.table] { bytes.put_be32(u32(count)) }
