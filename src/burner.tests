@@ -69,6 +69,28 @@ test "a closing sector that can't be withdrawn is reported as uncertain" {
   }
 }
 
+test "a withdrawal never goes to another disc that has taken this one's name" {
+  drive.create("other", 50)
+  drive.create("disc", 50)
+  other = copy Fs.files["other"]
+  expect add_file("first", () => {
+    io.rename("disc", "shelved")
+    io.rename("other", "disc")
+    Fs.failing_changes = [3]
+  }) fails Interrupted { may_be_complete: true, .. }
+
+  expect Fs.files["disc"] == other
+}
+
+test "a burn doesn't wait for a reader, which goes on seeing its own session" {
+  drive.create("disc", 50)
+  add_file("first")
+  var reader = newest_of(drive.open_to_read("disc"))
+  add_file("second")
+  expect reader.walk(redirections.root).map(found => found.path) == ["first"]
+  expect names_on_disc() == ["first", "second"]
+}
+
 test "a file that changes after the plan leaves the session unfinished" {
   drive.create("disc", 50)
   expect add_file("first", () => io.save("art", artwork("other"))) fails Interrupted {

@@ -189,13 +189,19 @@ fn read_back(number: SessionNumber?) -> Tree {
 
 // Returns the sectors that the preview names, which is 0 if nothing would change.
 fn previewed(changes: [Change]) -> Int {
+  var fits = true
   preview("disc", changes) catch Refusal(refusal) {
     if refusal is not :no_room(_, _) { fail refusal }
+    fits = false
   }
 
   report = printed()
   if report.starts_with("nothing") { return 0 }
-  report.words().get(3)?.to_int() else panic("the fourth word is the count")
+  needed = report.words().get(3)?.to_int() else panic("the fourth word is the count")
+  left = drive.open_to_read("disc").free() - needed
+  expect fits == (left >= 0)
+  expect fits == report.ends_with("it fits, and would leave {left.with_commas()}\n")
+  needed
 }
 
 // These leave no trace but 40 spent numbers, so that a small tree's table has several pages.
@@ -338,4 +344,18 @@ test "a summary or a directory that names more than its session could hold is da
 
   forge(address, at, 2)
   expect burn("disc", [:add("red", "b")]) fails Damage(found) and found == damage
+}
+
+test "a session isn't built on a directory that holds itself" {
+  Fs.files["red"] = copy "1d red".bytes
+  drive.create("disc", 20)
+  burn("disc", [:add("red", "a")])
+  forge(2, 1, 0)
+  expect burn("disc", [:add("red", "b")]) fails Damage.bad_directory
+}
+
+test "a disc of another format isn't touched" {
+  drive.create("disc", 20)
+  forge(0, "wov disc, format ".size, '2')
+  expect burn("disc", []) fails Damage.not_a_disc
 }

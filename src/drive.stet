@@ -36,9 +36,15 @@ fn capacity_in(label: [u8]) -> Capacity? {
   Capacity.of(try label.le32(magic.size))
 }
 
+// Whether the image has been locked, and a sync has been tried since.
+spec fn is_settled() -> Bool {
+  io.File.lock returned _ and after io.File.lock(_, _, _) returned _ { io.File.sync called }
+}
+
 // This waits for a burn that's under way. It then lets go of the lock, since the sectors that it
 // has found can never change.
 pub fn open_to_read(path: Path) -> Drive {
+  claim before load(_, _) { is_settled() }
   claim if succeeds { result.name() == path.display() }
   claim every bytes: List<u8> {
     if succeeds and result.holds(bytes) { result.used == (bytes.size + 4095) / 4096 }
@@ -55,6 +61,10 @@ pub fn open_to_read(path: Path) -> Drive {
 
 // Nobody else can open the disc until the drive is dropped.
 pub fn open_to_burn(path: Path) -> Drive {
+  claim before load(_, _) { is_settled() }
+  claim before io.File.lock(_, _, is_shared) { not is_shared }
+  claim io.File.unlock never called
+
   file = io.open_to_write(path, create: false)
   file.lock()
   settle(file)

@@ -90,6 +90,10 @@ test "one bad change refuses the whole session" with scenarios {
     expect_refusal("{first} --add disc copy", "disc is the disc itself")
     expect_refusal("cat disc birds", "/birds is a directory, not a file")
     expect_refusal("cat disc seal", "/seal isn't on the disc")
+
+    before = image()
+    expect run_command("{first} --add tern tern") == failure(4, "tern: no such file or folder")
+    expect image() == before
   })
 }
 
@@ -113,6 +117,10 @@ test "a preview burns nothing, and says whether the session fits" with scenarios
     expect image().size == 4096
     expect output_of("burn disc --add puffin puffin")
       == "session 1 took 3 sectors (1 data, 1 directory, 1 table), leaving 0\n"
+    expect run_command("preview disc --remove puffin") == CommandResult {
+      ..failure(1, "the session needs 1 sector, and the disc has 0 free"),
+      stdout: "session 2 needs 1 sector (0 data, 0 directory, 1 table)\n",
+    }
   })
 }
 
@@ -251,6 +259,7 @@ test "a session is extracted, and only to a new folder" with scenarios {
     _ = output_of("burn disc --add seal seal --add puffin birds/puffin")
     _ = output_of("burn disc --correct seal birds/puffin")
     _ = output_of("extract disc first --session 1")
+    power_loss()
     expect read_file("first/birds/puffin") == "a puffin" and read_file("first/seal") == "a seal"
     _ = output_of("extract disc second birds")
     expect read_file("second/puffin") == "a seal"
@@ -276,6 +285,16 @@ test "nor does a name that's too long for the host" with scenarios {
     expect run_command("extract disc out")
       == failure(3, "{name}: the host can't make a file of this name\nwov: left out 1 file")
     expect read_file("out/seal") == "a seal" and output_of("cat disc {name}") == "a puffin"
+  })
+}
+
+test "on a host that ignores case, one extracted file doesn't replace another" with scenarios {
+  with_disc(50, () => {
+    _ = output_of("burn disc --add puffin Stamp --add seal stamp")
+    scenarios.main_host().edit_disk((edit disk) => disk.ignores_case = true)
+    expect run_command("extract disc out")
+      == failure(3, "stamp: the host can't make a file of this name\nwov: left out 1 file")
+    expect read_file("out/Stamp") == "a puffin"
   })
 }
 

@@ -44,6 +44,13 @@ dd if=/dev/zero of=masters bs=4096 seek=700 count=1 conv=notrunc 2> /dev/null
 if "$PROGRAM" cat masters master --session 1 > /dev/null 2> damage; then exit 1; fi
 grep -qF 'sector 700 is damaged' damage
 
+# A file that's longer than its size says would be burned short, so it stops the session.
+if [ -r /proc/version ]; then
+  cp disc untouched
+  if "$PROGRAM" burn disc --add /proc/version version 2> /dev/null; then exit 1; fi
+  cmp disc untouched
+fi
+
 # A named pipe isn't a disc, and isn't waited for.
 mkfifo pipe
 code=0
