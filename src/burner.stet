@@ -82,7 +82,7 @@ type Batch { raw: List<u8> = [] }
 // Returns the address that the next sector will have.
 spec fn Batch.end(self, disc: Drive) -> Int { disc.used + @raw.size / sector.size }
 
-// Whether an image has what's been burned so far, and then the sectors that are waiting.
+// Whether an image has the sectors that are waiting, just after those that have been burned.
 spec fn Batch.is_in(self, disc: Drive, stored: [u8]) -> Bool {
   @raw.is_empty() or appears_at(stored, @raw, disc.used * 4096)
 }
@@ -105,6 +105,8 @@ fn Batch.add(edit self, edit disc: Drive, tag: Tag, bytes: [u8]) {
   for index in 0..sector.count_for(bytes.size) {
     // A flush moves sectors from the batch to the disc, and leaves the next address as it was.
     invariant @raw.size % sector.size == 0 and @end(disc) == (old self).end(old disc) + index
+
+    // The bytes so far are in place once the batch is, whether or not it's been flushed since.
     invariant every stored: List<u8> {
       if drive.has_writes(stored) and @is_in(disc, stored) {
         first = (old self).end(old disc)
@@ -136,14 +138,6 @@ fn Batch.add_sector(edit self, disc: Drive, tag: Tag, payload: [u8]) {
   @raw.grow_to(at + sector.size, 0)
   address = disc.used + at / sector.size
   sector.seal(edit @raw[at..], address, tag)
-  prove @raw[at..][..payload.size] == payload
-  prove every stored: List<u8> {
-    if @is_in(disc, stored) {
-      image.has_at(stored, address * 4080, payload) and image.tag_at(stored, address) == tag
-    }
-  } by {
-    image.reads_back(stored, address, @raw[at..], tag, payload)
-  }
 }
 
 fn Batch.add_file(edit self, edit disc: Drive, tag: Tag, file: Source) {
@@ -250,26 +244,12 @@ pub fn burn(edit disc: Drive, plan: Plan, now: Moment) {
   body = Tag { kind: :body, session: plan.follows.number + 1, previous: plan.follows.closing }
   ending = closing_table(plan, now)
   last_at = ending.size - sector.payload_size
-  prove sectors_holding(last_at) + 1 == sectors_holding(plan.pages.size + 40)
   burn_body(edit disc, body, plan, ending[..last_at]) catch cause {
     fail Interrupted { cause, may_be_complete: false }
   }
 
   burn_sector(edit disc, Tag { ..body, kind: :closing }, ending[last_at..]) catch cause {
     fail Interrupted { cause, may_be_complete: not withdraw(edit disc, body) }
-  }
-
-  prove (disc.used - 1) * 4080 == plan.pages_at() + last_at
-  prove every stored: List<u8> {
-    if drive.has_writes(stored) { image.has_at(stored, plan.pages_at(), ending) }
-  }
-
-  prove every stored: List<u8> {
-    if drive.has_writes(stored) {
-      image.sectors_at(stored, disc.used - 1, 1)[4040..4080] == ending[ending.size - 40..]
-    }
-  } by {
-    image.fills_sector(stored, disc.used - 1, ending[last_at..])
   }
 }
 

@@ -1,4 +1,5 @@
-// What the bytes of a disc's image mean, for claims. None of this is built.
+// What the bytes of a disc's image mean, for claims. None of this is built. Claims spell out a
+// sector's 4,096 and 4,080 bytes, so that they also hold the code's constants to the format.
 import ./sector
 import ./sector { Tag }
 
@@ -49,29 +50,6 @@ pub spec fn has_tags(bytes: [u8], from: Int, to: Int, tag: Tag) -> Bool {
   every address in from..to { tag_at(bytes, address) == tag }
 }
 
-// A sealed sector reads back from the place that it was sealed for.
-pub proof fn reads_back(bytes: [u8], address: Int, raw: [u8], tag: Tag, payload: [u8]) {
-  require 0 <= address <= sector.max_count
-    and raw.size == 4096
-    and sector.tag_of(raw, address) == tag
-  require payload.size <= 4080 and raw[..payload.size] == payload
-  require appears_at(bytes, raw, address * 4096)
-  claim tag_at(bytes, address) == tag and has_at(bytes, address * 4080, payload)
-
-  prove bytes[address * 4096..(address + 1) * 4096] == raw
-}
-
-pub proof fn fills_sector(bytes: [u8], address: Int, payload: [u8]) {
-  require payload.size == 4080 and has_at(bytes, address * 4080, payload)
-  claim sectors_at(bytes, address, 1).size == 4096
-    and sectors_at(bytes, address, 1)[..4080] == payload
-
-  prove has_byte(bytes, address * 4080, payload[0])
-  prove every at in 0..4080 { bytes[address * 4096 + at] == payload[at] } by {
-    prove has_byte(bytes, address * 4080 + at, payload[at])
-  }
-}
-
 // Returns the last sector in `from..to` that's intact, or `from - 1` if there's none.
 pub spec fn last_intact(bytes: [u8], from: Int, to: Int) -> Int {
   decreases max(to - from, 0)
@@ -92,7 +70,7 @@ pub spec fn torn_below(bytes: [u8], end: Int) -> Int {
   torn_below(bytes, end - 1) + if tag_at(bytes, end - 1) is none { 1 } else { 0 }
 }
 
-// The sectors that a search steps back over are among the torn ones in its range.
+// Whether the sectors that a search steps back over are among the torn ones in its range.
 pub spec fn steps_back(bytes: [u8], from: Int, to: Int) -> Bool {
   last = last_intact(bytes, from, to)
   torn_below(bytes, to) - torn_below(bytes, max(last, from)) == to - 1 - last

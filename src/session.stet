@@ -247,6 +247,7 @@ pub fn newest(edit disc: Drive) -> Session {
     }
   }
 
+  // Its reads don't depend on how much is on the disc.
   claim every bytes: List<u8> {
     if succeeds and disc.holds(bytes) {
       torn_at_end = disc.used - 1 - image.last_intact(bytes, 1, disc.used)
@@ -325,6 +326,7 @@ pub fn numbered(edit disc: Drive, number: SessionNumber) -> Session {
     if succeeds and disc.holds(bytes) { result == blank or result.closes_in(bytes) }
   }
 
+  // It takes a logarithmic number of reads, and at most one more for each torn sector.
   claim every bytes: List<u8> {
     if succeeds and disc.holds(bytes) {
       disc.sectors_read

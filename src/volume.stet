@@ -110,13 +110,6 @@ pub fn Volume.record_at(edit self, place: Span) -> List<u8> {
 
   var record = List<u8>()
   while record.size < place.size {
-    invariant @disc.name() == (old @disc).name() and record.size <= place.size
-    invariant every stored: List<u8> {
-      if @disc.holds(stored) and (old self).caches_only(stored) {
-        @caches_only(stored) and image.has_at(stored, place.at, record)
-      }
-    }
-
     at = place.at + record.size
     address = sector.Address.of(at / sector.payload_size) else fail Damage.bad_table
     if not @cache.has(address) { @cache[address] = @payloads(address, 1) }

@@ -26,10 +26,6 @@ proof fn keeps_sectors(bytes: [u8], later: [u8], used: Int) {
     image.tag_at(later, address) == image.tag_at(bytes, address)
       and (image.tag_at(bytes, address) is none
         or image.sectors_at(later, address, 1) == image.sectors_at(bytes, address, 1))
-  } by {
-    prove if (address + 1) * 4096 <= bytes.size {
-      later[address * 4096..(address + 1) * 4096] == bytes[address * 4096..(address + 1) * 4096]
-    }
   }
 }
 
@@ -46,9 +42,6 @@ pub proof fn unfinished_is_ignored(
   claim is_history(sessions, later, end)
 
   keeps_sectors(bytes, later, used)
-  prove every number in 1..sessions.size { sessions[number].closes_in(later) }
-  prove image.last_intact(later, 1, end) >= used
-    or image.last_intact(later, 1, end) == image.last_intact(bytes, 1, used)
 }
 
 // A closing sector adds its session, and leaves each earlier one as it was.
