@@ -59,7 +59,11 @@ On a four-core test machine, burning a 700 MB file took 0.9 s and 3 MB of memory
 sync took 0.7 s. Burning 150,000 small files took 2 s and 90 MB.
 
 ## What's proved, and what isn't
-**Proved**
+The proofs about contents suppose that the host reads back what was written, and that no other
+program changes the image or a source meanwhile. A sector is *intact* if its checksum and mark are
+right, so damage that keeps its CRC-32C goes unnoticed. No proof covers a crash.
+
+**Proved about burning**
 - Opening a disc counts every byte of its image as used. The drive writes only just past the used
   sectors and within the capacity, and a used sector stays used for the rest of the run. Apart from
   `new` and `extract`, nothing else in the program can change a file's contents.
@@ -67,18 +71,53 @@ sync took 0.7 s. Burning 150,000 small files took 2 s and 90 MB.
   all fit, and then nothing is written.
 - A burn that succeeds takes exactly the sectors that its plan counts, which is the count that a
   preview works out. Printing that count is only tested.
+- It puts each byte of each planned file, directory and page where the plan says, in an intact
+  sector that names this session and the one before. Only the last is tagged as closing, and it names
+  the plan's table.
+- That table leads to each of those files and directories where the burner puts it, and leads every
+  other number of the session before where it did. Which files and directories the changes call for,
+  and the names in a directory's record, are only tested.
 - A burn writes its closing sector only after it has synced all the rest, and succeeds only after
   syncing that too.
+- The comparison that spares a correction finds a file unchanged only if the disc has an intact copy
+  of every byte, and always does then, unless the table is forged. A directory's record is compared
+  as exactly. Acting on those answers is only tested.
+
+**Proved about finding a session**
+
+A *history* is an image whose complete sessions each have an intact closing sector, with any number
+of torn sectors and unfinished attempts before, between and after them (`session.is_history`).
+- In a history, the searches find just the newest complete session, the one with a given number, or
+  all of them in order, unless the host reports an error. A number that's too high is refused.
+- On any image, a session is never found without its intact closing sector, or under another number.
+- Finding the newest takes at most two reads after the label, and one more for each torn sector at
+  the end. Finding one by number takes at most two, one for each halving of the used sectors, and one
+  for each torn sector on the disc.
+- A blank disc is a history. Adding an unfinished or withdrawn session leaves it one with the same
+  sessions, and a valid closing sector adds just its own. That every real burn, interrupted or not,
+  is one of those steps is only tested.
+- In a history, `status` prints the number of sectors after the newest complete session as
+  unfinished, or no such line if there are none.
+
+**Proved about reading**
+- A piece of a file, a directory's record or a page that's read is the disc's own bytes, and every
+  sector that it came from is intact, even if it was cached. A piece of a file is never called
+  damaged if it's intact and within its session. Joining a long file's pieces, following a path, and
+  that a sound directory or page is never called damaged are only tested.
+- A lookup that succeeds gives the span that the table's pages have for that number.
 - The one function that reads a session's contents never reads past its closing sector.
-- Sealing and checking a sector can't panic.
+- Sealing and checking a sector can't panic, and a sealed sector's tag reads back.
 
 **Only tested**
 - That each session holds the right names and contents, and still does after later ones. Generated
   histories are compared with a model that copies each session whole.
+- That a session holds only what changed. The same model says which files and directories that is,
+  and each session's data sectors, directory bytes and page bytes have to match it exactly.
 - That an unfinished session is ignored and a finished one lasts, with a kill, a power cut or a disk
   error at each file operation, and that commands which run at once take turns.
-- That only changed records are burned, and how many reads it takes to find a session.
+- That a damaged closing sector hides no earlier or later session that's asked for by number.
 - That `new` and `extract` replace nothing, and that a forged image causes no panic.
 
-**Checked on every run:** the checksum of each sector that's read, and that no source has changed
-size or modification time since the session was planned.
+**Checked on every run:** the checksum of each sector that's used, that a table's changes come in
+order with no gap in a page, and that each source which is burned still has the size and modification
+time that were planned, once it has been read.
