@@ -89,10 +89,11 @@ A *history* is an image whose complete sessions each have an intact closing sect
 of torn sectors and unfinished attempts before, between and after them (`session.is_history`).
 - In a history, the searches find just the newest complete session, the one with a given number, or
   all of them in order, unless the host reports an error. A number that's too high is refused.
-- On any image, a session is never found without its intact closing sector, or under another number.
+- On any image, the first two never return a session without its intact closing sector, or one with
+  another number than was asked for.
 - Finding the newest takes at most two reads after the label, and one more for each torn sector at
-  the end. Finding one by number takes at most two, one for each halving of the used sectors, and one
-  for each torn sector on the disc.
+  the end. Finding one by number takes at most two after the label, one more for each halving of the
+  used sectors, and one for each torn sector on the disc.
 - A blank disc is a history. Adding an unfinished or withdrawn session leaves it one with the same
   sessions, and a valid closing sector adds just its own. That every real burn, interrupted or not,
   is one of those steps is only tested.
