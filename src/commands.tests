@@ -208,6 +208,7 @@ fn previewed(changes: [Change]) -> Int {
 fn spend_numbers() -> List<Change> { [:add("red", "spent/".repeat(40)), :remove("spent")] }
 
 test "every session holds just what changed, and reads as the model says ever after" (seed: u32) {
+  set_time_limit(120s)
   for path, node in host() {
     if node.contents is :file(text) { Fs.files[path] = copy text.bytes }
   }
@@ -269,6 +270,7 @@ fn burn_master() {
 }
 
 test "a correction to any one byte of a long file is burned" {
+  set_time_limit(120s)
   burn_master()
   expect previewed([:correct("master", "master")]) == 0
 

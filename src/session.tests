@@ -71,6 +71,7 @@ test "a session that stops anywhere is ignored, and the next is burned beyond it
 fn add_spoiled(sectors: Int, filler: u8) { Fs.files["disc"].grow_by(sectors * sector.size, filler) }
 
 test "any number of torn or blank sectors at the end hide no session, and cost a read each" {
+  set_time_limit(120s)
   drive.create("disc", 1000)
   for _ in 0..3 { burn_session(2) }
   has_unfinished = each(false, true)

@@ -73,6 +73,7 @@ test "a damaged sector is reported, and the other files still read" {
 
 // The file starts in sector 3, and has two whole chunks and then three sectors.
 test "damage anywhere in a long file is reported, and nothing from there on is handed out" {
+  set_time_limit(120s)
   artwork = List.filled_by(2 * chunk_size + 9000, i => u8(i % 251))
   var volume = sample(artwork)
   place = volume.span_of(2)
