@@ -80,14 +80,21 @@ test "any number of torn or blank sectors at the end hide no session, and cost a
     cut_off(sector.size)
   }
 
-  spoiled = each(1, 8, 9, 257, 900)
-  add_spoiled(spoiled, each(0, 0xa5))
-  expect find_newest() == (3, spoiled + if has_unfinished { 3 } else { 2 })
-  for number in 1..=3 { expect find_numbered(number).0 == 2 * number }
+  // These are loops, since a thorough run would damage a long image anew for each case of an
+  // `each`.
+  before = copy Fs.files["disc"]
+  for spoiled in [1, 8, 9, 257, 900] {
+    for filler in [u8(0), 0xa5] {
+      Fs.files["disc"] = before
+      add_spoiled(spoiled, filler)
+      expect find_newest() == (3, spoiled + if has_unfinished { 3 } else { 2 })
+      for number in 1..=3 { expect find_numbered(number).0 == 2 * number }
 
-  burn_session(1)
-  expect find_newest() == (4, 2)
-  for number in 1..=3 { expect find_numbered(number).0 == 2 * number }
+      burn_session(1)
+      expect find_newest() == (4, 2)
+      for number in 1..=3 { expect find_numbered(number).0 == 2 * number }
+    }
+  }
 }
 
 test "nor do long runs of them between sessions" {
