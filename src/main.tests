@@ -167,6 +167,17 @@ test "a correction replaces a damaged copy" with scenarios {
   })
 }
 
+test "a session opens even if all of the next one is damaged" with scenarios {
+  with_disc(50, () => {
+    for change in ["--add puffin stamp", "--remove stamp", "--add seal stamp"] {
+      _ = output_of("burn disc {change}")
+    }
+
+    damage_sector(4)  // The second session has no other.
+    expect output_of("cat disc stamp --session 1") == "a puffin"
+  })
+}
+
 // The names are long, so that each of these directories is a little over one sector.
 fn write_wide_folders(folders: [Str]) {
   for folder in folders {
