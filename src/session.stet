@@ -110,6 +110,21 @@ spec fn ends_well(sessions: [Session], bytes: [u8], used: Int) -> Bool {
   }
 }
 
+// Whether this session's closing sector is intact, and every other intact sector agrees with it.
+// That's so however much else of a history is damaged (see `damage_spares`).
+spec fn Session.survives_in(self, bytes: [u8], used: Int) -> Bool {
+  @closes_in(bytes) and @closing < used and every address in 1..used {
+    if image.tag_at(bytes, address) is some(tag) { @agrees_with(address, tag) }
+  }
+}
+
+spec fn Session.agrees_with(self, address: Int, tag: Tag) -> Bool {
+  if address <= @closing { return tag.session <= @number }
+  tag.session > @number
+    and @closing <= tag.previous < address
+    and (tag.session == @number + 1) == (tag.previous == @closing)
+}
+
 type Intact { address: Address, tag: Tag, raw: List<u8> }
 
 spec fn Intact.is_in(self, bytes: [u8]) -> Bool {
@@ -316,6 +331,15 @@ pub fn numbered(edit disc: Drive, number: SessionNumber) -> Session {
               and wanted == number
               and complete == sessions.size - 1
           }
+      }
+    }
+  }
+
+  // Damage to other sectors never hides a session.
+  claim every bytes: List<u8> {
+    every closed: Session {
+      if disc.holds(bytes) and closed.number == number and closed.survives_in(bytes, disc.used) {
+        fails io.Error or (succeeds and result == closed)
       }
     }
   }

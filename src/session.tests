@@ -1,6 +1,7 @@
 import system { FakeDisk }
 import ./burner
 import ./drive
+import ./failures { Interrupted }
 
 with Fs, Disk, FileInfo, FileControl = FakeDisk.new()
 
@@ -181,6 +182,51 @@ test "a damaged closing sector hides no other session" {
       expect find_numbered(number) fails Damage.bad_session(_)
     } else {
       expect find_numbered(number).0 == 2 * number
+    }
+  }
+}
+
+// One try at a session, and which of its sectors are damaged later on.
+data Worn { size: WornSize, ending: Ending, is_damaged: [Bool; 3] }
+type WornSize = Int where 1 <= it <= 3
+type Ending = closed | cut_short | withdrawn
+
+// Burns and damages a disc, and then ends it with a sound session. Returns where each complete
+// session closed, or none if that sector is damaged.
+fn burn_worn(attempts: [Worn]) -> List<Int?> {
+  drive.create("disc", 1000)
+  var closings = List<Int>(), damaged = Set<Int>()
+  for attempt in attempts.first_items(12) {
+    first = Fs.files["disc"].size.ceil_div(sector.size)
+    if attempt.ending is :withdrawn {
+      Fs.failing_changes = [if attempt.size == 1 { 2 } else { 3 }]  // This is the last sync.
+      expect burn_session(attempt.size) fails Interrupted { may_be_complete: false, .. }
+    } else {
+      burn_session(attempt.size)
+      if attempt.ending is :cut_short {
+        cut_off(1)
+      } else {
+        closings.push(first + attempt.size - 1)
+      }
+    }
+
+    for index in 0..attempt.size {
+      if attempt.is_damaged[index] { damaged.add(first + index) }
+    }
+  }
+
+  burn_session(1)
+  closings.push(Fs.files["disc"].size / sector.size - 1)
+  for address in damaged { Fs.files["disc"][address * sector.size] ^= 1 }
+  closings.map(closing => if damaged.has(closing) { none } else { some(closing) })
+}
+
+test "damage hides only the sessions whose closing sectors it hits" (attempts: List<Worn>) {
+  for index, closing in burn_worn(attempts) {
+    match closing {
+      some(address) => expect find_numbered(index + 1).0 == address
+      none =>
+        expect find_numbered(index + 1) fails Damage.bad_session(number) and number == index + 1
     }
   }
 }

@@ -61,6 +61,18 @@ pub proof fn withdrawn_is_ignored(sessions: [Session], bytes: [u8], closing: Add
   claim is_history(sessions, bytes, closing + 2)
 }
 
+// Any sectors of a history may be damaged, and each session whose closing sector isn't survives.
+pub proof fn damage_spares(sessions: [Session], bytes: [u8], used: Int, worn: [u8], number: Int) {
+  require is_history(sessions, bytes, used) and 1 <= number < sessions.size
+  require every address in 1..used {
+    image.tag_at(worn, address) is none
+      or image.sectors_at(worn, address, 1) == image.sectors_at(bytes, address, 1)
+  }
+
+  require image.tag_at(worn, sessions[number].closing) is not none
+  claim sessions[number].survives_in(worn, used)
+}
+
 // The last intact sector closes the newest complete session, or belongs to an attempt at the next.
 proof fn last_tag_tells(sessions: [Session], bytes: [u8], used: Int) {
   require is_history(sessions, bytes, used)
