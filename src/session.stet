@@ -314,8 +314,8 @@ spec fn halvings(size: Int) -> Int {
   if size <= 0 { 0 } else { 1 + halvings(size / 2) }
 }
 
-// Every sector of the next session points to this one, and session numbers never fall along the
-// disc. So a binary search finds it, and needs no other session to be readable.
+// Session numbers never fall along the disc, so a binary search finds where this one ends, and
+// needs no other to be readable. It can stop at any sector of the next, which points to this one.
 pub fn numbered(edit disc: Drive, number: SessionNumber) -> Session {
   claim never uses files except [files.read]
 
@@ -370,12 +370,26 @@ pub fn numbered(edit disc: Drive, number: SessionNumber) -> Session {
   }
 
   var low: Address = 1, high = last.address, found = last.tag
+  var below: Intact? = none  // This is the last intact sector before `low`.
   proof halvings_rise(high - low, disc.used)
   while found.session != number + 1 {
     invariant disc.name() == (old disc).name() and disc.used == old disc.used
     invariant 1 <= low <= high < disc.used and found.session > number
     invariant every bytes: List<u8> {
       if disc.holds(bytes) { image.tag_at(bytes, high) == found }
+    }
+
+    invariant every bytes: List<u8> {
+      if disc.holds(bytes) and below is some(passed) { passed.is_in(bytes) }
+    }
+
+    // A closing sector that survives is still in range, or else it's the one just below.
+    invariant every bytes: List<u8> {
+      every closed: Session {
+        if disc.holds(bytes) and closed.number == number and closed.survives_in(bytes, disc.used) {
+          low <= closed.closing or (below is some(passed) and passed.address == closed.closing)
+        }
+      }
     }
 
     // The next session's closing sector stays in range.
@@ -405,7 +419,13 @@ pub fn numbered(edit disc: Drive, number: SessionNumber) -> Session {
     }
 
     spec half = (high - low) / 2
-    if low >= high { fail Damage.bad_session(number) }
+
+    // Nothing is left of the next session, so this one has to end at the last sector before it.
+    if low >= high {
+      if below is some(closing) and closing.tag.session == number { return closed_by(closing) }
+      fail Damage.bad_session(number)
+    }
+
     middle = (low + high) / 2
     prove every bytes: List<u8> {
       image.steps_back(bytes, low, middle + 1)
@@ -417,7 +437,8 @@ pub fn numbered(edit disc: Drive, number: SessionNumber) -> Session {
 
     match last_intact(edit disc, low, middle + 1) {
       some(probe) if probe.tag.session > number => (high, found) = (probe.address, probe.tag)
-      else => low = middle + 1
+      some(probe) => (low, below) = (middle + 1, probe)
+      none => low = middle + 1
     }
 
     proof halvings_rise(high - low, half)
