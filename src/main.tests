@@ -178,6 +178,21 @@ test "a session opens even if all of the next one is damaged" with scenarios {
   })
 }
 
+test "a damaged session doesn't stop the rest from being listed" with scenarios {
+  with_disc(50, () => {
+    for change in ["--add puffin stamp", "--correct seal stamp", "--remove stamp"] {
+      _ = output_of("burn disc {change}")
+    }
+
+    rows = output_of("sessions disc").lines().map(row => "{row}\n")
+    damage_sector(5)  // This closes the second session.
+    expect run_command("sessions disc") == CommandResult {
+      ..failure(3, "left out 1 damaged session"),
+      stdout: rows[0] + rows[1] + rows[3],
+    }
+  })
+}
+
 // The names are long, so that each of these directories is a little over one sector.
 fn write_wide_folders(folders: [Str]) {
   for folder in folders {
