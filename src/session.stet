@@ -285,6 +285,15 @@ pub fn all(edit disc: Drive) -> List<Session> {
     }
   }
 
+  // Damage to other sectors never hides a session.
+  claim every bytes: List<u8> {
+    every closed: Session {
+      if disc.holds(bytes) and closed.survives_in(bytes, disc.used) {
+        fails io.Error or (succeeds and result.has(closed))
+      }
+    }
+  }
+
   var sessions = List<Session>(), current = newest(edit disc)
   while current.number > 0 {
     invariant disc.name() == (old disc).name() and disc.used == old disc.used

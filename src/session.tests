@@ -222,11 +222,15 @@ fn burn_worn(attempts: [Worn]) -> List<Int?> {
 }
 
 test "damage hides only the sessions whose closing sectors it hits" (attempts: List<Worn>) {
-  for index, closing in burn_worn(attempts) {
+  closings = burn_worn(attempts)
+  for index, closing in closings {
     match closing {
       some(address) => expect find_numbered(index + 1).0 == address
       none =>
         expect find_numbered(index + 1) fails Damage.bad_session(number) and number == index + 1
     }
   }
+
+  var disc = drive.open_to_read("disc")
+  expect all(edit disc).map(found => Int(found.closing)) == closings.filter_map(closing => closing)
 }
