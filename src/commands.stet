@@ -123,7 +123,7 @@ pub fn extract(path: Path, out: Path, wanted: Str, number: SessionNumber?) {
   }
 
   folder.sync_tree()
-  if left_out > 0 { fail Incomplete { left_out } }
+  if left_out > 0 { fail Incomplete { files: left_out } }
 }
 
 fn extract_one(edit opened: Volume, found: Found, folder: io.Folder) {
@@ -166,7 +166,8 @@ pub fn status(path: Path) {
 pub fn sessions(path: Path) {
   var disc = drive.open_to_read(path)
   var rows: List<List<Text>> = [["session", "burned", "sectors", "data", "directory", "table"]]
-  for closed in session.all(edit disc) {
+  listing = session.all(edit disc)
+  for closed in listing.sessions {
     session.Summary { burned_at, usage, .. } = closed.summary
     rows.push([
       "{closed.number}",
@@ -179,4 +180,5 @@ pub fn sessions(path: Path) {
   }
 
   io.write_stdout(unicode.format_table(rows, [:right, :left, :right, :right, :right, :right]))
+  if listing.damaged > 0 { fail Incomplete { sessions: listing.damaged } }
 }

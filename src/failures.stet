@@ -74,9 +74,14 @@ pub Interrupted is Shown {
   }
 }
 
-// An extraction went on past files that it couldn't copy.
-pub data Incomplete { left_out: Int }
+// A command went on past what it couldn't read or copy.
+pub data Incomplete { files: Int = 0, sessions: Int = 0 }
 
 pub Incomplete is Shown {
-  fn text(self) -> Text { "left out {@left_out.with_noun("file")}" }
+  fn text(self) -> Text {
+    var parts = List<Text>()
+    if @files > 0 { parts.push(@files.with_noun("file")) }
+    if @sessions > 0 { parts.push(@sessions.with_noun("damaged session")) }
+    "left out {parts.join(" and ")}"
+  }
 }

@@ -95,7 +95,7 @@ fn main() -> u8 {
     return match failure {
       Refusal(refusal) => report(1, refusal.text())
       Damage(damage) => report(3, damage.text())
-      Incomplete(extraction) => report(3, extraction.text())
+      Incomplete(left_out) => report(3, left_out.text())
       Interrupted(burn) => report(4, burn.text())
       io.Error(error) => report(4, "{error.unquoted()}")
     }

@@ -274,13 +274,22 @@ pub fn newest(edit disc: Drive) -> Session {
   if last.tag.kind is :closing { closed_by(last) } else { preceding(edit disc, last.tag) }
 }
 
-// Returns the complete sessions, oldest first.
-pub fn all(edit disc: Drive) -> List<Session> {
+// Returns how many sessions were complete once a sector with this tag had been burned.
+fn complete_at(tag: Tag) -> Int {
+  if tag.kind is :closing { tag.session } else { tag.session - 1 }
+}
+
+// `sessions` are oldest first. They leave out `damaged` more, whose closing sectors can't be read.
+pub data Listing { sessions: List<Session>, damaged: Int }
+
+// Follows each session's pointer to the one before. If that leads to damage, it goes on from the
+// last intact sector before it.
+pub fn all(edit disc: Drive) -> Listing {
   claim never uses files except [files.read]
   claim every bytes: List<u8> {
     every history: List<Session> {
       if disc.holds(bytes) and is_history(history, bytes, disc.used) {
-        fails io.Error or (succeeds and result == history[1..])
+        fails io.Error or (succeeds and result.sessions == history[1..] and result.damaged == 0)
       }
     }
   }
@@ -289,30 +298,57 @@ pub fn all(edit disc: Drive) -> List<Session> {
   claim every bytes: List<u8> {
     every closed: Session {
       if disc.holds(bytes) and closed.survives_in(bytes, disc.used) {
-        fails io.Error or (succeeds and result.has(closed))
+        fails io.Error or (succeeds and result.sessions.has(closed))
       }
     }
   }
 
-  var sessions = List<Session>(), current = newest(edit disc)
-  while current.number > 0 {
+  last = last_intact(edit disc, 1, disc.used) else return Listing { sessions: [], damaged: 0 }
+  complete = complete_at(last.tag)
+  var sessions = List<Session>(), next: Intact? = last, highest = complete
+  while next is some(found) {
     invariant disc.name() == (old disc).name() and disc.used == old disc.used
+    invariant every bytes: List<u8> {
+      if disc.holds(bytes) and next is some(at) { 1 <= at.address < disc.used and at.is_in(bytes) }
+    }
+
+    // It's at the sector that closes session `highest`, or at an attempt at the one after that.
     invariant every bytes: List<u8> {
       every history: List<Session> {
         if disc.holds(bytes) and is_history(history, bytes, disc.used) {
-          current.number + sessions.size == history.size - 1
-            and current == history[current.number]
-            and every back, found in sessions { found == history[history.size - 1 - back] }
+          highest + sessions.size == history.size - 1
+            and (every back, listed in sessions { listed == history[history.size - 1 - back] })
+            and match next {
+              some(at) => at.tag.session == highest + 1
+                or (highest >= 1 and at.address == history[highest].closing)
+              none => highest == 0
+            }
         }
       }
     }
 
-    sessions.push(current)
-    tag = Tag { kind: :closing, session: current.number, previous: current.previous }
-    current = preceding(edit disc, tag)
+    // A session that survives is still ahead, unless it's been listed.
+    invariant every bytes: List<u8> {
+      every closed: Session {
+        if disc.holds(bytes) and closed.survives_in(bytes, disc.used) {
+          sessions.has(closed)
+            or (next is some(at) and closed.closing <= at.address and closed.number <= highest)
+        }
+      }
+    }
+
+    tag = found.tag
+    if tag.session <= highest and (some(closed_by(found)) catch _ { none }) is some(closed) {
+      sessions.push(closed)
+    }
+
+    // Only the sector that's pointed to closes the session before. Any other was withdrawn.
+    next = last_intact(edit disc, 1, min(tag.previous + 1, found.address))
+    is_lost = next is some(before) and before.address != tag.previous
+    highest = min(highest, tag.session - if is_lost { 2 } else { 1 })
   }
 
-  sessions.reversed()
+  Listing { sessions: sessions.reversed(), damaged: complete - sessions.size }
 }
 
 // Returns how often a range of this size can be halved before it's empty.
@@ -373,10 +409,7 @@ pub fn numbered(edit disc: Drive, number: SessionNumber) -> Session {
 
   last = last_intact(edit disc, 1, disc.used) else fail Refusal.no_session(number, 0)
   if last.tag.session == number and last.tag.kind is :closing { return closed_by(last) }
-  if last.tag.session <= number {
-    complete = if last.tag.kind is :closing { last.tag.session } else { last.tag.session - 1 }
-    fail Refusal.no_session(number, complete)
-  }
+  if last.tag.session <= number { fail Refusal.no_session(number, complete_at(last.tag)) }
 
   var low: Address = 1, high = last.address, found = last.tag
   var below: Intact? = none  // This is the last intact sector before `low`.

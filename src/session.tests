@@ -153,7 +153,7 @@ test "every complete session is found among unfinished ones" (attempts: List<Att
   for index, closing in closings { expect find_numbered(index + 1).0 == closing }
   expect find_numbered(closings.size + 1) fails Refusal.no_session(_, _)
   var disc = drive.open_to_read("disc")
-  sessions = all(edit disc)
+  sessions = all(edit disc).sessions
   expect sessions.map(found => Int(found.closing)) == closings
 
   // The searches are proved for images that are histories, so real ones have to be.
@@ -232,5 +232,27 @@ test "damage hides only the sessions whose closing sectors it hits" (attempts: L
   }
 
   var disc = drive.open_to_read("disc")
-  expect all(edit disc).map(found => Int(found.closing)) == closings.filter_map(closing => closing)
+  listing = all(edit disc)
+  expect listing.sessions.map(found => Int(found.closing)) == closings.filter_map(at => at)
+  expect listing.damaged == closings.count(closing => closing is none)
+}
+
+test "damage doesn't bring back a withdrawn session while a later sector points past it" {
+  withdrawn = Worn { size: 1, ending: :withdrawn, is_damaged: [false; 3] }
+  retried = Worn { size: 1, ending: :closed, is_damaged: [true; 3] }
+  expect burn_worn([withdrawn, retried]) == [none, some(4)]
+  Fs.files["disc"][2 * sector.size] ^= 1  // This is the withdrawal.
+  expect find_numbered(1) fails Damage.bad_session(1)
+  var disc = drive.open_to_read("disc")
+  expect all(edit disc).sessions.map(found => Int(found.number)) == [2]
+}
+
+test "sessions are listed when the newest is damaged, and an unfinished one points to it" {
+  drive.create("disc", 100)
+  for _ in 0..3 { burn_session(2) }
+  cut_off(sector.size)
+  Fs.files["disc"][4 * sector.size] ^= 1
+  var disc = drive.open_to_read("disc")
+  listing = all(edit disc)
+  expect listing.sessions.map(found => Int(found.number)) == [1] and listing.damaged == 1
 }
