@@ -304,6 +304,19 @@ test "a damaged file doesn't stop the rest from being extracted" with scenarios 
   })
 }
 
+test "nor does a damaged directory, and the rest are listed too" with scenarios {
+  with_disc(50, () => {
+    _ = output_of("burn disc --add puffin birds/puffin --add seal seals/seal")
+    _ = output_of("burn disc --add puffin birds/tern")
+    damage_sector(6)  // This has the new record for birds.
+    incomplete = failure(3, "birds: sector 6 is damaged\nwov: left out 1 directory")
+    expect run_command("extract disc out") == incomplete
+    expect read_file("out/seals/seal") == "a seal"
+    expect run_command("list disc")
+      == CommandResult { ..incomplete, stdout: "         -  seals/\n         6  seals/seal\n" }
+  })
+}
+
 test "nor does a name that's too long for the host" with scenarios {
   with_disc(50, () => {
     name = "a".repeat(300)
