@@ -300,6 +300,54 @@ test "a correction replaces a long file whose copy is damaged near its end" {
   expect previewed([:correct("master", "master")]) == 515 + 1
 }
 
+// Burns files whose directories and pages are spread over many sectors, and returns their paths.
+// Each holds its own path.
+fn burn_scattered() -> List<Text> {
+  paths: List<Text> = ["a/a/a", "a/b", "b/a", "c", "a/a/b", "b/b/a", "d/a"]
+  drive.create("disc", 50)
+  for path in paths {
+    Fs.files["red"] = copy path.bytes
+    burn("disc", spend_numbers() + [Change.add("red", path)])
+  }
+
+  _ = printed()
+  paths
+}
+
+fn is_readable(path: Str) -> Bool {
+  cat("disc", path, none) catch Damage(_) { return false }
+  expect printed() == path
+  true
+}
+
+// These are all the sectors of those sessions but the last.
+type Scattered = Int where 1 <= it < 21
+
+test "whatever is damaged, each file that can be read is listed and extracted" (
+  addresses: [Scattered?; 3],
+) {
+  paths = burn_scattered()
+  expect Fs.files["disc"].size == 22 * sector.size
+  for address in addresses.filter_map(address => address) {
+    Fs.files["disc"][address * sector.size + 4000] = 0xff
+  }
+
+  readable = paths.filter(path => is_readable(path))
+  var is_whole = true
+  extract("disc", "out", "/", none) catch _ { is_whole = false }
+  expect is_whole == (readable == paths)
+  for path in paths {
+    expect Fs.files.get("out/{path}") == if readable.has(path) { path.bytes } else { none }
+  }
+
+  // A listing doesn't read the files, so it can have more.
+  var is_listed = true
+  list("disc", "/", none) catch _ { is_listed = false }
+  listed = printed().lines().map(line => line[12..])
+  expect readable.all(path => listed.has(path))
+  expect is_listed == paths.all(path => listed.has(path))
+}
+
 // Changes one byte of a sector and mends its checksum, as the maker of a hostile image could.
 fn forge(address: Int, at: Int, byte: u8) {
   var raw = copy Fs.files["disc"][address * sector.size..(address + 1) * sector.size]
