@@ -90,22 +90,40 @@ fn contents(edit opened: Volume, wanted: Str) -> List<Found> {
   [Found { path: top.names.last() else panic("the root is a directory"), entry }]
 }
 
-pub fn list(path: Path, wanted: Str, number: SessionNumber?) {
-  var opened = open_volume(path, number)
-  for found in contents(edit opened, wanted) {
-    (size, suffix) = match found.entry.kind {
-      :file => ("{opened.span_of(found.entry.number).size}", "")
-      :directory => ("-", "/")
-    }
-
-    Console.print("{size.pad_start(10)}  {printf.replace_control_chars(found.path)}{suffix}")
+// Reports something that can't be listed or copied, and counts it.
+fn leave_out(edit left_out: Incomplete, found: Found, why: Str) {
+  io.print_error("wov: {printf.replace_control_chars(found.path)}: {why}")
+  match found.entry.kind {
+    :file => left_out.files += 1
+    :directory => left_out.directories += 1
   }
 }
 
-// The folder has to be new, so that nothing is replaced. A file that's damaged, or whose name the
-// host won't take, is reported and left out, so that the rest are still recovered.
+pub fn list(path: Path, wanted: Str, number: SessionNumber?) {
+  var opened = open_volume(path, number), left_out = Incomplete {}
+  for found in contents(edit opened, wanted) {
+    list_one(edit opened, found) catch Damage(damage) {
+      leave_out(edit left_out, found, damage.text())
+    }
+  }
+
+  if left_out != (Incomplete {}) { fail left_out }
+}
+
+fn list_one(edit opened: Volume, found: Found) {
+  if found.damage is some(damage) { fail damage }
+  (size, suffix) = match found.entry.kind {
+    :file => ("{opened.span_of(found.entry.number).size}", "")
+    :directory => ("-", "/")
+  }
+
+  Console.print("{size.pad_start(10)}  {printf.replace_control_chars(found.path)}{suffix}")
+}
+
+// The folder has to be new, so that nothing is replaced. Whatever is damaged, or has a name that
+// the host won't take, is reported and left out, so that the rest is still recovered.
 pub fn extract(path: Path, out: Path, wanted: Str, number: SessionNumber?) {
-  var opened = open_volume(path, number), left_out = 0
+  var opened = open_volume(path, number), left_out = Incomplete {}
   everything = contents(edit opened, wanted)
   file_details.make_folder(out, 0x1ff)
   folder = io.Folder.open_to_edit(out)
@@ -117,16 +135,17 @@ pub fn extract(path: Path, out: Path, wanted: Str, number: SessionNumber?) {
         io.Error(error) => fail error
       }
 
-      io.print_error("wov: {printf.replace_control_chars(found.path)}: {why}")
-      left_out += 1
+      leave_out(edit left_out, found, why)
     }
   }
 
   folder.sync_tree()
-  if left_out > 0 { fail Incomplete { files: left_out } }
+  if left_out != (Incomplete {}) { fail left_out }
 }
 
 fn extract_one(edit opened: Volume, found: Found, folder: io.Folder) {
+  if found.damage is some(damage) { fail damage }
+
   // Two names may be the same to a host that ignores case.
   if folder.exists(found.path) { fail folder.error(found.path, :exists) }
   if found.entry.kind is :directory { return folder.make_folders(found.path, durable: false) }

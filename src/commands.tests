@@ -143,7 +143,7 @@ fn expect_only_burned(changed: Set<Text>) {
 
   var redirected = Set<Text>(), data = 0, directory_bytes = 0
   var numbers = List.filled_by(revised.count - known, i => known + i)
-  for Found { path, entry } in now.walk(0) + [Found { path: "", entry: directory.root }] {
+  for Found { path, entry, .. } in now.walk(0) + [Found { path: "", entry: directory.root }] {
     place = now.span_of(entry.number)
     if entry.number < known and place == earlier.span_of(entry.number) { continue }
     redirected.add(path)

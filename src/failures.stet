@@ -75,12 +75,16 @@ pub Interrupted is Shown {
 }
 
 // A command went on past what it couldn't read or copy.
-pub data Incomplete { files: Int = 0, sessions: Int = 0 }
+pub data Incomplete { files: Int = 0, directories: Int = 0, sessions: Int = 0 }
 
 pub Incomplete is Shown {
   fn text(self) -> Text {
     var parts = List<Text>()
     if @files > 0 { parts.push(@files.with_noun("file")) }
+    if @directories > 0 {
+      parts.push(@directories.with_noun("directory", "directories"))
+    }
+
     if @sessions > 0 { parts.push(@sessions.with_noun("damaged session")) }
     "left out {parts.join(" and ")}"
   }

@@ -199,7 +199,8 @@ pub fn Volume.find(edit self, path: Location) -> Entry {
 }
 
 // `path` is relative to where the walk began, with no slash at either end.
-pub data Found { path: Text, entry: Entry }
+// `damage` is why a directory couldn't be read, so that nothing below it was found.
+pub data Found { path: Text, entry: Entry, damage: Damage? = none }
 
 // Returns all that's below a directory, in order of name, with each directory before its contents.
 pub fn Volume.walk(edit self, top: Number) -> List<Found> {
@@ -208,11 +209,14 @@ pub fn Volume.walk(edit self, top: Number) -> List<Found> {
     // Only a damaged disc can have a loop, or two names for one number.
     if seen.has(next.entry.number) { fail Damage.bad_directory }
     seen.add(next.entry.number)
+    var damage: Damage? = none
     if next.entry.kind is :directory {
-      waiting.append(@children("{next.path}/", next.entry.number))
+      waiting.append(@children("{next.path}/", next.entry.number)) catch Damage(why) {
+        damage = why
+      }
     }
 
-    found.push(next)
+    found.push(Found { ..next, damage })
   }
 
   found
