@@ -337,6 +337,18 @@ test "on a host that ignores case, one extracted file doesn't replace another" w
   })
 }
 
+test "nor is a directory put in the place of another, or of a file" with scenarios {
+  taken = each("Birds/puffin", "Birds")
+  with_disc(50, () => {
+    _ = output_of("burn disc --add puffin {taken} --add seal birds/tern --add seal seal")
+    scenarios.main_host().edit_disk((edit disk) => disk.ignores_case = true)
+    outcome = run_command("extract disc out")
+    expect read_file("out/seal") == "a seal" and read_file("out/Birds/tern") is none
+    expect outcome
+      == failure(3, "birds: the host can't make a file of this name\nwov: left out 1 directory")
+  })
+}
+
 test "status counts the sectors that follow the newest complete session" with scenarios {
   with_disc(50, () => {
     write_file("large", "0123456789".repeat(900))
