@@ -348,6 +348,56 @@ test "whatever is damaged, each file that can be read is listed and extracted" (
   expect is_listed == paths.all(path => listed.has(path))
 }
 
+// Names for a host that ignores case, and takes at most 255 bytes.
+type Spelling = upper | lower | other | too_long
+type Spelled = List<Spelling> where 1 <= it.size <= 3
+
+fn path_of(spelled: [Spelling]) -> Text {
+  spelled
+    .map(name => match name {
+      :upper => "A"
+      :lower => "a"
+      :other => "b"
+      :too_long => "a".repeat(256)
+    })
+    .join("/")
+}
+
+// Of two names that are the same to the host, it takes the first in order.
+fn is_taken(file: [Spelling], files: [Spelled]) -> Bool {
+  for depth, name in file {
+    twin = copy file[..depth] + [Spelling.upper]
+    if name is :too_long or (name is :lower and files.any(other => other.starts_with(twin))) {
+      return false
+    }
+  }
+
+  true
+}
+
+test "whatever names the host won't take, every other file is extracted to its own path" (
+  drawn: List<Spelled>,
+) {
+  drive.create("disc", 100)
+  var files = List<Spelled>()
+  for spelled in drawn.first_items(8) {
+    Fs.files["red"] = copy path_of(spelled).bytes
+    burn("disc", [:add("red", path_of(spelled))]) catch Refusal(_) { continue }
+    files.push(spelled)
+  }
+
+  taken = files.filter(file => is_taken(file, files))
+  Fs.ignores_case = true
+  var is_whole = true
+  extract("disc", "out", "/", none) catch Incomplete(_) { is_whole = false }
+  expect is_whole == (taken == files)
+  extracted = Fs.files.filter_map((path, contents) => {
+    (copy try path.strip_prefix("out/"), contents.utf8_lossy())
+  })
+
+  expect extracted.sorted() == taken.map(file => (path_of(file), path_of(file))).sorted()
+}
+
 // Changes one byte of a sector and mends its checksum, as the maker of a hostile image could.
 fn forge(address: Int, at: Int, byte: u8) {
   var raw = copy Fs.files["disc"][address * sector.size..(address + 1) * sector.size]
