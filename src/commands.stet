@@ -127,7 +127,9 @@ pub fn extract(path: Path, out: Path, wanted: Str, number: SessionNumber?) {
   everything = contents(edit opened, wanted)
   file_details.make_folder(out, 0x1ff)
   folder = io.Folder.open_to_edit(out)
+  var skipped: Text? = none  // What's below a directory comes just after it.
   for found in everything {
+    if skipped is some(prefix) and found.path.starts_with(prefix) { continue }
     extract_one(edit opened, found, folder) catch failure {
       why = match failure {
         Damage(damage) => damage.text()
@@ -136,6 +138,7 @@ pub fn extract(path: Path, out: Path, wanted: Str, number: SessionNumber?) {
       }
 
       leave_out(edit left_out, found, why)
+      skipped = "{found.path}/"
     }
   }
 
