@@ -101,6 +101,17 @@ test "a file that changes after the plan leaves the session unfinished" {
   expect names_on_disc() == []
 }
 
+test "no sector is spent on a long file that has already changed" {
+  drive.create("disc", 2000)
+  name = "master".repeat(300)  // Its artwork takes 883 sectors.
+  expect add_file(name, () => Fs.files["art"].push('!')) fails Interrupted {
+    cause: io.Error { reason: :changed, .. },
+    may_be_complete: false,
+  }
+
+  expect Fs.files["disc"].size == sector.size
+}
+
 // Discs that are already burned can't be converted, so a change here needs a new format's label.
 test "the format is as it was first released" {
   drive.create("disc", 50)
