@@ -82,6 +82,13 @@ pub fn Reader.advance(edit self) {
     }
   }
 
+  // No chunk is handed on unless the file was still as it was scanned, once that chunk was read.
+  claim if succeeds {
+    (after io.File.read_at(_, _, _) returned _ { io.File.stat called })
+      and last io.File.stat returned found
+      and found == old @stat
+  }
+
   size = min(@remaining, chunk_size)
   @chunk.grow_to(size, 0)
   @chunk.truncate(size)
