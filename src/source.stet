@@ -64,12 +64,12 @@ pub fn Source.open(self) -> Reader {
 
   file = io.open(@path)
 
-  // An empty file has no last chunk at which to notice a change.
+  // An empty file has no chunk at which to notice a change.
   if @size == 0 and file.stat() != @stat { fail file.error(:changed) }
   Reader { file, stat: @stat, remaining: @size }
 }
 
-// Reads the next chunk. If the file has changed since the scan, this fails by the last one.
+// Reads the next chunk, or fails if the file has changed since the scan.
 pub fn Reader.advance(edit self) {
   require @remaining > 0
   claim if succeeds { @chunk.size == min(old @remaining, chunk_size) }
@@ -94,5 +94,5 @@ pub fn Reader.advance(edit self) {
   @chunk.truncate(size)
   got = @file.read_at(@stat.size - @remaining, edit @chunk)
   @remaining -= size
-  if got != size or (@remaining == 0 and @file.stat() != @stat) { fail @file.error(:changed) }
+  if got != size or @file.stat() != @stat { fail @file.error(:changed) }
 }
