@@ -3,6 +3,7 @@ import io
 import system { FakeDisk }
 import ./draft { Draft }
 import ./drive
+import ./failures { Damage }
 import ./location
 import ./planner
 import ./source
@@ -67,6 +68,22 @@ test "a closing sector that can't be withdrawn is reported as uncertain" {
     may_be_complete: true,
     ..,
   }
+}
+
+// NOTES.md has an open question on this. With a larger table, the later session loses files too.
+test "if the host then drops it, it's reported as damaged, and the next session is still found" {
+  drive.create("disc", 50)
+  expect add_file("first", () => {
+    Fs.failing_changes = [3]
+    Fs.denied = ["disc"]
+  }) fails Interrupted { may_be_complete: true, .. }
+
+  Fs.denied = []
+  add_file("second")
+  Disk.drop_cache()
+  expect names_on_disc() == ["first", "second"]
+  var disc = drive.open_to_read("disc")
+  expect session.numbered(edit disc, 1) fails Damage.bad_session(1)
 }
 
 test "a withdrawal never goes to another disc that has taken this one's name" {

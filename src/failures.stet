@@ -65,7 +65,7 @@ pub data Interrupted { cause: io.Error, may_be_complete: Bool }
 pub Interrupted is Shown {
   fn text(self) -> Text {
     outcome = if @may_be_complete {
-      "The session may seem complete, but may not survive a power cut"
+      "The session may seem complete, but the host may lose it, and so damage any later one"
     } else {
       "The session is unfinished, and will be ignored"
     }
