@@ -3,8 +3,23 @@
 ## Open questions
 - **What if the newest session's closing sector is damaged later on?** If it's the last sector on
   the disc, it can't be told from one that a power cut tore. The session then counts as unfinished,
-  and `status` shows its sectors as ignored. The spec asks for no redundancy, so there's no second
-  copy.
+  and only `status` shows its sectors as ignored. `cat` and `extract` give the session before, with
+  no warning, and the next burn takes the lost one's number. Likewise, a withdrawn session counts
+  as complete if its withdrawal is damaged and no intact sector points past it. A second copy of
+  each closing sector would settle most such cases, for one more sector a session.
+- **What if the host fails to save a closing sector, and it can't be withdrawn either?** The burn
+  warns of this, unless it's killed just then. But the sector reads back until the host drops it, so
+  a later burn builds on it, and can then lose files although it was reported as burned. That breaks
+  rule 3. Keeping shared pages out of closing sectors would protect the later session, for one more
+  sector in most sessions once a disc has over 64 files and directories.
+- **Should a burn be able to start again from an earlier session?** A damaged directory or page
+  costs its files in every session that shares it, and refuses any burn that needs it. If it's the
+  root's, or the newest closing sector with an unfinished session after it, the disc takes no more
+  sessions. Today the way out is to extract what's left to a new disc.
+- **Should a burn check what it wrote?** It doesn't read anything back. So it reports success if
+  another program overwrites the image meanwhile, as `cp` does, and that session reads as damaged.
+  It also burns a mixture of old and new if a source is edited meanwhile and keeps its size and
+  time. Comparing the disc with the sources before closing would notice both, and read each twice.
 - **Is a sector spent if the host never saved it?** The image is the only record of the disc. If a
   power cut shortens it, the sectors that it lost count as blank. They were never part of a session
   that was reported as burned.
@@ -27,12 +42,15 @@
   removed and added again counts as new.
 - `--add` and `--move` make any directories that are missing above their path. `--correct` needs its
   path to exist, and never removes a file that the source folder lacks.
+- A slash at either end of a path on the disc makes no difference, so `--add stamp birds/` names the
+  file itself `birds`.
 - A disc keeps only names and contents, with no modes, owners or times. Names are compared exactly.
 - A link that's named as SOURCE is followed. A link inside a folder, a special file or the disc's own
   image refuses the session.
-- A source that changes during a burn leaves the session unfinished.
+- A source that changes during a burn leaves the session unfinished, and no more of it is burned.
 - If the host fails to save a closing sector, one more sector is burned to withdraw it. If that's
-  impossible, as on a full disc, the message says that the session may not survive a power cut.
+  impossible, as on a full disc, the message says that the host may lose the session.
 - Every command waits for a burn that's under way on its disc. A burn doesn't wait for a long read.
-- `extract` needs a folder that doesn't exist yet. It reports and leaves out a file that's damaged or
-  whose name the host won't take, and copies the rest.
+- `extract` needs a folder that doesn't exist yet. It reports and leaves out a file or a whole
+  directory that's damaged or whose name the host won't take, and copies the rest.
+- `list` and `sessions` also go on past damage, and say how much they left out.

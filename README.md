@@ -39,7 +39,8 @@ number of these changes, which apply in order. If one is refused, nothing is bur
 | `--remove PATH` | Removes a file, or a directory and all that's in it. |
 
 It exits with 1 if it refuses, 2 for a wrong command line, 3 for a damaged disc or an incomplete
-extraction, and 4 for an error on the host, such as a missing source or a full disk.
+extraction, and 4 for an error on the host, such as a missing source or a full disk. It may exit with
+101 if its output can't be written, even after a session has been burned.
 
 ## The disc
 The image holds the sectors burned so far. Each is 4,080 bytes of payload and a tag with its
@@ -89,6 +90,9 @@ A *history* is an image whose complete sessions each have an intact closing sect
 of torn sectors and unfinished attempts before, between and after them (`session.is_history`).
 - In a history, the searches find just the newest complete session, the one with a given number, or
   all of them in order, unless the host reports an error. A number that's too high is refused.
+- However much else of a history is damaged, a session whose closing sector is intact is found by
+  its number, and is among those that are listed. Its files may still be lost, since sessions share
+  data, directories and pages, including the pages in a closing sector.
 - On any image, the first two never return a session without its intact closing sector, or one with
   another number than was asked for.
 - Finding the newest takes at most two reads after the label, and one more for each torn sector at
@@ -115,10 +119,13 @@ of torn sectors and unfinished attempts before, between and after them (`session
 - That a session holds only what changed. The same model says which files and directories that is,
   and each session's data sectors, directory bytes and page bytes have to match it exactly.
 - That an unfinished session is ignored and a finished one lasts, with a kill, a power cut or a disk
-  error at each file operation, and that commands which run at once take turns.
-- That a damaged closing sector hides no earlier or later session that's asked for by number.
+  error at each file operation, and that commands which run at once take turns. Two failures in a
+  row can still cost a later session some files (see NOTES.md).
+- That `sessions` counts the damaged sessions and lists none of them, and that `list` and `extract`
+  reach every file that can still be read, whatever else is damaged or has a name that the host
+  won't take.
 - That `new` and `extract` replace nothing, and that a forged image causes no panic.
 
 **Checked on every run:** the checksum of each sector that's used, that a table's changes come in
 order with no gap in a page, and that each source which is burned still has the size and modification
-time that were planned, once it has been read.
+time that were planned, after each piece of it is read.
