@@ -97,6 +97,29 @@ test "one bad change refuses the whole session" with scenarios {
   })
 }
 
+test "a file isn't added at, or moved to, a path that ends in a slash" with scenarios {
+  command = each("preview", "burn")
+  with_disc(50, () => {
+    why = "a file's path can't end in a slash"
+    expect_refusal("{command} disc --add puffin 2027/birds/", "2027/birds/: {why}")
+    _ = output_of("burn disc --add puffin birds/puffin")
+    expect_refusal("{command} disc --move birds/puffin seabirds/", "seabirds/: {why}")
+    expect_refusal("{command} disc --add seal seal --move seal birds/", "birds/: {why}")
+  })
+}
+
+test "any other slash at the end of a path makes no difference" with scenarios {
+  with_disc(50, () => {
+    write_file("art/tern", "a tern")
+    _ = output_of("burn disc --add art birds/ --add seal seal --move birds/ seabirds/")
+    _ = output_of("burn disc --correct puffin seal/ --move seal/ puffin --remove seabirds/tern/")
+    expect output_of("list disc") == "         8  puffin\n         -  seabirds/\n"
+    expect output_of("cat disc puffin/") == "a puffin"
+    expect_refusal("burn disc --move tern terns/", "/tern isn't on the disc")
+    expect_refusal("burn disc --move puffin/egg seabirds/", "/seabirds is already on the disc")
+  })
+}
+
 test "the data, the directories and the table all have to fit" with scenarios {
   sectors = each(2, 3)
   with_disc(sectors, () => {
