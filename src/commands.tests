@@ -69,14 +69,25 @@ fn random_change(edit rng: random.Rng, tree: Tree) -> (Change, Tree?) {
   from = sources[rng.below(sources.size)]
   anywhere = List.filled_by(1 + rng.below(3), _ => ["a", "b", "c"][rng.below(3)]).join("/")
   known = tree.keys().get(rng.below(tree.size + 1)) else "c/c"
+
+  // A slash may end any path, except the one that a file is added at or moved to.
+  end = if rng.below(4) == 0 { "/" } else { "" }
   match rng.below(6) {
-    0 | 1 => (:add("./{from}", anywhere), with_nodes(tree, rebased(host(), from, anywhere), false))
+    0 | 1 => {
+      outcome = with_nodes(tree, rebased(host(), from, anywhere), false)
+      is_refused = end == "/" and host()[from].contents is :file(_)
+      (:add("./{from}", anywhere + end), if is_refused { none } else { outcome })
+    }
     2 | 3 => {
       outcome = with_nodes(tree, rebased(host(), from, known), true)
-      (:correct("./{from}", known), if tree.has(known) { outcome } else { none })
+      (:correct("./{from}", known + end), if tree.has(known) { outcome } else { none })
     }
-    4 => (:move(known, anywhere), moved(tree, known, anywhere))
-    else => (:remove(known), without(tree, known))
+    4 => {
+      outcome = moved(tree, known, anywhere)
+      is_refused = end == "/" and tree.get(known)?.contents is some(:file(_))
+      (:move(known, anywhere + end), if is_refused { none } else { outcome })
+    }
+    else => (:remove(known + end), without(tree, known))
   }
 }
 
@@ -205,7 +216,7 @@ fn previewed(changes: [Change]) -> Int {
 }
 
 // These leave no trace but 40 spent numbers, so that a small tree's table has several pages.
-fn spend_numbers() -> List<Change> { [:add("red", "spent/".repeat(40)), :remove("spent")] }
+fn spend_numbers() -> List<Change> { [:add("red", "/spent".repeat(40)), :remove("spent")] }
 
 test "every session holds just what changed, and reads as the model says ever after" (seed: u32) {
   set_time_limit(120s)
