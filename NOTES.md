@@ -42,8 +42,8 @@
   removed and added again counts as new.
 - `--add` and `--move` make any directories that are missing above their path. `--correct` needs its
   path to exist, and never removes a file that the source folder lacks.
-- A slash at either end of a path on the disc makes no difference, so `--add stamp birds/` names the
-  file itself `birds`.
+- A file can't be added at, or moved to, a path that ends in a slash, even `/`. Any other slash at
+  either end of a path on the disc makes no difference.
 - A disc keeps only names and contents, with no modes, owners or times. Names are compared exactly.
 - A link that's named as SOURCE is followed. A link inside a folder, a special file or the disc's own
   image refuses the session.

@@ -39,9 +39,17 @@ fn draft_of(take disc: Drive, changes: [Change]) -> Draft {
   var draft = Draft.new(newest_volume(disc))
   for change in changes {
     match change {
-      :add(from, to) => draft.add(source.scan(from, image), location.parse(to))
+      :add(from, to) => {
+        items = source.scan(from, image)
+        if to.ends_with("/") and items[0].source is not none { fail Refusal.ends_in_slash(to) }
+        draft.add(items, location.parse(to))
+      }
       :correct(from, to) => draft.correct(source.scan(from, image), location.parse(to))
-      :move(from, to) => draft.move(location.parse(from), location.parse(to))
+      :move(from, to) => {
+        moved = location.parse(from)
+        if to.ends_with("/") and draft.has_file(moved) { fail Refusal.ends_in_slash(to) }
+        draft.move(moved, location.parse(to))
+      }
       :remove(path) => draft.remove(location.parse(path))
     }
   }

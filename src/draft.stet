@@ -38,6 +38,11 @@ fn Draft.entry_at(edit self, path: Location) -> Entry? {
   entry
 }
 
+pub fn Draft.has_file(edit self, path: Location) -> Bool {
+  entry = @entry_at(path) catch Refusal(_) { return false }  // The path leads through a file.
+  entry is some(found) and found.kind is :file
+}
+
 fn Draft.new_entry(edit self, kind: directory.Kind) -> Entry {
   number = @next_number
   @next_number += 1

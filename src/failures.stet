@@ -4,6 +4,7 @@ import io
 // What was asked for can't be done. Nothing has been burned.
 pub type Refusal =
   | bad_path(Text)
+  | ends_in_slash(Text)
   | missing(Text)
   | exists(Text)
   | not_file(Text)
@@ -20,6 +21,7 @@ pub Refusal is Shown {
   fn text(self) -> Text {
     match self {
       :bad_path(path) => "{path}: a path on the disc can't have . or .. in it"
+      :ends_in_slash(path) => "{path}: a file's path can't end in a slash"
       :missing(path) => "{path} isn't on the disc"
       :exists(path) => "{path} is already on the disc"
       :not_file(path) => "{path} is a directory, not a file"

@@ -84,7 +84,8 @@ test "one bad change refuses the whole session" with scenarios {
     _ = output_of("burn disc --add puffin birds/puffin")
     first = "burn disc --add seal seal"
     expect_refusal("{first} --add seal birds/puffin", "/birds/puffin is already on the disc")
-    expect_refusal("{first} --add seal /", "/ is a directory, not a file")
+    expect_refusal("{first} --add seal birds", "/birds is a directory, not a file")
+    expect_refusal("{first} --add seal /", "/: a file's path can't end in a slash")
     expect_refusal("{first} --add seal seal/pup", "/seal is a file, not a directory")
     expect_refusal("{first} --add seal ../x", "../x: a path on the disc can't have . or .. in it")
     expect_refusal("{first} --add disc copy", "disc is the disc itself")
