@@ -405,6 +405,32 @@ test "status counts the sectors that follow the newest complete session" with sc
   })
 }
 
+// The first release burned this. Session 1 adds 70 empty files and a stamp, and session 2 corrects
+// the stamp. The last two sectors are an unfinished session.
+const first_release: [u8] = embed "first-release.disc"
+
+test "a disc from the first release reads as it did, and takes new sessions" with scenarios {
+  (used, reads) = each((6, 2), (8, 3))
+  with_disc(50, () => {
+    write_file("disc", first_release[..used * 4096])
+    expect output_of("status disc").contains("sessions: 2, found in {reads} reads")
+    listed = output_of("sessions disc")
+    expect listed.lines() == [
+      "session  burned                   sectors  data  directory  table",
+      "      1  2027-01-07 20:27:14 UTC      1-3     1          1      1",
+      "      2  2027-01-07 20:27:14 UTC      4-5     1          0      1",
+    ]
+
+    expect output_of("burn disc --add puffin later")
+      .starts_with("session 3 took 3 sectors (1 data, 1 directory, 1 table)")
+    expect output_of("sessions disc").starts_with(listed)
+    expect output_of("cat disc stamp --session 1") == "a puffin"
+    expect output_of("cat disc stamp --session 2") == "a seal"
+    expect output_of("cat disc stamp") == "a seal" and output_of("cat disc later") == "a puffin"
+    expect output_of("list disc blanks").lines().size == 70
+  })
+}
+
 const second_session = "burn disc --correct large birds/puffin --move birds 2027 --add seal seal"
 
 fn with_first_session(scene: fn()) {
