@@ -191,6 +191,19 @@ test "a correction replaces a damaged copy" with scenarios {
   })
 }
 
+test "a correction outlives the disc's last sector, and keeps its number" with scenarios {
+  with_disc(50, () => {
+    write_file("puffin", "puffin, 1d")
+    _ = output_of("burn disc --add puffin puffin")
+    write_file("puffin", "puffin, 2d")
+    _ = output_of("burn disc --correct puffin puffin")
+    damage_sector(image().size / 4096 - 1)
+    expect output_of("cat disc puffin") == "puffin, 2d"
+    expect output_of("burn disc --add seal seal").starts_with("session 3 took")
+    expect output_of("cat disc puffin") == "puffin, 2d"
+  })
+}
+
 test "a session opens even if all of the next one is damaged" with scenarios {
   with_disc(50, () => {
     for change in ["--add puffin stamp", "--remove stamp", "--add seal stamp"] {
