@@ -3,6 +3,7 @@
 import random
 import system { FakeDisk, FakeStdout }
 import ./directory
+import ./failures { Interrupted }
 import ./sector
 
 with Fs, Disk, FileInfo, FileControl = FakeDisk.new(), Console, Stdout = FakeStdout.new()
@@ -357,6 +358,25 @@ test "whatever is damaged, each file that can be read is listed and extracted" (
   listed = printed().lines().map(line => line[12..])
   expect readable.all(path => listed.has(path))
   expect is_listed == paths.all(path => listed.has(path))
+}
+
+test "a session keeps its files if the host drops the sector that closed the one before" {
+  set_time_limit(120s)
+  for index in 0..200 { Fs.files["art/{index}"] = copy "{index}".bytes }
+  drive.create("disc", 300)
+
+  // The closing sector's sync fails, and so does the write that would withdraw it.
+  Fs.failing_changes = [4, 0]
+  expect burn("disc", [:add("art", "/")]) fails Interrupted { may_be_complete: true, .. }
+
+  Fs.files["more"] = copy "more".bytes
+  burn("disc", [:add("more", "more")])
+  expect printed().starts_with("session 2 took") and Disk.has_lost_writes()
+  Disk.drop_cache()
+  extract("disc", "out", "/", none)
+  for name in List.filled_by(200, index => "{index}") + ["more"] {
+    expect Fs.files.get("out/{name}") == name.bytes
+  }
 }
 
 // Names for a host that ignores case, and takes at most 255 bytes.
