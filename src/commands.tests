@@ -379,6 +379,68 @@ test "a session keeps its files if the host drops the sector that closed the one
   }
 }
 
+// Returns all that `sessions`, `list`, `cat` and `extract` say of each session, and the number that
+// the next would have.
+fn answers() -> (Text, List<Tree>, Text) {
+  Console.out.clear()
+  sessions("disc")
+  listing = printed()
+  var trees = List<Tree>()
+  for row in 0..listing.lines().size {
+    number: SessionNumber? = if row == 0 { none } else { row }
+    tree = read_back(number)
+    extract("disc", "out", "/", number)
+    for path, node in tree {
+      if node.contents is :file(text) { expect Fs.files.get("out/{path}") == text.bytes }
+    }
+
+    io.remove_tree("out")
+    trees.push(tree)
+  }
+
+  preview("disc", [:add("red", "next")])
+  (listing, trees, printed().cut_text(" needs").0)
+}
+
+// A burn that adds or corrects a file. It's cut short if it has `lost_bytes`.
+data Step { corrects: Bool, lost_bytes: LostBytes? }
+type LostBytes = Int where 1 <= it <= 8192
+
+test "losing either of a burned session's last two sectors changes no answer" (steps: [Step; 4]) {
+  set_time_limit(120s)
+  drive.create("disc", 100)
+  var ends = List<Int>()
+  for index, step in steps {
+    Fs.files["red"] = copy "{index}d red".bytes
+    Console.out.clear()
+    change: Change = match read_back(none).keys().first() {
+      some(path) if step.corrects => :correct("red", path)
+      else => :add("red", "{index}")
+    }
+
+    burn("disc", spend_numbers() + [change])
+    match step.lost_bytes {
+      some(lost) => Fs.files["disc"].truncate(Fs.files["disc"].size - lost)
+      none => ends.push(Fs.files["disc"].size)
+    }
+  }
+
+  whole = copy Fs.files["disc"]
+  expected = answers()
+  for end in ends {
+    for at in [end - 2 * sector.size, end - sector.size] {
+      Fs.files["disc"] = whole
+      Fs.files["disc"][at..at + sector.size].fill(0)
+      expect answers() == expected
+    }
+  }
+
+  if ends.has(whole.size) {
+    Fs.files["disc"] = copy whole[..whole.size - sector.size]
+    expect answers() == expected
+  }
+}
+
 // Names for a host that ignores case, and takes at most 255 bytes.
 type Spelling = upper | lower | other | too_long
 type Spelled = List<Spelling> where 1 <= it.size <= 3
