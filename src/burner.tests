@@ -3,7 +3,6 @@ import io
 import system { FakeDisk }
 import ./draft { Draft }
 import ./drive
-import ./failures { Damage }
 import ./location
 import ./planner
 import ./source
@@ -70,8 +69,7 @@ test "a closing sector that can't be withdrawn is reported as uncertain" {
   }
 }
 
-// NOTES.md has an open question on this. With a larger table, the later session loses files too.
-test "if the host then drops it, it's reported as damaged, and the next session is still found" {
+test "a session that's been built on lasts, though the host drops the sector that closed it" {
   drive.create("disc", 50)
   expect add_file("first", () => {
     Fs.failing_changes = [3]
@@ -83,7 +81,7 @@ test "if the host then drops it, it's reported as damaged, and the next session 
   Disk.drop_cache()
   expect names_on_disc() == ["first", "second"]
   var disc = drive.open_to_read("disc")
-  expect session.numbered(edit disc, 1) fails Damage.bad_session(1)
+  expect session.numbered(edit disc, 1).number == 1
 }
 
 test "a withdrawal never goes to another disc that has taken this one's name" {

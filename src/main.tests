@@ -479,10 +479,6 @@ test "after any failure, the next session lasts, and no byte has been rewritten"
     simulate(except: all_faults_but(), () => { _ = run_command(second_session) })
     seen = output_of("list disc")
     interrupted = image()
-
-    // The host may have dropped a closing sector that couldn't be withdrawn (see NOTES.md).
-    is_dropped = seen.contains("2027/")
-      and scenarios.main_host().edit_disk((edit disk) => disk.has_lost_writes())
     _ = output_of("burn disc --add puffin later")
     expect interrupted.starts_with(before) and image().starts_with(interrupted)
 
@@ -491,12 +487,7 @@ test "after any failure, the next session lasts, and no byte has been rewritten"
     expect output_of("list disc") == listed
     expect output_of("cat disc later") == "a puffin"
     expect output_of("cat disc birds/puffin --session 1") == "a puffin"
-    if is_dropped {
-      expect run_command("list disc --session 2")
-        == failure(3, "the closing sector of session 2 is damaged")
-    } else {
-      expect output_of("list disc --session {output_of("sessions disc").lines().size - 2}") == seen
-    }
+    expect output_of("list disc --session {output_of("sessions disc").lines().size - 2}") == seen
   })
 }
 
