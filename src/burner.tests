@@ -29,15 +29,16 @@ fn add_file(name: Str, meanwhile: fn() = nothing) {
 
 fn nothing() {}
 
-// Returns the names in the newest session, and checks each file's contents.
-fn names_on_disc() -> List<Text> {
-  var newest = newest_of(drive.open_to_read("disc"))
-  newest.walk(redirections.root).map(found => {
-    place = newest.span_of(found.entry.number)
-    expect newest.chunk_at(place) == artwork(found.path)
+// Returns the names in a session, and checks each file's contents.
+fn names_in(take opened: Volume) -> List<Text> {
+  opened.walk(redirections.root).map(found => {
+    place = opened.span_of(found.entry.number)
+    expect opened.chunk_at(place) == artwork(found.path)
     found.path
   })
 }
+
+fn names_on_disc() -> List<Text> { names_in(newest_of(drive.open_to_read("disc"))) }
 
 // A burn makes four changes: it writes and syncs its body, and then its closing sector.
 test "a session that the host fails to save is ignored, even after a later power cut" {
@@ -82,6 +83,62 @@ test "a session that's been built on lasts, though the host drops the sector tha
   expect names_on_disc() == ["first", "second"]
   var disc = drive.open_to_read("disc")
   expect session.numbered(edit disc, 1).number == 1
+}
+
+// Returns the names in each session, and checks that the three searches agree on them.
+fn history() -> List<List<Text>> {
+  var disc = drive.open_to_read("disc")
+  listing = session.all(edit disc)
+  expect listing.damaged == 0
+  expect session.newest(edit disc) == (listing.sessions.last() else session.blank)
+  listing.sessions.map(listed => {
+    expect session.numbered(edit disc, listed.number) == listed
+    names_in(Volume.new(drive.open_to_read("disc"), listed))
+  })
+}
+
+// What the host does to one burn. Each failure lets that many writes and syncs through first.
+data Mishap { failures: [Changes?; 3], refuses_to_reopen: Bool, then: Aftermath }
+type Changes = Int where 0 <= it <= 7
+type Aftermath = nothing | cache_dropped | power_cut(seed: u8)
+
+test "whatever failed before, a burned session lasts, and so do those that it was built on" (
+  mishaps: [Mishap; 5],
+) {
+  set_time_limit(120s)
+  drive.create("disc", 100)
+  var promised = List<List<Text>>()
+  for index, mishap in mishaps {
+    seen = history()
+    grown = seen + [names_on_disc() + ["{index}"]]
+    var is_burned = true, may_be_complete = false
+    add_file("{index}", () => {
+      Fs.failing_changes = mishap.failures.filter_map(count => Int(try count))
+      Fs.denied = if mishap.refuses_to_reopen { ["disc"] } else { [] }
+    }) catch Interrupted(interrupted) {
+      (is_burned, may_be_complete) = (false, interrupted.may_be_complete)
+    }
+
+    Fs.failing_changes = []
+    Fs.denied = []
+    if is_burned { promised = grown }
+
+    // However it ends, a burn never changes whether an earlier one counts.
+    now = history()
+    expect if is_burned { now == grown } else { now == seen or (may_be_complete and now == grown) }
+    match mishap.then {
+      :nothing => {}
+      :cache_dropped => Disk.drop_cache()
+      :power_cut(seed) => Disk.restart(seed)
+    }
+
+    expect history().starts_with(promised)
+  }
+
+  expected = history() + [names_on_disc() + ["last"]]
+  add_file("last")
+  Disk.restart(0)
+  expect history() == expected
 }
 
 test "a withdrawal never goes to another disc that has taken this one's name" {
