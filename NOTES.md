@@ -1,17 +1,6 @@
 # Notes
 
 ## Open questions
-- **What if the newest session's closing sector is damaged later on?** If it's the last sector on
-  the disc, it can't be told from one that a power cut tore. The session then counts as unfinished,
-  and only `status` shows its sectors as ignored. `cat` and `extract` give the session before, with
-  no warning, and the next burn takes the lost one's number. Likewise, a withdrawn session counts
-  as complete if its withdrawal is damaged and no intact sector points past it. A second copy of
-  each closing sector would settle most such cases, for one more sector a session.
-- **What if the host fails to save a closing sector, and it can't be withdrawn either?** The burn
-  warns of this, unless it's killed just then. But the sector reads back until the host drops it, so
-  a later burn builds on it, and can then lose files although it was reported as burned. That breaks
-  rule 3. Keeping shared pages out of closing sectors would protect the later session, for one more
-  sector in most sessions once a disc has over 64 files and directories.
 - **Should a burn be able to start again from an earlier session?** A damaged directory or page
   costs its files in every session that shares it, and refuses any burn that needs it. If it's the
   root's, or the newest closing sector with an unfinished session after it, the disc takes no more
@@ -27,17 +16,29 @@
 ## Rules that must always hold
 1. No sector is ever written twice.
 2. An earlier session always reads as it did.
-3. An unfinished session is ignored, and a session that was reported as burned is never lost.
+3. An unfinished session is ignored, and a session that was reported as burned is never lost. It and
+   every session that it was built on survive a power cut, whatever failed before.
 4. A session is refused before burning unless its data, directories and closing table all fit.
 5. The preview names exactly the sectors that the burn takes.
 6. A session holds only what changed. A correction rewrites no directory, and an addition, a move or
    a removal rewrites only the directories whose own names changed.
-7. The newest complete session is found in a few reads, however much is on the disc.
+7. The newest complete session is found in a few reads, however much is on the disc. That's two if
+   nothing is damaged or unfinished.
+8. No one lost sector makes a burned session count as unfinished, or gives its number to another.
+   Losing either of its last two changes no answer of `list`, `cat`, `extract` or `sessions`.
+9. Later burns never change whether an interrupted one counts as complete.
+10. The first release's discs read as they did, and take new sessions. The sessions that it burned
+    keep their old risks under rules 3 and 8.
 
 ## Other rules
 - A disc has 175,000 sectors unless `--sectors` says otherwise, and its label takes one.
 - Each file starts in a sector of its own, and an empty one takes none.
 - An unfinished session's sectors stay spent, and the next session takes its number.
+- A burn that's interrupted counts as complete once its spare is whole, unless it's withdrawn.
+- If the last intact sector is a spare, the next burn repeats it, as one more table sector of its own.
+  That's so after a damaged last sector too, which can't be told from an interrupted burn's.
+- `sessions` gives a session's sectors as they were planned. If its last was never written, the next
+  burn starts there, and both ranges have that sector.
 - Changes that leave every name and file as it was burn no session, and exit with 0. A file that's
   removed and added again counts as new.
 - `--add` and `--move` make any directories that are missing above their path. `--correct` needs its

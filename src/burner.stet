@@ -10,10 +10,12 @@ import ./session { Session, Summary, Usage }
 import ./source { Source }
 
 const batch_size = 256 * sector.size
+const ending_size = 2  // These are the spare and the closing sector.
 
 // All that a session will hold. Its spans are right only if it's burned from `first_sector`.
 pub data Plan {
   follows: Session,
+  repeats_spare: Bool = false,  // Another spare for `follows` goes just before `first_sector`.
   first_sector: sector.Address,
   files: List<Source>,  // Each starts in a sector of its own.
   directories: List<u8>,
@@ -28,7 +30,8 @@ pub spec fn data_sectors(files: [Source]) -> Int { files.sum(file => sectors_hol
 spec fn Plan.sectors_needed(self) -> Int {
   data_sectors(@files)
     + sectors_holding(@directories.size)
-    + sectors_holding(@pages.size + session.summary_size)
+    + sectors_holding(@pages.size)
+    + if @repeats_spare { 3 } else { 2 }
 }
 
 // Returns where a file will start among the payloads. The directories come after the last file.
@@ -58,13 +61,17 @@ pub spec fn Plan.has_records_in(self, stored: [u8]) -> Bool {
     and image.has_at(stored, @pages_at(), @pages)
 }
 
+fn Plan.repeated(self) -> Size {
+  if @repeats_spare { 1 } else { 0 }
+}
+
 pub fn Plan.usage(self) -> Usage {
   claim result.total() == @sectors_needed()
 
   Usage {
     data: @files.sum(file => sector.count_for(file.size)),
     directories: sector.count_for(@directories.size),
-    table: sector.count_for(@pages.size + session.summary_size),
+    table: sector.count_for(@pages.size) + ending_size + @repeated(),
   }
 }
 
@@ -190,21 +197,19 @@ fn Batch.flush(edit self, edit disc: Drive) {
   @raw.clear()
 }
 
-// Returns the pages, then zeros, and then the summary, which ends where a sector's payload does.
-fn closing_table(plan: Plan, now: Moment) -> List<u8> {
-  claim result.size == sectors_holding(plan.pages.size + 40) * 4080
-  claim result[..plan.pages.size] == plan.pages
-  claim session.is_summary(result[result.size - 40..], plan.table, plan.sectors_needed())
-
-  usage = plan.usage()
-  var bytes = copy plan.pages
-  bytes.grow_to(usage.table * sector.payload_size - session.summary_size, 0)
-  bytes + Summary { burned_at: now, usage, table: plan.table }.encode()
+fn Plan.session(self, now: Moment) -> Session {
+  usage = @usage()
+  Session {
+    number: @follows.number + 1,
+    closing: @first_sector - @repeated() + usage.total() - 1,
+    previous: @follows.closing,
+    summary: Summary { burned_at: now, usage, table: @table },
+  }
 }
 
 // The session is durable when this returns.
 pub fn burn(edit disc: Drive, plan: Plan, now: Moment) {
-  require plan.first_sector == disc.used
+  require plan.first_sector == disc.used + plan.repeated()
 
   // A session is refused just when it doesn't fit, and then nothing is written.
   claim (fails Refusal) == (plan.sectors_needed() > old disc.free())
@@ -234,33 +239,39 @@ pub fn burn(edit disc: Drive, plan: Plan, now: Moment) {
   }
 
   // It's closed only once all the rest is durable.
-  claim before burn_body(_, tag, _, _) { tag.kind is :body }
+  claim before burn_body(_, tag, _) { tag.kind is :body }
   claim before burn_sector(_, _, _) { burn_body returned _ }
   claim if succeeds {
     last burn_sector(_, tag, _) returned _ and tag.kind is :closing
   }
 
   check_room(disc, plan)
-  body = Tag { kind: :body, session: plan.follows.number + 1, previous: plan.follows.closing }
-  ending = closing_table(plan, now)
-  last_at = ending.size - sector.payload_size
-  burn_body(edit disc, body, plan, ending[..last_at]) catch cause {
+  closed = plan.session(now)
+  body = closed.tag(:body)
+  {
+    // No sector may point to a session that the host could still drop.
+    if plan.repeats_spare {
+      burn_sector(edit disc, plan.follows.tag(:spare), plan.follows.encode())
+    }
+
+    burn_body(edit disc, body, plan)
+  } catch cause {
     fail Interrupted { cause, may_be_complete: false }
   }
 
-  burn_sector(edit disc, Tag { ..body, kind: :closing }, ending[last_at..]) catch cause {
+  close(edit disc, closed) catch cause {
     fail Interrupted { cause, may_be_complete: not withdraw(edit disc, body) }
   }
 }
 
-// This ends with a sync, so that no power cut can keep the closing sector and lose one of these.
-fn burn_body(edit disc: Drive, tag: Tag, plan: Plan, pages: [u8]) {
+// This ends with a sync, so that no power cut can keep the session's end and lose one of these.
+fn burn_body(edit disc: Drive, tag: Tag, plan: Plan) {
   claim if succeeds {
     disc.used
       == old disc.used
         + data_sectors(plan.files)
         + sectors_holding(plan.directories.size)
-        + sectors_holding(pages.size)
+        + sectors_holding(plan.pages.size)
   }
 
   claim if succeeds {
@@ -271,7 +282,7 @@ fn burn_body(edit disc: Drive, tag: Tag, plan: Plan, pages: [u8]) {
     if succeeds and drive.has_writes(stored) and plan.first_sector == old disc.used {
       plan.has_files_in(stored, plan.files.size)
         and image.has_at(stored, plan.directories_at(), plan.directories)
-        and image.has_at(stored, plan.pages_at(), pages)
+        and image.has_at(stored, plan.pages_at(), plan.pages)
         and image.has_tags(stored, old disc.used, disc.used, tag)
     }
   }
@@ -311,9 +322,16 @@ fn burn_body(edit disc: Drive, tag: Tag, plan: Plan, pages: [u8]) {
   }
 
   batch.add(edit disc, tag, plan.directories)
-  batch.add(edit disc, tag, pages)
+  batch.add(edit disc, tag, plan.pages)
   batch.flush(edit disc)
   disc.sync()
+}
+
+// Each has a sync of its own, so a closing sector shows that the host has saved its spare.
+fn close(edit disc: Drive, closed: Session) {
+  payload = closed.encode()
+  burn_sector(edit disc, closed.tag(:spare), payload)
+  burn_sector(edit disc, closed.tag(:closing), payload)
 }
 
 fn burn_sector(edit disc: Drive, tag: Tag, payload: [u8]) {
@@ -336,8 +354,8 @@ fn burn_sector(edit disc: Drive, tag: Tag, payload: [u8]) {
   disc.sync()
 }
 
-// A closing sector whose sync has failed still reads back, until the host loses it. No session may
-// build on that one, so it's followed by a sector which says that the session is still unfinished.
+// A spare or a closing sector whose sync has failed still reads back, until the host loses it. So
+// it's followed by a sector which says that the session is still unfinished.
 fn withdraw(edit disc: Drive, body: Tag) -> Bool {
   if disc.free() == 0 { return false }
   {

@@ -40,12 +40,12 @@ fn names_in(take opened: Volume) -> List<Text> {
 
 fn names_on_disc() -> List<Text> { names_in(newest_of(drive.open_to_read("disc"))) }
 
-// A burn makes four changes: it writes and syncs its body, and then its closing sector.
+// A burn makes six changes: it writes and syncs its body, its spare and its closing sector.
 test "a session that the host fails to save is ignored, even after a later power cut" {
   set_time_limit(120s)
   drive.create("disc", 50)
   add_file("first")
-  failing = each(0..4)
+  failing = each(0..6)
   expect add_file("second", () => { Fs.failing_changes = [failing] }) fails Interrupted {
     may_be_complete: false,
     ..,
@@ -63,8 +63,8 @@ test "a session that the host fails to save is ignored, even after a later power
 }
 
 test "a closing sector that can't be withdrawn is reported as uncertain" {
-  drive.create("disc", 6)
-  expect add_file("first", () => { Fs.failing_changes = [3] }) fails Interrupted {
+  drive.create("disc", 8)
+  expect add_file("first", () => { Fs.failing_changes = [5] }) fails Interrupted {
     may_be_complete: true,
     ..,
   }
@@ -184,10 +184,10 @@ test "no sector is spent on a long file that has already changed" {
   expect Fs.files["disc"].size == sector.size
 }
 
-// Discs that are already burned can't be converted, so a change here needs a new format's label.
-test "the format is as it was first released" {
+// Discs that are already burned can't be converted, so they have to stay readable if this changes.
+test "the format is as it was released" {
   drive.create("disc", 50)
   add_file("birds/puffin")
   add_file("seal")
-  expect crc.crc32(0, Fs.files["disc"]) == 1_257_010_879
+  expect crc.crc32(0, Fs.files["disc"]) == 1_067_753_971
 }

@@ -146,8 +146,8 @@ fn bytes_in(first: Int, count: Int) -> Int {
 }
 
 // Checks that the newest session redirects just these paths, and holds no byte that they don't
-// need.
-fn expect_only_burned(changed: Set<Text>) {
+// need. `spares` counts its own, and any that it repeats.
+fn expect_only_burned(changed: Set<Text>, spares: Int) {
   var now = open_volume("disc", none)
   var earlier = open_volume("disc", now.session.number - 1)
   session.Summary { usage, table: revised, .. } = now.session.summary
@@ -172,11 +172,11 @@ fn expect_only_burned(changed: Set<Text>) {
   expect usage == session.Usage {
     data,
     directories: directory_bytes.ceil_div(4080),
-    table: (pages + 40).ceil_div(4080),
+    table: pages.ceil_div(4080) + spares + 1,
   }
 
   // Small records share a sector, so count their bytes too. The top page comes last.
-  table_at = now.session.closing + 1 - usage.table
+  table_at = now.session.closing - 1 - pages.ceil_div(4080)
   expect bytes_in(table_at - usage.directories, usage.directories) == directory_bytes
   expect revised.top.at + revised.top.size == table_at * 4080 + pages
 }
@@ -225,8 +225,8 @@ test "every session holds just what changed, and reads as the model says ever af
     if node.contents is :file(text) { Fs.files[path] = copy text.bytes }
   }
 
-  var rng = random.new(seed), history = List<Tree>()
-  capacity = 10 + rng.below(70)
+  var rng = random.new(seed), history = List<Tree>(), lacks_closing = false
+  capacity = 10 + rng.below(130)
   drive.create("disc", capacity)
   for _ in 0..30 {
     newest = history.last() else Map<Text, Node>()
@@ -251,12 +251,16 @@ test "every session holds just what changed, and reads as the model says ever af
       if needed == 0 {
         expect expected == newest
       } else {
-        expect_only_burned(changed)
-        if rng.below(5) == 0 {
-          Fs.files["disc"].truncate(used * 4096 + rng.below(needed * 4096))  // It never finished.
-        } else {
-          history.push(settled(expected))
-        }
+        expect_only_burned(changed, spares: if lacks_closing { 2 } else { 1 })
+
+        // It may never have finished. It counts if no more than its last sector is missing.
+        lost = if rng.below(5) == 0 { 1 + rng.below(needed * 4096) } else { 0 }
+        Fs.files["disc"].truncate((used + needed) * 4096 - lost)
+        if lost <= 4096 { history.push(settled(expected)) }
+
+        // If none of its own sectors is whole, the disc ends as it did.
+        own = if lacks_closing { needed - 1 } else { needed }
+        if lost <= (own - 1) * 4096 { lacks_closing = 0 < lost <= 4096 }
       }
     } else {
       expect burn("disc", changes) fails Refusal(_)
@@ -289,7 +293,7 @@ test "a correction to any one byte of a long file is burned" {
   chunk = volume.chunk_size
   for at in [0, 4080, chunk - 1, chunk, 2 * chunk - 1, 2 * chunk, 2 * chunk + 8999] {
     Fs.files["master"][at] ^= 1
-    expect previewed([:correct("master", "master")]) == 515 + 1
+    expect previewed([:correct("master", "master")]) == 515 + 3
     Fs.files["master"][at] ^= 1
   }
 
@@ -303,13 +307,13 @@ test "a correction to any one byte of a long file is burned" {
 test "so is one that only shortens it, or only adds the zeros that pad its last sector" {
   burn_master()
   if each(false, true) { Fs.files["master"].push(0) } else { _ = Fs.files["master"].pop() }
-  expect previewed([:correct("master", "master")]) == 515 + 1
+  expect previewed([:correct("master", "master")]) == 515 + 3
 }
 
 test "a correction replaces a long file whose copy is damaged near its end" {
   burn_master()
   Fs.files["disc"][515 * sector.size + 4000] ^= 1  // This byte is padding.
-  expect previewed([:correct("master", "master")]) == 515 + 1
+  expect previewed([:correct("master", "master")]) == 515 + 3
 }
 
 // Burns files whose directories and pages are spread over many sectors, and returns their paths.
@@ -333,13 +337,13 @@ fn is_readable(path: Str) -> Bool {
 }
 
 // These are all the sectors of those sessions but the last.
-type Scattered = Int where 1 <= it < 21
+type Scattered = Int where 1 <= it < 35
 
 test "whatever is damaged, each file that can be read is listed and extracted" (
   addresses: [Scattered?; 3],
 ) {
   paths = burn_scattered()
-  expect Fs.files["disc"].size == 22 * sector.size
+  expect Fs.files["disc"].size == 36 * sector.size
   for address in addresses.filter_map(address => address) {
     Fs.files["disc"][address * sector.size + 4000] = 0xff
   }
@@ -508,13 +512,17 @@ test "no image makes a command panic or rewrite a sector" {
   burn("disc", [:move("c", "a/d")])
 
   // These are the bytes in use: the directories, and then the table, its summary and its tag.
+  // The spare is read only if the closing sector is lost.
   (address, at) = each(
-    List.filled_by(16, i => (5, i))
-      + List.filled_by(48, i => (6, i))
-      + List.filled_by(48, i => (6, sector.payload_size - 40 + i))
+    List.filled_by(16, i => (7, i))
+      + List.filled_by(48, i => (8, i))
+      + List.filled_by(4, i => (9, i))
+      + List.filled_by(8, i => (9, sector.payload_size + i))
+      + List.filled_by(48, i => (10, sector.payload_size - 40 + i))
   )
 
   forge(address, at, each(0, 1, 4, 0xff))
+  if address == 9 { Fs.files["disc"].truncate(10 * sector.size) }
   before = copy Fs.files["disc"]
 
   status("disc") catch _ {}
@@ -532,7 +540,7 @@ test "a summary or a directory that names more than its session could hold is da
   burn("disc", [:add("red", "a")])
   (address, at, damage) = each(
     (2, 1, Damage.bad_directory),                          // This is the file's virtual number.
-    (3, sector.payload_size - 18, Damage.bad_session(1)),  // This is the size of the table.
+    (5, sector.payload_size - 18, Damage.bad_session(1)),  // This is the size of the table.
   )
 
   forge(address, at, 2)

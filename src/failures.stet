@@ -67,7 +67,7 @@ pub data Interrupted { cause: io.Error, may_be_complete: Bool }
 pub Interrupted is Shown {
   fn text(self) -> Text {
     outcome = if @may_be_complete {
-      "The session may seem complete, but the host may lose it, and so damage any later one"
+      "The session may seem complete, but the host may lose it until another is burned"
     } else {
       "The session is unfinished, and will be ignored"
     }

@@ -64,17 +64,17 @@ fn expect_refusal(arguments: Str, message: Str) {
 test "files and folders are added, and read back" with scenarios {
   with_disc(50, () => {
     expect output_of("burn disc --add puffin /2027/birds/puffin --add seal 2027/seal")
-      == "session 1 took 4 sectors (2 data, 1 directory, 1 table), leaving 45\n"
+      == "session 1 took 6 sectors (2 data, 1 directory, 3 table), leaving 43\n"
     write_file("more/birds/tern", "a tern".repeat(1000))
     write_file("more/empty", "")
     expect output_of("burn disc --add more 2027")
-      == "session 2 took 4 sectors (2 data, 1 directory, 1 table), leaving 41\n"
+      == "session 2 took 6 sectors (2 data, 1 directory, 3 table), leaving 37\n"
 
     expect output_of("cat disc 2027/birds/puffin") == "a puffin"
     expect output_of("cat disc 2027/birds/tern") == "a tern".repeat(1000)
     expect output_of("cat disc 2027/empty") == ""
     expect output_of("status disc")
-      == "sectors: 50 in all, 9 used, 41 free\nsessions: 2, found in 2 reads\n"
+      == "sectors: 50 in all, 13 used, 37 free\nsessions: 2, found in 2 reads\n"
     expect output_of("burn disc") == "nothing has changed, so there's no session to burn\n"
   })
 }
@@ -122,29 +122,63 @@ test "any other slash at the end of a path makes no difference" with scenarios {
 }
 
 test "the data, the directories and the table all have to fit" with scenarios {
-  sectors = each(2, 3)
+  sectors = each(2..=5)
   with_disc(sectors, () => {
-    message = "the session needs 3 sectors, and the disc has {sectors - 1} free"
+    message = "the session needs 5 sectors, and the disc has {sectors - 1} free"
     expect_refusal("burn disc --add puffin puffin", message)
   })
 }
 
 test "a preview burns nothing, and says whether the session fits" with scenarios {
-  with_disc(4, () => {
+  with_disc(6, () => {
     expect output_of("preview disc --add puffin puffin")
-      == "session 1 needs 3 sectors (1 data, 1 directory, 1 table)\nit fits, and would leave 0\n"
+      == "session 1 needs 5 sectors (1 data, 1 directory, 3 table)\nit fits, and would leave 0\n"
     expect run_command("preview disc --add puffin puffin --add seal seal") == CommandResult {
-      ..failure(1, "the session needs 4 sectors, and the disc has 3 free"),
-      stdout: "session 1 needs 4 sectors (2 data, 1 directory, 1 table)\n",
+      ..failure(1, "the session needs 6 sectors, and the disc has 5 free"),
+      stdout: "session 1 needs 6 sectors (2 data, 1 directory, 3 table)\n",
     }
 
     expect image().size == 4096
     expect output_of("burn disc --add puffin puffin")
-      == "session 1 took 3 sectors (1 data, 1 directory, 1 table), leaving 0\n"
+      == "session 1 took 5 sectors (1 data, 1 directory, 3 table), leaving 0\n"
     expect run_command("preview disc --remove puffin") == CommandResult {
-      ..failure(1, "the session needs 1 sector, and the disc has 0 free"),
-      stdout: "session 2 needs 1 sector (0 data, 0 directory, 1 table)\n",
+      ..failure(1, "the session needs 3 sectors, and the disc has 0 free"),
+      stdout: "session 2 needs 3 sectors (0 data, 0 directory, 3 table)\n",
     }
+  })
+}
+
+test "a small table takes three sectors, up to the disc's last" with scenarios {
+  with_disc(14, () => {
+    expect output_of("burn disc --add puffin birds/puffin.svg")
+      == "session 1 took 5 sectors (1 data, 1 directory, 3 table), leaving 8\n"
+    expect output_of("burn disc --correct seal birds/puffin.svg")
+      == "session 2 took 4 sectors (1 data, 0 directory, 3 table), leaving 4\n"
+    expect run_command("preview disc --add puffin proof.svg") == CommandResult {
+      ..failure(1, "the session needs 5 sectors, and the disc has 4 free"),
+      stdout: "session 3 needs 5 sectors (1 data, 1 directory, 3 table)\n",
+    }
+
+    expect output_of("burn disc --move birds seabirds/")
+      == "session 3 took 4 sectors (0 data, 1 directory, 3 table), leaving 0\n"
+    expect output_of("status disc")
+      == "sectors: 14 in all, 14 used, 0 free\nsessions: 3, found in 2 reads\n"
+  })
+}
+
+test "after a burn that stopped while closing it takes four, which have to fit" with scenarios {
+  with_disc(10, () => {
+    _ = output_of("burn disc --add puffin puffin")
+    write_file("disc", image()[..5 * 4096])
+    expect_refusal(
+      "burn disc --add seal seal",
+      "the session needs 6 sectors, and the disc has 5 free",
+    )
+    expect output_of("preview disc --correct seal puffin")
+      == "session 2 needs 5 sectors (1 data, 0 directory, 4 table)\nit fits, and would leave 0\n"
+    expect output_of("burn disc --correct seal puffin")
+      == "session 2 took 5 sectors (1 data, 0 directory, 4 table), leaving 0\n"
+    expect output_of("sessions disc").ends_with(" 5-9     1          0      4\n")
   })
 }
 
@@ -152,7 +186,7 @@ test "a correction rewrites no directory, however deep the file is" with scenari
   with_disc(50, () => {
     _ = output_of("burn disc --add puffin a/b/c/d/e/f/stamp")
     expect output_of("burn disc --correct seal a/b/c/d/e/f/stamp")
-      == "session 2 took 2 sectors (1 data, 0 directory, 1 table), leaving 44\n"
+      == "session 2 took 4 sectors (1 data, 0 directory, 3 table), leaving 40\n"
     expect output_of("cat disc a/b/c/d/e/f/stamp") == "a seal"
     expect_refusal("burn disc --correct seal a/stamp", "/a/stamp isn't on the disc")
     expect_refusal("burn disc --correct seal a", "/a is a directory, not a file")
@@ -168,7 +202,7 @@ test "correcting a directory burns only the files that differ" with scenarios {
     write_file("art/retouched", "x".repeat(4999) + "y")
     write_file("art/new", "new")
     expect output_of("burn disc --correct art art")
-      == "session 2 took 5 sectors (3 data, 1 directory, 1 table), leaving 37\n"
+      == "session 2 took 7 sectors (3 data, 1 directory, 3 table), leaving 33\n"
     expect output_of("cat disc art/retouched").ends_with("xy")
     expect output_of("cat disc art/seal") == "a seal"
     expect_refusal("burn disc --correct art art/seal", "/art/seal is a file, not a directory")
@@ -210,7 +244,7 @@ test "a session opens even if all of the next one is damaged" with scenarios {
       _ = output_of("burn disc {change}")
     }
 
-    damage_sector(4)  // The second session has no other.
+    for address in 6..=8 { damage_sector(address) }  // The second session has no others.
     expect output_of("cat disc stamp --session 1") == "a puffin"
   })
 }
@@ -222,7 +256,7 @@ test "a damaged session doesn't stop the rest from being listed" with scenarios 
     }
 
     rows = output_of("sessions disc").lines().map(row => "{row}\n")
-    damage_sector(5)  // This closes the second session.
+    for address in 8..=9 { damage_sector(address) }  // These close the second session.
     expect run_command("sessions disc") == CommandResult {
       ..failure(3, "left out 1 damaged session"),
       stdout: rows[0] + rows[1] + rows[3],
@@ -243,10 +277,10 @@ test "a move or a removal rewrites only the directories whose names changed" wit
     _ = output_of("burn disc --add art / --add puffin a/b/c/d/puffin")
 
     // One directory takes two sectors, and two take three.
-    expect output_of("burn disc --move a/b/c a/b/new").contains("(0 data, 2 directory, 1 table)")
-    expect output_of("burn disc --move a/b/new a/e/c").contains("(0 data, 3 directory, 1 table)")
+    expect output_of("burn disc --move a/b/c a/b/new").contains("(0 data, 2 directory, 3 table)")
+    expect output_of("burn disc --move a/b/new a/e/c").contains("(0 data, 3 directory, 3 table)")
     expect output_of("cat disc a/e/c/d/puffin") == "a puffin"
-    expect output_of("burn disc --remove a/e/c").contains("(0 data, 2 directory, 1 table)")
+    expect output_of("burn disc --remove a/e/c").contains("(0 data, 2 directory, 3 table)")
     expect_refusal("cat disc a/e/c/d/puffin", "/a/e/c/d/puffin isn't on the disc")
   })
 }
@@ -259,7 +293,7 @@ test "changes apply in order, and those that cancel out burn nothing" with scena
 
     undone = "--add seal c/d --remove c --move a e --move e a --correct puffin a --correct seal a"
     expect output_of("burn disc {undone}").starts_with("nothing has changed")
-    expect output_of("burn disc {undone} --add puffin f").contains("(1 data, 1 directory, 1 table)")
+    expect output_of("burn disc {undone} --add puffin f").contains("(1 data, 1 directory, 3 table)")
     expect output_of("cat disc f") == "a puffin"
   })
 }
@@ -292,9 +326,9 @@ test "earlier sessions are listed, and read as they did" with scenarios {
     )
     expect output_of("sessions disc").lines() == [
       "session  burned                   sectors  data  directory  table",
-      "      1  2027-03-01 09:00:00 UTC      1-3     1          1      1",
-      "      2  2027-03-01 09:00:00 UTC      4-5     1          0      1",
-      "      3  2027-03-01 09:00:00 UTC      6-6     0          0      1",
+      "      1  2027-03-01 09:00:00 UTC      1-5     1          1      3",
+      "      2  2027-03-01 09:00:00 UTC      6-9     1          0      3",
+      "      3  2027-03-01 09:00:00 UTC    10-12     0          0      3",
     ]
   })
 }
@@ -345,8 +379,8 @@ test "nor does a damaged directory, and the rest are listed too" with scenarios 
   with_disc(50, () => {
     _ = output_of("burn disc --add puffin birds/puffin --add seal seals/seal")
     _ = output_of("burn disc --add puffin birds/tern")
-    damage_sector(6)  // This has the new record for birds.
-    incomplete = failure(3, "birds: sector 6 is damaged\nwov: left out 1 directory")
+    damage_sector(8)  // This has the new record for birds.
+    incomplete = failure(3, "birds: sector 8 is damaged\nwov: left out 1 directory")
     expect run_command("extract disc out") == incomplete
     expect read_file("out/seals/seal") == "a seal"
     expect run_command("list disc")
@@ -393,15 +427,17 @@ test "status counts the sectors that follow the newest complete session" with sc
     _ = output_of("burn disc --add large large")
     whole = image()
 
-    // The first session is sectors 1 to 3, and the second is 4 to 8.
+    // The first session is sectors 1 to 5, and the second is 6 to 12.
     cases: List<(Int, Int, Text, Text)> = [
       (0, 1, "0, found in 1 read", ""),
       (1, 2, "0, found in 2 reads", "unfinished: 1 sector, ignored\n"),
       (2 * 4096, 3, "0, found in 2 reads", "unfinished: 2 sectors, ignored\n"),
-      (3 * 4096, 4, "1, found in 2 reads", ""),
-      (3 * 4096 + 1, 5, "1, found in 3 reads", "unfinished: 1 sector, ignored\n"),
-      (7 * 4096, 8, "1, found in 3 reads", "unfinished: 4 sectors, ignored\n"),
-      (8 * 4096 - 1, 9, "1, found in 4 reads", "unfinished: 5 sectors, ignored\n"),
+      (4 * 4096, 5, "1, found in 2 reads", ""),
+      (5 * 4096 - 1, 6, "1, found in 3 reads", ""),
+      (5 * 4096, 6, "1, found in 2 reads", ""),
+      (5 * 4096 + 1, 7, "1, found in 3 reads", "unfinished: 1 sector, ignored\n"),
+      (10 * 4096, 11, "1, found in 3 reads", "unfinished: 5 sectors, ignored\n"),
+      (11 * 4096 - 1, 12, "1, found in 4 reads", "unfinished: 6 sectors, ignored\n"),
     ]
 
     for (kept, used, sessions, unfinished) in cases {
@@ -413,8 +449,8 @@ test "status counts the sectors that follow the newest complete session" with sc
     // They stay spent, but they no longer follow the newest session.
     _ = output_of("burn disc --add seal seal")
     expect output_of("status disc")
-      == "sectors: 50 in all, 12 used, 38 free\nsessions: 2, found in 2 reads\n"
-    expect output_of("sessions disc").lines()[2].contains(" 9-11 ")
+      == "sectors: 50 in all, 17 used, 33 free\nsessions: 2, found in 2 reads\n"
+    expect output_of("sessions disc").lines()[2].contains(" 12-16 ")
   })
 }
 
@@ -435,7 +471,7 @@ test "a disc from the first release reads as it did, and takes new sessions" wit
     ]
 
     expect output_of("burn disc --add puffin later")
-      .starts_with("session 3 took 3 sectors (1 data, 1 directory, 1 table)")
+      .starts_with("session 3 took 5 sectors (1 data, 1 directory, 3 table)")
     expect output_of("sessions disc").starts_with(listed)
     expect output_of("cat disc stamp --session 1") == "a puffin"
     expect output_of("cat disc stamp --session 2") == "a seal"

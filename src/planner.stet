@@ -9,6 +9,7 @@ import ./image
 import ./redirections
 import ./redirections { Number, Redirection, is_kept, shows }
 import ./sector { Address }
+import ./session
 import ./source { Source }
 import ./span
 import ./span { Pack, Span }
@@ -209,7 +210,8 @@ fn lay_out(edit base: Volume, changed: Changed, next_number: Number) -> Plan {
   }
 
   follows = base.session
-  first_sector = base.disc.used
+  repeats_spare = session.ends_in_spare(edit base.disc)
+  first_sector = sector_after(base.disc.used, if repeats_spare { sector.payload_size } else { 0 })
   files = changed.files.map(((_, file)) => file)
   var places = Map<Number, Span>(), next: Address = first_sector
   for index, (number, file) in changed.files {
@@ -253,6 +255,7 @@ fn lay_out(edit base: Volume, changed: Changed, next_number: Number) -> Plan {
   revised = follows.summary.table.revised(entries, edit pages, edit base)
   Plan {
     follows,
+    repeats_spare,
     first_sector,
     files,
     directories: directories.bytes,

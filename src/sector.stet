@@ -25,6 +25,7 @@ pub type SessionNumber = Int where 0 <= it <= max_count
 pub table Kind | mark: u32 {
   label        | 0x4c41_424c  // LABL
   body         | 0x424f_4459  // BODY
+  spare        | 0x5350_4152  // SPAR
   closing      | 0x434c_4f53  // CLOS
 }
 

@@ -1,5 +1,7 @@
-// A session is its files' data, then its changed directories, and then its closing table. The table
-// ends with a summary, in a sector that's tagged as closing. Until that's intact, it doesn't exist.
+// A session is its files' data, then its changed directories, and then its table. The table is its
+// pages, a spare copy of the closing sector, and the closing sector itself. Those two hold just a
+// summary, and either is enough to make the session complete. The first release burned no spare,
+// and put pages in the closing sector too.
 part proofs/session
 
 import cursor
@@ -54,6 +56,18 @@ pub fn Summary.encode(self) -> List<u8> {
   bytes
 }
 
+// Returns the payload of the closing sector, and of any spare.
+pub fn Session.encode(self) -> List<u8> {
+  var bytes = List<u8>()
+  bytes.put_be32(u32(@closing))
+  bytes.grow_to(sector.payload_size - summary_size, 0)
+  bytes + @summary.encode()
+}
+
+pub fn Session.tag(self, kind: sector.Kind) -> Tag {
+  Tag { kind, session: @number, previous: @previous }
+}
+
 fn read_summary(bytes: [u8]) -> Summary? {
   var input = cursor.new(bytes)
   burned_at = try Moment.checked_from_seconds(Int.wrap(input.be64()))
@@ -62,16 +76,25 @@ fn read_summary(bytes: [u8]) -> Summary? {
   Summary { burned_at, usage, table: redirections.Table { count, top: span.read(edit input) } }
 }
 
-// Whether this session's closing sector is intact in an image, with a summary that could be true.
-spec fn Session.closes_in(self, bytes: [u8]) -> Bool {
-  raw = image.sectors_at(bytes, @closing, 1)
-  image.tag_at(bytes, @closing) == Tag { kind: :closing, session: @number, previous: @previous }
+// Whether an image has this session's closing sector or a spare at this address, intact, and with a
+// summary that could be true.
+spec fn Session.closes_at(self, bytes: [u8], address: Int) -> Bool {
+  raw = image.sectors_at(bytes, address, 1)
+  image.tag_at(bytes, address) is some(tag)
+    and tag.session == @number
+    and tag.previous == @previous
     and raw.size == 4096
+    and (tag.kind is :closing and address == @closing
+      or tag.kind is :spare and raw.load_be32(0) == @closing and address >= @closing - 1)
     and read_summary(raw[4040..4080]) returns some(summary)
     and summary == @summary
     and 1 <= @number <= @closing
     and 1 <= @summary.usage.total() <= @closing
     and @summary.table.count * 12 <= @closing * 4080
+}
+
+spec fn Session.closes_in(self, bytes: [u8]) -> Bool {
+  any address in 0..bytes.size / 4096 { @closes_at(bytes, address) }
 }
 
 // Whether an image holds just these complete sessions, starting with `blank`. Any number of torn
@@ -80,55 +103,67 @@ pub spec fn is_history(sessions: [Session], bytes: [u8], used: Int) -> Bool {
   sessions.size >= 1
     and sessions[0] == blank
     and (every number in 1..sessions.size {
-      closed = sessions[number]
-      closed.number == number and closed.closing < used and closed.closes_in(bytes)
+      sessions[number].number == number and sessions[number].survives_in(bytes, used)
     })
     and (every address in 1..used {
       if image.tag_at(bytes, address) is some(tag) { has_place(sessions, address, tag) }
     })
-    and (every later in 0..sessions.size {
-      every earlier in 0..later { sessions[earlier].closing < sessions[later].closing }
-    })
     and ends_well(sessions, bytes, used)
 }
 
-// A sector lies after the end of the session that it points to, and no later than its own.
+// A sector lies after the end of the session that it points to, and before that of any later one.
 spec fn has_place(sessions: [Session], address: Int, tag: Tag) -> Bool {
   1 <= tag.session <= sessions.size
     and tag.previous == sessions[tag.session - 1].closing
     and tag.previous < address
-    and (tag.session == sessions.size or address <= sessions[tag.session].closing)
+    and every later in tag.session + 1..sessions.size { address < sessions[later].closing }
 }
 
-// A closing sector that was withdrawn is followed by one that says so.
+// A session that was withdrawn ends with a sector that says so.
 spec fn ends_well(sessions: [Session], bytes: [u8], used: Int) -> Bool {
   last = image.last_intact(bytes, 1, used)
-  if last >= 1 and image.tag_at(bytes, last) is some(tag) and tag.kind is :closing {
+  if last >= 1 and image.tag_at(bytes, last) is some(tag) and tag.kind is :spare | :closing {
     tag.session < sessions.size
   } else {
     true
   }
 }
 
-// Whether this session's closing sector is intact, and every other intact sector agrees with it.
-// That's so however much else of a history is damaged (see `damage_spares`).
+// Whether this session's closing sector or a spare is intact, and every other intact sector agrees
+// with it. That's so however much else of a history is damaged (see `outlives_damage`).
 spec fn Session.survives_in(self, bytes: [u8], used: Int) -> Bool {
-  @closes_in(bytes) and @closing < used and every address in 1..used {
-    if image.tag_at(bytes, address) is some(tag) { @agrees_with(address, tag) }
+  any last in 1..used { @ends_at(bytes, used, last) }
+}
+
+// Whether `last` is the last intact sector of a session that survives.
+spec fn Session.ends_at(self, bytes: [u8], used: Int, last: Int) -> Bool {
+  @closes_at(bytes, last) and every address in 1..used {
+    if image.tag_at(bytes, address) is some(tag) { @agrees_with(bytes, last, address, tag) }
   }
 }
 
-spec fn Session.agrees_with(self, address: Int, tag: Tag) -> Bool {
-  if address <= @closing { return tag.session <= @number }
+spec fn Session.agrees_with(self, bytes: [u8], last: Int, address: Int, tag: Tag) -> Bool {
+  first = if image.tag_at(bytes, last)?.kind == :spare { @closing - 1 } else { @closing }
+  if address < first { return tag.session <= @number }
+  if address <= last { return @closes_at(bytes, address) }
   tag.session > @number
-    and @closing <= tag.previous < address
-    and (tag.session == @number + 1) == (tag.previous == @closing)
+    and tag.previous < address
+    and if tag.session == @number + 1 { tag.previous == @closing } else { tag.previous > last }
 }
 
 type Intact { address: Address, tag: Tag, raw: List<u8> }
 
 spec fn Intact.is_in(self, bytes: [u8]) -> Bool {
   image.tag_at(bytes, @address) == @tag and @raw == image.sectors_at(bytes, @address, 1)
+}
+
+// Returns the address of the closing sector that this one is, or is a spare for.
+fn Intact.closing(self) -> Address? {
+  match @tag.kind {
+    :closing => @address
+    :spare => Int(@raw.load_be32(0))
+    :label | :body => none
+  }
 }
 
 fn read_intact(edit disc: Drive, address: Address) -> Intact? {
@@ -179,31 +214,47 @@ fn last_intact(edit disc: Drive, from: Address, to: Address) -> Intact? {
   none
 }
 
-fn closed_by(closing: Intact) -> Session {
+// Steps on over torn sectors, and returns the first one in `from..to` that's whole.
+fn first_intact(edit disc: Drive, from: Address, to: Address) -> Intact? {
+  for address in from..to {
+    if read_intact(edit disc, address) is some(found) { return found }
+  }
+
+  none
+}
+
+// Returns the closing sector at this address, or else a spare. That's just before it, or is the
+// next intact sector if a later burn repeated it. This looks only below `end`.
+fn closing_or_spare(edit disc: Drive, closing: Address, end: Address) -> Intact? {
+  if not 1 <= closing < end { return none }
+  found = try (read_intact(edit disc, closing) else first_intact(edit disc, closing - 1, end))
+  if found.closing() == closing { found } else { none }
+}
+
+fn closed_by(found: Intact) -> Session {
   claim every bytes: List<u8> {
-    if succeeds and closing.is_in(bytes) {
-      result.closing == closing.address and result.closes_in(bytes)
-    }
+    if succeeds and found.is_in(bytes) { result.closes_at(bytes, found.address) }
   }
 
   claim every bytes: List<u8> {
     every closed: Session {
-      if closing.is_in(bytes) and closed.closing == closing.address and closed.closes_in(bytes) {
+      if found.is_in(bytes) and closed.closes_at(bytes, found.address) {
         succeeds and result == closed
       }
     }
   }
 
-  number = closing.tag.session
+  number = found.tag.session
   damage = Damage.bad_session(number)
-  if closing.tag.kind is not :closing or number == 0 { fail damage }
-  bytes = closing.raw[sector.payload_size - summary_size..sector.payload_size]
+  closing = found.closing() else fail damage
+  if number == 0 or closing > found.address + 1 { fail damage }
+  bytes = found.raw[sector.payload_size - summary_size..sector.payload_size]
   summary = (read_summary(bytes) catch _ { none }) else fail damage
 
   // Each session takes a sector at least, and each virtual number takes a span in some page.
-  if number > closing.address or not 1 <= summary.usage.total() <= closing.address { fail damage }
-  if summary.table.count * span.encoded_size > span.start_of(closing.address) { fail damage }
-  Session { number, closing: closing.address, previous: closing.tag.previous, summary }
+  if number > closing or not 1 <= summary.usage.total() <= closing { fail damage }
+  if summary.table.count * span.encoded_size > span.start_of(closing) { fail damage }
+  Session { number, closing, previous: found.tag.previous, summary }
 }
 
 // Returns the session that was the newest when a sector with this tag was burned.
@@ -229,7 +280,7 @@ fn preceding(edit disc: Drive, tag: Tag) -> Session {
 
   if tag.session == 1 { return blank }
   damage = Damage.bad_session(tag.session - 1)
-  closing = read_intact(edit disc, tag.previous) else fail damage
+  closing = closing_or_spare(edit disc, tag.previous, disc.used) else fail damage
   if closing.tag.session != tag.session - 1 { fail damage }
   closed_by(closing)
 }
@@ -271,12 +322,19 @@ pub fn newest(edit disc: Drive) -> Session {
   }
 
   last = last_intact(edit disc, 1, disc.used) else return blank
-  if last.tag.kind is :closing { closed_by(last) } else { preceding(edit disc, last.tag) }
+  if last.tag.kind is :spare | :closing { closed_by(last) } else { preceding(edit disc, last.tag) }
+}
+
+// Whether the newest session has only a spare to show for it. The host may have failed to save that
+// one, and no later sync or read can tell. Any intact sector after it would show that it was saved,
+// or withdraw it.
+pub fn ends_in_spare(edit disc: Drive) -> Bool {
+  last_intact(edit disc, 1, disc.used) is some(last) and last.tag.kind is :spare
 }
 
 // Returns how many sessions were complete once a sector with this tag had been burned.
 fn complete_at(tag: Tag) -> Int {
-  if tag.kind is :closing { tag.session } else { tag.session - 1 }
+  if tag.kind is :spare | :closing { tag.session } else { tag.session - 1 }
 }
 
 // `sessions` are oldest first. They leave out `damaged` more, whose closing sectors can't be read.
@@ -342,10 +400,11 @@ pub fn all(edit disc: Drive) -> Listing {
       sessions.push(closed)
     }
 
-    // Only the sector that's pointed to closes the session before. Any other was withdrawn.
-    next = last_intact(edit disc, 1, min(tag.previous + 1, found.address))
-    is_lost = next is some(before) and before.address != tag.previous
-    highest = min(highest, tag.session - if is_lost { 2 } else { 1 })
+    // Only the sector that's pointed to, or its spare, closes the session before. Any other was
+    // withdrawn.
+    before = closing_or_spare(edit disc, tag.previous, found.address)
+    highest = min(highest, tag.session - if before is none { 2 } else { 1 })
+    next = before else last_intact(edit disc, 1, min(tag.previous, found.address))
   }
 
   Listing { sessions: sessions.reversed(), damaged: complete - sessions.size }
@@ -408,7 +467,7 @@ pub fn numbered(edit disc: Drive, number: SessionNumber) -> Session {
   }
 
   last = last_intact(edit disc, 1, disc.used) else fail Refusal.no_session(number, 0)
-  if last.tag.session == number and last.tag.kind is :closing { return closed_by(last) }
+  if last.tag.session == number and last.tag.kind is :spare | :closing { return closed_by(last) }
   if last.tag.session <= number { fail Refusal.no_session(number, complete_at(last.tag)) }
 
   var low: Address = 1, high = last.address, found = last.tag

@@ -5,19 +5,36 @@ import ./failures { Interrupted }
 
 with Fs, Disk, FileInfo, FileControl = FakeDisk.new()
 
-// Burns a session of `size` sectors.
+// Burns a session of `size` sectors. The last two are its spare and its closing sector.
 fn burn_session(size: Int) {
   var disc = drive.open_to_burn("disc")
+  repeats_spare = ends_in_spare(edit disc)
   plan = burner.Plan {
     follows: newest(edit disc),
-    first_sector: disc.used,
+    repeats_spare,
+    first_sector: disc.used + if repeats_spare { 1 } else { 0 },
     files: [],
-    directories: List.filled((size - 1) * sector.payload_size, u8(7)),
+    directories: List.filled((size - 2) * sector.payload_size, u8(7)),
     pages: [],
     table: redirections.blank,
   }
 
   burner.burn(edit disc, plan, Moment.epoch())
+}
+
+// Burns one as the first release did, with no spare.
+fn burn_old_session(size: Int) {
+  var disc = drive.open_to_burn("disc")
+  follows = newest(edit disc)
+  usage = Usage { data: 0, directories: size - 1, table: 1 }
+  for index in 1..=size {
+    kind: sector.Kind = if index == size { :closing } else { :body }
+    var raw = List.filled(4040, u8(7)) + Summary { ..blank.summary, usage }.encode()
+    raw.grow_to(sector.size, 0)
+    tag = Tag { kind, session: follows.number + 1, previous: follows.closing }
+    sector.seal(edit raw, disc.used, tag)
+    disc.burn(raw)
+  }
 }
 
 // Returns the newest session's number, and the reads that it took, with the label's.
@@ -38,7 +55,7 @@ test "the newest of many sessions takes two reads" {
   drive.create("disc", 1000)
   expect find_newest() == (0, 1)
   for number in 1..=40 {
-    burn_session(1 + number % 5)
+    burn_session(2 + number % 5)
     expect find_newest() == (number, 2)
   }
 }
@@ -47,25 +64,45 @@ test "an unfinished session costs one more read, however long it is" {
   drive.create("disc", 1000)
   burn_session(3)
   burn_session(600)
-  cut_off(sector.size)
+  cut_off(2 * sector.size)
   expect find_newest() == (1, 3)
   cut_off(1)
   expect find_newest() == (1, 4)
 }
 
-test "a session that stops anywhere is ignored, and the next is burned beyond it" {
+test "a session that stops short of a spare is ignored, and the next is burned beyond it" {
   drive.create("disc", 100)
   earlier = each(0, 2)
   for _ in 0..earlier { burn_session(2) }
-  burn_session(3)
-  cut_off(each(1, 4, 16, 4095, 4096, 4097, 8192, 12_287))
+  burn_session(4)
+  cut_off(sector.size + each(1, 4, 16, 4095, 4096, 4097, 8192, 12_287))
   before = copy Fs.files["disc"]
   expect find_newest().0 == earlier
 
-  burn_session(1)
+  burn_session(2)
   expect find_newest() == (earlier + 1, 2)
   expect Fs.files["disc"].starts_with(before)
-  expect Fs.files["disc"].size == before.size.round_up(4096) + 4096
+  expect Fs.files["disc"].size == before.size.round_up(4096) + 8192
+}
+
+test "one that stops after its spare is complete, and the next burn begins by repeating that" {
+  drive.create("disc", 100)
+  burn_session(2)
+  cut_off(each(1, 4095, 4096))
+  before = copy Fs.files["disc"]
+  expect find_newest().0 == 1
+
+  burn_session(3)
+  expect find_newest() == (2, 2)
+  expect Fs.files["disc"].starts_with(before)
+  expect Fs.files["disc"].size == before.size.round_up(4096) + 4 * 4096
+
+  // The first spare is no longer needed, however little more of that burn lands.
+  damage(1)
+  for complete in [2, 2, 1, 1] {
+    expect find_newest().0 == complete and find_numbered(1).0 == 2
+    cut_off(sector.size)
+  }
 }
 
 // A power cut can leave a long run of these, if the host saved the image's size and not its bytes.
@@ -78,7 +115,7 @@ test "any number of torn or blank sectors at the end hide no session, and cost a
   has_unfinished = each(false, true)
   if has_unfinished {
     burn_session(3)
-    cut_off(sector.size)
+    cut_off(2 * sector.size)
   }
 
   // These are loops, since a thorough run would damage a long image anew for each case of an
@@ -91,7 +128,7 @@ test "any number of torn or blank sectors at the end hide no session, and cost a
       expect find_newest() == (3, spoiled + if has_unfinished { 3 } else { 2 })
       for number in 1..=3 { expect find_numbered(number).0 == 2 * number }
 
-      burn_session(1)
+      burn_session(2)
       expect find_newest() == (4, 2)
       for number in 1..=3 { expect find_numbered(number).0 == 2 * number }
     }
@@ -115,15 +152,19 @@ test "a session fits exactly, or burns nothing" {
   expect burn_session(6) fails :no_room(6, 5)
   expect Fs.files["disc"].size == 4096
   burn_session(5)
-  expect burn_session(1) fails :no_room(1, 0)
+  expect burn_session(2) fails :no_room(2, 0)
 }
 
-test "a closing sector that later sectors point to has to be intact" {
+fn damage(address: Int) { Fs.files["disc"][address * sector.size] ^= 1 }
+
+test "a closing sector that later sectors point to has to be intact, or else its spare" {
   drive.create("disc", 100)
-  burn_session(1)
   burn_session(2)
-  cut_off(sector.size)
-  Fs.files["disc"][sector.size] ^= 1
+  burn_session(3)
+  cut_off(2 * sector.size)
+  damage(2)
+  expect find_newest() == (1, 4)
+  damage(1)
   expect find_newest() fails :bad_session(1)
 }
 
@@ -134,20 +175,25 @@ fn find_numbered(number: Int) -> (Int, Int) {
   (closing, disc.sectors_read)
 }
 
-// `lost_bytes` are missing from the end of the session.
-data Attempt { size: SessionSize, lost_bytes: LostBytes? }
+// `size` leaves out the spare. `lost_bytes` are missing from the end of the session.
+data Attempt { size: SessionSize, has_spare: Bool, lost_bytes: LostBytes? }
 type SessionSize = Int where 1 <= it <= 5
 type LostBytes = Int where 1 <= it <= 20_480
 
 test "every complete session is found among unfinished ones" (attempts: List<Attempt>) {
   drive.create("disc", 1000)
   var closings = List<Int>()
-  for attempt in attempts.first_items(20) {
-    burn_session(attempt.size)
-    match attempt.lost_bytes {
-      some(lost) => cut_off(min(lost, attempt.size * sector.size))
-      none => closings.push(Fs.files["disc"].size / sector.size - 1)
+
+  // The first release's sessions come first.
+  for attempt in attempts.first_items(20).sorted_by(drawn => drawn.has_spare) {
+    size = attempt.size + if attempt.has_spare { 1 } else { 0 }
+    if attempt.has_spare { burn_session(size) } else { burn_old_session(size) }
+    lost = attempt.lost_bytes else 0
+    if lost == 0 or (attempt.has_spare and lost <= sector.size) {
+      closings.push(Fs.files["disc"].size / sector.size - 1)
     }
+
+    cut_off(min(lost, size * sector.size))
   }
 
   for index, closing in closings { expect find_numbered(index + 1).0 == closing }
@@ -172,11 +218,11 @@ test "any one of 250 sessions takes at most 12 reads" {
   }
 }
 
-test "a damaged closing sector hides no other session" {
+test "a damaged closing sector and spare hide no other session" {
   drive.create("disc", 100)
   for _ in 0..9 { burn_session(2) }
   damaged = each(1..9)
-  Fs.files["disc"][2 * damaged * sector.size] ^= 1
+  for address in [2 * damaged - 1, 2 * damaged] { damage(address) }
   for number in 1..=9 {
     if number == damaged {
       expect find_numbered(number) fails Damage.bad_session(_)
@@ -186,42 +232,56 @@ test "a damaged closing sector hides no other session" {
   }
 }
 
-// One try at a session, and which of its sectors are damaged later on.
-data Worn { size: WornSize, ending: Ending, is_damaged: [Bool; 3] }
+// One try at a session, and which of its sectors are damaged later on. `size` leaves out the spare.
+data Worn { size: WornSize, ending: Ending, is_damaged: [Bool; 4] }
 type WornSize = Int where 1 <= it <= 3
-type Ending = closed | cut_short | withdrawn
+type Ending = closed | closed_without_spare | cut_short | withdrawn
 
 // Burns and damages a disc, and then ends it with a sound session. Returns where each complete
-// session closed, or none if that sector is damaged.
+// session closed, or none if that sector and any spare are damaged.
 fn burn_worn(attempts: [Worn]) -> List<Int?> {
   drive.create("disc", 1000)
-  var closings = List<Int>(), damaged = Set<Int>()
+  var endings = List<List<Int>>(), damaged = Set<Int>()
   for attempt in attempts.first_items(12) {
     first = Fs.files["disc"].size.ceil_div(sector.size)
-    if attempt.ending is :withdrawn {
-      Fs.failing_changes = [if attempt.size == 1 { 2 } else { 3 }]  // This is the last sync.
-      expect burn_session(attempt.size) fails Interrupted { may_be_complete: false, .. }
-    } else {
-      burn_session(attempt.size)
-      if attempt.ending is :cut_short {
-        cut_off(1)
-      } else {
-        closings.push(first + attempt.size - 1)
+    size = attempt.size + 1
+    match attempt.ending {
+      :closed => {
+        burn_session(size)
+        endings.push([first + size - 2, first + size - 1])
+      }
+      :closed_without_spare => {
+        burn_old_session(size - 1)
+        endings.push([first + size - 2])
+      }
+      :cut_short => {
+        burn_session(size)
+        cut_off(sector.size + 1)
+      }
+      :withdrawn => {
+        Fs.failing_changes = [if size == 2 { 5 } else { 6 }]  // This is the last sync.
+        expect burn_session(size) fails Interrupted { may_be_complete: false, .. }
       }
     }
 
-    for index in 0..attempt.size {
-      if attempt.is_damaged[index] { damaged.add(first + index) }
+    for address in first..min(first + size, Fs.files["disc"].size / sector.size) {
+      if attempt.is_damaged[address - first] { damaged.add(address) }
     }
   }
 
-  burn_session(1)
-  closings.push(Fs.files["disc"].size / sector.size - 1)
-  for address in damaged { Fs.files["disc"][address * sector.size] ^= 1 }
-  closings.map(closing => if damaged.has(closing) { none } else { some(closing) })
+  burn_session(2)
+  endings.push([Fs.files["disc"].size / sector.size - 1])
+  for address in damaged { damage(address) }
+  endings.map(ending => if ending.all(address => damaged.has(address)) {
+    none
+  } else {
+    ending.last()
+  })
 }
 
-test "damage hides only the sessions whose closing sectors it hits" (attempts: List<Worn>) {
+test "damage hides a session only if it hits its closing sector and any spare" (
+  attempts: List<Worn>,
+) {
   closings = burn_worn(attempts)
   for index, closing in closings {
     match closing {
@@ -238,10 +298,10 @@ test "damage hides only the sessions whose closing sectors it hits" (attempts: L
 }
 
 test "damage doesn't bring back a withdrawn session while a later sector points past it" {
-  withdrawn = Worn { size: 1, ending: :withdrawn, is_damaged: [false; 3] }
-  retried = Worn { size: 1, ending: :closed, is_damaged: [true; 3] }
-  expect burn_worn([withdrawn, retried]) == [none, some(4)]
-  Fs.files["disc"][2 * sector.size] ^= 1  // This is the withdrawal.
+  withdrawn = Worn { size: 1, ending: :withdrawn, is_damaged: [false; 4] }
+  retried = Worn { size: 1, ending: :closed, is_damaged: [true; 4] }
+  expect burn_worn([withdrawn, retried]) == [none, some(7)]
+  damage(3)  // This is the withdrawal.
   expect find_numbered(1) fails Damage.bad_session(1)
   var disc = drive.open_to_read("disc")
   expect all(edit disc).sessions.map(found => Int(found.number)) == [2]
@@ -249,9 +309,9 @@ test "damage doesn't bring back a withdrawn session while a later sector points 
 
 test "sessions are listed when the newest is damaged, and an unfinished one points to it" {
   drive.create("disc", 100)
-  for _ in 0..3 { burn_session(2) }
-  cut_off(sector.size)
-  Fs.files["disc"][4 * sector.size] ^= 1
+  for _ in 0..3 { burn_session(3) }
+  cut_off(2 * sector.size)
+  for address in 5..=6 { damage(address) }
   var disc = drive.open_to_read("disc")
   listing = all(edit disc)
   expect listing.sessions.map(found => Int(found.number)) == [1] and listing.damaged == 1

@@ -101,7 +101,7 @@ test "a directory that holds itself is damage" {
 }
 
 test "a span outside the session is damage" {
-  at = each(0, 3 * sector.payload_size, (1 << 48) - 1)
+  at = each(0, 5 * sector.payload_size, (1 << 48) - 1)
   var volume = volume_of([listing([("a", :file, 0)])], place => Span { ..place, at })
   expect volume.walk(0) fails Damage.bad_table
 }

@@ -11,13 +11,13 @@ done
 "$PROGRAM" new disc
 "$PROGRAM" burn disc --add many issues > /dev/null
 
-# Among 20,000 files, a correction still takes just its data and one sector of table.
+# Among 20,000 files, a correction still takes just its data and three sectors of table.
 echo retouched > retouched
-"$PROGRAM" burn disc --correct retouched issues/7/stamp-abc | grep -qF 'took 2 sectors'
+"$PROGRAM" burn disc --correct retouched issues/7/stamp-abc | grep -qF 'took 4 sectors'
 
-# The rest of the disc is a file, a sector for the root directory and one for the table.
+# The rest of the disc is a file, a sector for the root directory and three for the table.
 free=$("$PROGRAM" status disc | sed -n 's/.* \([0-9]*\) free/\1/p')
-head -c $(((free - 2) * 4080)) /dev/urandom > sheet
+head -c $(((free - 4) * 4080)) /dev/urandom > sheet
 printf x >> sheet
 if "$PROGRAM" burn disc --add sheet sheet 2> refusal; then exit 1; fi
 grep -qF 'the session needs' refusal
@@ -28,6 +28,8 @@ truncate -s -1 sheet
 "$PROGRAM" extract disc first issues --session 1
 diff -r many first
 
-# Without its closing sector, that whole session is passed over in one more read.
+# That session outlives its closing sector. Without the spare too, it's passed over in one more read.
+truncate -s -4096 disc
+"$PROGRAM" status disc | grep -qF 'sessions: 3, found in 2 reads'
 truncate -s -4096 disc
 "$PROGRAM" status disc | grep -qF 'sessions: 2, found in 3 reads'

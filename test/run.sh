@@ -8,7 +8,7 @@ set -eu
 mkdir -p art/birds
 head -c 100000 /dev/urandom > art/birds/puffin.tif
 echo 'a seal' > art/seal.txt
-"$PROGRAM" burn disc --add art 2027 | grep -qF 'session 1 took 28 sectors'
+"$PROGRAM" burn disc --add art 2027 | grep -qF 'session 1 took 30 sectors'
 "$PROGRAM" cat disc 2027/birds/puffin.tif | cmp - art/birds/puffin.tif
 
 mkdir art/empty
@@ -17,7 +17,7 @@ cp -R art first
 "$PROGRAM" burn disc --correct art 2027 > /dev/null
 echo 'a grey seal' > art/seal.txt
 mv art/birds art/seabirds
-"$PROGRAM" burn disc --move 2027/birds 2027/seabirds --correct art 2027 | grep -qF 'took 3 sectors'
+"$PROGRAM" burn disc --move 2027/birds 2027/seabirds --correct art 2027 | grep -qF 'took 5 sectors'
 "$PROGRAM" extract disc second 2027 --session 2
 "$PROGRAM" extract disc third 2027
 diff -r first second
@@ -38,7 +38,7 @@ head -c 2999999 /dev/urandom > draft
 { cat draft; printf a; } > master
 "$PROGRAM" burn masters --add master master > /dev/null
 { cat draft; printf b; } > master
-"$PROGRAM" burn masters --correct master master | grep -qF 'took 737 sectors'
+"$PROGRAM" burn masters --correct master master | grep -qF 'took 739 sectors'
 "$PROGRAM" cat masters master | cmp - master
 dd if=/dev/zero of=masters bs=4096 seek=700 count=1 conv=notrunc 2> /dev/null
 if "$PROGRAM" cat masters master --session 1 > /dev/null 2> damage; then exit 1; fi

@@ -62,7 +62,7 @@ pub proof fn withdrawn_is_ignored(sessions: [Session], bytes: [u8], closing: Add
 }
 
 // Any sectors of a history may be damaged, and each session whose closing sector isn't survives.
-pub proof fn damage_spares(sessions: [Session], bytes: [u8], used: Int, worn: [u8], number: Int) {
+pub proof fn outlives_damage(sessions: [Session], bytes: [u8], used: Int, worn: [u8], number: Int) {
   require is_history(sessions, bytes, used) and 1 <= number < sessions.size
   require every address in 1..used {
     image.tag_at(worn, address) is none
