@@ -49,8 +49,9 @@
 - A link that's named as SOURCE is followed. A link inside a folder, a special file or the disc's own
   image refuses the session.
 - A source that changes during a burn leaves the session unfinished, and no more of it is burned.
-- If the host fails to save a closing sector, one more sector is burned to withdraw it. If that's
-  impossible, as on a full disc, the message says that the host may lose the session.
+- If the host fails to save a session's spare or closing sector, two more sectors are burned to
+  withdraw it, or one if that's all there is. If that fails, or the disc is full, the message says
+  that the session may seem complete, and that the host may lose it.
 - Every command waits for a burn that's under way on its disc. A burn doesn't wait for a long read.
 - `extract` needs a folder that doesn't exist yet. It reports and leaves out a file or a whole
   directory that's damaged or whose name the host won't take, and copies the rest.

@@ -355,12 +355,13 @@ fn burn_sector(edit disc: Drive, tag: Tag, payload: [u8]) {
 }
 
 // A spare or a closing sector whose sync has failed still reads back, until the host loses it. So
-// it's followed by a sector which says that the session is still unfinished.
+// it's followed by sectors which say that the session is still unfinished. There are two if they
+// fit, so that losing one doesn't revive it.
 fn withdraw(edit disc: Drive, body: Tag) -> Bool {
   if disc.free() == 0 { return false }
   {
     disc.reopen()
-    burn_sector(edit disc, body, [])
+    for _ in 0..min(disc.free(), 2) { burn_sector(edit disc, body, []) }
   } catch _ {
     return false
   }

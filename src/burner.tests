@@ -62,6 +62,28 @@ test "a session that the host fails to save is ignored, even after a later power
   expect names_on_disc() == expected
 }
 
+test "no one lost sector revives a withdrawn session" {
+  drive.create("disc", 50)
+  failing = each(2..6)
+  expect add_file("first", () => { Fs.failing_changes = [failing] }) fails Interrupted(_)
+  whole = copy Fs.files["disc"]
+  for address in 1..whole.size / sector.size {
+    Fs.files["disc"] = whole
+    Fs.files["disc"][address * sector.size] ^= 1
+    expect names_on_disc() == []
+  }
+}
+
+test "a session that would have filled the disc is withdrawn in its last sector" {
+  drive.create("disc", 8)
+  expect add_file("first", () => { Fs.failing_changes = [3] }) fails Interrupted {
+    may_be_complete: false,
+    ..,
+  }
+
+  expect names_on_disc() == []
+}
+
 test "a closing sector that can't be withdrawn is reported as uncertain" {
   drive.create("disc", 8)
   expect add_file("first", () => { Fs.failing_changes = [5] }) fails Interrupted {

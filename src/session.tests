@@ -300,8 +300,8 @@ test "damage hides a session only if it hits its closing sector and any spare" (
 test "damage doesn't bring back a withdrawn session while a later sector points past it" {
   withdrawn = Worn { size: 1, ending: :withdrawn, is_damaged: [false; 4] }
   retried = Worn { size: 1, ending: :closed, is_damaged: [true; 4] }
-  expect burn_worn([withdrawn, retried]) == [none, some(7)]
-  damage(3)  // This is the withdrawal.
+  expect burn_worn([withdrawn, retried]) == [none, some(8)]
+  for address in 3..=4 { damage(address) }  // These are the withdrawal.
   expect find_numbered(1) fails Damage.bad_session(1)
   var disc = drive.open_to_read("disc")
   expect all(edit disc).sessions.map(found => Int(found.number)) == [2]
