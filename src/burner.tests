@@ -19,8 +19,12 @@ fn newest_of(take disc: Drive) -> Volume {
 
 // Burns a session that adds one file. `meanwhile` runs between the plan and the burn.
 fn add_file(name: Str, meanwhile: fn() = nothing) {
+  add_file_to(newest_of(drive.open_to_burn("disc")), name, meanwhile)
+}
+
+fn add_file_to(take base: Volume, name: Str, meanwhile: fn() = nothing) {
   Fs.files["art"] = artwork(name)
-  var next = Draft.new(newest_of(drive.open_to_burn("disc")))
+  var next = Draft.new(base)
   next.add(source.scan("art", next.base.disc.stat()), location.parse(name))
   plan = planner.plan(edit next) else panic("it adds a file")
   meanwhile()
@@ -99,8 +103,11 @@ test "a session that's been built on lasts, though the host drops the sector tha
     Fs.denied = ["disc"]
   }) fails Interrupted { may_be_complete: true, .. }
 
+  // It may be dropped as soon as the next burn has found it.
   Fs.denied = []
-  add_file("second")
+  base = newest_of(drive.open_to_burn("disc"))
+  if each(false, true) { Disk.drop_cache() }
+  add_file_to(base, "second")
   Disk.drop_cache()
   expect names_on_disc() == ["first", "second"]
   var disc = drive.open_to_read("disc")

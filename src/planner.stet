@@ -210,7 +210,7 @@ fn lay_out(edit base: Volume, changed: Changed, next_number: Number) -> Plan {
   }
 
   follows = base.session
-  repeats_spare = session.ends_in_spare(edit base.disc)
+  repeats_spare = not session.is_saved(edit base.disc, follows.number)
   first_sector = sector_after(base.disc.used, if repeats_spare { sector.payload_size } else { 0 })
   files = changed.files.map(((_, file)) => file)
   var places = Map<Number, Span>(), next: Address = first_sector

@@ -325,11 +325,13 @@ pub fn newest(edit disc: Drive) -> Session {
   if last.tag.kind is :spare | :closing { closed_by(last) } else { preceding(edit disc, last.tag) }
 }
 
-// Whether the newest session has only a spare to show for it. The host may have failed to save that
-// one, and no later sync or read can tell. Any intact sector after it would show that it was saved,
-// or withdraw it.
-pub fn ends_in_spare(edit disc: Drive) -> Bool {
-  last_intact(edit disc, 1, disc.used) is some(last) and last.tag.kind is :spare
+// Whether the disc shows that the host has saved the end of the newest session. A spare can't,
+// since it reads back after a failed sync, and may be dropped at any time. The closing sector does,
+// and so does any sector of the next session, as those are burned only once a spare has been
+// synced.
+pub fn is_saved(edit disc: Drive, number: SessionNumber) -> Bool {
+  last = last_intact(edit disc, 1, disc.used) else return number == 0
+  last.tag.session > number or (last.tag.session == number and last.tag.kind is :closing)
 }
 
 // Returns how many sessions were complete once a sector with this tag had been burned.

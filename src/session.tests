@@ -8,9 +8,10 @@ with Fs, Disk, FileInfo, FileControl = FakeDisk.new()
 // Burns a session of `size` sectors. The last two are its spare and its closing sector.
 fn burn_session(size: Int) {
   var disc = drive.open_to_burn("disc")
-  repeats_spare = ends_in_spare(edit disc)
+  follows = newest(edit disc)
+  repeats_spare = not is_saved(edit disc, follows.number)
   plan = burner.Plan {
-    follows: newest(edit disc),
+    follows,
     repeats_spare,
     first_sector: disc.used + if repeats_spare { 1 } else { 0 },
     files: [],
