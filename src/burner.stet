@@ -224,42 +224,57 @@ pub fn burn(edit disc: Drive, plan: Plan, now: Moment) {
       body = Tag { kind: :body, session: plan.follows.number + 1, previous: plan.follows.closing }
       plan.has_files_in(stored, plan.files.size)
         and plan.has_records_in(stored)
-        and image.has_tags(stored, old disc.used, disc.used - 1, body)
+        and image.has_tags(stored, plan.first_sector, disc.used - 2, body)
+        and image.tag_at(stored, disc.used - 2) == Tag { ..body, kind: :spare }
         and image.tag_at(stored, disc.used - 1) == Tag { ..body, kind: :closing }
     }
   }
 
-  // The closing sector names the plan's table.
+  // The last two sectors each name the plan's table, and hold none of its pages.
+  claim if succeeds { plan.pages_at() + plan.pages.size <= (disc.used - 2) * 4080 }
   claim every stored: List<u8> {
     if succeeds and drive.has_writes(stored) {
-      closing = image.sectors_at(stored, disc.used - 1, 1)
-      closing.size == 4096
-        and session.is_summary(closing[4040..4080], plan.table, plan.sectors_needed())
+      every address in disc.used - 2..disc.used {
+        raw = image.sectors_at(stored, address, 1)
+        session.is_ending(raw, disc.used - 1, plan.table, plan.sectors_needed())
+      }
     }
   }
 
-  // It's closed only once all the rest is durable.
-  claim before burn_body(_, tag, _) { tag.kind is :body }
-  claim before burn_sector(_, _, _) { burn_body returned _ }
-  claim if succeeds {
-    last burn_sector(_, tag, _) returned _ and tag.kind is :closing
+  // A spare that's repeated comes first, and is durable before anything is built on it.
+  claim every stored: List<u8> {
+    if succeeds and drive.has_writes(stored) and plan.repeats_spare {
+      has_ending(stored, old disc.used, plan.follows, :spare)
+    }
   }
+
+  claim before burn_body(_, tag, _) {
+    tag.kind is :body and (not plan.repeats_spare or burn_ending returned _)
+  }
+
+  // Its spare is burned only once all the rest is durable, and its closing sector once that is too.
+  claim before burn_ending(_, ended, _) { ended == plan.follows or burn_body returned _ }
+  claim before burn_ending(_, ended, kind) {
+    kind is :spare or burn_ending(_, ended, sector.Kind.spare) returned _
+  }
+
+  claim if succeeds { last burn_ending(_, _, kind) returned _ and kind is :closing }
 
   check_room(disc, plan)
   closed = plan.session(now)
   body = closed.tag(:body)
   {
     // No sector may point to a session that the host could still drop.
-    if plan.repeats_spare {
-      burn_sector(edit disc, plan.follows.tag(:spare), plan.follows.encode())
-    }
-
+    if plan.repeats_spare { burn_ending(edit disc, plan.follows, :spare) }
     burn_body(edit disc, body, plan)
   } catch cause {
     fail Interrupted { cause, may_be_complete: false }
   }
 
-  close(edit disc, closed) catch cause {
+  {
+    burn_ending(edit disc, closed, :spare)
+    burn_ending(edit disc, closed, :closing)
+  } catch cause {
     fail Interrupted { cause, may_be_complete: not withdraw(edit disc, body) }
   }
 }
@@ -327,11 +342,24 @@ fn burn_body(edit disc: Drive, tag: Tag, plan: Plan) {
   disc.sync()
 }
 
-// Each has a sync of its own, so a closing sector shows that the host has saved its spare.
-fn close(edit disc: Drive, closed: Session) {
-  payload = closed.encode()
-  burn_sector(edit disc, closed.tag(:spare), payload)
-  burn_sector(edit disc, closed.tag(:closing), payload)
+spec fn has_ending(stored: [u8], address: Int, closed: Session, kind: sector.Kind) -> Bool {
+  raw = image.sectors_at(stored, address, 1)
+  image.tag_at(stored, address) == Tag { kind, session: closed.number, previous: closed.previous }
+    and session.is_ending(raw, closed.closing, closed.summary.table, closed.summary.usage.total())
+}
+
+// Burns a spare or a closing sector. Each has its own sync, which `session.is_saved` relies on.
+fn burn_ending(edit disc: Drive, closed: Session, kind: sector.Kind) {
+  claim if succeeds {
+    after io.File.write_at(_, _, _) returned _ { io.File.sync returned _ }
+  }
+
+  claim if succeeds { disc.used == old disc.used + 1 }
+  claim every stored: List<u8> {
+    if succeeds and drive.has_writes(stored) { has_ending(stored, old disc.used, closed, kind) }
+  }
+
+  burn_sector(edit disc, closed.tag(kind), closed.encode())
 }
 
 fn burn_sector(edit disc: Drive, tag: Tag, payload: [u8]) {

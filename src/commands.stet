@@ -174,7 +174,7 @@ pub fn status(path: Path) {
       if succeeds
           and io.holds(path.display(), stored)
           and session.is_history(history, stored, used) {
-        unfinished = used - (history[history.size - 1].closing + 1)
+        unfinished = max(used - (history[history.size - 1].closing + 1), 0)
         lines = Console.print.calls.map(call => call.args.t)
         lines.size == (if unfinished == 0 { 2 } else { 3 })
           and (unfinished == 0

@@ -188,8 +188,21 @@ fn lay_out(edit base: Volume, changed: Changed, next_number: Number) -> Plan {
   claim never uses files except [files.read]
   claim if succeeds {
     result.follows == old base.session
-      and result.first_sector == old base.disc.used
+      and result.first_sector == old base.disc.used + (if result.repeats_spare { 1 } else { 0 })
       and identical(result.files, changed.files.map(file => file.1))
+  }
+
+  // A spare is repeated just when it's the last intact sector.
+  claim every stored: List<u8> {
+    every history: List<session.Session> {
+      used = old base.disc.used
+      if succeeds
+          and shows(old base, stored)
+          and session.is_history(history, stored, used)
+          and old base.session.number == history.size - 1 {
+        result.repeats_spare == session.ends_in_spare(stored, used)
+      }
+    }
   }
 
   // `stored` is the image after the burn. Its table leads to each file where the burner puts it,

@@ -56,8 +56,22 @@ pub fn Summary.encode(self) -> List<u8> {
   bytes
 }
 
+// Whether a payload names this closing sector, this table and this size.
+pub spec fn is_ending(
+  payload: [u8],
+  closing: Int,
+  version: redirections.Table,
+  sectors: Int,
+) -> Bool {
+  payload.size >= 4080
+    and payload.load_be32(0) == closing
+    and is_summary(payload[4040..4080], version, sectors)
+}
+
 // Returns the payload of the closing sector, and of any spare.
 pub fn Session.encode(self) -> List<u8> {
+  claim result.size == 4080 and is_ending(result, @closing, @summary.table, @summary.usage.total())
+
   var bytes = List<u8>()
   bytes.put_be32(u32(@closing))
   bytes.grow_to(sector.payload_size - summary_size, 0)
@@ -216,18 +230,77 @@ fn last_intact(edit disc: Drive, from: Address, to: Address) -> Intact? {
 
 // Steps on over torn sectors, and returns the first one in `from..to` that's whole.
 fn first_intact(edit disc: Drive, from: Address, to: Address) -> Intact? {
+  claim disc.name() == (old disc).name() and disc.used == old disc.used
+  claim every bytes: List<u8> {
+    if succeeds and disc.holds(bytes) {
+      (every address in from..(result?.address else to) { image.tag_at(bytes, address) is none })
+        and (if result is some(found) { from <= found.address < to and found.is_in(bytes) })
+        and disc.sectors_read <= old disc.sectors_read + 1 + image.torn_below(bytes, to)
+    }
+  }
+
   for address in from..to {
+    invariant disc.name() == (old disc).name() and disc.used == old disc.used
+    invariant every bytes: List<u8> {
+      if disc.holds(bytes) {
+        (every passed in from..address { image.tag_at(bytes, passed) is none })
+          and disc.sectors_read <= old disc.sectors_read + image.torn_below(bytes, min(address, to))
+      }
+    }
+
+    prove every bytes: List<u8> {
+      image.torn_below(bytes, address) <= image.torn_below(bytes, to)
+    } by {
+      image.steps_are_torn(bytes, address, to)
+    }
+
     if read_intact(edit disc, address) is some(found) { return found }
   }
 
   none
 }
 
+// Returns the most reads that it adds if the closing sector at this address is lost.
+spec fn reads_for_spare(bytes: [u8], closing: Int, used: Int) -> Int {
+  if closing > 0 and image.tag_at(bytes, closing) is none {
+    1 + image.torn_below(bytes, used)
+  } else {
+    0
+  }
+}
+
 // Returns the closing sector at this address, or else a spare. That's just before it, or is the
 // next intact sector if a later burn repeated it. This looks only below `end`.
 fn closing_or_spare(edit disc: Drive, closing: Address, end: Address) -> Intact? {
+  claim disc.name() == (old disc).name() and disc.used == old disc.used
+  claim every bytes: List<u8> {
+    if succeeds and disc.holds(bytes) and result is some(found) {
+      1 <= found.address < end
+        and found.is_in(bytes)
+        and found.closing() == closing
+        and found.address >= closing - 1
+        and (found.address >= closing or image.tag_at(bytes, closing) is none)
+        and disc.sectors_read <= old disc.sectors_read + 1 + reads_for_spare(bytes, closing, end)
+    }
+  }
+
+  claim every bytes: List<u8> {
+    every closed: Session {
+      every last in 1..end {
+        if succeeds
+            and disc.holds(bytes)
+            and closed.closing == closing
+            and closing < end <= disc.used
+            and closed.ends_at(bytes, disc.used, last) {
+          result is some(found) and closed.closes_at(bytes, found.address)
+        }
+      }
+    }
+  }
+
   if not 1 <= closing < end { return none }
-  found = try (read_intact(edit disc, closing) else first_intact(edit disc, closing - 1, end))
+  spare = max(closing - 1, 1)
+  found = try (read_intact(edit disc, closing) else first_intact(edit disc, spare, end))
   if found.closing() == closing { found } else { none }
 }
 
@@ -260,8 +333,12 @@ fn closed_by(found: Intact) -> Session {
 // Returns the session that was the newest when a sector with this tag was burned.
 fn preceding(edit disc: Drive, tag: Tag) -> Session {
   claim disc.name() == (old disc).name() and disc.used == old disc.used
-  claim if succeeds {
-    result.number == tag.session - 1 and disc.sectors_read <= old disc.sectors_read + 1
+  claim if succeeds { result.number == tag.session - 1 }
+  claim every bytes: List<u8> {
+    if succeeds and disc.holds(bytes) {
+      disc.sectors_read
+        <= old disc.sectors_read + 1 + reads_for_spare(bytes, result.closing, disc.used)
+    }
   }
 
   claim every bytes: List<u8> {
@@ -272,7 +349,10 @@ fn preceding(edit disc: Drive, tag: Tag) -> Session {
     every closed: Session {
       if disc.holds(bytes)
           and closed.number == tag.session - 1
-          and (closed == blank or (closed.closing == tag.previous and closed.closes_in(bytes))) {
+          and (closed == blank
+            or (closed.closing == tag.previous
+              and tag.previous < disc.used
+              and closed.survives_in(bytes, disc.used))) {
         fails io.Error or (succeeds and result == closed)
       }
     }
@@ -301,13 +381,13 @@ pub fn newest(edit disc: Drive) -> Session {
   }
 
   // On any image at all, it calls the disc blank only if no intact sector says otherwise, and
-  // returns no other session without its closing sector.
+  // returns no other session without its closing sector or a spare.
   claim every bytes: List<u8> {
     if succeeds and disc.holds(bytes) {
       last = image.last_intact(bytes, 1, disc.used)
       (result == blank or result.closes_in(bytes)) and match image.tag_at(bytes, last) {
         some(tag) if last >= 1 => result.number
-          == if tag.kind is :closing { tag.session } else { tag.session - 1 }
+          == if tag.kind is :spare | :closing { tag.session } else { tag.session - 1 }
         else => result == blank
       }
     }
@@ -317,7 +397,11 @@ pub fn newest(edit disc: Drive) -> Session {
   claim every bytes: List<u8> {
     if succeeds and disc.holds(bytes) {
       torn_at_end = disc.used - 1 - image.last_intact(bytes, 1, disc.used)
-      disc.sectors_read <= old disc.sectors_read + 2 + torn_at_end
+      disc.sectors_read
+        <= old disc.sectors_read
+          + 2
+          + torn_at_end
+          + reads_for_spare(bytes, result.closing, disc.used)
     }
   }
 
@@ -325,11 +409,28 @@ pub fn newest(edit disc: Drive) -> Session {
   if last.tag.kind is :spare | :closing { closed_by(last) } else { preceding(edit disc, last.tag) }
 }
 
+pub spec fn ends_in_spare(bytes: [u8], used: Int) -> Bool {
+  last = image.last_intact(bytes, 1, used)
+  last >= 1 and image.tag_at(bytes, last)?.kind == :spare
+}
+
 // Whether the disc shows that the host has saved the end of the newest session. A spare can't,
 // since it reads back after a failed sync, and may be dropped at any time. The closing sector does,
 // and so does any sector of the next session, as those are burned only once a spare has been
 // synced.
 pub fn is_saved(edit disc: Drive, number: SessionNumber) -> Bool {
+  claim disc.name() == (old disc).name() and disc.used == old disc.used
+  claim every bytes: List<u8> {
+    every sessions: List<Session> {
+      if succeeds
+          and disc.holds(bytes)
+          and is_history(sessions, bytes, disc.used)
+          and number == sessions.size - 1 {
+        result == not ends_in_spare(bytes, disc.used)
+      }
+    }
+  }
+
   last = last_intact(edit disc, 1, disc.used) else return number == 0
   last.tag.session > number or (last.tag.session == number and last.tag.kind is :closing)
 }
@@ -372,7 +473,7 @@ pub fn all(edit disc: Drive) -> Listing {
       if disc.holds(bytes) and next is some(at) { 1 <= at.address < disc.used and at.is_in(bytes) }
     }
 
-    // It's at the sector that closes session `highest`, or at an attempt at the one after that.
+    // It's at a sector that closes session `highest`, or at an attempt at the one after that.
     invariant every bytes: List<u8> {
       every history: List<Session> {
         if disc.holds(bytes) and is_history(history, bytes, disc.used) {
@@ -380,7 +481,7 @@ pub fn all(edit disc: Drive) -> Listing {
             and (every back, listed in sessions { listed == history[history.size - 1 - back] })
             and match next {
               some(at) => at.tag.session == highest + 1
-                or (highest >= 1 and at.address == history[highest].closing)
+                or (highest >= 1 and history[highest].closes_at(bytes, at.address))
               none => highest == 0
             }
         }
@@ -390,9 +491,13 @@ pub fn all(edit disc: Drive) -> Listing {
     // A session that survives is still ahead, unless it's been listed.
     invariant every bytes: List<u8> {
       every closed: Session {
-        if disc.holds(bytes) and closed.survives_in(bytes, disc.used) {
-          sessions.has(closed)
-            or (next is some(at) and closed.closing <= at.address and closed.number <= highest)
+        every end in 1..disc.used {
+          if disc.holds(bytes) and closed.ends_at(bytes, disc.used, end) {
+            sessions.has(closed)
+              or (next is some(at)
+                and (end <= at.address or closed.closes_at(bytes, at.address))
+                and closed.number <= highest)
+          }
         }
       }
     }
@@ -405,7 +510,8 @@ pub fn all(edit disc: Drive) -> Listing {
     // Only the sector that's pointed to, or its spare, closes the session before. Any other was
     // withdrawn.
     before = closing_or_spare(edit disc, tag.previous, found.address)
-    highest = min(highest, tag.session - if before is none { 2 } else { 1 })
+    is_lost = before is none and tag.previous > 0
+    highest = min(highest, tag.session - if is_lost { 2 } else { 1 })
     next = before else last_intact(edit disc, 1, min(tag.previous, found.address))
   }
 
@@ -450,7 +556,8 @@ pub fn numbered(edit disc: Drive, number: SessionNumber) -> Session {
     }
   }
 
-  // On any image at all, it never returns another session, or one without its closing sector.
+  // On any image at all, it never returns another session, or one without its closing sector or a
+  // spare.
   claim if succeeds { result.number == number }
   claim every bytes: List<u8> {
     if succeeds and disc.holds(bytes) { result == blank or result.closes_in(bytes) }
@@ -460,7 +567,11 @@ pub fn numbered(edit disc: Drive, number: SessionNumber) -> Session {
   claim every bytes: List<u8> {
     if succeeds and disc.holds(bytes) {
       disc.sectors_read
-        <= old disc.sectors_read + 2 + halvings(disc.used) + image.torn_below(bytes, disc.used)
+        <= old disc.sectors_read
+          + 2
+          + halvings(disc.used)
+          + image.torn_below(bytes, disc.used)
+          + reads_for_spare(bytes, result.closing, disc.used)
     }
   }
 
@@ -486,22 +597,27 @@ pub fn numbered(edit disc: Drive, number: SessionNumber) -> Session {
       if disc.holds(bytes) and below is some(passed) { passed.is_in(bytes) }
     }
 
-    // A closing sector that survives is still in range, or else it's the one just below.
-    invariant every bytes: List<u8> {
-      every closed: Session {
-        if disc.holds(bytes) and closed.number == number and closed.survives_in(bytes, disc.used) {
-          low <= closed.closing or (below is some(passed) and passed.address == closed.closing)
-        }
-      }
-    }
-
-    // The next session's closing sector stays in range.
+    // In a history, some sector of the next session stays in range.
     invariant every bytes: List<u8> {
       every sessions: List<Session> {
         if disc.holds(bytes)
             and is_history(sessions, bytes, disc.used)
             and found.session > number + 1 {
-          number + 1 < sessions.size and low <= sessions[number + 1].closing < high
+          number + 1 < sessions.size
+            and any end in low..high { sessions[number + 1].ends_at(bytes, disc.used, end) }
+        }
+      }
+    }
+
+    // The end of a session that survives is still in range, or else it's the one just below.
+    invariant every bytes: List<u8> {
+      every closed: Session {
+        every end in 1..disc.used {
+          if disc.holds(bytes)
+              and closed.number == number
+              and closed.ends_at(bytes, disc.used, end) {
+            low <= end or (below is some(passed) and passed.address == end)
+          }
         }
       }
     }
