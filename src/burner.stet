@@ -316,16 +316,6 @@ fn burn_body(edit disc: Drive, tag: Tag, plan: Plan) {
     }
 
     batch.add_file(edit disc, tag, file)
-    prove every stored: List<u8> {
-      every contents: List<u8> {
-        if drive.has_writes(stored)
-            and batch.is_in(disc, stored)
-            and plan.first_sector == old disc.used
-            and file.holds(contents) {
-          image.has_at(stored, plan.file_at(index), contents)
-        }
-      }
-    }
 
     prove every stored: List<u8> {
       if drive.has_writes(stored)

@@ -240,18 +240,11 @@ fn first_intact(edit disc: Drive, from: Address, to: Address) -> Intact? {
   }
 
   for address in from..to {
-    invariant disc.name() == (old disc).name() and disc.used == old disc.used
     invariant every bytes: List<u8> {
       if disc.holds(bytes) {
         (every passed in from..address { image.tag_at(bytes, passed) is none })
           and disc.sectors_read <= old disc.sectors_read + image.torn_below(bytes, min(address, to))
       }
-    }
-
-    prove every bytes: List<u8> {
-      image.torn_below(bytes, address) <= image.torn_below(bytes, to)
-    } by {
-      image.steps_are_torn(bytes, address, to)
     }
 
     if read_intact(edit disc, address) is some(found) { return found }
@@ -468,7 +461,6 @@ pub fn all(edit disc: Drive) -> Listing {
   complete = complete_at(last.tag)
   var sessions = List<Session>(), next: Intact? = last, highest = complete
   while next is some(found) {
-    invariant disc.name() == (old disc).name() and disc.used == old disc.used
     invariant every bytes: List<u8> {
       if disc.holds(bytes) and next is some(at) { 1 <= at.address < disc.used and at.is_in(bytes) }
     }

@@ -54,7 +54,6 @@ pub proof fn closed_is_added(sessions: [Session], bytes: [u8], used: Int, closed
   require image.tag_at(bytes, used)?.kind == :closing or closed.closing == used + 1
   claim is_history(sessions + [closed], bytes, used + 1)
 
-  prove closed.ends_at(bytes, used + 1, used)
   prove every number in 1..sessions.size { sessions[number].survives_in(bytes, used + 1) } by {
     outlives_next(sessions, bytes, used, used + 1, number)
   }
@@ -67,7 +66,6 @@ pub proof fn copy_is_ignored(sessions: [Session], bytes: [u8], used: Int) {
   claim is_history(sessions, bytes, used + 1)
 
   spec closed = sessions[sessions.size - 1]
-  prove closed.ends_at(bytes, used, image.last_intact(bytes, 1, used))
   prove closed.ends_at(bytes, used + 1, used)
   prove every number in 1..sessions.size - 1 { sessions[number].survives_in(bytes, used + 1) } by {
     outlives_next(sessions, bytes, used, used + 1, number)
@@ -103,10 +101,6 @@ proof fn outlives_next(sessions: [Session], bytes: [u8], used: Int, end: Int, nu
   }
 
   claim sessions[number].survives_in(bytes, end)
-
-  prove every last in 1..used {
-    if sessions[number].ends_at(bytes, used, last) { sessions[number].ends_at(bytes, end, last) }
-  }
 }
 
 // Any sectors of a history may be damaged, and a session survives if it keeps its closing sector or
@@ -172,6 +166,7 @@ pub proof fn either_is_enough(
       }
     }
   } by {
+    // Every other session keeps its last sector.
     outlives_damage(sessions[other], bytes, used, worn, last)
   }
 }
