@@ -253,7 +253,7 @@ pub fn burn(edit disc: Drive, plan: Plan, now: Moment) {
   }
 
   // Its spare is burned only once all the rest is durable, and its closing sector once that is too.
-  claim before burn_ending(_, ended, _) { ended == plan.follows or burn_body returned _ }
+  claim before burn_sector(_, tag, _) { tag.session == plan.follows.number or burn_body returned _ }
   claim before burn_ending(_, ended, kind) {
     kind is :spare or burn_ending(_, ended, sector.Kind.spare) returned _
   }
