@@ -1,17 +1,7 @@
 # Notes
 
 ## Open questions
-- **Should a burn be able to start again from an earlier session?** A damaged directory or page
-  costs its files in every session that shares it, and refuses any burn that needs it. If it's the
-  root's, or the newest closing sector with an unfinished session after it, the disc takes no more
-  sessions. Today the way out is to extract what's left to a new disc.
-- **Should a burn check what it wrote?** It doesn't read anything back. So it reports success if
-  another program overwrites the image meanwhile, as `cp` does, and that session reads as damaged.
-  It also burns a mixture of old and new if a source is edited meanwhile and keeps its size and
-  time. Comparing the disc with the sources before closing would notice both, and read each twice.
-- **Is a sector spent if the host never saved it?** The image is the only record of the disc. If a
-  power cut shortens it, the sectors that it lost count as blank. They were never part of a session
-  that was reported as burned.
+None.
 
 ## Rules that must always hold
 1. No sector is ever written twice.

@@ -11,12 +11,12 @@ removals to a disc image as a new session, and can open any session that came be
     $ echo 'puffin, 2d' > revalued.svg
     $ ./wov new island.disc --sectors 1000
     $ ./wov burn island.disc --add art /2027
-    session 1 took 3 sectors (1 data, 1 directory, 1 table), leaving 996
+    session 1 took 5 sectors (1 data, 1 directory, 3 table), leaving 994
     $ ./wov preview island.disc --correct revalued.svg /2027/birds/puffin.svg
-    session 2 needs 2 sectors (1 data, 0 directory, 1 table)
-    it fits, and would leave 994
+    session 2 needs 4 sectors (1 data, 0 directory, 3 table)
+    it fits, and would leave 990
     $ ./wov burn island.disc --correct revalued.svg /2027/birds/puffin.svg --move /2027/birds /seabirds
-    session 2 took 3 sectors (1 data, 1 directory, 1 table), leaving 993
+    session 2 took 5 sectors (1 data, 1 directory, 3 table), leaving 989
     $ ./wov list island.disc
              -  2027/
              -  seabirds/
@@ -25,7 +25,7 @@ removals to a disc image as a new session, and can open any session that came be
     puffin, 1d
     $ ./wov extract island.disc first-issue --session 1
     $ ./wov status island.disc
-    sectors: 1000 in all, 7 used, 993 free
+    sectors: 1000 in all, 11 used, 989 free
     sessions: 2, found in 2 reads
 
 `wov sessions DISC` lists the sessions, with their dates and sectors. `preview` and `burn` take any
@@ -37,6 +37,8 @@ number of these changes, which apply in order. If one is refused, nothing is bur
 | `--correct SOURCE PATH` | Replaces a file. Given a folder, it burns the files that are new or differ. |
 | `--move FROM TO` | Moves or renames. TO is the whole new path, and has to be free. |
 | `--remove PATH` | Removes a file, or a directory and all that's in it. |
+
+A file can't be added at, or moved to, a path that ends in a slash. Give its whole path.
 
 It exits with 1 if it refuses, 2 for a wrong command line, 3 for a damaged disc or an incomplete
 extraction, and 4 for an error on the host, such as a missing source or a full disk. It may exit with
@@ -51,13 +53,28 @@ session's number, the address that closed the session before, a CRC-32C and its 
 - A directory maps names to virtual numbers, and the table redirects each number to its bytes. So a
   correction changes only the table, and a move changes only the directories that lose or gain a name.
 - The table is a tree of 64-entry pages, and a session burns just the pages that it changed. One
-  correction among 150,000 files takes its data and one more sector.
+  correction among 150,000 files takes its data and one sector of pages.
+- Each table ends with a *spare* and then the *closing sector*. Both hold the session's summary and no
+  pages, and either is enough. So a small table takes three sectors.
+- A burn that stops after its spare counts as complete, but the host may not have saved that spare.
+  So if the disc ends in one, the next burn repeats it first, and its table takes one more sector.
 - The last intact sector either closes the newest session or points to it. With the label, that's two
   reads, or three after an unfinished session, and one more for each torn sector at the very end. An
   earlier session is found by a binary search of the tags.
 
 On a four-core test machine, burning a 700 MB file took 0.9 s and 3 MB of memory, where `dd` with a
 sync took 0.7 s. Burning 150,000 small files took 2 s and 90 MB.
+
+## Limits
+- A damaged root directory or table may stop a disc from taking more sessions. The way out is to
+  extract what's left to a new disc.
+- A burn reads nothing back, and supposes that no other program writes the image. Nor does it notice
+  a source that's edited meanwhile and keeps its size and time.
+- Sectors that the host never saved count as blank.
+- Damage to several sectors at a session's end may lose it, or revive a withdrawn one. One sector is
+  enough to revive it if the withdrawal was cut short, or had room for only one of its two sectors.
+- The first release's discs still read and take new sessions, but the sessions that it burned have no
+  spare. Losing such a closing sector loses its session, and the pages that later ones share in it.
 
 ## What's proved, and what isn't
 The proofs about contents suppose that the host reads back what was written, and that no other
@@ -73,34 +90,39 @@ right, so damage that keeps its CRC-32C goes unnoticed. No proof covers a crash.
 - A burn that succeeds takes exactly the sectors that its plan counts, which is the count that a
   preview works out. Printing that count is only tested.
 - It puts each byte of each planned file, directory and page where the plan says, in an intact
-  sector that names this session and the one before. Only the last is tagged as closing, and it names
-  the plan's table.
+  sector that names this session and the one before. Its last two sectors are its spare and its
+  closing sector. Each names the plan's table, and neither holds a page.
 - That table leads to each of those files and directories where the burner puts it, and leads every
   other number of the session before where it did. Which files and directories the changes call for,
   and the names in a directory's record, are only tested.
-- A burn writes its closing sector only after it has synced all the rest, and succeeds only after
-  syncing that too.
+- A burn writes its spare only after it has synced all the rest, and its closing sector only after
+  syncing the spare. It succeeds only after syncing that too.
+- In a history (see below), a plan repeats the newest session's spare just when that's the last
+  intact sector. The burn then syncs a spare that names the same table before it burns any data.
 - The comparison that spares a correction finds a file unchanged only if the disc has an intact copy
   of every byte, and always does then, unless the table is forged. A directory's record is compared
   as exactly. Acting on those answers is only tested.
 
 **Proved about finding a session**
 
-A *history* is an image whose complete sessions each have an intact closing sector, with any number
-of torn sectors and unfinished attempts before, between and after them (`session.is_history`).
+A *history* is an image whose complete sessions each have an intact closing sector or spare, with any
+number of torn sectors and unfinished attempts before, between and after them (`session.is_history`).
 - In a history, the searches find just the newest complete session, the one with a given number, or
   all of them in order, unless the host reports an error. A number that's too high is refused.
-- However much else of a history is damaged, a session whose closing sector is intact is found by
-  its number, and is among those that are listed. Its files may still be lost, since sessions share
-  data, directories and pages, including the pages in a closing sector.
-- On any image, the first two never return a session without its intact closing sector, or one with
-  another number than was asked for.
+- If a session has both its spare and its closing sector, a history that loses either is still one
+  with the same sessions, so the searches give the same answers.
+- However much else of a history is damaged, a session whose closing sector or spare is intact is
+  found by its number, and is among those that are listed. Its files may still be lost, since
+  sessions share data, directories and pages.
+- On any image, the first two searches never return a session without its intact closing sector or a
+  spare, or one with another number than was asked for.
 - Finding the newest takes at most two reads after the label, and one more for each torn sector at
   the end. Finding one by number takes at most two after the label, one more for each halving of the
-  used sectors, and one for each torn sector on the disc.
+  used sectors, and one for each torn sector on the disc. If the session's closing sector is lost,
+  either search may take one more read, and another for each torn sector on the disc.
 - A blank disc is a history. Adding an unfinished or withdrawn session leaves it one with the same
-  sessions, and a valid closing sector adds just its own. That every real burn, interrupted or not,
-  is one of those steps is only tested.
+  sessions. A valid spare adds just its own, and its closing sector or a repeat adds none. That every
+  real burn, interrupted or not, is made of those steps is only tested.
 - In a history, `status` prints the number of sectors after the newest complete session as
   unfinished, or no such line if there are none.
 
@@ -119,8 +141,13 @@ of torn sectors and unfinished attempts before, between and after them (`session
 - That a session holds only what changed. The same model says which files and directories that is,
   and each session's data sectors, directory bytes and page bytes have to match it exactly.
 - That an unfinished session is ignored and a finished one lasts, with a kill, a power cut or a disk
-  error at each file operation, and that commands which run at once take turns. Two failures in a
-  row can still cost a later session some files (see NOTES.md).
+  error at each file operation, and that commands which run at once take turns.
+- That a burned session, and all that it was built on, lasts through runs of burns that each meet
+  several failures and then a power cut, and that no burn changes whether an earlier one counts.
+- That `list`, `cat`, `extract` and `sessions` give the same answers after a burned session loses
+  either of its last two sectors, and that one lost sector doesn't revive a withdrawn session.
+- That a disc which the first release burned reads as it did and takes a new session, and which
+  paths are refused for ending in a slash.
 - That `sessions` counts the damaged sessions and lists none of them, and that `list` and `extract`
   reach every file that can still be read, whatever else is damaged or has a name that the host
   won't take.

@@ -433,7 +433,7 @@ fn complete_at(tag: Tag) -> Int {
   if tag.kind is :spare | :closing { tag.session } else { tag.session - 1 }
 }
 
-// `sessions` are oldest first. They leave out `damaged` more, whose closing sectors can't be read.
+// `sessions` are oldest first. They leave out `damaged` more, whose ends can't be read.
 pub data Listing { sessions: List<Session>, damaged: Int }
 
 // Follows each session's pointer to the one before. If that leads to damage, it goes on from the
