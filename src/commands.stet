@@ -21,6 +21,7 @@ pub type Change =
   | correct(source: Path, path: Text)
   | move(from: Text, to: Text)
   | remove(path: Text)
+  | mirror(source: Path, path: Text)
 
 fn newest_volume(take disc: Drive) -> Volume {
   newest = session.newest(edit disc)
@@ -41,7 +42,7 @@ fn draft_of(take disc: Drive, changes: [Change]) -> Draft {
     match change {
       :add(from, to) => {
         items = source.scan(from, image)
-        if to.ends_with("/") and items[0].source is not none { fail Refusal.ends_in_slash(to) }
+        if to.ends_with("/") and items[0].kind() is :file { fail Refusal.ends_in_slash(to) }
         draft.add(items, location.parse(to))
       }
       :correct(from, to) => draft.correct(source.scan(from, image), location.parse(to))
@@ -51,6 +52,11 @@ fn draft_of(take disc: Drive, changes: [Change]) -> Draft {
         draft.move(moved, location.parse(to))
       }
       :remove(path) => draft.remove(location.parse(path))
+      :mirror(from, to) => {
+        items = source.scan(from, image)
+        if items[0].kind() is :file { fail Refusal.not_directory(from.display()) }
+        draft.mirror(items, location.parse(to))
+      }
     }
   }
 

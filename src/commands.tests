@@ -14,7 +14,8 @@ type Contents = file(Text) | folder
 data Node { contents: Contents, was: Text? = none }
 type Tree = Map<Text, Node>
 
-// The host's files. Two have the same size, and one takes more than a sector.
+// The host's files. Some have the same size or the same bytes, and one takes more than a sector.
+// The two issues have a file where the other has a folder.
 fn host() -> Tree {
   files: List<(Text, Contents)> = [
     ("empty", :file("")),
@@ -25,15 +26,27 @@ fn host() -> Tree {
     ("issue/a", :file("1d red")),
     ("issue/b", :folder),
     ("issue/b/a", :file("proof")),
+    ("reissue", :folder),
+    ("reissue/a", :folder),
+    ("reissue/a/a", :file("essay")),
+    ("reissue/a/b", :file("essay")),
+    ("reissue/b", :file("1d tan")),
+    ("reissue/c", :folder),
   ]
 
   Map.of(files, ((path, contents)) => (path, Node { contents }))
 }
 
+// Returns the rest of a path that's at or below `top`. The root's path is "".
+fn path_below(top: Str, path: Str) -> Text? {
+  if path == top { "" } else if top == "" { path } else { try path.strip_prefix("{top}/") }
+}
+
 // Returns what's at or below `from`, as it would be at `to`.
 fn rebased(tree: Tree, from: Str, to: Str) -> List<(Text, Node)> {
   tree.filter_map((path, node) => {
-    if "{path}/".starts_with("{from}/") { ("{to}{path[from.size..]}", copy node) } else { none }
+    rest = try path_below(from, path)
+    (if to == "" or rest == "" { to + rest } else { "{to}/{rest}" }, copy node)
   })
 }
 
@@ -64,32 +77,54 @@ fn without(take tree: Tree, gone: Str) -> Tree? {
   tree
 }
 
+const here: Path = "."
+
 // Makes up a change, and returns it with the model's outcome.
 fn random_change(edit rng: random.Rng, tree: Tree) -> (Change, Tree?) {
-  sources: List<Text> = ["empty", "red", "tan", "sheet", "issue"]
+  sources: List<Text> = ["empty", "red", "tan", "sheet", "issue", "issue/b", "reissue"]
   from = sources[rng.below(sources.size)]
+  on_host = here.inside(from) else panic("it has no dots")
   anywhere = List.filled_by(1 + rng.below(3), _ => ["a", "b", "c"][rng.below(3)]).join("/")
   known = tree.keys().get(rng.below(tree.size + 1)) else "c/c"
+  target = [anywhere, known, known, ""][rng.below(4)]
 
   // A slash may end any path, except the one that a file is added at or moved to.
   end = if rng.below(4) == 0 { "/" } else { "" }
-  match rng.below(6) {
+  match rng.below(8) {
     0 | 1 => {
       outcome = with_nodes(tree, rebased(host(), from, anywhere), false)
       is_refused = end == "/" and host()[from].contents is :file(_)
-      (:add("./{from}", anywhere + end), if is_refused { none } else { outcome })
+      (:add(on_host, anywhere + end), if is_refused { none } else { outcome })
     }
     2 | 3 => {
       outcome = with_nodes(tree, rebased(host(), from, known), true)
-      (:correct("./{from}", known + end), if tree.has(known) { outcome } else { none })
+      (:correct(on_host, known + end), if tree.has(known) { outcome } else { none })
     }
     4 => {
       outcome = moved(tree, known, anywhere)
       is_refused = end == "/" and tree.get(known)?.contents is some(:file(_))
       (:move(known, anywhere + end), if is_refused { none } else { outcome })
     }
-    else => (:remove(known + end), without(tree, known))
+    5 => (:remove(known + end), without(tree, known))
+    else => {
+      outcome = mirrored(tree, rebased(host(), from, target), target)
+      (
+        :mirror(on_host, target + end),
+        if host()[from].contents is :folder { outcome } else { none },
+      )
+    }
   }
+}
+
+// What's below `top` goes, unless the nodes have one of its kind at its path.
+fn mirrored(take tree: Tree, nodes: [(Text, Node)], top: Str) -> Tree? {
+  tree.retain((path, had) => {
+    path == top or path_below(top, path) is none or nodes.any(((wanted, node)) => {
+      wanted == path and (node.contents is :folder) == (had.contents is :folder)
+    })
+  })
+
+  with_nodes(tree, nodes.filter(((path, _)) => path != ""), true)
 }
 
 fn moved(tree: Tree, from: Str, to: Str) -> Tree? {
@@ -222,7 +257,10 @@ fn spend_numbers() -> List<Change> { [:add("red", "/spent".repeat(40)), :remove(
 test "every session holds just what changed, and reads as the model says ever after" (seed: u32) {
   set_time_limit(120s)
   for path, node in host() {
-    if node.contents is :file(text) { Fs.files[path] = copy text.bytes }
+    match node.contents {
+      :file(text) => Fs.files[path] = copy text.bytes
+      :folder => io.Folder.open_to_edit(here).make_folders(path)
+    }
   }
 
   var rng = random.new(seed), history = List<Tree>(), lacks_closing = false

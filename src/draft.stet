@@ -70,7 +70,7 @@ fn Draft.link(edit self, path: Location, entry: Entry) {
 fn Draft.put(edit self, items: [Item], top: Location, may_replace: Bool) {
   for item in items {
     path = top.joined(item.below)
-    kind: directory.Kind = if item.source is none { :directory } else { :file }
+    kind = item.kind()
     existing = @entry_at(path)
     if existing is some(found) and refusal_to_put(kind, found.kind, may_replace, path) is some(no) {
       fail no
@@ -106,6 +106,23 @@ pub fn Draft.add(edit self, items: [Item], path: Location) { @put(items, path, m
 pub fn Draft.correct(edit self, items: [Item], path: Location) {
   if @entry_at(path) is none { fail Refusal.missing(path.text()) }
   @put(items, path, may_replace: true)
+}
+
+// Makes a path hold just these items. What stays keeps its number, so its directory needn't change.
+pub fn Draft.mirror(edit self, items: [Item], top: Location) {
+  kinds = Map.of(items, item => (item.below, item.kind()))
+
+  // A folder comes before its contents, so any file that was in their way has gone by then.
+  for item in items {
+    if item.kind() is :file { continue }
+    entry = @entry_at(top.joined(item.below)) else continue
+    if entry.kind is :file { fail Refusal.not_directory(top.text()) }
+    @load(entry.number)
+    prefix = if item.below.is_empty() { "" } else { "{item.below}/" }
+    @directories[entry.number].retain((name, held) => kinds.get("{prefix}{name}") == held.kind)
+  }
+
+  @put(items, top, may_replace: true)
 }
 
 // Takes a name out of its directory. What it led to keeps its number, and stays on the disc.

@@ -48,6 +48,7 @@ type Change =
   | correct(source: cli.File, path: Text)  // replace a file, or bring a directory up to date
   | move(from: Text, to: Text)             // move or rename a file or a directory
   | remove(path: Text)                     // remove a file, or a directory and all that's in it
+  | mirror(source: cli.File, path: Text)   // make a directory hold exactly what a folder does
 
 Command is cli.Cli
 Changes is cli.Cli
@@ -56,7 +57,8 @@ Change is cli.Cli {
   add as "--add SOURCE PATH",
   correct as "--correct SOURCE PATH",
   move as "--move FROM TO",
-  remove as "--remove PATH"
+  remove as "--remove PATH",
+  mirror as "--mirror SOURCE PATH"
 }
 
 Blank is cli.Cli
@@ -68,6 +70,7 @@ fn Changes.with_paths(self) -> List<commands.Change> {
     :correct(source, path) => commands.Change.correct(source.path(), path)
     :move(from, to) => commands.Change.move(from, to)
     :remove(path) => commands.Change.remove(path)
+    :mirror(source, path) => commands.Change.mirror(source.path(), path)
   })
 }
 

@@ -311,6 +311,38 @@ test "a move never replaces anything, or cuts a directory off" with scenarios {
   })
 }
 
+test "a mirror adds, corrects and removes, and changes kinds" with scenarios {
+  with_disc(50, () => {
+    for path in ["v1/a/x", "v1/b", "v1/c", "v1/d", "v2/a", "v2/b/x", "v2/c"] {
+      write_file(path, path)
+    }
+
+    _ = output_of("burn disc --add seal seal --mirror v1 issues/2027")
+    _ = output_of("burn disc --mirror v2 issues/2027/")
+    expect output_of("list disc issues/2027").lines()
+      == ["         4  a", "         -  b/", "         6  b/x", "         4  c"]
+    expect output_of("cat disc issues/2027/c") == "v2/c" and output_of("cat disc seal") == "a seal"
+    expect output_of("burn disc --mirror v2 issues/2027").starts_with("nothing has changed")
+
+    write_file("v2/b/x", "retouched")
+    expect output_of("burn disc --mirror v2 issues/2027").contains("(1 data, 0 directory, 3 table)")
+    _ = output_of("burn disc --mirror v2/b /")
+    expect output_of("list disc") == "         9  x\n"
+  })
+}
+
+test "a mirror is only of a folder, and onto a directory" with scenarios {
+  with_disc(50, () => {
+    write_file("art/tern", "a tern")
+    _ = output_of("burn disc --add seal seal")
+    expect_refusal("burn disc --mirror puffin birds", "puffin is a file, not a directory")
+    expect_refusal("burn disc --mirror puffin seal", "puffin is a file, not a directory")
+    expect_refusal("burn disc --mirror art seal", "/seal is a file, not a directory")
+    expect_refusal("burn disc --mirror art seal/pup", "/seal is a file, not a directory")
+    expect_refusal("burn disc --mirror . /", "./disc is the disc itself")
+  })
+}
+
 test "earlier sessions are listed, and read as they did" with scenarios {
   with_disc(50, () => {
     for change in ["--add puffin stamp", "--correct seal stamp", "--remove stamp"] {

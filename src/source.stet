@@ -1,5 +1,6 @@
 // Files on the host that are to be burned.
 import io
+import ./directory
 import ./failures { Refusal }
 import ./span
 import ./volume { chunk_size }
@@ -19,6 +20,10 @@ pub spec fn Source.holds(self, contents: [u8]) -> Bool {
 // `below` is the path from the folder that was scanned, and "" for that folder or file itself.
 // A folder has no source.
 pub type Item { pub below: Text, pub source: Source? }
+
+pub fn Item.kind(self) -> directory.Kind {
+  if @source is none { :directory } else { :file }
+}
 
 // Lists a file, or a folder and all that's in it. Whatever would stop a burn halfway is refused
 // here, before any sector is spent. `disc` is the image that's being burned.
