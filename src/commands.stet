@@ -22,6 +22,7 @@ pub type Change =
   | move(from: Text, to: Text)
   | remove(path: Text)
   | mirror(source: Path, path: Text)
+  | restore(session: SessionNumber, from: Text, to: Text)
 
 fn newest_volume(take disc: Drive) -> Volume {
   newest = session.newest(edit disc)
@@ -57,9 +58,24 @@ fn draft_of(take disc: Drive, changes: [Change]) -> Draft {
         if items[0].kind() is :file { fail Refusal.not_directory(from.display()) }
         draft.mirror(items, location.parse(to))
       }
+      :restore(number, from, to) => draft = restored(draft, number, from, to)
     }
   }
 
+  draft
+}
+
+// The disc can't be opened again during a burn, so the draft lends its drive to the earlier
+// session.
+fn restored(take draft: Draft, number: SessionNumber, from: Str, to: Str) -> Draft {
+  newest = draft.base.session
+  wanted = session.numbered(edit draft.base.disc, number)
+  var earlier = Volume.new(take draft.base.disc, wanted)
+  items = source.recall(edit earlier, location.parse(from))
+  draft.base = Volume.new(take earlier.disc, newest)
+
+  if to.ends_with("/") and items[0].kind() is :file { fail Refusal.ends_in_slash(to) }
+  draft.mirror(items, location.parse(to))
   draft
 }
 

@@ -80,7 +80,7 @@ fn without(take tree: Tree, gone: Str) -> Tree? {
 const here: Path = "."
 
 // Makes up a change, and returns it with the model's outcome.
-fn random_change(edit rng: random.Rng, tree: Tree) -> (Change, Tree?) {
+fn random_change(edit rng: random.Rng, tree: Tree, history: [Tree]) -> (Change, Tree?) {
   sources: List<Text> = ["empty", "red", "tan", "sheet", "issue", "issue/b", "reissue"]
   from = sources[rng.below(sources.size)]
   on_host = here.inside(from) else panic("it has no dots")
@@ -90,7 +90,7 @@ fn random_change(edit rng: random.Rng, tree: Tree) -> (Change, Tree?) {
 
   // A slash may end any path, except the one that a file is added at or moved to.
   end = if rng.below(4) == 0 { "/" } else { "" }
-  match rng.below(8) {
+  match rng.below(10) {
     0 | 1 => {
       outcome = with_nodes(tree, rebased(host(), from, anywhere), false)
       is_refused = end == "/" and host()[from].contents is :file(_)
@@ -106,6 +106,17 @@ fn random_change(edit rng: random.Rng, tree: Tree) -> (Change, Tree?) {
       (:move(known, anywhere + end), if is_refused { none } else { outcome })
     }
     5 => (:remove(known + end), without(tree, known))
+    6 | 7 => {
+      number = 1 + rng.below(history.size + 1)
+      var then = copy (history.get(number - 1) else return (:restore(number, "/", target), none))
+      then[""] = Node { contents: :folder }
+      had = if rng.below(3) == 0 { target } else { then.keys()[rng.below(then.size)] }
+      nodes = rebased(then, had, target).map(((path, node)) => (path, Node { ..node, was: none }))
+      is_refused =
+        not then.has(had) or (then[had].contents is :file(_) and (end == "/" or target == ""))
+      outcome = mirrored(tree, nodes, target)
+      (:restore(number, had, target + end), if is_refused { none } else { outcome })
+    }
     else => {
       outcome = mirrored(tree, rebased(host(), from, target), target)
       (
@@ -196,7 +207,8 @@ fn expect_only_burned(changed: Set<Text>, spares: Int) {
     redirected.add(path)
     numbers.push(entry.number)
     if entry.kind is :file {
-      data += place.size.ceil_div(4080)
+      is_restored = place.at < earlier.session.closing * 4080
+      if not is_restored { data += place.size.ceil_div(4080) }
     } else {
       directory_bytes += place.size
     }
@@ -271,7 +283,7 @@ test "every session holds just what changed, and reads as the model says ever af
     var changes = if rng.below(3) == 0 { spend_numbers() } else { List<Change>() }
     var outcome: Tree? = copy newest
     for _ in 0..1 + rng.below(3) {
-      (change, next) = random_change(edit rng, outcome else break)
+      (change, next) = random_change(edit rng, outcome else break, history)
       changes.push(change)
       outcome = next
     }

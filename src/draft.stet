@@ -5,8 +5,9 @@ import ./directory
 import ./directory { Directory, Entry }
 import ./failures { Refusal }
 import ./location { Location }
+import ./origin { Origin }
 import ./redirections { Number }
-import ./source { Item, Source }
+import ./source { Item }
 import ./volume { Volume }
 
 pub unique type Draft {
@@ -14,7 +15,7 @@ pub unique type Draft {
 
   // Each of these was reached from the root, so the directories above it are here too.
   pub readonly directories: Map<Number, Directory> = Map(),
-  pub readonly files: Map<Number, Source> = Map(),
+  pub readonly files: Map<Number, Origin> = Map(),
   pub readonly next_number: Number,
 }
 
@@ -77,7 +78,7 @@ fn Draft.put(edit self, items: [Item], top: Location, may_replace: Bool) {
     }
 
     entry = existing else @create(path, kind)
-    if item.source is some(file) { @files[entry.number] = file }
+    if item.origin is some(file) { @files[entry.number] = file }
   }
 }
 

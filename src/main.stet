@@ -49,6 +49,8 @@ type Change =
   | move(from: Text, to: Text)             // move or rename a file or a directory
   | remove(path: Text)                     // remove a file, or a directory and all that's in it
   | mirror(source: cli.File, path: Text)   // make a directory hold exactly what a folder does
+  // bring back what a session had at a path
+  | restore(session: SessionNumber, from: Text, to: Text)
 
 Command is cli.Cli
 Changes is cli.Cli
@@ -58,7 +60,8 @@ Change is cli.Cli {
   correct as "--correct SOURCE PATH",
   move as "--move FROM TO",
   remove as "--remove PATH",
-  mirror as "--mirror SOURCE PATH"
+  mirror as "--mirror SOURCE PATH",
+  restore as "--restore N FROM TO"
 }
 
 Blank is cli.Cli
@@ -71,6 +74,7 @@ fn Changes.with_paths(self) -> List<commands.Change> {
     :move(from, to) => commands.Change.move(from, to)
     :remove(path) => commands.Change.remove(path)
     :mirror(source, path) => commands.Change.mirror(source.path(), path)
+    :restore(number, from, to) => commands.Change.restore(number, from, to)
   })
 }
 

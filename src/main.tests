@@ -343,6 +343,51 @@ test "a mirror is only of a folder, and onto a directory" with scenarios {
   })
 }
 
+test "a restore brings back a file, a directory or a session, with no data" with scenarios {
+  with_disc(50, () => {
+    _ = output_of("burn disc --add puffin birds/puffin --add seal seal")
+    write_file("tern", "a tern")
+    _ = output_of("burn disc --correct tern seal --move birds seabirds")
+    expect output_of("burn disc --restore 1 seal/ seal").contains("(0 data, 0 directory, 3 table)")
+    expect output_of("cat disc seal") == "a seal"
+    expect output_of("burn disc --restore 1 birds old/birds/").contains("(0 data, 1 directory")
+    expect output_of("cat disc old/birds/puffin") == "a puffin"
+
+    expect output_of("burn disc --restore 1 / /").starts_with("session 5 took 4 sectors (0 data")
+    expect output_of("list disc") == output_of("list disc --session 1")
+    expect output_of("burn disc --restore 1 / /").starts_with("nothing has changed")
+  })
+}
+
+test "a restore needs its session, its path and a target of the same kind" with scenarios {
+  with_disc(50, () => {
+    _ = output_of("burn disc --add puffin birds/puffin --add seal seal")
+    restore = "burn disc --restore"
+    expect_refusal("{restore} 2 / /", "there's no session 2, as the disc has 1 complete session")
+    expect_refusal("{restore} 1 tern tern", "/tern isn't on the disc")
+    expect_refusal("{restore} 1 seal birds", "/birds is a directory, not a file")
+    expect_refusal("{restore} 1 birds seal", "/seal is a file, not a directory")
+    expect_refusal("{restore} 1 seal seal/", "seal/: a file's path can't end in a slash")
+    for number in ["0", "-1", "one", "4294967296"] {
+      expect run_command("{restore} {number} / /").exit_code == 2
+    }
+  })
+}
+
+test "nothing is restored if any of it is damaged" with scenarios {
+  address = each(5, 6, 7)  // These are the data, the directories and the table.
+  to = each("/", "copy")
+  with_disc(50, () => {
+    write_file("empty", "")
+    _ = output_of("burn disc --add empty birds/empty")
+    _ = output_of("burn disc --add puffin birds/puffin")
+    damage_sector(address)
+    before = image()
+    expect run_command("burn disc --restore 2 / {to}") == failure(3, "sector {address} is damaged")
+    expect image() == before
+  })
+}
+
 test "earlier sessions are listed, and read as they did" with scenarios {
   with_disc(50, () => {
     for change in ["--add puffin stamp", "--correct seal stamp", "--remove stamp"] {

@@ -6,16 +6,18 @@ import ./directory
 import ./draft { Draft }
 import ./failures { Damage, Refusal }
 import ./image
+import ./origin { Origin }
 import ./redirections
 import ./redirections { Number, Redirection, is_kept, shows }
 import ./sector { Address }
 import ./session
-import ./source { Source }
+import ./sharing
+import ./sharing { Sharing }
 import ./span
 import ./span { Pack, Span }
 import ./volume { Volume }
 
-type Changed { files: List<(Number, Source)> = [], records: List<(Number, List<u8>)> = [] }
+type Changed { files: List<(Number, Origin)> = [], records: List<(Number, List<u8>)> = [] }
 
 spec fn Changed.has(self, number: Int) -> Bool {
   (any file in @files { file.0 == number }) or any record in @records { record.0 == number }
@@ -73,8 +75,7 @@ fn has_record(edit base: Volume, number: Number, record: [u8]) -> Bool {
   place.size == record.size and base.record_at(place) == record
 }
 
-// This compares the bytes, since a file's size and time can't show that it's unchanged.
-fn has_contents(edit base: Volume, number: Number, file: Source) -> Bool {
+fn has_contents(edit base: Volume, number: Number, file: Origin) -> Bool {
   claim never uses files except [files.read]
   claim is_kept(base, old base) and base.session == old base.session
 
@@ -82,50 +83,20 @@ fn has_contents(edit base: Volume, number: Number, file: Source) -> Bool {
   // then, unless a forged table has put that copy where no file can be.
   claim every stored: List<u8> {
     every contents: List<u8> {
-      if succeeds and shows(old base, stored) and file.holds(contents) {
+      if succeeds and shows(old base, stored) and file.holds(stored, contents) {
         version = base.session.summary.table
         is_same = leads_to(version, stored, number, contents)
         if result {
           is_same
         } else {
-          not is_same or not base.could_be_file(version.leads(stored, number) else span.empty)
+          not is_same or file.is_forged(base, version.leads(stored, number) else span.empty)
         }
       }
     }
   }
 
   place = burned_span(edit base, number) else return false
-  if place.size != file.size { return false }
-
-  var reader = file.open()
-  while reader.remaining > 0 {
-    invariant reader.is_of(file)
-      and (reader.remaining == 0 or (file.size - reader.remaining) % 4080 == 0)
-    invariant is_kept(base, old base) and base.session == old base.session
-    invariant every stored: List<u8> {
-      every contents: List<u8> {
-        if base.disc.holds(stored) and file.holds(contents) {
-          image.has_at(stored, place.at, contents[..file.size - reader.remaining])
-        }
-      }
-    }
-
-    at = place.at + place.size - reader.remaining
-    reader.advance()
-    prove every stored: List<u8> {
-      every contents: List<u8> {
-        if file.holds(contents) and image.has_at(stored, place.at, contents) {
-          image.has_at(stored, at, reader.chunk)
-        }
-      }
-    }
-
-    // A damaged copy differs, so that a correction can replace it.
-    burned = base.chunk_at(Span { at, size: reader.chunk.size }) catch Damage(_) { return false }
-    if burned != reader.chunk { return false }
-  }
-
-  true
+  file.is_at(edit base, place)
 }
 
 fn find_changes(edit draft: Draft) -> Changed {
@@ -180,16 +151,17 @@ pub fn plan(edit draft: Draft) -> Plan? {
 
   changed = find_changes(edit draft)
   if changed.files.is_empty() and changed.records.is_empty() { return none }
-  lay_out(edit draft.base, changed, draft.next_number)
+  shared = sharing.share(changed.files.map(((_, file)) => file))
+  lay_out(edit draft.base, changed, shared, draft.next_number)
 }
 
-fn lay_out(edit base: Volume, changed: Changed, next_number: Number) -> Plan {
+fn lay_out(edit base: Volume, changed: Changed, shared: Sharing, next_number: Number) -> Plan {
   proved require changed.has_no_repeats()
   claim never uses files except [files.read]
   claim if succeeds {
     result.follows == old base.session
       and result.first_sector == old base.disc.used + (if result.repeats_spare { 1 } else { 0 })
-      and identical(result.files, changed.files.map(file => file.1))
+      and identical(result.files, shared.fresh)
   }
 
   // A spare is repeated just when it's the last intact sector.
@@ -205,15 +177,17 @@ fn lay_out(edit base: Volume, changed: Changed, next_number: Number) -> Plan {
     }
   }
 
-  // `stored` is the image after the burn. Its table leads to each file where the burner puts it,
-  // and to each directory's new record. Every other number leads where it did.
+  // `stored` is the image after the burn. Its table leads each file to the copy that it reuses or
+  // to where the burner puts its bytes, and to each directory's new record. Every other number
+  // leads where it did.
   claim every stored: List<u8> {
     if succeeds and shows(old base, stored) and result.has_records_in(stored) {
       earlier = old base.session.summary.table
       (every index, file in changed.files {
-        result.table.leads(stored, file.0) is some(place)
-          and place.at == result.file_at(index)
-          and place.size == file.1.size
+        result.table.leads(stored, file.0) is some(place) and match shared.homes[index] {
+          :burned(reused) => place == reused
+          :fresh(at) => place.at == result.file_at(at) and place.size == result.files[at].size
+        }
       })
         and (every record in changed.records { leads_to(result.table, stored, record.0, record.1) })
         and every number in 0..earlier.count {
@@ -225,21 +199,25 @@ fn lay_out(edit base: Volume, changed: Changed, next_number: Number) -> Plan {
   follows = base.session
   repeats_spare = not session.is_saved(edit base.disc, follows.number)
   first_sector = sector_after(base.disc.used, if repeats_spare { sector.payload_size } else { 0 })
-  files = changed.files.map(((_, file)) => file)
-  var places = Map<Number, Span>(), next: Address = first_sector
-  for index, (number, file) in changed.files {
+  files = shared.fresh
+  var fresh_places = List<Span>(), next: Address = first_sector
+  for index, file in files {
     invariant next == first_sector + burner.data_sectors(files[..index])
-    invariant every i in 0..index {
-      places.get(changed.files[i].0) is some(place)
-        and place.at == (first_sector + burner.data_sectors(files[..i])) * 4080
+    invariant fresh_places.size == index and every i, place in fresh_places {
+      place.at == (first_sector + burner.data_sectors(files[..i])) * 4080
         and place.size == files[i].size
     }
 
-    invariant every placed, _ in places { changed.has(placed) }
-
-    at = span.start_of(next)
+    fresh_places.push(Span { at: span.start_of(next), size: file.size })
     next = sector_after(next, file.size)
-    places[number] = Span { at, size: file.size }
+  }
+
+  var places = Map<Number, Span>()
+  for index, (number, _) in changed.files {
+    places[number] = match shared.homes[index] {
+      :burned(place) => place
+      :fresh(at) => fresh_places[at]
+    }
   }
 
   var directories = Pack.new(next)

@@ -1,9 +1,12 @@
-// Files on the host that are to be burned.
+// The files that a change brings, from the host or from an earlier session.
 import io
 import ./directory
 import ./failures { Refusal }
+import ./location { Location }
+import ./origin { Origin }
 import ./span
-import ./volume { chunk_size }
+import ./span { Span }
+import ./volume { Found, Volume, chunk_size }
 
 // A session is planned from `stat`, so the file has to stay as it was until it's burned.
 pub type Source { path: Path, stat: io.Stat, pub readonly size: span.Offset }
@@ -18,11 +21,11 @@ pub spec fn Source.holds(self, contents: [u8]) -> Bool {
 }
 
 // `below` is the path from the folder that was scanned, and "" for that folder or file itself.
-// A folder has no source.
-pub type Item { pub below: Text, pub source: Source? }
+// A folder has no origin.
+pub type Item { pub below: Text, pub origin: Origin? }
 
 pub fn Item.kind(self) -> directory.Kind {
-  if @source is none { :directory } else { :file }
+  if @origin is none { :directory } else { :file }
 }
 
 // Lists a file, or a folder and all that's in it. Whatever would stop a burn halfway is refused
@@ -40,7 +43,7 @@ pub fn scan(path: Path, disc: io.Stat) -> List<Item> {
 }
 
 fn item_for(below: Str, path: Path, stat: io.Stat, disc: io.Stat) -> Item {
-  if stat.kind is :folder { return Item { below, source: none } }
+  if stat.kind is :folder { return Item { below, origin: none } }
   if stat.kind is not :file { fail Refusal.special_file(io.error(path, :not_file).path) }
   file = io.open(path)
   if stat.is_same_file(disc) { fail Refusal.own_image(file.name) }
@@ -49,7 +52,28 @@ fn item_for(below: Str, path: Path, stat: io.Stat, disc: io.Stat) -> Item {
   // Some files, such as those in /proc, don't end where their size says.
   tail = file.read_exact(max(size - 1, 0), min(size, 1))
   if tail is none or file.read_exact(size, 1) is not none { fail file.error(:changed) }
-  Item { below, source: Source { path, stat, size } }
+  Item { below, origin: :host(Source { path, stat, size }) }
+}
+
+// Lists a session's file, or its directory and all that's in it. It fails if any of that is
+// damaged.
+pub fn recall(edit earlier: Volume, path: Location) -> List<Item> {
+  top = earlier.find(path)
+  var everything: List<Found> = [Found { path: "", entry: top }]
+  if top.kind is :directory { everything.append(earlier.walk(top.number)) }
+
+  var checked = Set<Span>()
+  everything.map(found => {
+    if found.damage is some(damage) { fail damage }
+    if found.entry.kind is :directory { return Item { below: found.path, origin: none } }
+    place = earlier.span_of(found.entry.number)
+    if not checked.has(place) {
+      earlier.each_chunk(place, _ => {})
+    }
+
+    checked.add(place)
+    Item { below: found.path, origin: :disc(place) }
+  })
 }
 
 // Reads a source from start to end, in pieces of `chunk_size`.

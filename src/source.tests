@@ -12,7 +12,8 @@ with Fs, Disk, FileInfo, FileControl = disk_with_artwork()
 fn scan_for_disc(path: Path) -> List<Item> { scan(path, io.open("disc").stat()) }
 
 fn seal() -> Source {
-  scan_for_disc("art/seal")[0].source else panic("it's a file")
+  some(:host(file)) = scan_for_disc("art/seal")[0].origin else panic("it's a file")
+  file
 }
 
 fn Source.chunk_sizes(self) -> List<Int> {
@@ -26,7 +27,7 @@ fn Source.chunk_sizes(self) -> List<Int> {
 }
 
 test "a folder is listed with all that's in it" {
-  expect scan_for_disc("art").map(item => (item.below, item.source?.size))
+  expect scan_for_disc("art").map(item => (item.below, item.origin?.size()))
     == [("", none), ("birds", none), ("birds/puffin", 16), ("seal", 8)]
 }
 
