@@ -174,6 +174,16 @@ fn changed_paths(before: Tree, after: Tree) -> Set<Text> {
   changed
 }
 
+fn texts_in(tree: Tree) -> List<Text> {
+  tree.filter_map((_, node) => if node.contents is :file(text) { copy text } else { none })
+}
+
+// Returns the sectors for one copy of each file that no complete session has had.
+fn data_sectors(history: [Tree], next: Tree) -> Int {
+  unburned = Set.of(texts_in(next)).difference(Set.of(history.flat_map(texts_in)))
+  unburned.keys().sum(text => text.size.ceil_div(4080))
+}
+
 // Returns the bytes in the pages that lead to these numbers, in a table that has `count` of them.
 fn page_bytes(numbers: [Int], count: Int) -> Int {
   if count == 1 { return 0 }
@@ -193,25 +203,20 @@ fn bytes_in(first: Int, count: Int) -> Int {
 
 // Checks that the newest session redirects just these paths, and holds no byte that they don't
 // need. `spares` counts its own, and any that it repeats.
-fn expect_only_burned(changed: Set<Text>, spares: Int) {
+fn expect_only_burned(changed: Set<Text>, data: Int, spares: Int) {
   var now = open_volume("disc", none)
   var earlier = open_volume("disc", now.session.number - 1)
   session.Summary { usage, table: revised, .. } = now.session.summary
   known = earlier.session.summary.table.count
 
-  var redirected = Set<Text>(), data = 0, directory_bytes = 0
+  var redirected = Set<Text>(), directory_bytes = 0
   var numbers = List.filled_by(revised.count - known, i => known + i)
   for Found { path, entry, .. } in now.walk(0) + [Found { path: "", entry: directory.root }] {
     place = now.span_of(entry.number)
     if entry.number < known and place == earlier.span_of(entry.number) { continue }
     redirected.add(path)
     numbers.push(entry.number)
-    if entry.kind is :file {
-      is_restored = place.at < earlier.session.closing * 4080
-      if not is_restored { data += place.size.ceil_div(4080) }
-    } else {
-      directory_bytes += place.size
-    }
+    if entry.kind is :directory { directory_bytes += place.size }
   }
 
   expect redirected == changed
@@ -301,7 +306,8 @@ test "every session holds just what changed, and reads as the model says ever af
       if needed == 0 {
         expect expected == newest
       } else {
-        expect_only_burned(changed, spares: if lacks_closing { 2 } else { 1 })
+        data = data_sectors(history, expected)
+        expect_only_burned(changed, data, spares: if lacks_closing { 2 } else { 1 })
 
         // It may never have finished. It counts if no more than its last sector is missing.
         lost = if rng.below(5) == 0 { 1 + rng.below(needed * 4096) } else { 0 }
@@ -557,8 +563,9 @@ fn forge(address: Int, at: Int, byte: u8) {
 
 test "no image makes a command panic or rewrite a sector" {
   Fs.files["red"] = copy "1d red".bytes
-  drive.create("disc", 20)
-  burn("disc", [:add("red", "a/b"), :add("red", "c")])
+  Fs.files["art/tan"] = copy "1d tan".bytes
+  drive.create("disc", 40)
+  burn("disc", [:add("red", "a/b"), :add("art/tan", "c")])
   burn("disc", [:move("c", "a/d")])
 
   // These are the bytes in use: the directories, and then the table, its summary and its tag.
@@ -581,6 +588,8 @@ test "no image makes a command panic or rewrite a sector" {
   extract("disc", "out", "/", none) catch _ {}
   burn("disc", [:add("red", "e/f"), :correct("red", "a/d"), :move("a/b", "g")]) catch _ {}
   burn("disc", [:add("red", "e/h"), :add("red", "a/b/i/j")]) catch _ {}
+  burn("disc", [:restore(2, "a", "k"), :mirror("art", "a")]) catch _ {}
+  burn("disc", [:restore(1, "/", "/")]) catch _ {}
   expect Fs.files["disc"].starts_with(before)
 }
 

@@ -154,7 +154,10 @@ test "a small table takes three sectors, up to the disc's last" with scenarios {
       == "session 1 took 5 sectors (1 data, 1 directory, 3 table), leaving 8\n"
     expect output_of("burn disc --correct seal birds/puffin.svg")
       == "session 2 took 4 sectors (1 data, 0 directory, 3 table), leaving 4\n"
-    expect run_command("preview disc --add puffin proof.svg") == CommandResult {
+    expect output_of("preview disc --add puffin proof.svg")
+      == "session 3 needs 4 sectors (0 data, 1 directory, 3 table)\nit fits, and would leave 0\n"
+    write_file("tern", "a tern")
+    expect run_command("preview disc --add tern proof.svg") == CommandResult {
       ..failure(1, "the session needs 5 sectors, and the disc has 4 free"),
       stdout: "session 3 needs 5 sectors (1 data, 1 directory, 3 table)\n",
     }
@@ -195,11 +198,11 @@ test "a correction rewrites no directory, however deep the file is" with scenari
 
 test "correcting a directory burns only the files that differ" with scenarios {
   with_disc(50, () => {
-    for name in ["same", "retouched"] { write_file("art/{name}", "x".repeat(5000)) }
+    for name in ["same", "retouched"] { write_file("art/{name}", name.pad_end(5000, 'x')) }
     _ = output_of("burn disc --add art art --add seal art/seal")
     expect output_of("burn disc --correct art art").starts_with("nothing has changed")
 
-    write_file("art/retouched", "x".repeat(4999) + "y")
+    write_file("art/retouched", "retouched".pad_end(4999, 'x') + "y")
     write_file("art/new", "new")
     expect output_of("burn disc --correct art art")
       == "session 2 took 7 sectors (3 data, 1 directory, 3 table), leaving 33\n"
@@ -293,8 +296,9 @@ test "changes apply in order, and those that cancel out burn nothing" with scena
 
     undone = "--add seal c/d --remove c --move a e --move e a --correct puffin a --correct seal a"
     expect output_of("burn disc {undone}").starts_with("nothing has changed")
-    expect output_of("burn disc {undone} --add puffin f").contains("(1 data, 1 directory, 3 table)")
-    expect output_of("cat disc f") == "a puffin"
+    write_file("tern", "a tern")
+    expect output_of("burn disc {undone} --add tern f").contains("(1 data, 1 directory, 3 table)")
+    expect output_of("cat disc f") == "a tern"
   })
 }
 
@@ -455,7 +459,8 @@ test "a damaged file doesn't stop the rest from being extracted" with scenarios 
 test "nor does a damaged directory, and the rest are listed too" with scenarios {
   with_disc(50, () => {
     _ = output_of("burn disc --add puffin birds/puffin --add seal seals/seal")
-    _ = output_of("burn disc --add puffin birds/tern")
+    write_file("tern", "a tern")
+    _ = output_of("burn disc --add tern birds/tern")
     damage_sector(8)  // This has the new record for birds.
     incomplete = failure(3, "birds: sector 8 is damaged\nwov: left out 1 directory")
     expect run_command("extract disc out") == incomplete
@@ -547,7 +552,9 @@ test "a disc from the first release reads as it did, and takes new sessions" wit
       "      2  2027-01-07 20:27:14 UTC      4-5     1          0      1",
     ]
 
-    expect output_of("burn disc --add puffin later")
+    // Only the tern is burned, as the first session has the puffin.
+    write_file("tern", "a tern")
+    expect output_of("burn disc --add puffin later --add tern tern")
       .starts_with("session 3 took 5 sectors (1 data, 1 directory, 3 table)")
     expect output_of("sessions disc").starts_with(listed)
     expect output_of("cat disc stamp --session 1") == "a puffin"
@@ -592,13 +599,15 @@ test "after any failure, the next session lasts, and no byte has been rewritten"
     simulate(except: all_faults_but(), () => { _ = run_command(second_session) })
     seen = output_of("list disc")
     interrupted = image()
-    _ = output_of("burn disc --add puffin later")
+    write_file("tern", "a tern")
+    _ = output_of("burn disc --add puffin later --add large again --add tern tern")
     expect interrupted.starts_with(before) and image().starts_with(interrupted)
 
     listed = output_of("list disc")
     power_loss()
     expect output_of("list disc") == listed
-    expect output_of("cat disc later") == "a puffin"
+    expect output_of("cat disc later") == "a puffin" and output_of("cat disc tern") == "a tern"
+    expect output_of("cat disc again") == read_file("large")
     expect output_of("cat disc birds/puffin --session 1") == "a puffin"
     expect output_of("list disc --session {output_of("sessions disc").lines().size - 2}") == seen
   })

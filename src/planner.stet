@@ -151,7 +151,7 @@ pub fn plan(edit draft: Draft) -> Plan? {
 
   changed = find_changes(edit draft)
   if changed.files.is_empty() and changed.records.is_empty() { return none }
-  shared = sharing.share(changed.files.map(((_, file)) => file))
+  shared = sharing.share(edit draft.base, changed.files.map(((_, file)) => file))
   lay_out(edit draft.base, changed, shared, draft.next_number)
 }
 

@@ -130,6 +130,24 @@ pub fn Table.look_up(self, number: Number, edit shelf: any Shelf) -> Span {
   @span_at(0, number, edit shelf)
 }
 
+// Returns the spans that the table leads to, apart from those below a page that's damaged or that's
+// in `seen`. So a page that many sessions share is read just once.
+pub fn Table.unseen_spans(self, edit seen: Set<Span>, edit shelf: any Shelf) -> List<Span> {
+  claim is_kept(shelf, old shelf)
+
+  var spans: List<Span> = [@top]
+  for _ in 0..@height() {
+    for place in replace(edit spans, []) {
+      if seen.has(place) { continue }
+      seen.add(place)
+      page = shelf.page_at(place) catch Damage(_) { continue }
+      for slot in 0..page.size / span.encoded_size { spans.push(span_in(page, slot)) }
+    }
+  }
+
+  spans
+}
+
 // Returns the spans in page number `index` of a level, or none of them if the table has no such
 // page yet. When a table grows taller, its old top is the first span in a new page.
 fn Table.page(self, level: Int, index: Int, edit shelf: any Shelf) -> List<Span> {

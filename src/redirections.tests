@@ -67,3 +67,14 @@ test "a number that the table lacks, or a short page, is damage" {
   short = Table { count: 2, top: Span { at: 0, size: 23 } }
   expect short.look_up(1, edit burned) fails Damage.bad_table
 }
+
+test "the spans of every version are found, and each page is read once" {
+  var pack = Pack.new(0), seen = Set<Span>()
+  small = revise(blank, numbered(0, 64, 1), edit pack)
+  large = revise(small, numbered(64, 5000, 2), edit pack)
+  corrected = revise(large, numbered(777, 778, 3), edit pack)
+  var burned = Pages { bytes: pack.bytes }
+  expect small.unseen_spans(edit seen, edit burned) == contents(small, pack)
+  expect large.unseen_spans(edit seen, edit burned) == contents(large, pack)[64..]
+  expect corrected.unseen_spans(edit seen, edit burned) == contents(corrected, pack)[768..832]
+}

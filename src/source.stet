@@ -125,3 +125,15 @@ pub fn Reader.advance(edit self) {
   @remaining -= size
   if got != size or @file.stat() != @stat { fail @file.error(:changed) }
 }
+
+pub fn Source.has_bytes_of(self, other: Source) -> Bool {
+  if @size != other.size { return false }
+  var ours = @open(), theirs = other.open()
+  while ours.remaining > 0 {
+    ours.advance()
+    theirs.advance()
+    if ours.chunk != theirs.chunk { return false }
+  }
+
+  true
+}

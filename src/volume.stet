@@ -180,6 +180,26 @@ pub fn Volume.span_of(edit self, number: Number) -> Span {
   redirected.look_up(number, edit self)
 }
 
+// Returns each span of one of these sizes that any complete session on the disc leads to, as far as
+// the sessions and their tables can be read. It reads no directory, so some may be their records.
+pub fn Volume.spans_of_sizes(edit self, sizes: Set<Int>) -> List<Span> {
+  claim never uses files except [files.read]
+  claim redirections.is_kept(self, old self)
+
+  // This session counts even if the host has dropped its end since it was found.
+  sessions = session.all(edit @disc).sessions + [@session]
+  var found = Set<Span>(), seen = Set<Span>()
+  for complete in sessions {
+    for place in complete.summary.table.unseen_spans(edit seen, edit self) {
+      if sizes.has(place.size) { found.add(place) }
+    }
+
+    @cache.clear()  // It would keep a sector for every session.
+  }
+
+  found.keys()
+}
+
 pub fn Volume.directory(edit self, number: Number) -> Directory {
   place = @span_of(number)
   entries = directory.decode(@record_at(place))
