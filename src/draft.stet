@@ -3,7 +3,7 @@
 // draft has to be dropped.
 import ./directory
 import ./directory { Directory, Entry }
-import ./failures { Refusal }
+import ./failures { Damage, Refusal }
 import ./location { Location }
 import ./origin { Origin }
 import ./redirections { Number }
@@ -17,6 +17,9 @@ pub unique type Draft {
   pub readonly directories: Map<Number, Directory> = Map(),
   pub readonly files: Map<Number, Origin> = Map(),
   pub readonly next_number: Number,
+
+  // These directories were begun afresh, because their records can't be read.
+  pub readonly rebuilt: Set<Number> = Set(),
 }
 
 pub fn Draft.new(take base: Volume) -> Draft {
@@ -118,7 +121,11 @@ pub fn Draft.mirror(edit self, items: [Item], top: Location) {
     if item.kind() is :file { continue }
     entry = @entry_at(top.joined(item.below)) else continue
     if entry.kind is :file { fail Refusal.not_directory(top.text()) }
-    @load(entry.number)
+    @load(entry.number) catch Damage(_) {
+      @directories[entry.number] = Map()
+      @rebuilt.add(entry.number)
+    }
+
     prefix = if item.below.is_empty() { "" } else { "{item.below}/" }
     @directories[entry.number].retain((name, held) => kinds.get("{prefix}{name}") == held.kind)
   }

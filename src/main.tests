@@ -392,6 +392,21 @@ test "nothing is restored if any of it is damaged" with scenarios {
   })
 }
 
+test "a mirror or a restore mends a damaged file or directory, even the root" with scenarios {
+  change = each("--mirror art /", "--restore 1 / /")
+  damaged = each("--correct seal birds/tern", "--remove birds/puffin", "--move birds seabirds")
+  with_disc(50, () => {
+    for name in ["puffin", "tern"] { write_file("art/birds/{name}", "a {name}") }
+    _ = output_of("burn disc --add art /")
+    _ = output_of("burn disc {damaged}")
+    damage_sector(7)  // This is the second session's first.
+    expect run_command("cat disc birds/tern") == failure(3, "sector 7 is damaged")
+    expect output_of("burn disc {change}").contains("(0 data")
+    expect output_of("list disc") == output_of("list disc --session 1")
+    expect output_of("cat disc birds/tern") == "a tern"
+  })
+}
+
 test "earlier sessions are listed, and read as they did" with scenarios {
   with_disc(50, () => {
     for change in ["--add puffin stamp", "--correct seal stamp", "--remove stamp"] {

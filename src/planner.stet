@@ -117,7 +117,9 @@ fn find_changes(edit draft: Draft) -> Changed {
     } else if draft.directories.get(number) is some(entries) {
       for _, entry in entries { waiting.push(entry.number) }
       record = directory.encode(entries)
-      if not has_record(edit draft.base, number, record) { changed.records.push((number, record)) }
+      if draft.rebuilt.has(number) or not has_record(edit draft.base, number, record) {
+        changed.records.push((number, record))
+      }
     }
   }
 
