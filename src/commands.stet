@@ -5,6 +5,7 @@ import printf
 import time
 import unicode
 import ./burner
+import ./differences
 import ./draft { Draft }
 import ./drive
 import ./drive { Drive }
@@ -86,8 +87,25 @@ fn describe(usage: session.Usage) -> Text {
 
 const nothing_to_burn = "nothing has changed, so there's no session to burn"
 
-pub fn preview(path: Path, changes: [Change]) {
+fn listed_path(found: Found) -> Text {
+  printf.replace_control_chars(found.path) + if found.entry.kind is :directory { "/" } else { "" }
+}
+
+fn warn(found: Found, why: Str) {
+  io.print_error("wov: {printf.replace_control_chars(found.path)}: {why}")
+}
+
+fn print_differences(edit draft: Draft) {
+  differing = differences.of(edit draft)
+  for found in differing.unread { warn(found, "it's damaged, so what it held isn't listed") }
+  for found in differing.removed { Console.print("removed {listed_path(found)}") }
+  for found in differing.added { Console.print("added {listed_path(found)}") }
+  for found in differing.changed { Console.print("changed {listed_path(found)}") }
+}
+
+pub fn preview(path: Path, changes: [Change], lists_paths: Bool = false) {
   var draft = draft_of(drive.open_to_read(path), changes)
+  if lists_paths { print_differences(edit draft) }
   plan = planner.plan(edit draft) else return Console.print(nothing_to_burn)
   Console.print("session {plan.follows.number + 1} needs {describe(plan.usage())}")
   burner.check_room(draft.base.disc, plan)
@@ -122,7 +140,7 @@ fn contents(edit opened: Volume, wanted: Str) -> List<Found> {
 
 // Reports something that can't be listed or copied, and counts it.
 fn leave_out(edit left_out: Incomplete, found: Found, why: Str) {
-  io.print_error("wov: {printf.replace_control_chars(found.path)}: {why}")
+  warn(found, why)
   match found.entry.kind {
     :file => left_out.files += 1
     :directory => left_out.directories += 1
@@ -142,12 +160,12 @@ pub fn list(path: Path, wanted: Str, number: SessionNumber?) {
 
 fn list_one(edit opened: Volume, found: Found) {
   if found.damage is some(damage) { fail damage }
-  (size, suffix) = match found.entry.kind {
-    :file => ("{opened.span_of(found.entry.number).size}", "")
-    :directory => ("-", "/")
+  size = match found.entry.kind {
+    :file => "{opened.span_of(found.entry.number).size}"
+    :directory => "-"
   }
 
-  Console.print("{size.pad_start(10)}  {printf.replace_control_chars(found.path)}{suffix}")
+  Console.print("{size.pad_start(10)}  {listed_path(found)}")
 }
 
 // The folder has to be new, so that nothing is replaced. Whatever is damaged, or has a name that

@@ -268,6 +268,28 @@ fn previewed(changes: [Change]) -> Int {
   needed
 }
 
+// Returns each path as `list` writes it, in its order.
+fn listed(tree: Tree) -> List<Text> {
+  tree.keys().sorted_by(path => path.split('/').map(name => copy name)).map(path => {
+    if tree[path].contents is :folder { "{path}/" } else { path }
+  })
+}
+
+// Checks that --list puts just the differences between these trees before the usual lines.
+fn expect_listed(changes: [Change], before: Tree, after: Tree) {
+  (had, has) = (listed(before), listed(after))
+  changed =
+    has.filter(path => had.has(path) and before.get(path)?.contents != after.get(path)?.contents)
+  lines = had.filter(path => not has.has(path)).map(path => "removed {path}\n")
+    + has.filter(path => not had.has(path)).map(path => "added {path}\n")
+    + changed.map(path => "changed {path}\n")
+
+  preview("disc", changes) catch Refusal(:no_room(_, _)) {}
+  usual = printed()
+  preview("disc", changes, lists_paths: true) catch Refusal(:no_room(_, _)) {}
+  expect printed() == lines.join("") + usual
+}
+
 // These leave no trace but 40 spent numbers, so that a small tree's table has several pages.
 fn spend_numbers() -> List<Change> { [:add("red", "/spent".repeat(40)), :remove("spent")] }
 
@@ -296,6 +318,7 @@ test "every session holds just what changed, and reads as the model says ever af
     before = copy Fs.files["disc"]
     used = before.size.ceil_div(4096)
     needed = if outcome is none { 0 } else { previewed(changes) }
+    if outcome is some(next) { expect_listed(changes, newest, next) }
     if outcome is some(expected) and used + needed <= capacity {
       burn("disc", changes)
       _ = printed()
@@ -585,6 +608,7 @@ test "no image makes a command panic or rewrite a sector" {
   status("disc") catch _ {}
   sessions("disc") catch _ {}
   list("disc", "/", 1) catch _ {}
+  preview("disc", [:remove("a/b"), :move("a/d", "a/b")], lists_paths: true) catch _ {}
   extract("disc", "out", "/", none) catch _ {}
   burn("disc", [:add("red", "e/f"), :correct("red", "a/d"), :move("a/b", "g")]) catch _ {}
   burn("disc", [:add("red", "e/h"), :add("red", "a/b/i/j")]) catch _ {}

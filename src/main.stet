@@ -23,7 +23,7 @@ claim never uses files except [
 // Keeps files in sessions on a simulated write-once disc.
 type Command =
   | new(disc: cli.File, Blank)  // make a blank disc
-  | preview(disc: cli.File, Changes)  // show the sectors that a burn would take
+  | preview(disc: cli.File, Preview)  // show the sectors that a burn would take
   | burn(disc: cli.File, Changes)  // append the changes, in order, as one session
   | status(disc: cli.File)  // show the free space, and find the newest complete session
   | sessions(disc: cli.File)  // list the complete sessions
@@ -43,6 +43,11 @@ type SessionNumber = Int where 1 <= it <= sector.max_count
 
 data Changes { changes: List<Change> }
 
+data Preview {
+  list: Bool,  // first list each path that would be removed, added or changed
+  changes: List<Change>,
+}
+
 type Change =
   | add(source: cli.File, path: Text)      // add a file, or a folder and all that's in it
   | correct(source: cli.File, path: Text)  // replace a file, or bring a directory up to date
@@ -54,6 +59,7 @@ type Change =
 
 Command is cli.Cli
 Changes is cli.Cli
+Preview is cli.Cli
 
 Change is cli.Cli {
   add as "--add SOURCE PATH",
@@ -67,8 +73,8 @@ Change is cli.Cli {
 Blank is cli.Cli
 View is cli.Cli
 
-fn Changes.with_paths(self) -> List<commands.Change> {
-  @changes.map(change => match change {
+fn with_paths(changes: [Change]) -> List<commands.Change> {
+  changes.map(change => match change {
     :add(source, path) => commands.Change.add(source.path(), path)
     :correct(source, path) => commands.Change.correct(source.path(), path)
     :move(from, to) => commands.Change.move(from, to)
@@ -81,8 +87,9 @@ fn Changes.with_paths(self) -> List<commands.Change> {
 fn run(command: Command) {
   match command {
     :new(disc, blank) => drive.create(disc.path(), blank.sectors)
-    :preview(disc, changes) => commands.preview(disc.path(), changes.with_paths())
-    :burn(disc, changes) => commands.burn(disc.path(), changes.with_paths())
+    :preview(disc, options) =>
+      commands.preview(disc.path(), with_paths(options.changes), options.list)
+    :burn(disc, options) => commands.burn(disc.path(), with_paths(options.changes))
     :status(disc) => commands.status(disc.path())
     :sessions(disc) => commands.sessions(disc.path())
     :list(disc, path, view) => commands.list(disc.path(), path else "/", view.session)

@@ -407,6 +407,80 @@ test "a mirror or a restore mends a damaged file or directory, even the root" wi
   })
 }
 
+test "a disc keeps in step with a renamed issue, and burns no artwork twice" with scenarios {
+  with_disc(18, () => {
+    write_file("v1/birds/press.icc", "press\n")
+    write_file("v1/birds/puffin.svg", "puffin, 1d\n")
+    write_file("v1/birds/tern.svg", "tern, 3d\n")
+    write_file("v1/ships/ketch.svg", "ketch, 6d\n")
+    write_file("v1/ships/press.icc", "press\n")
+    write_file("v2/seabirds/press.icc", "press\n")
+    write_file("v2/seabirds/puffin.svg", "puffin, 1d\n")
+    write_file("v2/ships/ketch.svg", "ketch, 9d\n")
+    write_file("v2/ships/press.icc", "press\n")
+
+    expect output_of("burn disc --mirror v1 2027")
+      == "session 1 took 8 sectors (4 data, 1 directory, 3 table), leaving 9\n"
+    expect output_of("preview disc --list --mirror v2 2027").lines() == [
+      "removed 2027/birds/",
+      "removed 2027/birds/press.icc",
+      "removed 2027/birds/puffin.svg",
+      "removed 2027/birds/tern.svg",
+      "added 2027/seabirds/",
+      "added 2027/seabirds/press.icc",
+      "added 2027/seabirds/puffin.svg",
+      "changed 2027/ships/ketch.svg",
+      "session 2 needs 5 sectors (1 data, 1 directory, 3 table)",
+      "it fits, and would leave 4",
+    ]
+
+    expect output_of("burn disc --mirror v2 2027")
+      == "session 2 took 5 sectors (1 data, 1 directory, 3 table), leaving 4\n"
+    expect output_of("burn disc --mirror v2 2027 --restore 2 / /")
+      == "nothing has changed, so there's no session to burn\n"
+    expect output_of("preview disc --list --correct v1/birds/tern.svg 2027/ships/press.icc")
+      == "changed 2027/ships/press.icc\nsession 3 needs 3 sectors (0 data, 0 directory, 3 table)\nit fits, and would leave 1\n"
+    expect output_of(
+      "burn disc --restore 1 2027/ships 2028/ships --correct v1/birds/tern.svg 2027/ships/ketch.svg"
+    ) == "session 3 took 4 sectors (0 data, 1 directory, 3 table), leaving 0\n"
+    expect output_of("cat disc 2028/ships/ketch.svg") == "ketch, 6d\n"
+  })
+}
+
+test "a preview lists paths as `list` does, even if they don't fit" with scenarios {
+  with_disc(4, () => {
+    for name in ["a.b", "a/z", "two\nlines"] { write_file("art/{name}", "") }
+    expect run_command("preview disc --add art / --list") == CommandResult {
+      ..failure(1, "the session needs 4 sectors, and the disc has 3 free"),
+      stdout: "added a/\nadded a/z\nadded a.b\nadded two\u{fffd}lines\n"
+        + "session 1 needs 4 sectors (0 data, 1 directory, 3 table)\n",
+    }
+  })
+}
+
+test "it lists a damaged copy that's replaced, and goes on past a damaged directory"
+    with scenarios {
+  with_disc(50, () => {
+    _ = output_of("burn disc --add puffin puffin --add puffin twin --add seal seals/seal")
+    _ = output_of("burn disc --add seal seals/pup")
+
+    // These are the puffin, and the record for seals.
+    for address in [1, 7] { damage_sector(address) }
+    expect output_of("preview disc --list --correct puffin puffin")
+      .starts_with("changed puffin\nsession 3 needs 4 sectors (1 data")
+
+    removal = run_command("preview disc --list --remove seals")
+    expect removal.exit_code == 0 and removal.stdout.starts_with("removed seals/\nsession 3 needs")
+    expect removal.stderr == "wov: seals: it's damaged, so what it held isn't listed\n"
+
+    damage_sector(3)  // This is the root's.
+    write_file("art/tern", "a tern")
+    mirror = run_command("preview disc --list --mirror art /")
+    expect mirror.exit_code == 0 and mirror.stdout.starts_with("added tern\nsession 3 needs")
+    expect mirror.stderr == "wov: /: it's damaged, so what it held isn't listed\n"
+  })
+}
+
 test "earlier sessions are listed, and read as they did" with scenarios {
   with_disc(50, () => {
     for change in ["--add puffin stamp", "--correct seal stamp", "--remove stamp"] {

@@ -223,15 +223,16 @@ pub fn Volume.find(edit self, path: Location) -> Entry {
 pub data Found { path: Text, entry: Entry, damage: Damage? = none }
 
 // Returns all that's below a directory, in order of name, with each directory before its contents.
-pub fn Volume.walk(edit self, top: Number) -> List<Found> {
-  var found = List<Found>(), waiting = @children("", top), seen = Set.of([top])
+// Those in `revised` stand in for the ones on the disc.
+pub fn Volume.walk(edit self, top: Number, revised: Map<Number, Directory> = Map()) -> List<Found> {
+  var found = List<Found>(), waiting = @children("", top, revised), seen = Set.of([top])
   while waiting.pop() is some(next) {
     // Only a damaged disc can have a loop, or two names for one number.
     if seen.has(next.entry.number) { fail Damage.bad_directory }
     seen.add(next.entry.number)
     var damage: Damage? = none
     if next.entry.kind is :directory {
-      waiting.append(@children("{next.path}/", next.entry.number)) catch Damage(why) {
+      waiting.append(@children("{next.path}/", next.entry.number, revised)) catch Damage(why) {
         damage = why
       }
     }
@@ -243,6 +244,15 @@ pub fn Volume.walk(edit self, top: Number) -> List<Found> {
 }
 
 // They come last name first, ready to be popped.
-fn Volume.children(edit self, prefix: Str, parent: Number) -> List<Found> {
-  @directory(parent).map((name, entry) => Found { path: "{prefix}{name}", entry }).reversed()
+fn Volume.children(
+  edit self,
+  prefix: Str,
+  parent: Number,
+  revised: Map<Number, Directory>,
+) -> List<Found> {
+  entries = revised.get(parent) else @directory(parent)
+  var found = entries.map((name, entry) => Found { path: "{prefix}{name}", entry })
+  if revised.has(parent) { found.sort_by(child => child.path[..]) }
+  found.reverse()
+  found
 }
