@@ -30,24 +30,29 @@ pub spec fn Origin.holds(self, stored: [u8], contents: [u8]) -> Bool {
   }
 }
 
+// Whether this file, or the span that it's compared with, is where no file can be.
+pub spec fn Origin.is_forged(self, base: Volume, place: Span) -> Bool {
+  not base.could_be_file(place) or (self is :disc(own) and not base.could_be_file(own))
+}
+
+// Whether a comparison's answer is right. It's true only if the span has an intact copy of every
+// byte. And it always is then, unless a table is forged.
+pub spec fn Origin.is_compared(self, base: Volume, place: Span, answer: Bool) -> Bool {
+  every stored: List<u8> {
+    every contents: List<u8> {
+      if base.disc.holds(stored) and @holds(stored, contents) {
+        is_same = is_copy(stored, place, contents)
+        if answer { is_same } else { not is_same or @is_forged(base, place) }
+      }
+    }
+  }
+}
+
 // Whether a span has just this file's bytes. A damaged copy differs, so that it can be replaced.
 pub fn Origin.is_at(self, edit base: Volume, place: Span) -> Bool {
   claim never uses files except [files.read]
   claim is_kept(base, old base) and base.session == old base.session
-
-  // It's true only if the disc has an intact copy of every byte. And it always is then, unless a
-  // forged table has put a copy where no file can be.
-  claim every stored: List<u8> {
-    every contents: List<u8> {
-      if succeeds and base.disc.holds(stored) and @holds(stored, contents) {
-        if result {
-          is_copy(stored, place, contents)
-        } else {
-          not is_copy(stored, place, contents) or @is_forged(base, place)
-        }
-      }
-    }
-  }
+  claim if succeeds { @is_compared(base, place, result) }
 
   @size() == place.size and match self {
     :host(file) => has_source(edit base, place, file)
@@ -55,13 +60,10 @@ pub fn Origin.is_at(self, edit base: Volume, place: Span) -> Bool {
   }
 }
 
-// Whether this file, or the span that it's compared with, is where no file can be.
-pub spec fn Origin.is_forged(self, base: Volume, place: Span) -> Bool {
-  not base.could_be_file(place) or (self is :disc(own) and not base.could_be_file(own))
-}
-
 fn has_source(edit base: Volume, place: Span, file: Source) -> Bool {
   proved require place.size == file.size
+  claim is_kept(base, old base) and base.session == old base.session
+  claim if succeeds { Origin.host(file).is_compared(base, place, result) }
 
   var reader = file.open()
   while reader.remaining > 0 {
@@ -95,10 +97,33 @@ fn has_source(edit base: Volume, place: Span, file: Source) -> Bool {
 
 fn has_span(edit base: Volume, place: Span, other: Span) -> Bool {
   proved require place.size == other.size
+  claim is_kept(base, old base) and base.session == old base.session
+  claim if succeeds { Origin.disc(other).is_compared(base, place, result) }
 
   var done = 0
   while done < place.size {
+    invariant 0 <= done <= place.size and (done == place.size or done % 4080 == 0)
+    invariant is_kept(base, old base) and base.session == old base.session
+    invariant every stored: List<u8> {
+      every contents: List<u8> {
+        if base.disc.holds(stored) and is_copy(stored, other, contents) {
+          image.has_at(stored, place.at, contents[..done])
+        }
+      }
+    }
+
     size = min(place.size - done, chunk_size)
+    prove every stored: List<u8> {
+      every contents: List<u8> {
+        if is_copy(stored, other, contents) {
+          image.has_at(stored, other.at + done, contents[done..done + size])
+            and if is_copy(stored, place, contents) {
+              image.has_at(stored, place.at + done, contents[done..done + size])
+            }
+        }
+      }
+    }
+
     wanted = base.chunk_at(Span { at: other.at + done, size }) catch Damage(_) { return false }
     burned = base.chunk_at(Span { at: place.at + done, size }) catch Damage(_) { return false }
     if burned != wanted { return false }

@@ -132,6 +132,15 @@ fn sector_after(first: Address, bytes: Size) -> Address {
   Address.of(first + sector.count_for(bytes)) else fail Refusal.too_large
 }
 
+// Whether an image has all that a plan burns, and each source has read the same throughout.
+spec fn is_burned(planned: Plan, stored: [u8]) -> Bool {
+  planned.has_records_in(stored)
+    and planned.has_files_in(stored, planned.files.size)
+    and every file in planned.files {
+      any contents: List<u8> { file.holds(contents) }
+    }
+}
+
 // Returns none if the draft leaves everything as it was.
 pub fn plan(edit draft: Draft) -> Plan? {
   claim never uses files except [files.read]
@@ -151,6 +160,22 @@ pub fn plan(edit draft: Draft) -> Plan? {
     }
   }
 
+  // Each file that has changed leads to just its own bytes, whatever it shares them with.
+  claim every stored: List<u8> {
+    if succeeds
+        and shows(old draft.base, stored)
+        and result is some(planned)
+        and is_burned(planned, stored) {
+      every find_changes(_) returned found {
+        every file in found.files {
+          every contents: List<u8> {
+            if file.1.holds(stored, contents) { leads_to(planned.table, stored, file.0, contents) }
+          }
+        }
+      }
+    }
+  }
+
   changed = find_changes(edit draft)
   if changed.files.is_empty() and changed.records.is_empty() { return none }
   shared = sharing.share(edit draft.base, changed.files.map(((_, file)) => file))
@@ -158,7 +183,7 @@ pub fn plan(edit draft: Draft) -> Plan? {
 }
 
 fn lay_out(edit base: Volume, changed: Changed, shared: Sharing, next_number: Number) -> Plan {
-  proved require changed.has_no_repeats()
+  proved require changed.has_no_repeats() and shared.homes.size == changed.files.size
   claim never uses files except [files.read]
   claim if succeeds {
     result.follows == old base.session
@@ -188,7 +213,9 @@ fn lay_out(edit base: Volume, changed: Changed, shared: Sharing, next_number: Nu
       (every index, file in changed.files {
         result.table.leads(stored, file.0) is some(place) and match shared.homes[index] {
           :burned(reused) => place == reused
-          :fresh(at) => place.at == result.file_at(at) and place.size == result.files[at].size
+          :fresh(at) => at < result.files.size
+            and place.at == result.file_at(at)
+            and place.size == result.files[at].size
         }
       })
         and (every record in changed.records { leads_to(result.table, stored, record.0, record.1) })
@@ -216,6 +243,14 @@ fn lay_out(edit base: Volume, changed: Changed, shared: Sharing, next_number: Nu
 
   var places = Map<Number, Span>()
   for index, (number, _) in changed.files {
+    invariant every placed, _ in places { changed.has(placed) }
+    invariant every i in 0..index {
+      places.get(changed.files[i].0) is some(place) and match shared.homes[i] {
+        :burned(reused) => place == reused
+        :fresh(at) => fresh_places.get(at) == place
+      }
+    }
+
     places[number] = match shared.homes[index] {
       :burned(place) => place
       :fresh(at) => fresh_places[at]

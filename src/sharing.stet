@@ -1,8 +1,10 @@
 // Decides which of a session's files have to be burned, and whose bytes each of the others shares.
 // Fingerprints only suggest what to compare, so two files that have the same one are still safe.
+import io
 import xxh
 import ./failures { Damage }
 import ./origin { Origin }
+import ./redirections { is_kept }
 import ./sector
 import ./source { Source }
 import ./span { Span }
@@ -14,7 +16,34 @@ pub type Home = burned(Span) | fresh(index: Size)
 // `homes` has one for each file, in order, and `fresh` has the files that are to be burned.
 pub type Sharing { pub readonly homes: List<Home> = [], pub readonly fresh: List<Source> = [] }
 
+// Whether a home has just this file's bytes, if `stored` is the disc's image.
+pub spec fn Home.suits(self, file: Origin, fresh: [Source], stored: [u8]) -> Bool {
+  match self {
+    :burned(place) => every contents: List<u8> {
+      if file.holds(stored, contents) { origin.is_copy(stored, place, contents) }
+    }
+    :fresh(index) => index < fresh.size
+      and file is :host(hosted)
+      and (identical(hosted, fresh[index]) or hosted.is_twin_of(fresh[index]))
+  }
+}
+
 pub fn share(edit base: Volume, files: [Origin]) -> Sharing {
+  claim never uses files except [files.read]
+  claim is_kept(base, old base) and base.session == old base.session
+
+  // No damage stops it, and no file is given another's bytes or a damaged copy.
+  claim succeeds or fails io.Error
+  claim if succeeds { result.homes.size == files.size }
+  claim every stored: List<u8> {
+    if succeeds and base.disc.holds(stored) {
+      every index, file in files { result.homes[index].suits(file, result.fresh, stored) }
+    }
+  }
+
+  // What comes from the disc is never burned.
+  claim if succeeds { result.fresh.size <= files.count(file => file is :host(_)) }
+
   burned = candidates(edit base, files)
   prints = fingerprints(edit base, files, burned)
   var known = Map<u64, List<Home>>(), sharing = Sharing {}
@@ -25,6 +54,17 @@ pub fn share(edit base: Volume, files: [Origin]) -> Sharing {
   }
 
   for index, file in files {
+    invariant is_kept(base, old base) and base.session == old base.session
+    invariant sharing.homes.size == index
+    invariant sharing.fresh.size <= files[..index].count(done => done is :host(_))
+    invariant every stored: List<u8> {
+      if base.disc.holds(stored) {
+        every done in 0..index {
+          sharing.homes[done].suits(files[done], sharing.fresh, stored)
+        }
+      }
+    }
+
     match file {
       :disc(place) => sharing.homes.push(:burned(place))
       :host(hosted) => {
@@ -39,7 +79,22 @@ pub fn share(edit base: Volume, files: [Origin]) -> Sharing {
 
 // Gives a file the first of these homes that has its bytes, or else a fresh one.
 fn Sharing.add(edit self, edit base: Volume, file: Source, edit alike: List<Home>) {
+  claim is_kept(base, old base) and base.session == old base.session
+  claim if succeeds {
+    @homes.size == old @homes.size + 1
+      and @homes[..old @homes.size] == old @homes
+      and (identical(@fresh, old @fresh) or identical(@fresh, old @fresh + [file]))
+  }
+
+  claim every stored: List<u8> {
+    if succeeds and base.disc.holds(stored) {
+      @homes[old @homes.size].suits(:host(file), @fresh, stored)
+    }
+  }
+
   for home in alike {
+    invariant is_kept(base, old base) and base.session == old base.session
+
     is_same = match home {
       :burned(place) => Origin.host(file).is_at(edit base, place)
       :fresh(index) => file.has_bytes_of(@fresh[index])
@@ -69,6 +124,8 @@ fn candidates(edit base: Volume, files: [Origin]) -> List<Span> {
 // for one that's found to be damaged. It starts as the size. While a file has more than one other
 // to be compared with, their first sectors are hashed, and then the whole of each.
 fn fingerprints(edit base: Volume, files: [Origin], burned: [Span]) -> List<u64?> {
+  claim is_kept(base, old base) and base.session == old base.session
+
   var prints: List<u64?> =
     files.map(file => some(u64(file.size()))) + burned.map(place => some(u64(place.size)))
   for (hashed, limit) in [(0, sector.payload_size), (sector.payload_size, 1 << 48)] {
@@ -92,6 +149,8 @@ fn crowded_prints(prints: [u64?], count: Size) -> Set<u64> {
 
 // Hashes a file's size and its first `size` bytes, or returns none if those are damaged.
 fn hash_of(edit base: Volume, file: Origin, size: span.Offset) -> u64? {
+  claim is_kept(base, old base) and base.session == old base.session
+
   var hash = xxh.Xxh64.new(u64(file.size()))
   match file {
     :disc(place) => base.each_chunk(

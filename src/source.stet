@@ -126,10 +126,34 @@ pub fn Reader.advance(edit self) {
   if got != size or @file.stat() != @stat { fail @file.error(:changed) }
 }
 
+// Whether the reads so far show that two files have the same contents.
+pub spec fn Source.is_twin_of(self, other: Source) -> Bool {
+  every ours: List<u8> {
+    every theirs: List<u8> {
+      if @holds(ours) and other.holds(theirs) { ours == theirs }
+    }
+  }
+}
+
 pub fn Source.has_bytes_of(self, other: Source) -> Bool {
+  claim never uses files except [files.read]
+  claim if succeeds and result { @is_twin_of(other) }
+  claim every contents: List<u8> {
+    if succeeds and @holds(contents) and other.holds(contents) { result }
+  }
+
   if @size != other.size { return false }
   var ours = @open(), theirs = other.open()
   while ours.remaining > 0 {
+    invariant ours.is_of(self) and theirs.is_of(other) and ours.remaining == theirs.remaining
+    invariant every first: List<u8> {
+      every second: List<u8> {
+        if @holds(first) and other.holds(second) {
+          every at in 0..@size - ours.remaining { first[at] == second[at] }
+        }
+      }
+    }
+
     ours.advance()
     theirs.advance()
     if ours.chunk != theirs.chunk { return false }
