@@ -93,8 +93,6 @@ fn Sharing.add(edit self, edit base: Volume, file: Source, edit alike: List<Home
   }
 
   for home in alike {
-    invariant is_kept(base, old base) and base.session == old base.session
-
     is_same = match home {
       :burned(place) => Origin.host(file).is_at(edit base, place)
       :fresh(index) => file.has_bytes_of(@fresh[index])

@@ -68,6 +68,7 @@ pub proof fn copy_is_ignored(sessions: [Session], bytes: [u8], used: Int) {
   spec closed = sessions[sessions.size - 1]
   prove closed.ends_at(bytes, used + 1, used)
   prove every number in 1..sessions.size - 1 { sessions[number].survives_in(bytes, used + 1) } by {
+    // The new sector belongs to a later session than each of these.
     outlives_next(sessions, bytes, used, used + 1, number)
   }
 }
