@@ -138,7 +138,8 @@ pub fn Table.unseen_spans(self, edit seen: Set<Span>, edit shelf: any Shelf) -> 
   var spans: List<Span> = [@top]
   for _ in 0..@height() {
     for place in replace(edit spans, []) {
-      if seen.has(place) { continue }
+      // A forged page could be as long as the disc.
+      if seen.has(place) or place.size > page_entries * span.encoded_size { continue }
       seen.add(place)
       page = shelf.page_at(place) catch Damage(_) { continue }
       for slot in 0..page.size / span.encoded_size { spans.push(span_in(page, slot)) }

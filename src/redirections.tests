@@ -78,3 +78,9 @@ test "the spans of every version are found, and each page is read once" {
   expect large.unseen_spans(edit seen, edit burned) == contents(large, pack)[64..]
   expect corrected.unseen_spans(edit seen, edit burned) == contents(corrected, pack)[768..832]
 }
+
+test "a page that's too long isn't searched" {
+  var burned = Pages { bytes: List.filled(65 * 12, u8(0)) }, seen = Set<Span>()
+  forged = Table { count: 2, top: Span { at: 0, size: 65 * 12 } }
+  expect forged.unseen_spans(edit seen, edit burned) == []
+}
