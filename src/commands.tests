@@ -643,3 +643,18 @@ test "a disc of another format isn't touched" {
   forge(0, "wov disc, format ".size, '2')
   expect burn("disc", []) fails Damage.not_a_disc
 }
+
+test "a restore compares two copies of a long file to their last byte" {
+  set_time_limit(120s)
+  burn_master()
+
+  // The damage is undone, so the disc may have the same bytes twice, as earlier releases left them.
+  differs = each(false, true)
+  if differs { Fs.files["master"][2 * volume.chunk_size + 8999] ^= 1 }
+  Fs.files["disc"][515 * sector.size] ^= 1
+  expect burn("disc", [:restore(1, "master", "copy")]) fails Damage.bad_sector(515)
+  burn("disc", [:correct("master", "master")])
+  Fs.files["disc"][515 * sector.size] ^= 1
+  _ = printed()
+  expect previewed([:restore(1, "/", "/")]) == if differs { 3 } else { 0 }
+}

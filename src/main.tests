@@ -650,6 +650,10 @@ test "a disc from the first release reads as it did, and takes new sessions" wit
     expect output_of("cat disc stamp --session 2") == "a seal"
     expect output_of("cat disc stamp") == "a seal" and output_of("cat disc later") == "a puffin"
     expect output_of("list disc blanks").lines().size == 70
+
+    expect output_of("burn disc --restore 1 / /").contains("(0 data")
+    expect output_of("list disc") == output_of("list disc --session 1")
+    expect output_of("cat disc stamp") == "a puffin"
   })
 }
 
@@ -706,7 +710,8 @@ table Concurrent | arguments: Str {
   add            | "burn disc --add seal birds/seal"
   correct        | "burn disc --correct large birds/puffin"
   move           | "burn disc --move birds 2027"
-  preview        | "preview disc --add seal birds/seal"
+  restore        | "burn disc --restore 1 / /"
+  preview        | "preview disc --list --add seal birds/seal"
   list           | "list disc"
   status         | "status disc"
 }
