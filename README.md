@@ -1,7 +1,8 @@
 # wov
 
 A file system for simulated write-once discs. `wov` appends additions, corrections, moves and
-removals to a disc image as a new session, and can open any session that came before.
+removals to a disc image as a new session, and can open any session that came before. It never
+burns a file's bytes if the disc can still read them.
 
 ## Using it
 `stet build -o wov` builds it. Then:
@@ -27,6 +28,13 @@ removals to a disc image as a new session, and can open any session that came be
     $ ./wov status island.disc
     sectors: 1000 in all, 11 used, 989 free
     sessions: 2, found in 2 reads
+    $ ./wov preview island.disc --list --restore 1 / /
+    removed seabirds/
+    removed seabirds/puffin.svg
+    added 2027/birds/
+    added 2027/birds/puffin.svg
+    session 3 needs 4 sectors (0 data, 1 directory, 3 table)
+    it fits, and would leave 985
 
 `wov sessions DISC` lists the sessions, with their dates and sectors. `preview` and `burn` take any
 number of these changes, which apply in order. If one is refused, nothing is burned.
@@ -34,11 +42,17 @@ number of these changes, which apply in order. If one is refused, nothing is bur
 | Change | What it does |
 |-|-|
 | `--add SOURCE PATH` | Adds a file, or a folder's contents. It never replaces a file. |
-| `--correct SOURCE PATH` | Replaces a file. Given a folder, it burns the files that are new or differ. |
+| `--correct SOURCE PATH` | Replaces a file. Given a folder, it takes the files that are new or differ. |
 | `--move FROM TO` | Moves or renames. TO is the whole new path, and has to be free. |
 | `--remove PATH` | Removes a file, or a directory and all that's in it. |
+| `--mirror SOURCE PATH` | Makes the directory PATH hold exactly what the folder SOURCE does. It adds, corrects and removes. |
+| `--restore N FROM TO` | Makes TO exactly what the file or directory FROM was in session N. TO has to be missing or of FROM's kind, and none of FROM may be damaged. |
 
-A file can't be added at, or moved to, a path that ends in a slash. Give its whole path.
+A file can't be added at, moved to or restored to a path that ends in a slash. Give its whole path.
+
+A file takes no data sectors if any complete session has an intact copy of its bytes, under any name,
+and identical files that are new in one session are burned once. `preview --list` first prints each
+path that would be `removed`, `added` or `changed`, even if the session doesn't fit.
 
 It exits with 1 if it refuses, 2 for a wrong command line, 3 for a damaged disc or an incomplete
 extraction, and 4 for an error on the host, such as a missing source or a full disk. It may exit with
@@ -54,6 +68,9 @@ session's number, the address that closed the session before, a CRC-32C and its 
   correction changes only the table, and a move changes only the directories that lose or gain a name.
 - The table is a tree of 64-entry pages, and a session burns just the pages that it changed. One
   correction among 150,000 files takes its data and one sector of pages.
+- Several numbers may lead to the same bytes. To find a copy, a burn reads each page of the complete
+  sessions' tables once, and picks the entries of the right size. If there are several, it hashes
+  them to choose which to compare. Only a comparison of every byte decides.
 - Each table ends with a *spare* and then the *closing sector*. Both hold the session's summary and no
   pages, and either is enough. So a small table takes three sectors.
 - A burn that stops after its spare counts as complete, but the host may not have saved that spare.
@@ -62,14 +79,20 @@ session's number, the address that closed the session before, a CRC-32C and its 
   reads, or three after an unfinished session, and one more for each torn sector at the very end. An
   earlier session is found by a binary search of the tags.
 
-On a four-core test machine, burning a 700 MB file took 0.9 s and 3 MB of memory, where `dd` with a
-sync took 0.7 s. Burning 150,000 small files took 2 s and 90 MB.
+On a four-core test machine, burning a 700 MB file took under 1 s and 5 MB of memory. Burning 150,000
+small files of one size took 2.4 s and 126 MB. Mirroring 50,000 of them onto a disc with 50,000 others
+and 1,000 sessions took 1.2 s.
 
 ## Limits
+- Damage to shared bytes harms every file that shares them, in every session. So adding a file twice
+  doesn't make a backup, and correcting one damaged file doesn't mend the others.
+- The disc keeps no index of contents, so a burn reads at least the start of every file on it that
+  has the size of a new one.
 - A damaged root directory or table may stop a disc from taking more sessions. The way out is to
   extract what's left to a new disc.
 - A burn reads nothing back, and supposes that no other program writes the image. Nor does it notice
-  a source that's edited meanwhile and keeps its size and time.
+  a source that's edited meanwhile and keeps its size and time. The files that were identical to it
+  then get its new bytes too.
 - Sectors that the host never saved count as blank.
 - Damage to several sectors at a session's end may lose it, or revive a withdrawn one. One sector is
   enough to revive it if the withdrawal was cut short, or had room for only one of its two sectors.
@@ -92,16 +115,21 @@ right, so damage that keeps its CRC-32C goes unnoticed. No proof covers a crash.
 - It puts each byte of each planned file, directory and page where the plan says, in an intact
   sector that names this session and the one before. Its last two sectors are its spare and its
   closing sector. Each names the plan's table, and neither holds a page.
-- That table leads to each of those files and directories where the burner puts it, and leads every
-  other number of the session before where it did. Which files and directories the changes call for,
-  and the names in a directory's record, are only tested.
+- That table leads each changed file to exactly its own bytes, in intact sectors, whether they're
+  burned for it, burned for an identical file, reused or restored. No checksum or hash is trusted to
+  say that two files are the same.
+- It leads to each changed directory's new record, and leads every other number of the session before
+  where it did, even one that shared its bytes with a changed file. Which files and directories the
+  changes call for, and the names in a directory's record, are only tested.
+- The search for copies never fails because of damage. That it finds every copy is only tested.
 - A burn writes its spare only after it has synced all the rest, and its closing sector only after
   syncing the spare. It succeeds only after syncing that too.
 - In a history (see below), a plan repeats the newest session's spare just when that's the last
   intact sector. The burn then syncs a spare that names the same table before it burns any data.
-- The comparison that spares a correction finds a file unchanged only if the disc has an intact copy
-  of every byte, and always does then, unless the table is forged. A directory's record is compared
-  as exactly. Acting on those answers is only tested.
+- The comparison that spares a correction, a mirror or a restore finds a file unchanged only if the
+  disc has an intact copy of every byte, and always does then, unless a table is forged. A directory's
+  record is compared as exactly. Acting on those answers is only tested, and so is the check that
+  what's restored is itself intact, which the proofs about restored files suppose.
 
 **Proved about finding a session**
 
@@ -139,7 +167,10 @@ number of torn sectors and unfinished attempts before, between and after them (`
 - That each session holds the right names and contents, and still does after later ones. Generated
   histories are compared with a model that copies each session whole.
 - That a session holds only what changed. The same model says which files and directories that is,
-  and each session's data sectors, directory bytes and page bytes have to match it exactly.
+  and each session's data sectors, directory bytes and page bytes have to match it exactly. So
+  no bytes that a complete session has are burned, and none twice.
+- That nothing is reused from an unfinished or withdrawn session, that damage hides no other copy,
+  and that `preview --list` prints just the differences between the model's sessions.
 - That an unfinished session is ignored and a finished one lasts, with a kill, a power cut or a disk
   error at each file operation, and that commands which run at once take turns.
 - That a burned session, and all that it was built on, lasts through runs of burns that each meet
