@@ -1,7 +1,13 @@
 # Notes
 
 ## Open questions
-None.
+The ticket for `copy` says that a BACKUP which is a disc already is brought up to date. Some can't be
+without breaking a rule below, so they're refused with 1 and left as they are. Is that what's wanted?
+- One that has a sector which DISC lacks or has differently (rules 1 and 2). It may have sessions of
+  its own, either disc may have been damaged since the last copy, or an interrupted copy may have torn
+  a sector.
+- One whose newest session DISC went on to withdraw (rules 2 and 9). Only an interrupted copy leaves
+  that.
 
 ## Rules that must always hold
 1. No sector is ever written twice.
@@ -25,6 +31,9 @@ None.
     session.
 13. A session burns no file's bytes that a complete session can still read, and none twice. It never
     reuses a damaged copy, or anything from an unfinished or withdrawn session.
+14. After a copy that succeeds, every session that reads from DISC reads the same from BACKUP, with the
+    same number and date. A copy that has printed its line survives a power cut.
+15. A copy never changes DISC.
 
 ## Other rules
 - A disc has 175,000 sectors unless `--sectors` says otherwise, and its label takes one.
@@ -61,3 +70,11 @@ None.
 - `extract` needs a folder that doesn't exist yet. It reports and leaves out a file or a whole
   directory that's damaged or whose name the host won't take, and copies the rest.
 - `list` and `sessions` also go on past damage, and say how much they left out.
+- `copy` compares every sector that BACKUP has before it burns any. A sector that was cut short is the
+  same as one that has zeros for the rest.
+- A copy takes DISC as it was when it was opened, and doesn't hold up burns to it. It counts as a burn
+  on BACKUP.
+- An interrupted copy leaves BACKUP with whole sessions and perhaps an unfinished one. The next copy
+  goes on from there, unless a sector was torn.
+- If the host fails to save what a copy wrote, one more sector is spent to mark BACKUP, if there's
+  room. Later copies refuse it, since its sectors may read back and still be lost.
