@@ -5,11 +5,12 @@ import printf
 import time
 import unicode
 import ./burner
+import ./copier
 import ./differences
 import ./draft { Draft }
 import ./drive
 import ./drive { Drive }
-import ./failures { Damage, Incomplete, Refusal }
+import ./failures { BadDisc, Damage, Incomplete, Refusal }
 import ./location
 import ./planner
 import ./sector { SessionNumber }
@@ -119,6 +120,31 @@ pub fn burn(path: Path, changes: [Change]) {
   burner.burn(edit draft.base.disc, plan, Clock.now())
   left = draft.base.disc.free().with_commas()
   Console.print("session {plan.follows.number + 1} took {describe(plan.usage())}, leaving {left}")
+}
+
+pub fn back_up(path: Path, backup_path: Path) {
+  var disc = drive.open_to_read(path) catch Damage(damage) {
+    fail BadDisc { name: path.display(), damage }
+  }
+
+  if io.is_same_file(path, backup_path) { fail Refusal.same_disc }
+  var backup = open_backup(backup_path, disc.capacity)
+  copied = copier.update(edit disc, edit backup)
+  Console.print("copied {copied.with_noun("sector")}, leaving {backup.free().with_commas()}")
+}
+
+fn open_backup(path: Path, capacity: drive.Capacity) -> Drive {
+  if not io.exists(path) {
+    // Another copy may get there first.
+    drive.create(path, capacity) catch io.Error { reason: :exists, .. } {}
+  }
+
+  backup = drive.open_to_burn(path) catch Damage(damage) {
+    fail BadDisc { name: path.display(), damage }
+  }
+
+  io.sync_parent(path)  // Whoever made it may have been killed before its name was saved.
+  backup
 }
 
 pub fn cat(path: Path, wanted: Str, number: SessionNumber?) {

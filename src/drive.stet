@@ -1,6 +1,7 @@
 // The simulated drive. A disc is an image file that holds the sectors burned so far, starting with
 // a label that gives the disc's capacity. What lies beyond the end of the file is blank.
 import io
+import system
 import ./failures { Damage }
 import ./image
 import ./sector { Address, Tag }
@@ -117,9 +118,10 @@ pub spec fn has_writes(stored: [u8]) -> Bool {
   every io.File.write_at(_, at, data) returned _ { appears_at(stored, data, at) }
 }
 
-// Writes whole sectors after the last one that's used. Nothing else writes to a disc.
+// Writes sectors after the last one that's used. The last of them is short if it's a copy of one
+// that was torn. Nothing else writes to a disc.
 pub fn Drive.burn(edit self, raw: [u8]) {
-  require raw.size % sector.size == 0 and raw.size / sector.size <= @free()
+  require raw.size.ceil_div(sector.size) <= @free()
 
   // It writes just once, to sectors that were free, and they're used from then on.
   claim io.File.write_at.calls.size <= 1
@@ -127,20 +129,22 @@ pub fn Drive.burn(edit self, raw: [u8]) {
     at == old @used * sector.size and data == raw and at + data.size <= old @capacity * sector.size
   }
 
-  claim @used == old @used + raw.size / sector.size
+  claim @used == old @used + (raw.size + 4095) / 4096
   claim every stored: List<u8> {
     if succeeds and has_writes(stored) { appears_at(stored, raw, old @used * 4096) }
   }
 
   // They count as used even if the write fails, since part of it may have landed.
   first = @used
-  @used += raw.size / sector.size
+  @used += raw.size.ceil_div(sector.size)
   @file.write_at(first * sector.size, raw)
 }
 
 pub fn Drive.sync(self) { @file.sync() }
 
 pub fn Drive.stat(self) -> io.Stat { @file.stat() }
+
+pub fn Drive.error(self, reason: system.FsError) -> io.Error { @file.error(reason) }
 
 // A handle whose sync has failed refuses every later write, so this opens another.
 pub fn Drive.reopen(edit self) {

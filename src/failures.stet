@@ -16,6 +16,9 @@ pub type Refusal =
   | no_session(wanted: Int, complete: Int)
   | too_large
   | no_room(needed: Int, free: Int)
+  | same_disc
+  | other_capacity(disc: Int, backup: Int)
+  | not_a_copy(address: Int)
 
 pub Refusal is Shown {
   fn text(self) -> Text {
@@ -35,6 +38,12 @@ pub Refusal is Shown {
       :too_large => "the session needs more sectors than the largest disc has"
       :no_room(needed, free) =>
         "the session needs {needed.with_noun("sector")}, and the disc has {free.with_commas()} free"
+      :same_disc => "the disc and its backup are the same file"
+      :other_capacity(disc, backup) =>
+        "their capacities differ: the disc's capacity is {disc.with_noun("sector")}, "
+          + "and the backup's is {backup.with_commas()}"
+      :not_a_copy(address) =>
+        "the backup isn't an earlier copy of the disc: its sector {address} isn't on the disc"
     }
   }
 }
@@ -59,6 +68,13 @@ pub Damage is Shown {
       :bad_session(number) => "the closing sector of session {number} is damaged"
     }
   }
+}
+
+// A command that takes two discs says which one it couldn't open.
+pub data BadDisc { name: Text, damage: Damage }
+
+pub BadDisc is Shown {
+  fn text(self) -> Text { "{@name}: {@damage.text()}" }
 }
 
 // A burn was stopped by one of the host's errors.

@@ -5,7 +5,7 @@ import io
 import system
 import ./commands
 import ./drive
-import ./failures { Damage, Incomplete, Interrupted, Refusal }
+import ./failures { BadDisc, Damage, Incomplete, Interrupted, Refusal }
 import ./sector
 
 // The only ways to change a file are to burn a sector, and to make a disc or a folder that's new.
@@ -15,6 +15,7 @@ claim never uses files except [
   io.File.lock,
   io.File.unlock,
   io.File.sync,
+  io.sync_parent,
   drive.Drive.burn,
   drive.create,
   commands.extract,
@@ -30,6 +31,7 @@ type Command =
   | list(disc: cli.File, path: Text?, View)  // list the files, with their sizes
   | extract(disc: cli.File, folder: cli.File, path: Text?, View)  // copy files to a new folder
   | cat(disc: cli.File, path: Text, View)  // print a file
+  | back_up(disc: cli.File, backup: cli.File)  // make or update a sector-for-sector copy
 
 data Blank {
   sectors: drive.Capacity = 175_000,  // the disc's capacity, in sectors that hold 4,080 bytes
@@ -57,7 +59,7 @@ type Change =
   // bring back what a session had at a path
   | restore(session: SessionNumber, from: Text, to: Text)
 
-Command is cli.Cli
+Command is cli.Cli { back_up as "copy" }
 Changes is cli.Cli
 Preview is cli.Cli
 
@@ -96,6 +98,7 @@ fn run(command: Command) {
     :extract(disc, folder, path, view) =>
       commands.extract(disc.path(), folder.path(), path else "/", view.session)
     :cat(disc, path, view) => commands.cat(disc.path(), path, view.session)
+    :back_up(disc, backup) => commands.back_up(disc.path(), backup.path())
   }
 }
 
@@ -109,6 +112,7 @@ fn main() -> u8 {
     return match failure {
       Refusal(refusal) => report(1, refusal.text())
       Damage(damage) => report(3, damage.text())
+      BadDisc(disc) => report(3, disc.text())
       Incomplete(left_out) => report(3, left_out.text())
       Interrupted(burn) => report(4, burn.text())
       io.Error(error) => report(4, "{error.unquoted()}")

@@ -657,6 +657,90 @@ test "a disc from the first release reads as it did, and takes new sessions" wit
   })
 }
 
+fn vault() -> List<u8> { read_file_bytes("vault") else panic("the backup is missing") }
+
+test "a copy is made, or starts from a blank disc, and is kept up to date" with scenarios {
+  starts_blank = each(false, true)
+  with_disc(20, () => {
+    if starts_blank { _ = output_of("new vault --sectors 20") }
+    write_file("first.svg", "puffin, 1d\n")
+    write_file("second.svg", "puffin, 2d\n")
+    _ = output_of("burn disc --add first.svg birds/puffin.svg")
+    expect output_of("copy disc vault") == "copied 5 sectors, leaving 14\n"
+    _ = output_of("burn disc --correct second.svg birds/puffin.svg")
+    before = image()
+    expect output_of("copy disc vault") == "copied 4 sectors, leaving 10\n"
+    power_loss()
+    expect output_of("copy disc vault") == "copied 0 sectors, leaving 10\n"
+    expect output_of("cat vault birds/puffin.svg --session 2") == "puffin, 2d\n"
+    expect image() == before and vault() == before
+
+    // It can take over.
+    expect output_of("burn vault --add seal seal").starts_with("session 3 took 5 sectors")
+    expect output_of("copy vault disc") == "copied 5 sectors, leaving 5\n"
+  })
+}
+
+test "a torn sector is copied as it is, and doesn't stop the next copy" with scenarios {
+  with_disc(2000, () => {
+    expect output_of("copy disc vault") == "copied 0 sectors, leaving 1,999\n"
+    _ = output_of("burn disc --add puffin puffin")
+    write_file("disc", image()[..4096 + 5])
+    expect output_of("copy disc vault") == "copied 1 sector, leaving 1,998\n"
+    expect output_of("copy disc vault") == "copied 0 sectors, leaving 1,998\n"
+    expect vault() == image()
+
+    _ = output_of("burn disc --add seal seal")
+    expect output_of("copy disc vault") == "copied 5 sectors, leaving 1,993\n"
+    expect vault() == image()
+  })
+}
+
+test "a disc from the first release is copied" with scenarios {
+  with_disc(50, () => {
+    write_file("disc", first_release)
+    expect output_of("copy disc vault").starts_with("copied 7 sectors")
+    expect vault() == first_release
+  })
+}
+
+test "a copy needs two different discs of one capacity" with scenarios {
+  with_disc(50, () => {
+    _ = output_of("burn disc --add puffin puffin")
+    expect_refusal("copy disc ./disc", "the disc and its backup are the same file")
+    expect run_command("copy nothing vault") == failure(4, "nothing: no such file or folder")
+    not_a_disc = failure(3, "puffin: this isn't a disc image, or its label is damaged")
+    expect run_command("copy puffin vault") == not_a_disc
+    expect read_file_bytes("vault") is none
+    expect run_command("copy disc puffin") == not_a_disc and read_file("puffin") == "a puffin"
+    expect run_command("copy disc nowhere/vault").exit_code == 4
+
+    _ = output_of("new vault --sectors 1000")
+    expect_refusal(
+      "copy disc vault",
+      "their capacities differ: the disc's capacity is 50 sectors, and the backup's is 1,000",
+    )
+    expect vault().size == 4096
+  })
+}
+
+test "a backup that has a session of its own is left alone" with scenarios {
+  change = each("", "--remove puffin", "--add seal pup", "--add seal seal --add tern tern")
+  with_disc(50, () => {
+    write_file("tern", "a tern")
+    _ = output_of("burn disc --add puffin puffin")
+    _ = output_of("copy disc vault")
+    _ = output_of("burn vault --add tern tern")
+    _ = output_of("burn disc {change}".trim())
+    before = vault()
+    expect_refusal(
+      "copy disc vault",
+      "the backup isn't an earlier copy of the disc: its sector 6 isn't on the disc",
+    )
+    expect vault() == before
+  })
+}
+
 const second_session = "burn disc --correct large birds/puffin --move birds 2027 --add seal seal"
 
 fn with_first_session(scene: fn()) {
