@@ -305,7 +305,7 @@ test "every session holds just what changed, and reads as the model says ever af
   var rng = random.new(seed), history = List<Tree>(), lacks_closing = false
   capacity = 10 + rng.below(130)
   drive.create("disc", capacity)
-  for _ in 0..30 {
+  for round in 0..30 {
     newest = history.last() else Map<Text, Node>()
     var changes = if rng.below(3) == 0 { spend_numbers() } else { List<Change>() }
     var outcome: Tree? = copy newest
@@ -347,6 +347,14 @@ test "every session holds just what changed, and reads as the model says ever af
     }
 
     expect read_back(none) == (history.last() else Map<Text, Node>())
+
+    // A backup keeps up with all of it.
+    if round % 3 == 2 {
+      copied = copy Fs.files["disc"]
+      back_up("disc", "vault")
+      _ = printed()
+      expect Fs.files["disc"] == copied and Fs.files["vault"] == copied
+    }
   }
 
   for index, expected in history { expect read_back(index + 1) == expected }

@@ -3,7 +3,7 @@
 import ./drive { Drive }
 import ./failures { Refusal }
 import ./sector
-import ./sector { Address }
+import ./sector { Address, Tag }
 
 const batch_sectors = 256
 
@@ -13,7 +13,12 @@ pub fn update(edit disc: Drive, edit backup: Drive) -> sector.Count {
     fail Refusal.other_capacity(disc.capacity, backup.capacity)
   }
 
-  if first_difference(edit disc, edit backup) is some(address) { fail Refusal.not_a_copy(address) }
+  if first_difference(edit disc, edit backup) is some(address) {
+    if tag_at(edit backup, address) is none { fail Refusal.damaged_on_backup(address) }
+    if tag_at(edit disc, address) is none { fail Refusal.damaged_on_disc(address) }
+    fail Refusal.not_a_copy(address)
+  }
+
   if backup.used > disc.used { fail Refusal.not_a_copy(disc.used) }
 
   lacking = disc.used - backup.used
@@ -37,6 +42,10 @@ fn read_padded(edit disc: Drive, address: Address) -> List<u8> {
   var raw = disc.read(address, 1)
   raw.grow_to(sector.size, 0)
   raw
+}
+
+fn tag_at(edit disc: Drive, address: Address) -> Tag? {
+  sector.tag_of(disc.read(address, 1), address)
 }
 
 fn burn_rest(edit disc: Drive, edit backup: Drive) {

@@ -19,6 +19,8 @@ pub type Refusal =
   | same_disc
   | other_capacity(disc: Int, backup: Int)
   | not_a_copy(address: Int)
+  | damaged_on_disc(address: Int)
+  | damaged_on_backup(address: Int)
 
 pub Refusal is Shown {
   fn text(self) -> Text {
@@ -44,6 +46,11 @@ pub Refusal is Shown {
           + "and the backup's is {backup.with_commas()}"
       :not_a_copy(address) =>
         "the backup isn't an earlier copy of the disc: its sector {address} isn't on the disc"
+      :damaged_on_disc(address) =>
+        "sector {address} is damaged on the disc, and intact on the backup. "
+          + "Keep that backup, and copy to a new one"
+      :damaged_on_backup(address) =>
+        "sector {address} is damaged on the backup, and can't be burned again. Copy to a new one"
     }
   }
 }

@@ -741,6 +741,33 @@ test "a backup that has a session of its own is left alone" with scenarios {
   })
 }
 
+test "damage since the last copy stops the next, which says where it is" with scenarios {
+  with_disc(50, () => {
+    _ = output_of("burn disc --add puffin puffin")
+    _ = output_of("copy disc vault")
+    before = vault()
+    _ = output_of("burn disc --add seal seal")
+    damage_sector(1)
+    expect_refusal(
+      "copy disc vault",
+      "sector 1 is damaged on the disc, and intact on the backup. "
+        + "Keep that backup, and copy to a new one",
+    )
+    expect_refusal(
+      "copy vault disc",
+      "sector 1 is damaged on the backup, and can't be burned again. Copy to a new one",
+    )
+    expect vault() == before
+
+    // A new backup gets the damage too, and can be kept up to date.
+    expect output_of("copy disc other") == "copied 10 sectors, leaving 39\n"
+    expect run_command("cat other puffin") == failure(3, "sector 1 is damaged")
+    _ = output_of("burn disc --correct puffin puffin")
+    expect output_of("copy disc other") == "copied 4 sectors, leaving 35\n"
+    expect read_file_bytes("other") == image()
+  })
+}
+
 const second_session = "burn disc --correct large birds/puffin --move birds 2027 --add seal seal"
 
 fn with_first_session(scene: fn()) {
