@@ -1,11 +1,14 @@
 // Makes one disc a sector-for-sector copy of another. The backup is write-once too, so all that a
 // copy can do is to add the sectors that it lacks.
+import io
 import ./drive { Drive }
-import ./failures { Refusal }
+import ./failures { Damage, Refusal }
 import ./sector
 import ./sector { Address, Tag }
+import ./session
 
 const batch_sectors = 256
+const longest_ending = 4  // These are a spare, a closing sector and the two that withdraw them.
 
 // Returns the number of sectors that it burned, which are durable by then.
 pub fn update(edit disc: Drive, edit backup: Drive) -> sector.Count {
@@ -20,6 +23,7 @@ pub fn update(edit disc: Drive, edit backup: Drive) -> sector.Count {
   }
 
   if backup.used > disc.used { fail Refusal.not_a_copy(disc.used) }
+  check_not_withdrawn(edit disc, edit backup)
 
   lacking = disc.used - backup.used
   burn_rest(edit disc, edit backup)
@@ -48,9 +52,54 @@ fn tag_at(edit disc: Drive, address: Address) -> Tag? {
   sector.tag_of(disc.read(address, 1), address)
 }
 
+// A copy that was cut short may have left a session's spare without the sectors that withdraw it.
+// That session counts as complete on the backup, and has to go on reading as it does.
+fn check_not_withdrawn(edit disc: Drive, edit backup: Drive) {
+  kept = session.newest(edit backup) catch Damage(_) { return }
+  if kept == session.blank { return }
+  original = session.numbered(edit disc, kept.number) catch failure {
+    match failure {
+      Refusal(_) | Damage(_) => fail Refusal.withdrawn(kept.number)
+      io.Error(error) => fail error
+    }
+  }
+
+  if original != kept { fail Refusal.withdrawn(kept.number) }
+}
+
+// Returns the tag of a spare or a closing sector.
+fn ending_at(edit disc: Drive, address: Address) -> Tag? {
+  tag = try tag_at(edit disc, address)
+  if tag.kind is :spare | :closing { tag } else { none }
+}
+
+// Returns the end of the sectors that can be burned together. A power cut may keep any of them and
+// lose the rest. So, as in a burn, a spare or a closing sector is saved by itself, after all that
+// comes before it.
+fn batch_end(edit disc: Drive, first: Address) -> Address {
+  require first < disc.used
+
+  if ending_at(edit disc, first) is some(ending) {
+    // One that was withdrawn goes with its withdrawal, so that a kill doesn't revive it.
+    withdrawal = Tag { ..ending, kind: :body }
+    for address in reverse first + 1..min(first + longest_ending, disc.used) {
+      if tag_at(edit disc, address) == withdrawal { return address + 1 }
+    }
+
+    return first + 1
+  }
+
+  limit = min(first + batch_sectors, disc.used)
+  for address in first + 1..limit {
+    if ending_at(edit disc, address) is not none { return address }
+  }
+
+  limit
+}
+
 fn burn_rest(edit disc: Drive, edit backup: Drive) {
   while backup.used < disc.used {
-    count = min(disc.used - backup.used, batch_sectors)
+    count = batch_end(edit disc, backup.used) - backup.used
     raw = disc.read(backup.used, count)
     if raw.size.ceil_div(sector.size) != count { fail disc.error(:changed) }
     backup.burn(raw)

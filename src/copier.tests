@@ -1,6 +1,10 @@
+import io
 import system { FakeDisk, FakeStdout }
 import ./commands
 import ./drive
+import ./failures { Interrupted }
+import ./redirections
+import ./volume { Volume }
 
 with Fs, Disk, FileInfo, FileControl = FakeDisk.new(), Console, Stdout = FakeStdout.new()
 
@@ -37,4 +41,123 @@ test "a sector that's torn on the backup is never burned again" {
   Fs.files["vault"] = torn
   expect back_up() fails Refusal.damaged_on_backup(2)
   expect Fs.files["vault"] == torn
+}
+
+// A burn syncs the image as it opens it, and then writes and syncs its body, its spare and its
+// closing sector.
+table Unsaved | changes_before: Int {
+  spare       | 4
+  closing     | 6
+}
+
+fn add_withdrawn(unsaved: Unsaved) {
+  Fs.failing_changes = [unsaved.changes_before]
+  expect add_file("withdrawn") fails Interrupted { may_be_complete: false, .. }
+}
+
+// Burns three sessions, with a withdrawn one, an unfinished one and a repeated spare among them.
+fn burn_history() {
+  drive.create("disc", 50)
+  add_file("first")
+  add_withdrawn(each(Unsaved.all))
+  add_file("second")
+  Fs.files["disc"].truncate(Fs.files["disc"].size - 100)
+  add_file("third")
+  add_file("unfinished")
+
+  // Saving it afresh keeps the host from dropping the sector whose sync failed.
+  io.save("disc", copy Fs.files["disc"][..Fs.files["disc"].size - 10_000])
+}
+
+// Returns the sessions, and checks that each of them reads in full.
+fn sessions_on(path: Path) -> List<session.Session> {
+  if not io.exists(path) { return [] }
+  var disc = drive.open_to_read(path)
+  listing = session.all(edit disc)
+  expect listing.damaged == 0
+  expect session.newest(edit disc) == (listing.sessions.last() else session.blank)
+  for listed in listing.sessions {
+    var opened = Volume.new(drive.open_to_read(path), listed)
+    files = opened.walk(redirections.root)
+    expect files.size == listed.number
+    for found in files {
+      place = opened.span_of(found.entry.number)
+      expect opened.chunk_at(place) == artwork(found.path)
+    }
+  }
+
+  listing.sessions
+}
+
+const most_changes = 36  // A copy of that history makes fewer writes and syncs than this.
+
+test "a copy that's killed shows only the disc's sessions, and the next one finishes it" {
+  set_time_limit(120s)
+  burn_history()
+  whole = copy Fs.files["disc"]
+  killed_at = each(0..most_changes)
+  Fs.snapshot_at = killed_at
+  start = Fs.changes_tried
+  back_up()
+  expect Fs.changes_tried - start < most_changes
+
+  with Fs, Disk, FileInfo, FileControl = Disk.at_snapshot() {
+    expect sessions_on("disc").starts_with(sessions_on("vault"))
+    back_up()
+    Disk.restart(0)
+    expect Fs.files["disc"] == whole and Fs.files["vault"] == whole
+    expect sessions_on("vault").size == 3
+  }
+}
+
+test "a power cut never leaves a session's end on the backup without the rest of it" {
+  set_time_limit(120s)
+  burn_history()
+  cut_at = each(0..most_changes)
+  Fs.power_loss_after = cut_at
+  back_up() catch _ {}
+  Disk.restart(each(0..12))
+  kept = sessions_on("vault")
+
+  // The next copy may have to refuse it, but takes nothing away.
+  before: List<u8> = Fs.files.get("vault") else []
+  back_up() catch Refusal(refusal) {
+    expect refusal is :damaged_on_backup(_) | :withdrawn(2) and Fs.files["vault"] == before
+    return
+  }
+
+  expect Fs.files["vault"].starts_with(before) and sessions_on("vault").starts_with(kept)
+  expect sessions_on("vault") == sessions_on("disc")
+}
+
+test "a copy goes on from any sector, unless it would withdraw one of the backup's sessions" {
+  drive.create("disc", 50)
+  add_withdrawn(:closing)  // Its spare is sector 5, and 7 and 8 withdraw it.
+  if each(false, true) { add_file("first") }
+  for used in 1..=Fs.files["disc"].size / 4096 {
+    before = copy Fs.files["disc"][..used * 4096]
+    Fs.files["vault"] = before
+    if used is 6 | 7 {
+      expect back_up() fails Refusal.withdrawn(1)
+      expect Fs.files["vault"] == before
+    } else {
+      back_up()
+      expect Fs.files["vault"] == Fs.files["disc"]
+    }
+  }
+}
+
+type Sector = Int where 1 <= it <= 30
+
+test "whatever is damaged, an earlier copy is brought up to date" (
+  damaged: List<Sector>,
+  used: Sector,
+) {
+  set_time_limit(120s)
+  drive.create("disc", 50)
+  for index in 0..5 { add_file("{index}") }
+  for address in damaged { Fs.files["disc"][address * 4096 + 4095] = 0 }
+  Fs.files["vault"] = copy Fs.files["disc"][..used * 4096]
+  back_up()
+  expect Fs.files["vault"] == Fs.files["disc"]
 }

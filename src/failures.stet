@@ -21,6 +21,7 @@ pub type Refusal =
   | not_a_copy(address: Int)
   | damaged_on_disc(address: Int)
   | damaged_on_backup(address: Int)
+  | withdrawn(session: Int)
 
 pub Refusal is Shown {
   fn text(self) -> Text {
@@ -51,6 +52,8 @@ pub Refusal is Shown {
           + "Keep that backup, and copy to a new one"
       :damaged_on_backup(address) =>
         "sector {address} is damaged on the backup, and can't be burned again. Copy to a new one"
+      :withdrawn(number) =>
+        "session {number} is complete on the backup, and withdrawn on the disc. Copy to a new one"
     }
   }
 }
