@@ -2,7 +2,7 @@
 // copy can do is to add the sectors that it lacks.
 import io
 import ./drive { Drive }
-import ./failures { Damage, Refusal }
+import ./failures { Damage, Refusal, UnsavedCopy }
 import ./sector
 import ./sector { Address, Tag }
 import ./session
@@ -102,7 +102,33 @@ fn burn_rest(edit disc: Drive, edit backup: Drive) {
     count = batch_end(edit disc, backup.used) - backup.used
     raw = disc.read(backup.used, count)
     if raw.size.ceil_div(sector.size) != count { fail disc.error(:changed) }
-    backup.burn(raw)
-    backup.sync()
+    backup.burn(raw) catch cause {
+      save(edit backup)  // Part of it may have landed, and the next copy will build on that.
+      fail cause
+    }
+
+    save(edit backup)
   }
+}
+
+fn save(edit backup: Drive) {
+  backup.sync() catch cause {
+    fail UnsavedCopy { cause, is_marked: mark_unsaved(edit backup) }
+  }
+}
+
+// Sectors whose sync has failed still read back, until the host loses them, so the next copy would
+// take them as saved. This follows them with a torn sector, which that copy will refuse. It has the
+// time, so that it differs from the disc's sector even if that's the mark of an earlier failure.
+fn mark_unsaved(edit backup: Drive) -> Bool {
+  if backup.free() == 0 { return false }
+  {
+    backup.reopen()
+    backup.burn("wov: the host failed to save this copy at {Clock.now()}\n")
+    backup.sync()
+  } catch _ {
+    return false
+  }
+
+  true
 }

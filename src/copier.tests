@@ -161,3 +161,54 @@ test "whatever is damaged, an earlier copy is brought up to date" (
   back_up()
   expect Fs.files["vault"] == Fs.files["disc"]
 }
+
+test "whichever write or sync failed before, a copy that succeeds survives a power cut" {
+  set_time_limit(120s)
+  burn_history()
+  whole = copy Fs.files["disc"]
+  first_failure = each(0..most_changes)
+  failures: List<Int> = if each(false, true) { [first_failure, 0] } else { [first_failure] }
+  Fs.failing_changes = failures
+  var is_unsaved = false
+  back_up() catch failure {
+    expect failure is io.Error(_) | UnsavedCopy(_)
+    is_unsaved = failure is UnsavedCopy(_)
+
+    // A second failure may tear the mark.
+    if failure is UnsavedCopy(unsaved) and failures.size == 1 { expect unsaved.is_marked }
+  }
+
+  Fs.failing_changes = []
+  before: List<u8> = Fs.files.get("vault") else []
+  back_up() catch Refusal(refusal) {
+    expect is_unsaved or before.size % 4096 != 0 or refusal is :withdrawn(2)
+    expect Fs.files["vault"] == before
+
+    // Its sessions are still whole.
+    Disk.restart(0)
+    _ = sessions_on("vault")
+    return
+  }
+
+  Disk.restart(0)
+  expect Fs.files["disc"] == whole and Fs.files["vault"] == whole and whole.starts_with(before)
+}
+
+test "a full backup has no room for a mark, and says so" {
+  drive.create("disc", 7)
+  drive.create("vault", 7)
+  add_file("first")
+  var disc = drive.open_to_read("disc"), backup = drive.open_to_burn("vault")
+  Fs.failing_changes = [5]  // This is the closing sector's sync.
+  expect update(edit disc, edit backup) fails UnsavedCopy { is_marked: false, .. }
+}
+
+test "a backup that was written by another program is saved, even if it's up to date" {
+  drive.create("disc", 50)
+  add_file("first")
+  whole = copy Fs.files["disc"]
+  io.save("vault", whole, durable: false)
+  back_up()
+  Disk.restart(0)
+  expect Fs.files["vault"] == whole
+}

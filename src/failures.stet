@@ -102,6 +102,16 @@ pub Interrupted is Shown {
   }
 }
 
+// The host failed to save sectors that a copy had written.
+pub data UnsavedCopy { cause: io.Error, is_marked: Bool }
+
+pub UnsavedCopy is Shown {
+  fn text(self) -> Text {
+    warning = if @is_marked { "" } else { ", even if a later copy to it succeeds" }
+    "{@cause.unquoted()}. The host may lose part of this backup{warning}. Copy to a new one"
+  }
+}
+
 // A command went on past what it couldn't read or copy.
 pub data Incomplete { files: Int = 0, directories: Int = 0, sessions: Int = 0 }
 

@@ -5,7 +5,7 @@ import io
 import system
 import ./commands
 import ./drive
-import ./failures { BadDisc, Damage, Incomplete, Interrupted, Refusal }
+import ./failures { BadDisc, Damage, Incomplete, Interrupted, Refusal, UnsavedCopy }
 import ./sector
 
 // The only ways to change a file are to burn a sector, and to make a disc or a folder that's new.
@@ -115,6 +115,7 @@ fn main() -> u8 {
       BadDisc(disc) => report(3, disc.text())
       Incomplete(left_out) => report(3, left_out.text())
       Interrupted(burn) => report(4, burn.text())
+      UnsavedCopy(unsaved) => report(4, unsaved.text())
       io.Error(error) => report(4, "{error.unquoted()}")
     }
   }
