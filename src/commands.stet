@@ -123,14 +123,22 @@ pub fn burn(path: Path, changes: [Change]) {
 }
 
 pub fn back_up(path: Path, backup_path: Path) {
-  var disc = drive.open_to_read(path) catch Damage(damage) {
-    fail BadDisc { name: path.display(), damage }
-  }
+  loop {
+    var disc = drive.open_to_read(path) catch Damage(damage) {
+      fail BadDisc { name: path.display(), damage }
+    }
 
-  if io.is_same_file(path, backup_path) { fail Refusal.same_disc }
-  var backup = open_backup(backup_path, disc.capacity)
-  copied = copier.update(edit disc, edit backup)
-  Console.print("copied {copied.with_noun("sector")}, leaving {backup.free().with_commas()}")
+    if io.is_same_file(path, backup_path) { fail Refusal.same_disc }
+    var backup = open_backup(backup_path, disc.capacity)
+
+    // While this waited, another copy may have brought the backup a later session. It starts again,
+    // since holding one disc's lock while waiting for the other's could deadlock.
+    if backup.used > disc.used and disc.has_grown() { continue }
+
+    copied = copier.update(edit disc, edit backup)
+    Console.print("copied {copied.with_noun("sector")}, leaving {backup.free().with_commas()}")
+    return
+  }
 }
 
 fn open_backup(path: Path, capacity: drive.Capacity) -> Drive {

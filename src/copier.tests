@@ -1,5 +1,6 @@
 import io
 import system { FakeDisk, FakeStdout }
+import tasks
 import ./commands
 import ./drive
 import ./failures { Interrupted }
@@ -211,4 +212,34 @@ test "a backup that was written by another program is saved, even if it's up to 
   back_up()
   Disk.restart(0)
   expect Fs.files["vault"] == whole
+}
+
+test "a copy that waits for the backup holds up no burn, and may be overtaken by another copy" {
+  drive.create("disc", 50)
+  drive.create("vault", 50)
+  add_file("first")
+  _ = tasks.all(
+    () => {
+      var backup = drive.open_to_burn("vault")
+      _ = tasks.sleep(2s)
+      add_file("second")
+      var disc = drive.open_to_read("disc")
+      expect update(edit disc, edit backup) == 12
+    },
+    () => {
+      _ = tasks.sleep(1s)
+      back_up()
+    },
+  )
+
+  expect Console.out.ends_with("copied 0 sectors, leaving 37\n")
+}
+
+test "a disc that another program cuts short stops the copy" {
+  drive.create("disc", 50)
+  drive.create("vault", 50)
+  add_file("first")
+  var disc = drive.open_to_read("disc"), backup = drive.open_to_burn("vault")
+  Fs.files["disc"].truncate(3 * 4096)
+  expect update(edit disc, edit backup) fails io.Error { reason: :changed, .. }
 }

@@ -144,6 +144,9 @@ pub fn Drive.sync(self) { @file.sync() }
 
 pub fn Drive.stat(self) -> io.Stat { @file.stat() }
 
+// Whether another run has burned sectors since this drive was opened.
+pub fn Drive.has_grown(self) -> Bool { @stat().size > @used * sector.size }
+
 pub fn Drive.error(self, reason: system.FsError) -> io.Error { @file.error(reason) }
 
 // A handle whose sync has failed refuses every later write, so this opens another.

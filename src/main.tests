@@ -835,3 +835,26 @@ test "two commands at once act as if one ran after the other" with scenarios {
     check_concurrent(first.arguments, second.arguments, reads: ["list disc", "status disc"])
   })
 }
+
+table BesideCopy | arguments: Str {
+  again          | "copy disc vault"
+  back           | "copy vault disc"
+  burn_disc      | "burn disc --remove birds"
+  burn_backup    | "burn vault --remove birds"
+  status         | "status vault"
+}
+
+test "so do a copy and a command on either of its discs" with scenarios {
+  set_time_limit(120s)
+  other = each(BesideCopy.all).arguments
+  (first, second) = each(("copy disc vault", other), (other, "copy disc vault"))
+  with_first_session(() => {
+    _ = output_of("copy disc vault")
+    _ = output_of(second_session)
+    check_concurrent(first, second, reads: ["status disc", "status vault", "list vault"])
+  })
+}
+
+test "and two copies that both find no backup" with scenarios {
+  with_first_session(() => check_concurrent("copy disc vault", "copy disc vault"))
+}
