@@ -28,6 +28,12 @@ truncate -s -1 sheet
 "$PROGRAM" extract disc first issues --session 1
 diff -r many first
 
+# The full disc is copied, and the next copy compares all of it.
+rm sheet
+timeout 60 "$PROGRAM" copy disc vault | grep -qxF 'copied 174,999 sectors, leaving 0'
+timeout 60 "$PROGRAM" copy disc vault | grep -qxF 'copied 0 sectors, leaving 0'
+cmp disc vault
+
 # That session outlives its closing sector. Without the spare too, it's passed over in one more read.
 truncate -s -4096 disc
 "$PROGRAM" status disc | grep -qF 'sessions: 3, found in 2 reads'

@@ -20,3 +20,7 @@ timeout 30 "$PROGRAM" burn disc --mirror first again --restore 1 issue restored 
 "$PROGRAM" burn disc --mirror second issue --mirror first again --mirror first restored |
   grep -qF 'nothing has changed'
 "$PROGRAM" cat disc again/bcde | cmp - first/bcde
+
+# A copy saves each of those sessions in turn.
+timeout 120 "$PROGRAM" copy disc vault > /dev/null
+cmp disc vault

@@ -56,3 +56,36 @@ mkfifo pipe
 code=0
 timeout 20 "$PROGRAM" status pipe 2> /dev/null || code=$?
 [ "$code" = 3 ]
+
+# Runs a copy that has to exit with this code.
+copy_exits() {
+  code=0
+  timeout 20 "$PROGRAM" copy "$2" "$3" > /dev/null 2>&1 || code=$?
+  [ "$code" = "$1" ]
+}
+
+ln disc hard
+ln -s disc soft
+ln -s nothing dangling
+copy_exits 1 disc hard
+copy_exits 1 disc soft
+copy_exits 1 soft hard
+copy_exits 4 disc pipe  # As for a burn, it is the host that refuses this.
+copy_exits 3 pipe vault
+copy_exits 4 disc dangling
+copy_exits 4 disc art
+if [ -e vault ] || [ -e nothing ]; then exit 1; fi
+
+# Copies to another folder keep up with burns that start at the same time.
+mkdir safe
+copies=
+for round in 1 2 3 4 5 6 7 8; do
+  "$PROGRAM" burn disc --add art "more/$round" > /dev/null &
+  copy_exits 0 disc safe/vault &
+  copies="$copies $!"
+done
+for copy in $copies; do wait "$copy"; done
+wait
+ln -s safe/vault vault
+copy_exits 0 soft vault
+cmp disc safe/vault
