@@ -123,6 +123,17 @@ pub fn burn(path: Path, changes: [Change]) {
 }
 
 pub fn back_up(path: Path, backup_path: Path) {
+  // It changes only the backup, and only once the disc is open and is known to be another file.
+  claim before io.open_to_write(opened, _, _) { opened == backup_path }
+  claim before io.save_new(made, _, _) { made == backup_path }
+  claim before open_backup(_, _) {
+    drive.open_to_read(path) returned _ and io.is_same_file(path, backup_path) returned false
+  }
+
+  claim before Console.print(_) {
+    copier.is_synced() and io.sync_parent(backup_path) returned _
+  }
+
   loop {
     var disc = drive.open_to_read(path) catch Damage(damage) {
       fail BadDisc { name: path.display(), damage }

@@ -96,6 +96,14 @@ pub fn Drive.free(self) -> sector.Count { @capacity - @used }
 
 pub spec fn Drive.name(self) -> Str { @file.name }
 
+// Whether this is the same drive as before, with nothing more burned.
+pub spec fn Drive.is_still(self, earlier: Drive) -> Bool {
+  @name() == earlier.name()
+    and @path == earlier.path
+    and @capacity == earlier.capacity
+    and @used == earlier.used
+}
+
 // Whether every read of the image so far has agreed with these bytes.
 pub spec fn Drive.holds(self, bytes: [u8]) -> Bool { io.holds(@name(), bytes) }
 

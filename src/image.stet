@@ -9,6 +9,16 @@ pub spec fn sectors_at(bytes: [u8], first: Int, count: Int) -> [u8] {
   bytes[from..(from + count * 4096).clamp(from, bytes.size)]
 }
 
+// What's missing from a sector that was cut short counts as zeros.
+pub spec fn byte_at(bytes: [u8], at: Int) -> u8 {
+  if 0 <= at < bytes.size { bytes[at] } else { 0 }
+}
+
+// Whether two images have the same sectors, after the label and below an address.
+pub spec fn agree_below(first: [u8], second: [u8], end: Int) -> Bool {
+  every at in 4096..end * 4096 { byte_at(first, at) == byte_at(second, at) }
+}
+
 // Returns none if the sector is blank, torn or damaged.
 pub spec fn tag_at(bytes: [u8], address: Int) -> Tag? {
   if address < 0 or address > sector.max_count or (address + 1) * 4096 > bytes.size { return none }
