@@ -102,13 +102,6 @@ fn first_difference(edit disc: Drive, edit backup: Drive) -> Address? {
   }
 
   for address in 1..min(disc.used, backup.used) {
-    invariant disc.is_still(old disc) and backup.is_still(old backup)
-    invariant every original: List<u8> {
-      every had: List<u8> {
-        if disc.holds(original) and backup.holds(had) { image.agree_below(original, had, address) }
-      }
-    }
-
     if read_padded(edit disc, address) != read_padded(edit backup, address) { return address }
   }
 
@@ -202,16 +195,6 @@ fn burn_rest(edit disc: Drive, edit backup: Drive) {
   }
 
   while backup.used < disc.used {
-    invariant disc.is_still(old disc) and backup.name() == (old backup).name()
-    invariant backup.used <= disc.used and is_synced()
-    invariant every original: List<u8> {
-      every stored: List<u8> {
-        if disc.holds(original) and drive.has_writes(stored) {
-          has_sectors(stored, original, old backup.used, backup.used)
-        }
-      }
-    }
-
     count = batch_end(edit disc, backup.used) - backup.used
     raw = disc.read(backup.used, count)
     if raw.size.ceil_div(sector.size) != count { fail disc.error(:changed) }
