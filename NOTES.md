@@ -9,6 +9,9 @@ without breaking a rule below, so they're refused with 1 and left as they are. I
 - One whose newest session DISC went on to withdraw (rules 2 and 9). Only an interrupted copy leaves
   that.
 
+Rule 14 has a gap, which README.md gives as a limit: if a sync of BACKUP fails and leaves no mark, a
+later copy trusts sectors that the host may lose. Is it enough to replace such a backup?
+
 ## Rules that must always hold
 1. No sector is ever written twice.
 2. An earlier session always reads as it did.

@@ -2,7 +2,7 @@
 
 A file system for simulated write-once discs. `wov` appends additions, corrections, moves and
 removals to a disc image as a new session, and can open any session that came before. It never
-burns a file's bytes if the disc can still read them.
+burns a file's bytes if the disc can still read them, and it can keep a second disc as a backup.
 
 ## Using it
 `stet build -o wov` builds it. Then:
@@ -35,6 +35,8 @@ burns a file's bytes if the disc can still read them.
     added 2027/birds/puffin.svg
     session 3 needs 4 sectors (0 data, 1 directory, 3 table)
     it fits, and would leave 985
+    $ ./wov copy island.disc vault.disc
+    copied 10 sectors, leaving 989
 
 `wov sessions DISC` lists the sessions, with their dates and sectors. `preview` and `burn` take any
 number of these changes, which apply in order. If one is refused, nothing is burned.
@@ -53,6 +55,11 @@ A file can't be added at, moved to or restored to a path that ends in a slash. G
 A file takes no data sectors if any complete session has an intact copy of its bytes, under any name,
 and identical files that are new in one session are burned once. `preview --list` first prints each
 path that would be `removed`, `added` or `changed`, even if the session doesn't fit.
+
+`wov copy DISC BACKUP` makes BACKUP a sector-for-sector copy of DISC, with the same sessions, numbers
+and dates. It makes BACKUP if that's missing, and otherwise burns just the sectors that it lacks.
+BACKUP is an ordinary disc, and can take over. A copy is refused, with nothing burned, if the two are
+the same file, if their capacities differ, or if BACKUP isn't blank or an earlier copy of DISC.
 
 It exits with 1 if it refuses, 2 for a wrong command line, 3 for a damaged disc or an incomplete
 extraction, and 4 for an error on the host, such as a missing source or a full disk. It may exit with
@@ -81,11 +88,24 @@ session's number, the address that closed the session before, a CRC-32C and its 
 
 On a four-core test machine, burning a 700 MB file took under 1 s and 5 MB of memory. Burning 150,000
 small files of one size took 2.4 s and 126 MB. Mirroring 50,000 of them onto a disc with 50,000 others
-and 1,000 sessions took 1.2 s.
+and 1,000 sessions took 1.2 s. Copying a full disc took 3 s and 2 MB. A copy syncs three times for each
+session, as a burn does, so a disc that's full of the smallest ones (58,332) took 11 s, and takes longer
+on a host whose syncs are slow.
 
 ## Limits
 - Damage to shared bytes harms every file that shares them, in every session. So adding a file twice
   doesn't make a backup, and correcting one damaged file doesn't mend the others.
+- `copy` copies sectors as they are, unfinished and damaged ones too. It mends nothing, and doesn't
+  report the damage that it copies.
+- A backup is write-once too. If either disc has been damaged since the last copy, the backup has
+  sessions of its own, or an interrupted copy tore one of its sectors, it's refused from then on. The
+  message says which disc is damaged, if one is. Keep that backup, and copy to a new one.
+- A power cut or a failed write in a copy may leave a withdrawn session on the backup without its
+  withdrawal. It's whole, and counts as complete there, so that backup is refused too.
+- If the host fails to save a copy's sectors, the backup is marked with one more, and is refused from
+  then on. There's no mark if it's full, if the mark can't be written, or if the copy was killed and it's
+  the next command's sync that fails. A later copy can't then tell that the host may lose those sectors,
+  so replace a backup after any failed sync.
 - The disc keeps no index of contents, so a burn reads at least the start of every file on it that
   has the size of a new one.
 - A damaged root directory or table may stop a disc from taking more sessions. The way out is to
@@ -107,7 +127,7 @@ right, so damage that keeps its CRC-32C goes unnoticed. No proof covers a crash.
 **Proved about burning**
 - Opening a disc counts every byte of its image as used. The drive writes only just past the used
   sectors and within the capacity, and a used sector stays used for the rest of the run. Apart from
-  `new` and `extract`, nothing else in the program can change a file's contents.
+  making a blank disc and `extract`, nothing else in the program can change a file's contents.
 - A planned session is refused for room exactly when its data, directories and closing table don't
   all fit, and then nothing is written.
 - A burn that succeeds takes exactly the sectors that its plan counts, which is the count that a
@@ -130,6 +150,16 @@ right, so damage that keeps its CRC-32C goes unnoticed. No proof covers a crash.
   disc has an intact copy of every byte, and always does then, unless a table is forged. A directory's
   record is compared as exactly. Acting on those answers is only tested, and so is the check that
   what's restored is itself intact, which the proofs about restored files suppose.
+
+**Proved about copying**
+- If a copy succeeds, both discs have the same capacity and the same number of used sectors. After the
+  label, those that the backup had were the disc's, and the rest now have every byte of the disc's.
+  What's missing from a sector that was cut short counts as zeros.
+- The comparison refuses a backup just when its capacity differs, it has more sectors or one of them
+  differs. Nothing is burned on one that's refused. The refusal for a withdrawn session is only tested.
+- It opens only the backup's path for writing, and only after it has opened the disc and the host has
+  said that they're different files. It makes no backup before then.
+- It prints its line only after syncing all that it wrote, and the backup's name.
 
 **Proved about finding a session**
 
@@ -182,6 +212,9 @@ number of torn sectors and unfinished attempts before, between and after them (`
 - That `sessions` counts the damaged sessions and lists none of them, and that `list` and `extract`
   reach every file that can still be read, whatever else is damaged or has a name that the host
   won't take.
+- That a backup's sessions read as the disc's do, that the disc stays as it was, and what `copy` prints.
+- That a kill, a power cut or a disk error at each of a copy's writes and syncs leaves only whole
+  sessions, and that the next copy then finishes the job or refuses.
 - That `new` and `extract` replace nothing, and that a forged image causes no panic.
 
 **Checked on every run:** the checksum of each sector that's used, that a table's changes come in
