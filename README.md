@@ -121,8 +121,16 @@ on a host whose syncs are slow.
 
 ## What's proved, and what isn't
 The proofs about contents suppose that the host reads back what was written, and that no other
-program changes the image or a source meanwhile. A sector is *intact* if its checksum and mark are
-right, so damage that keeps its CRC-32C goes unnoticed. No proof covers a crash.
+program changes the image or a source meanwhile. No proof covers a crash. Those about damage leave
+out the label: if that one sector is damaged, no command can open the disc.
+
+The proofs are about the code that plans, burns, copies, searches and reads. That each command calls
+that code, with the right disc and session, and prints its answer is only tested, unless a rule below
+says otherwise.
+
+A sector is *intact* if its checksum and kind are valid, so damage that keeps its CRC-32C goes
+unnoticed. Any other used sector is *torn*. A session is *withdrawn* if the host failed to save its
+end, and the burn then added sectors to say that it's unfinished.
 
 **Proved about burning**
 - Opening a disc counts every byte of its image as used. The drive writes only just past the used
@@ -131,34 +139,35 @@ right, so damage that keeps its CRC-32C goes unnoticed. No proof covers a crash.
 - A planned session is refused for room exactly when its data, directories and closing table don't
   all fit, and then nothing is written.
 - A burn that succeeds takes exactly the sectors that its plan counts, which is the count that a
-  preview works out. Printing that count is only tested.
+  preview works out.
 - It puts each byte of each planned file, directory and page where the plan says, in an intact
   sector that names this session and the one before. Its last two sectors are its spare and its
   closing sector. Each names the plan's table, and neither holds a page.
 - That table leads each changed file to exactly its own bytes, in intact sectors, whether they're
   burned for it, burned for an identical file, reused or restored. No checksum or hash is trusted to
   say that two files are the same.
-- It leads to each changed directory's new record, and leads every other number of the session before
-  where it did, even one that shared its bytes with a changed file. Which files and directories the
-  changes call for, and the names in a directory's record, are only tested.
+- The table leads to each changed directory's new record. Every other file and directory keeps its
+  bytes, even if it shared them with a changed file. Which files and directories the changes call
+  for, and the names in a directory's record, are only tested.
 - The search for copies never fails because of damage. That it finds every copy is only tested.
 - A burn writes its spare only after it has synced all the rest, and its closing sector only after
   syncing the spare. It succeeds only after syncing that too.
 - In a history (see below), a plan repeats the newest session's spare just when that's the last
   intact sector. The burn then syncs a spare that names the same table before it burns any data.
-- The comparison that spares a correction, a mirror or a restore finds a file unchanged only if the
-  disc has an intact copy of every byte, and always does then, unless a table is forged. A directory's
-  record is compared as exactly. Acting on those answers is only tested, and so is the check that
-  what's restored is itself intact, which the proofs about restored files suppose.
+- A correction, a mirror or a restore finds a file unchanged just when that file on the disc has the
+  same bytes, all intact. Only a forged table can make it miss such a match. A directory's record is
+  compared byte for byte too. That just the unchanged ones are left out is only tested.
+- The proofs about a restored file suppose that it's intact in the earlier session. Checking that is
+  only tested.
 
 **Proved about copying**
-- If a copy succeeds, both discs have the same capacity and the same number of used sectors. After the
-  label, those that the backup had were the disc's, and the rest now have every byte of the disc's.
-  What's missing from a sector that was cut short counts as zeros.
+- If copying succeeds, the backup matches the disc as it was when it was opened. It has the same
+  capacity, as many used sectors, and every byte after the label. What's missing from a sector that
+  was cut short counts as zeros. Damage is copied too, so this doesn't show that the files can be read.
 - The comparison refuses a backup just when its capacity differs, it has more sectors or one of them
   differs. Nothing is burned on one that's refused. The refusal for a withdrawn session is only tested.
-- It opens only the backup's path for writing, and only after it has opened the disc and the host has
-  said that they're different files. It makes no backup before then.
+- `copy` opens only the backup's path for writing, and only after it has opened the disc and the host
+  has said that they're different files. It makes no backup before then.
 - It prints its line only after syncing all that it wrote, and the backup's name.
 
 **Proved about finding a session**
@@ -169,11 +178,11 @@ number of torn sectors and unfinished attempts before, between and after them (`
   all of them in order, unless the host reports an error. A number that's too high is refused.
 - If a session has both its spare and its closing sector, a history that loses either is still one
   with the same sessions, so the searches give the same answers.
-- However much else of a history is damaged, a session whose closing sector or spare is intact is
-  found by its number, and is among those that are listed. Its files may still be lost, since
-  sessions share data, directories and pages.
-- On any image, the first two searches never return a session without its intact closing sector or a
-  spare, or one with another number than was asked for.
+- However much of a history is damaged after its label, a session whose closing sector or spare is
+  intact is found by its number, and is among those that are listed. Its files may still be lost,
+  since sessions share data, directories and pages.
+- On any image, a session that's found as the newest or by its number has an intact closing sector or
+  spare. One that's found by its number has that number.
 - Finding the newest takes at most two reads after the label, and one more for each torn sector at
   the end. Finding one by number takes at most two after the label, one more for each halving of the
   used sectors, and one for each torn sector on the disc. If the session's closing sector is lost,
