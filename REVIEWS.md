@@ -50,3 +50,52 @@ Each was seen. README.md or NOTES.md names all but the last two. Worst first:
   though every session is intact, and there's no way to recover it.
 - **An option is taken for a missing second path.** `burn d --move a --help` burns a session that
   renames `a` to `--help`, though `--remove --list` is refused.
+
+## 2027-01-07, at d482d2c
+A second look at the same code, where the first didn't go. One new bug, which needs a rare file name.
+The bug above is still open.
+
+**Tried**, all on the built program:
+- 1,500 random histories of burns and copies, with kills, failed writes, failed syncs and imitated power
+  cuts. 964 of the cuts dropped or tore sectors that `strace` showed to be unsynced, or whose sync had
+  failed. No reported session was lost or changed. A backup was replaced after a failed sync, as
+  README.md says.
+- Six burners beside three chains of copies (360 sessions), and two discs copied onto each other at once.
+- Errors at reads, locks and the first sync, a limit on file size, and closed or full outputs.
+- Names that aren't UTF-8 or are those of `wov`'s temporary files, empty arguments, and changes to a
+  damaged directory.
+- 50,000 directories, 20,000 mirrors or moves at once, and 600 files of 1 MB that differ only at the
+  end. Each took under 6 s.
+
+### Bug
+1. **`extract` can leave out an intact file, say nothing and exit with 0.**
+
+       mkdir art; echo whole > art/x; echo part > art/.x.af63f54c86021707.saving~
+       wov new d; wov burn d --add art /
+       wov extract d out; diff -r art out
+
+   `out` should have both files, as `list` shows both and `cat` reads them. NOTES.md lets `extract`
+   leave out only what's damaged or has a name that the host won't take, and it has to report that.
+   `out` had just `x`.
+
+   A killed `extract` leaves such a name behind. Killing one, fetching the missing file by `cat` and
+   mirroring that folder gave the same result. So the file that's left out is most likely a leftover,
+   and it's still on the disc.
+
+   `copy` has a worse but far-fetched case. After `cp d .e.af63d84c8601e5c0.saving~`, the command
+   `wov copy .e.af63d84c8601e5c0.saving~ e` made `e`, exited with 0 and deleted DISC, against rule 15.
+
+### For the owner to decide
+README.md and NOTES.md name none of these. The first two were seen only with errors that `strace`
+injected. Worst first:
+- **One sector that the host can't read stops a rescue.** With `EIO` at the first of three files' data,
+  `extract` exits with 4 and recovers none, where a bad checksum loses just that file. `copy` stops
+  too. At the last closing sector, it stops `cat`, though the spare is intact. The message is only
+  `d: the system reported an error`, with no sector or path. A failing host disk may fail this way.
+- **An intact disc can't be read from storage that has no sync.** Under
+  `strace -f -e inject=fsync:error=EINVAL`, `cat`, `extract` and `copy` exit with 4, and say `the path
+  or the operation is invalid`. With `EROFS`, `cat` works. Linux gives `EINVAL` for a file system with
+  no sync, which should include a mounted ISO 9660 or SquashFS archive. No real mount was tried.
+- **An empty PATH means the root.** `burn d --mirror art "$YEAR"`, with `YEAR` unset, burns a session
+  without anything else that the disc had, and exits with 0. The earlier sessions still have it.
+- **A private disc gets a backup that anyone can read.** DISC had mode 600, and its new BACKUP had 644.
