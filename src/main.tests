@@ -241,6 +241,20 @@ test "a correction outlives the disc's last sector, and keeps its number" with s
   })
 }
 
+const label_warning =
+  "wov: the disc's label is damaged, so it can be read, but not burned or copied\n"
+
+test "a disc whose label is damaged is still read, with a warning" with scenarios {
+  with_disc(50, () => {
+    _ = output_of("burn disc --add puffin puffin")
+    var damaged = image()
+    damaged[2000] ^= 1
+    write_file("disc", damaged)
+    expect run_command("cat disc puffin")
+      == CommandResult { exit_code: 0, stdout: "a puffin", stderr: label_warning }
+  })
+}
+
 test "a session opens even if all of the next one is damaged" with scenarios {
   with_disc(50, () => {
     for change in ["--add puffin stamp", "--remove stamp", "--add seal stamp"] {
