@@ -37,9 +37,12 @@ later copy trusts sectors that the host may lose. Is it enough to replace such a
 14. After a copy that succeeds, every session that reads from DISC reads the same from BACKUP, with the
     same number and date. A copy that has printed its line survives a power cut.
 15. A copy never changes DISC.
+16. Damage to the label alone loses no session and no file.
 
 ## Other rules
 - A disc has 175,000 sectors unless `--sectors` says otherwise, and its label takes one.
+- A label is damaged if its checksum or kind is wrong. One that's intact is believed, so no command
+  opens an image whose label is of another format, or gives fewer sectors than the image has.
 - Each file that's burned starts in a sector of its own, and an empty one takes none.
 - Any intact bytes that a complete session's table leads to count as a copy, even if damage has taken
   their name, or they're a directory's record.

@@ -93,6 +93,11 @@ session, as a burn does, so a disc that's full of the smallest ones (58,332) too
 on a host whose syncs are slow.
 
 ## Limits
+- Only the label gives a disc's capacity. If it's damaged, `sessions`, `list`, `cat` and `extract` warn
+  of that and work as before, but `status`, `preview`, `burn` and `copy` exit with 3 and write nothing.
+  Carry on with a backup, or extract the files and burn them to a new disc.
+- A file with neither an intact label nor a complete session isn't a disc. Those four commands may
+  read all of it to find that out.
 - Damage to shared bytes harms every file that shares them, in every session. So adding a file twice
   doesn't make a backup, and correcting one damaged file doesn't mend the others.
 - `copy` copies sectors as they are, unfinished and damaged ones too. It mends nothing, and doesn't
@@ -121,8 +126,7 @@ on a host whose syncs are slow.
 
 ## What's proved, and what isn't
 The proofs about contents suppose that the host reads back what was written, and that no other
-program changes the image or a source meanwhile. No proof covers a crash. Those about damage leave
-out the label: if that one sector is damaged, no command can open the disc.
+program changes the image or a source meanwhile. No proof covers a crash.
 
 The proofs are about the code that plans, burns, copies, searches and reads. That each command calls
 that code, with the right disc and session, and prints its answer is only tested, unless a rule below
@@ -216,6 +220,8 @@ number of torn sectors and unfinished attempts before, between and after them (`
   several failures and then a power cut, and that no burn changes whether an earlier one counts.
 - That `list`, `cat`, `extract` and `sessions` give the same answers after a burned session loses
   either of its last two sectors, and that one lost sector doesn't revive a withdrawn session.
+- That they give the same answers however the label is damaged, and that the other commands then
+  refuse the disc.
 - That a disc which the first release burned reads as it did and takes a new session, and which
   paths are refused for ending in a slash.
 - That `sessions` counts the damaged sessions and lists none of them, and that `list` and `extract`

@@ -31,8 +31,20 @@ fn newest_volume(take disc: Drive) -> Volume {
   Volume.new(disc, newest)
 }
 
+// Opens a disc for a command that needs only its sessions. Without its label, it takes a complete
+// session to show that the file is a disc.
+fn open_sessions(path: Path) -> Drive {
+  var disc = drive.open_despite_label(path)
+  if disc.capacity is none {
+    if not session.has_any(edit disc) { fail Damage.not_a_disc }
+    io.print_error("wov: the disc's label is damaged, so it can be read, but not burned or copied")
+  }
+
+  disc
+}
+
 fn open_volume(path: Path, number: SessionNumber?) -> Volume {
-  var disc = drive.open_to_read(path)
+  var disc = open_sessions(path)
   wanted = number else return newest_volume(disc)
   found = session.numbered(edit disc, wanted)
   Volume.new(disc, found)
@@ -140,7 +152,7 @@ pub fn back_up(path: Path, backup_path: Path) {
     }
 
     if io.is_same_file(path, backup_path) { fail Refusal.same_disc }
-    var backup = open_backup(backup_path, disc.capacity)
+    var backup = open_backup(backup_path, disc.known_capacity())
 
     // While this waited, another copy may have brought the backup a later session. It starts again,
     // since holding one disc's lock while waiting for the other's could deadlock.
@@ -271,7 +283,7 @@ pub fn status(path: Path) {
   var disc = drive.open_to_read(path)
   newest = session.newest(edit disc)
   ignored = disc.used - 1 - newest.closing
-  Console.print("sectors: {disc.capacity} in all, {disc.used} used, {disc.free()} free")
+  Console.print("sectors: {disc.known_capacity()} in all, {disc.used} used, {disc.free()} free")
   Console.print("sessions: {newest.number}, found in {disc.sectors_read.with_noun("read")}")
   if ignored > 0 {
     Console.print("unfinished: {ignored.with_noun("sector")}, ignored")
@@ -279,7 +291,7 @@ pub fn status(path: Path) {
 }
 
 pub fn sessions(path: Path) {
-  var disc = drive.open_to_read(path)
+  var disc = open_sessions(path)
   var rows: List<List<Text>> = [["session", "burned", "sectors", "data", "directory", "table"]]
   listing = session.all(edit disc)
   for closed in listing.sessions {

@@ -652,6 +652,14 @@ test "a disc of another format isn't touched" {
   expect burn("disc", []) fails Damage.not_a_disc
 }
 
+test "nor is it read as one whose label is damaged" {
+  Fs.files["red"] = copy "1d red".bytes
+  drive.create("disc", 20)
+  burn("disc", [:add("red", "a")])
+  forge(0, "wov disc, format ".size, '2')
+  expect list("disc", "/", none) fails Damage.not_a_disc
+}
+
 test "a restore compares two copies of a long file to their last byte" {
   set_time_limit(120s)
   burn_master()

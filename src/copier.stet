@@ -77,7 +77,7 @@ fn check_earlier_copy(edit disc: Drive, edit backup: Drive) {
   }
 
   if disc.capacity != backup.capacity {
-    fail Refusal.other_capacity(disc.capacity, backup.capacity)
+    fail Refusal.other_capacity(disc.known_capacity(), backup.known_capacity())
   }
 
   if first_difference(edit disc, edit backup) is some(address) {

@@ -15,10 +15,10 @@ pub unique type Drive {
   path: Path,
   file: io.File,
   failed_files: List<io.File> = [],  // These stay open, since the first holds the lock.
-  pub readonly capacity: Capacity,
-  pub readonly used: sector.Count,  // This includes a last sector that's only partly written.
+  pub readonly capacity: Capacity?,  // This is none if the label is damaged.
+  pub readonly used: sector.Count,   // This includes a last sector that's only partly written.
   pub readonly sectors_read: Int,
-} where 1 <= used <= capacity
+} where 1 <= used and (capacity is none or (capacity is some(sectors) and used <= sectors))
   // A sector that's been used never becomes free again.
   claim every method { @used >= old @used and @capacity == old @capacity }
 
@@ -31,10 +31,11 @@ pub fn create(path: Path, capacity: Capacity) {
   io.save_new(path, label)
 }
 
+// Returns none if the label is damaged. One that's intact has to be of this format.
 fn capacity_in(label: [u8]) -> Capacity? {
-  tag = try sector.tag_of(label, 0)
-  if tag.kind is not :label or not label.starts_with(magic) { return none }
-  Capacity.of(try label.le32(magic.size))
+  if sector.tag_of(label, 0)?.kind != :label { return none }
+  if not label.starts_with(magic) { fail Damage.not_a_disc }
+  Capacity.of(label.load_le32(magic.size)) else fail Damage.not_a_disc
 }
 
 // Whether the image has been locked, and a sync has been tried since.
@@ -42,9 +43,22 @@ spec fn is_settled() -> Bool {
   io.File.lock returned _ and after io.File.lock(_, _, _) returned _ { io.File.sync called }
 }
 
+pub fn open_to_read(path: Path) -> Drive {
+  claim if succeeds {
+    result.name() == path.display() and result.capacity is not none
+  }
+
+  claim every bytes: List<u8> {
+    if succeeds and result.holds(bytes) { result.used == (bytes.size + 4095) / 4096 }
+  }
+
+  with_label(open_despite_label(path))
+}
+
+// Opens an image to read, even if its label is damaged, in which case it may not be a disc at all.
 // This waits for a burn that's under way. It then lets go of the lock, since the sectors that it
 // has found can never change.
-pub fn open_to_read(path: Path) -> Drive {
+pub fn open_despite_label(path: Path) -> Drive {
   claim before load(_, _) { is_settled() }
   claim if succeeds { result.name() == path.display() }
   claim every bytes: List<u8> {
@@ -65,11 +79,17 @@ pub fn open_to_burn(path: Path) -> Drive {
   claim before load(_, _) { is_settled() }
   claim before io.File.lock(_, _, is_shared) { not is_shared }
   claim io.File.unlock never called
+  claim if succeeds { result.capacity is not none }
 
   file = io.open_to_write(path, create: false)
   file.lock()
   settle(file)
-  load(path, file)
+  with_label(load(path, file))
+}
+
+fn with_label(take drive: Drive) -> Drive {
+  if drive.capacity is none { fail Damage.not_a_disc }
+  drive
 }
 
 // A burn may have been killed before its last sync. Its session mustn't be shown or built on while
@@ -85,14 +105,21 @@ fn load(path: Path, take file: io.File) -> Drive {
   }
 
   label = file.read_exact(0, sector.size) else fail Damage.not_a_disc
-  capacity = capacity_in(label) else fail Damage.not_a_disc
+  capacity = capacity_in(label)
   used = file.size().ceil_div(sector.size)
-  if used == 0 { fail Damage.not_a_disc }
-  if used > capacity { fail Damage.overfull }
+  if capacity is some(sectors) and used > sectors { fail Damage.overfull }
+  if not 1 <= used <= sector.max_count { fail Damage.not_a_disc }
   Drive { path, file, capacity, used, sectors_read: 1 }
 }
 
-pub fn Drive.free(self) -> sector.Count { @capacity - @used }
+pub fn Drive.known_capacity(self) -> Capacity {
+  @capacity else panic("only `open_despite_label` opens a disc without its label")
+}
+
+// No sector counts as free unless the label says so.
+pub fn Drive.free(self) -> sector.Count {
+  if @capacity is some(sectors) { sectors - @used } else { 0 }
+}
 
 pub spec fn Drive.name(self) -> Str { @file.name }
 
@@ -134,7 +161,9 @@ pub fn Drive.burn(edit self, raw: [u8]) {
   // It writes just once, to sectors that were free, and they're used from then on.
   claim io.File.write_at.calls.size <= 1
   claim before io.File.write_at(_, at, data) {
-    at == old @used * sector.size and data == raw and at + data.size <= old @capacity * sector.size
+    at == old @used * sector.size
+      and data == raw
+      and at + data.size <= ((old @capacity) else old @used) * sector.size
   }
 
   claim @used == old @used + (raw.size + 4095) / 4096

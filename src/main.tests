@@ -255,6 +255,27 @@ test "a disc whose label is damaged is still read, with a warning" with scenario
   })
 }
 
+test "without its label, any one complete session shows that a file is a disc" with scenarios {
+  with_disc(50, () => {
+    not_a_disc = failure(3, "this isn't a disc image, or its label is damaged")
+    for change in ["--add puffin stamp", "--correct seal stamp", "--remove stamp"] {
+      _ = output_of("burn disc {change}")
+    }
+
+    // The second session loses its end, and the third is unfinished.
+    for address in [0, 8, 9] { damage_sector(address) }
+    write_file("disc", image()[..11 * 4096])
+    expect run_command("cat disc stamp --session 1").stdout == "a puffin"
+
+    for address in [4, 5] { damage_sector(address) }
+    expect run_command("sessions disc") == not_a_disc
+    for used in [3, 1] {
+      write_file("disc", image()[..used * 4096])
+      expect run_command("extract disc out") == not_a_disc
+    }
+  })
+}
+
 type Offset = Int where 0 <= it < 4096
 type Burned = Int where 1 <= it <= 14  // These are the sectors of the three sessions below.
 

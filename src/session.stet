@@ -510,6 +510,12 @@ pub fn all(edit disc: Drive) -> Listing {
   Listing { sessions: sessions.reversed(), damaged: complete - sessions.size }
 }
 
+// Whether any complete session can be found. It looks beyond the newest only if that one is
+// damaged.
+pub fn has_any(edit disc: Drive) -> Bool {
+  (newest(edit disc) != blank) catch Damage(_) { not all(edit disc).sessions.is_empty() }
+}
+
 // Returns how often a range of this size can be halved before it's empty.
 spec fn halvings(size: Int) -> Int {
   decreases max(size, 0)
