@@ -704,6 +704,19 @@ test "nor is a directory put in the place of another, or of a file" with scenari
   })
 }
 
+test "a file is extracted even if it has the name of another's temporary file" with scenarios {
+  with_disc(20, () => {
+    write_file("art/x", "whole\n")
+    write_file("art/.x.af63f54c86021707.saving~", "part\n")
+    expect output_of("burn disc --add art 2026")
+      == "session 1 took 6 sectors (2 data, 1 directory, 3 table), leaving 13\n"
+    expect output_of("extract disc out 2026") == ""
+    power_loss()
+    expect output_of("preview disc --list --mirror out 2026")
+      == "nothing has changed, so there's no session to burn\n"
+  })
+}
+
 test "status counts the sectors that follow the newest complete session" with scenarios {
   with_disc(50, () => {
     write_file("large", "0123456789".repeat(900))
@@ -834,6 +847,19 @@ test "a copy needs two different discs of one capacity" with scenarios {
       "their capacities differ: the disc's capacity is 50 sectors, and the backup's is 1,000",
     )
     expect vault().size == 4096
+  })
+}
+
+test "a disc that has the name of its backup's temporary file isn't lost" with scenarios {
+  with_disc(50, () => {
+    name = ".e.af63d84c8601e5c0.saving~"
+    write_file(name, image())
+    outcome = run_command("copy {name} e")
+    expect read_file_bytes(name) == image() and read_file_bytes("e") is none
+    expect outcome == failure(
+      1,
+      "the disc is named like a temporary file, so making a backup could remove it. Rename it first",
+    )
   })
 }
 
