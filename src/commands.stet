@@ -228,6 +228,19 @@ fn list_one(edit opened: Volume, found: Found) {
 // The folder has to be new, so that nothing is replaced. Whatever is damaged, or has a name that
 // the host won't take, is reported and left out, so that the rest is still recovered.
 pub fn extract(path: Path, out: Path, wanted: Str, number: SessionNumber?) {
+  // None of these removes or replaces a file that's been extracted. A save may: it clears away
+  // whatever has its temporary name.
+  claim never uses files except [
+    files.read,
+    drive.open_despite_label,
+    file_details.make_folder,
+    io.Folder.open_to_edit,
+    io.Folder.make_folders,
+    io.Folder.stage_with,
+    io.Folder.rename_new,
+    io.Folder.sync_tree,
+  ]
+
   var opened = open_volume(path, number), left_out = Incomplete {}
   everything = contents(edit opened, wanted)
   file_details.make_folder(out, 0x1ff)

@@ -1,5 +1,6 @@
 // Compares the commands with a model that keeps a whole copy of each session, as a flat map from
 // paths to contents. It knows nothing of sectors, numbers or tables.
+import file_details
 import random
 import system { FakeDisk, FakeStdout }
 import ./directory
@@ -580,6 +581,81 @@ test "whatever names the host won't take, every other file is extracted to its o
   })
 
   expect extracted.sorted() == taken.map(file => (path_of(file), path_of(file))).sorted()
+}
+
+type Job = extraction | backup(Path)
+
+// Returns the files that a job makes for a while, which a kill would leave behind.
+fn temporary_files(job: Job) -> List<Text> {
+  var passing = Set<Text>()
+  for killed_at in 0..12 {
+    with Fs, Disk, FileInfo, FileControl = Disk.at_snapshot() {
+      Fs.snapshot_at = killed_at
+      match job {
+        :extraction => extract("disc", "out", "/", none)
+        :backup(vault) => back_up("disc", vault)
+      }
+
+      passing.extend(Disk.at_snapshot().files.keys().filter(path => not Fs.files.has(path)))
+    }
+  }
+
+  expect not passing.is_empty()
+  passing.keys()
+}
+
+fn extracted_files() -> List<(Text, List<u8>)> {
+  Fs.files
+    .filter_map((path, contents) => (copy try path.strip_prefix("out/"), copy contents))
+    .sorted()
+}
+
+test "whatever names an extraction uses for itself, files of those names are extracted too" {
+  set_time_limit(120s)
+  drive.create("disc", 1000)
+  var paths = List<Text>(), added: List<Text> = ["x", "b/x", "x".repeat(255)]
+
+  // Each round adds the names that the last one used.
+  for _ in 0..3 {
+    for path in added.filter(path => not paths.has(path)) {
+      Fs.files["red"] = copy path.bytes
+      burn("disc", [:add("red", path)])
+      paths.push(path)
+    }
+
+    extract("disc", "out", "/", none)
+    expect extracted_files() == paths.map(path => (path, copy path.bytes)).sorted()
+    io.remove_tree("out")
+    added = temporary_files(:extraction).map(path => copy path.trim_prefix("out/"))
+  }
+}
+
+type Alias = itself | link | hard_link | other_case
+
+test "whatever names a copy uses for itself, a disc of one of those names stays as it was" {
+  Fs.files["red"] = copy "1d red".bytes
+  drive.create("disc", 20)
+  burn("disc", [:add("red", "a")])
+  whole = copy Fs.files["disc"]
+  vault = here.inside(each("vault", "v".repeat(255))) else panic("it has no dots")
+  names = temporary_files(:backup(vault))
+
+  alias = each(Alias.all)
+  Fs.ignores_case = alias is :other_case
+  for name in names {
+    file = here.inside(if alias is :other_case { name.upper_ascii() } else { name })
+      else panic("it's a name")
+    if alias is :hard_link {
+      file_details.make_hard_link("disc", file)
+    } else {
+      io.rename("disc", file)
+    }
+
+    if alias is :link { file_details.make_symlink(file, "disc") }
+    disc: Path = if alias is :link { "disc" } else { file }
+    back_up(disc, vault) catch Refusal(_) {}
+    expect io.exists(disc) and io.read(disc) == whole
+  }
 }
 
 // Changes one byte of a sector and mends its checksum, as the maker of a hostile image could.
