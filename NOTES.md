@@ -36,8 +36,9 @@ later copy trusts sectors that the host may lose. Is it enough to replace such a
     reuses a damaged copy, or anything from an unfinished or withdrawn session.
 14. After a copy that succeeds, every session that reads from DISC reads the same from BACKUP, with the
     same number and date. A copy that has printed its line survives a power cut.
-15. A copy never changes DISC.
+15. A copy never changes DISC, whatever its name.
 16. Damage to the label alone loses no session and no file.
+17. Whatever the names, `extract` writes each intact file or reports leaving it out.
 
 ## Other rules
 - A disc has 175,000 sectors unless `--sectors` says otherwise, and its label takes one.
@@ -75,6 +76,8 @@ later copy trusts sectors that the host may lose. Is it enough to replace such a
 - Every command waits for a burn that's under way on its disc. A burn doesn't wait for a long read.
 - `extract` needs a folder that doesn't exist yet. It reports and leaves out a file or a whole
   directory that's damaged or whose name the host won't take, and copies the rest.
+- An `extract` that's killed leaves no part of a file under its own name. It may leave one as
+  `.extracting-…~`, at the top of the folder.
 - `list` and `sessions` also go on past damage, and say how much they left out.
 - `copy` compares every sector that BACKUP has before it burns any. A sector that was cut short is the
   same as one that has zeros for the rest.

@@ -111,6 +111,9 @@ on a host whose syncs are slow.
   then on. There's no mark if it's full, if the mark can't be written, or if the copy was killed and it's
   the next command's sync that fails. A later copy can't then tell that the host may lose those sectors,
   so replace a backup after any failed sync.
+- `new` and `copy` make a disc NAME under the temporary name `.NAME.<hash>.saving~`, and remove any file
+  of that name as a leftover, so don't keep one. If DISC has such a name, or is a link to a file that
+  has, `copy` refuses to make a backup. Rename DISC first.
 - The disc keeps no index of contents, so a burn reads at least the start of every file on it that
   has the size of a new one.
 - A damaged root directory or table may stop a disc from taking more sessions. The way out is to
@@ -230,7 +233,9 @@ number of torn sectors and unfinished attempts before, between and after them (`
 - That a backup's sessions read as the disc's do, that the disc stays as it was, and what `copy` prints.
 - That a kill, a power cut or a disk error at each of a copy's writes and syncs leaves only whole
   sessions, and that the next copy then finishes the job or refuses.
-- That `new` and `extract` replace nothing, and that a forged image causes no panic.
+- That `extract` writes files that have its own temporary names, and that `copy` keeps a disc that has
+  one of its own.
+- That `new` and `extract` refuse a name that's taken, and that a forged image causes no panic.
 
 **Checked on every run:** the checksum of each sector that's used, that a table's changes come in
 order with no gap in a page, and that each source which is burned still has the size and modification

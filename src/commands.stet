@@ -1,5 +1,7 @@
 // What each command does and prints.
+import codec
 import file_details
+import file_trees
 import io
 import printf
 import time
@@ -137,8 +139,11 @@ pub fn burn(path: Path, changes: [Change]) {
 pub fn back_up(path: Path, backup_path: Path) {
   // It changes only the backup, and only once the disc is open and is known to be another file.
   claim before io.open_to_write(opened, _, _) { opened == backup_path }
-  claim before io.save_new(made, _, _) { made == backup_path }
-  claim before open_backup(_, _) {
+  claim before io.save_new(made, _, _) {
+    made == backup_path and has_temporary_name(path) returned false
+  }
+
+  claim before open_backup(_, _, _) {
     drive.open_to_read(path) returned _ and io.is_same_file(path, backup_path) returned false
   }
 
@@ -152,7 +157,7 @@ pub fn back_up(path: Path, backup_path: Path) {
     }
 
     if io.is_same_file(path, backup_path) { fail Refusal.same_disc }
-    var backup = open_backup(backup_path, disc.known_capacity())
+    var backup = open_backup(backup_path, path, disc.known_capacity())
 
     // While this waited, another copy may have brought the backup a later session. It starts again,
     // since holding one disc's lock while waiting for the other's could deadlock.
@@ -164,8 +169,17 @@ pub fn back_up(path: Path, backup_path: Path) {
   }
 }
 
-fn open_backup(path: Path, capacity: drive.Capacity) -> Drive {
+// Making a disc clears away the file that has its temporary name, as a leftover. The path may be a
+// link to that file, and the host may ignore case.
+fn has_temporary_name(path: Path) -> Bool {
+  real = io.real_path(path).lower_ascii()
+  file_trees.is_unfinished(real.cut_last('/').1 else real)
+}
+
+fn open_backup(path: Path, disc_path: Path, capacity: drive.Capacity) -> Drive {
   if not io.exists(path) {
+    if has_temporary_name(disc_path) { fail Refusal.temporary_name }
+
     // Another copy may get there first.
     drive.create(path, capacity) catch io.Error { reason: :exists, .. } {}
   }
@@ -228,8 +242,12 @@ fn list_one(edit opened: Volume, found: Found) {
 // The folder has to be new, so that nothing is replaced. Whatever is damaged, or has a name that
 // the host won't take, is reported and left out, so that the rest is still recovered.
 pub fn extract(path: Path, out: Path, wanted: Str, number: SessionNumber?) {
-  // None of these removes or replaces a file that's been extracted. A save may: it clears away
-  // whatever has its temporary name.
+  // Nothing that's been extracted is removed or replaced. A save could do that, since it clears
+  // away whatever has its temporary name.
+  claim before io.Folder.remove(_, removed, _) {
+    last io.Folder.stage_with(at: staged) returned _ and staged == removed
+  }
+
   claim never uses files except [
     files.read,
     drive.open_despite_label,
@@ -238,6 +256,7 @@ pub fn extract(path: Path, out: Path, wanted: Str, number: SessionNumber?) {
     io.Folder.make_folders,
     io.Folder.stage_with,
     io.Folder.rename_new,
+    io.Folder.remove,
     io.Folder.sync_tree,
   ]
 
@@ -271,7 +290,14 @@ fn extract_one(edit opened: Volume, found: Found, folder: io.Folder) {
   if folder.exists(found.path) { fail folder.error(found.path, :exists) }
   if found.entry.kind is :directory { return folder.make_folders(found.path, durable: false) }
   place = opened.span_of(found.entry.number)
-  folder.save_with(found.path, durable: false, add => opened.each_chunk(place, add))
+
+  // A file gets its own name only once it's whole, and neither step can replace another.
+  staged = ".extracting-{codec.hex(Random.bytes(16))}~"
+  folder.stage_with(found.path, at: staged, durable: false, add => opened.each_chunk(place, add))
+  folder.rename_new(staged, found.path, durable: false) catch failure {
+    folder.remove(staged, durable: false)
+    fail failure
+  }
 }
 
 pub fn status(path: Path) {

@@ -630,6 +630,21 @@ test "whatever names an extraction uses for itself, files of those names are ext
   }
 }
 
+test "an extraction that's killed, or meets an error, leaves no part of a file under its name" {
+  set_time_limit(120s)
+  burn_master()
+  stopped_at = each(0..16)
+  if each(false, true) {
+    Fs.snapshot_at = stopped_at
+    extract("disc", "out", "/", none)
+    if Disk.at_snapshot().files.get("out/master") is some(left) { expect left == master() }
+  } else {
+    Fs.failing_changes = [stopped_at]
+    extract("disc", "out", "/", none) catch io.Error(_) {}
+    expect extracted_files().all(file => file == ("master", master()))
+  }
+}
+
 type Alias = itself | link | hard_link | other_case
 
 test "whatever names a copy uses for itself, a disc of one of those names stays as it was" {
@@ -651,7 +666,10 @@ test "whatever names a copy uses for itself, a disc of one of those names stays 
       io.rename("disc", file)
     }
 
-    if alias is :link { file_details.make_symlink(file, "disc") }
+    if alias is :link {
+      file_details.make_symlink_below(io.Folder.open_to_edit(here), "disc", name)
+    }
+
     disc: Path = if alias is :link { "disc" } else { file }
     back_up(disc, vault) catch Refusal(_) {}
     expect io.exists(disc) and io.read(disc) == whole
