@@ -121,6 +121,38 @@ test "any other slash at the end of a path makes no difference" with scenarios {
   })
 }
 
+test "an empty path or an option isn't taken for a change's path" with scenarios {
+  with_disc(20, () => {
+    write_file("next/tern.svg", "tern, 3d\n")
+    _ = output_of("burn disc --add puffin 2026/x")
+    before = image()
+    cases: List<(Text, Text)> = [
+      ("burn disc --mirror next ''", "the path is empty"),
+      (
+        "burn disc --move 2026/x --help",
+        "starts with a dash needs a slash before it, as in /--help",
+      ),
+      (
+        "preview disc --add seal --list",
+        "starts with a dash needs a slash before it, as in /--help",
+      ),
+    ]
+
+    for (command, why) in cases {
+      outcome = run_command(command)
+      expect outcome.exit_code == 2 and outcome.stdout == "" and outcome.stderr.contains(why)
+      expect image() == before
+    }
+
+    expect output_of("preview disc --list --move 2026/x /--help").lines() == [
+      "removed 2026/x",
+      "added --help",
+      "session 2 needs 4 sectors (0 data, 1 directory, 3 table)",
+      "it fits, and would leave 10",
+    ]
+  })
+}
+
 test "the data, the directories and the table all have to fit" with scenarios {
   sectors = each(2..=5)
   with_disc(sectors, () => {
