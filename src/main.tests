@@ -153,6 +153,48 @@ test "an empty path or an option isn't taken for a change's path" with scenarios
   })
 }
 
+// Returns each change that the help gives, as its name and then its values, so that none is missed.
+fn changes_in_help() -> List<List<Text>> {
+  changes = output_of("burn --help").lines().filter(line => line.starts_with("  --"))
+  expect changes.size >= 6
+  changes.map(line => line.trim().cut_text("  ").0.words().map(word => copy word))
+}
+
+// Returns a change with one of its values replaced. The others suit the disc of the test below.
+fn with_value(change: [Text], at: Int, value: Str) -> Text {
+  var words = change.map(word => match word {
+    "SOURCE" | "PATH" | "FROM" => "art"
+    "N" => "1"
+    "TO" => "new"
+    else => copy word
+  })
+
+  words[at] = "'{value}'"
+  words.join(" ")
+}
+
+test "no change takes an empty value, or an option, in any place" with scenarios {
+  set_time_limit(120s)
+  command = each("preview", "burn")
+  value = each("", "--help", "-h", "--list", "--remove", "--", "-x", "-3", "-")
+  rest = each("", " --add seal seal", " stray")
+  with_disc(50, () => {
+    write_file("art/tern", "a tern")
+    _ = output_of("burn disc --add art art --add art /{value}")
+    write_file("art/tern", "a retouched tern")
+    before = image()
+    for change in changes_in_help() {
+      for at in 1..change.size {
+        if at == 1 and value is "-x" | "-3" | "-" { continue }  // None of these is an option.
+        outcome = run_command("{command} disc {with_value(change, at, value)}{rest}")
+        expect outcome.exit_code == 2 and outcome.stdout == "" and image() == before
+        if value == "" and change[at] != "N" { expect outcome.stderr.contains("the path is empty") }
+        if value != "" and at > 1 { expect outcome.stderr.contains("needs a slash before it") }
+      }
+    }
+  })
+}
+
 test "the data, the directories and the table all have to fit" with scenarios {
   sectors = each(2..=5)
   with_disc(sectors, () => {
