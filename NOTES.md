@@ -39,6 +39,7 @@ later copy trusts sectors that the host may lose. Is it enough to replace such a
 15. A copy never changes DISC, whatever its name.
 16. Damage to the label alone loses no session and no file.
 17. Whatever the names, `extract` writes each intact file or reports leaving it out.
+18. An empty path, or an option in a path's place, burns nothing.
 
 ## Other rules
 - A disc has 175,000 sectors unless `--sectors` says otherwise, and its label takes one.
@@ -65,6 +66,8 @@ later copy trusts sectors that the host may lose. Is it enough to replace such a
   path to exist, and never removes a file that the source folder lacks.
 - A file can't be added at, moved to or restored to a path that ends in a slash, even `/`. Any other
   slash at either end of a path on the disc makes no difference.
+- `--move`'s FROM counts as an option, under rule 18, if it's `-h` or starts with two dashes. So
+  `--move -x y` moves `-x`.
 - A disc keeps only names and contents, with no modes, owners or times. Names are compared exactly.
 - A link that's named as SOURCE is followed. A link inside a folder, a special file or the disc's own
   image refuses the session.

@@ -51,6 +51,8 @@ number of these changes, which apply in order. If one is refused, nothing is bur
 | `--restore N FROM TO` | Makes TO exactly what the file or directory FROM was in session N. TO has to be missing or of FROM's kind, and none of FROM may be damaged. |
 
 A file can't be added at, moved to or restored to a path that ends in a slash. Give its whole path.
+A change's path can't be empty, so write `/` for the root. One that starts with a dash needs a slash
+before it, as in `/--help`.
 
 A file takes no data sectors if any complete session has an intact copy of its bytes, under any name,
 and identical files that are new in one session are burned once. `preview --list` first prints each
@@ -227,6 +229,7 @@ number of torn sectors and unfinished attempts before, between and after them (`
   refuse the disc.
 - That a disc which the first release burned reads as it did and takes a new session, and which
   paths are refused for ending in a slash.
+- That no change takes an empty path, or an option in a path's place.
 - That `sessions` counts the damaged sessions and lists none of them, and that `list` and `extract`
   reach every file that can still be read, whatever else is damaged or has a name that the host
   won't take.

@@ -51,13 +51,15 @@ data Preview {
 }
 
 type Change =
-  | add(source: cli.File, path: Text)      // add a file, or a folder and all that's in it
-  | correct(source: cli.File, path: Text)  // replace a file, or bring a directory up to date
-  | move(from: Text, to: Text)             // move or rename a file or a directory
-  | remove(path: Text)                     // remove a file, or a directory and all that's in it
-  | mirror(source: cli.File, path: Text)   // make a directory hold exactly what a folder does
+  | add(source: cli.File, path: DiscPath)      // add a file, or a folder and all that's in it
+  | correct(source: cli.File, path: DiscPath)  // replace a file, or bring a directory up to date
+  | move(from: DiscPath, to: DiscPath)         // move or rename a file or a directory
+  | remove(path: DiscPath)                     // remove a file, or a directory and all that's in it
+  | mirror(source: cli.File, path: DiscPath)   // make a directory hold exactly what a folder does
   // bring back what a session had at a path
-  | restore(session: SessionNumber, from: Text, to: Text)
+  | restore(session: SessionNumber, from: DiscPath, to: DiscPath)
+
+type DiscPath = Text where not it.is_empty(), "the path is empty"
 
 Command is cli.Cli { back_up as "copy" }
 Changes is cli.Cli
@@ -74,6 +76,26 @@ Change is cli.Cli {
 
 Blank is cli.Cli
 View is cli.Cli
+
+// Whether a change has what may be an option in the place of a path. cli would take it for the
+// path, and then complain of nothing, or of the values that were left over.
+fn has_dashed_path(words: [Text]) -> Bool {
+  if words.first() is not some("burn" | "preview") { return false }
+  for at, word in words {
+    count = match word {
+      "--add" | "--correct" | "--move" | "--mirror" => 2
+      "--restore" => 3
+      else => continue
+    }
+
+    for place, value in words[at + 1..].first_items(count) {
+      if place > 0 and value.starts_with("-") { return true }
+      if word == "--move" and (value.starts_with("--") or value == "-h") { return true }
+    }
+  }
+
+  false
+}
 
 fn with_paths(changes: [Change]) -> List<commands.Change> {
   changes.map(change => match change {
@@ -107,6 +129,10 @@ fn report(exit_code: u8, message: Str) -> u8 {
 }
 
 fn main() -> u8 {
+  if has_dashed_path(Env.args().map(word => "{word}")) {
+    return report(2, "a path that starts with a dash needs a slash before it, as in /--help")
+  }
+
   command = cli.read<Command>("wov") catch e { return cli.report(e) }
   run(command) catch failure {
     return match failure {

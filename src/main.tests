@@ -153,6 +153,16 @@ test "an empty path or an option isn't taken for a change's path" with scenarios
   })
 }
 
+test "a name that starts with a dash is burned, read and removed" with scenarios {
+  with_disc(50, () => {
+    _ = output_of("burn disc --add puffin /--help --add seal /-x")
+    _ = output_of("burn disc --move /--help /-3 --move -x seal --restore 1 /--help /--list")
+    expect output_of("cat disc /--list") == "a puffin" and output_of("cat disc -3") == "a puffin"
+    _ = output_of("burn disc --remove /--list --remove -3")
+    expect output_of("list disc ''") == "         6  seal\n"
+  })
+}
+
 // Returns each change that the help gives, as its name and then its values, so that none is missed.
 fn changes_in_help() -> List<List<Text>> {
   changes = output_of("burn --help").lines().filter(line => line.starts_with("  --"))
@@ -188,7 +198,10 @@ test "no change takes an empty value, or an option, in any place" with scenarios
         if at == 1 and value is "-x" | "-3" | "-" { continue }  // None of these is an option.
         outcome = run_command("{command} disc {with_value(change, at, value)}{rest}")
         expect outcome.exit_code == 2 and outcome.stdout == "" and image() == before
-        if value == "" and change[at] != "N" { expect outcome.stderr.contains("the path is empty") }
+        if value == "" and change[at] != "N" and rest != " stray" {
+          expect outcome.stderr.contains("the path is empty")
+        }
+
         if value != "" and at > 1 { expect outcome.stderr.contains("needs a slash before it") }
       }
     }
