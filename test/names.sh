@@ -13,3 +13,19 @@ seq -f 'art/%06g' 0 19999 > names
 timeout 30 "$PROGRAM" preview disc $(sed 's/.*/--restore 1 & &/' names) > restored
 timeout 30 "$PROGRAM" preview disc $(sed 's/.*/--add & &/' names) > added
 cmp restored added
+
+# Each of these sessions has another version of the directory, and the restores name them by turns.
+for session in $(seq 3 22); do
+  "$PROGRAM" burn disc --restore 1 art/000000 "art/extra-$session" > /dev/null
+done
+timeout 30 "$PROGRAM" burn disc $(
+  seq 0 19999 | awk '{ printf "--restore %d art/%06d art/%06d\n", $1 % 22 + 1, $1 + 20000, $1 }'
+) | grep -qF '(0 data'
+"$PROGRAM" cat disc art/019999 | cmp - art/039999
+
+# Every other change takes seconds too.
+mkdir folder
+for change in '--correct & &' '--move & &.old' '--remove &' '--mirror folder &.new'; do
+  timeout 30 "$PROGRAM" preview disc --list $(sed "s/.*/$change/" names) > listed
+  [ "$(wc -l < listed)" -ge 20002 ]
+done
