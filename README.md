@@ -90,7 +90,8 @@ session's number, the address that closed the session before, a CRC-32C and its 
 
 On a four-core test machine, burning a 700 MB file took under 1 s and 5 MB of memory. Burning 150,000
 small files of one size took 2.4 s and 126 MB. Mirroring 50,000 of them onto a disc with 50,000 others
-and 1,000 sessions took 1.2 s. Copying a full disc took 3 s and 2 MB. A copy syncs three times for each
+and 1,000 sessions took 1.2 s. Restoring 20,000 files by name from a directory of 150,000 took 3 s and
+60 MB, from one session or from 1,000 by turns. Copying a full disc took 3 s and 2 MB. A copy syncs three times for each
 session, as a burn does, so a disc that's full of the smallest ones (58,332) took 11 s, and takes longer
 on a host whose syncs are slow.
 

@@ -15,6 +15,8 @@ import ./drive { Drive }
 import ./failures { BadDisc, Damage, Incomplete, Refusal }
 import ./location
 import ./planner
+import ./restores
+import ./restores { Restore }
 import ./sector { SessionNumber }
 import ./session
 import ./source
@@ -54,7 +56,12 @@ fn open_volume(path: Path, number: SessionNumber?) -> Volume {
 
 fn draft_of(take disc: Drive, changes: [Change]) -> Draft {
   image = disc.stat()
-  var draft = Draft.new(newest_volume(disc))
+  wanted = changes.filter_map(change => {
+    if change is :restore(number, from, _) { Restore { session: number, from } } else { none }
+  })
+
+  (returned, recalled) = restores.recall(disc, wanted)
+  var draft = Draft.new(newest_volume(returned))
   for change in changes {
     match change {
       :add(from, to) => {
@@ -74,24 +81,14 @@ fn draft_of(take disc: Drive, changes: [Change]) -> Draft {
         if items[0].kind() is :file { fail Refusal.not_directory(from.display()) }
         draft.mirror(items, location.parse(to))
       }
-      :restore(number, from, to) => draft = restored(draft, number, from, to)
+      :restore(number, from, to) => {
+        items = recalled.items(Restore { session: number, from })
+        if to.ends_with("/") and items[0].kind() is :file { fail Refusal.ends_in_slash(to) }
+        draft.mirror(items, location.parse(to))
+      }
     }
   }
 
-  draft
-}
-
-// The disc can't be opened again during a burn, so the draft lends its drive to the earlier
-// session.
-fn restored(take draft: Draft, number: SessionNumber, from: Str, to: Str) -> Draft {
-  newest = draft.base.session
-  wanted = session.numbered(edit draft.base.disc, number)
-  var earlier = Volume.new(take draft.base.disc, wanted)
-  items = source.recall(edit earlier, location.parse(from))
-  draft.base = Volume.new(take earlier.disc, newest)
-
-  if to.ends_with("/") and items[0].kind() is :file { fail Refusal.ends_in_slash(to) }
-  draft.mirror(items, location.parse(to))
   draft
 }
 

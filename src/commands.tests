@@ -769,12 +769,12 @@ test "a restore compares two copies of a long file to their last byte" {
   expect previewed([:restore(1, "/", "/")]) == if differs { 3 } else { 0 }
 }
 
-data Restore { session: Early, file: Numbered }
+data Wanted { session: Early, file: Numbered }
 type Early = Int where 1 <= it <= 4
 type Numbered = Int where 0 <= it < 10
 
 test "in any order, restores read the disc once, and a few more sectors for each session" (
-  restores: [Restore; 60],
+  wanted: [Wanted; 60],
 ) {
   set_time_limit(120s)
 
@@ -789,7 +789,7 @@ test "in any order, restores read the disc once, and a few more sectors for each
   burn("disc", [:add("art", "art")])
   for path in ["a", "art/a", "b"] { burn("disc", [:add("red", path)]) }
 
-  changes = restores.map(restore => {
+  changes = wanted.map(restore => {
     Change.restore(restore.session, "art/{restore.file.zero_pad(200)}", "{restore.file}")
   })
 

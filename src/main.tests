@@ -578,6 +578,25 @@ test "a restore needs its session, its path and a target of the same kind" with 
   })
 }
 
+test "restores apply, and fail, in their own order and not their sessions'" with scenarios {
+  with_disc(50, () => {
+    _ = output_of("burn disc --add puffin birds/stamp")
+    _ = output_of("burn disc --move birds/stamp birds/puffin --add seal birds/stamp")
+    two = "--restore 2 birds/stamp"
+    one = "--restore 1 birds/stamp"
+    _ = output_of("burn disc {two} a {one} a {one} b {two} b {two} c")
+    expect ["a", "b", "c"].map(name => output_of("cat disc {name}"))
+      == ["a puffin", "a seal", "a seal"]
+
+    missing = "--restore 1 birds/puffin d"
+    expect_refusal("burn disc {two} d {missing} {one} e", "/birds/puffin isn't on the disc")
+    expect_refusal("burn disc --restore 2 tern d {missing}", "/tern isn't on the disc")
+    damage_sector(1)
+    expect_refusal("burn disc --remove tern {one} d --restore 9 / /", "/tern isn't on the disc")
+    expect run_command("burn disc {two} d {one} e {missing}") == failure(3, "sector 1 is damaged")
+  })
+}
+
 test "nothing is restored if any of it is damaged" with scenarios {
   address = each(5, 6, 7)  // These are the data, the directories and the table.
   to = each("/", "copy")

@@ -56,13 +56,12 @@ fn item_for(below: Str, path: Path, stat: io.Stat, disc: io.Stat) -> Item {
 }
 
 // Lists a session's file, or its directory and all that's in it. It fails if any of that is
-// damaged.
-pub fn recall(edit earlier: Volume, path: Location) -> List<Item> {
+// damaged. `checked` has the spans that have been found intact so far.
+pub fn recall(edit earlier: Volume, path: Location, edit checked: Set<Span>) -> List<Item> {
   top = earlier.find(path)
   var everything: List<Found> = [Found { path: "", entry: top }]
   if top.kind is :directory { everything.append(earlier.walk(top.number)) }
 
-  var checked = Set<Span>()
   everything.map(found => {
     if found.damage is some(damage) { fail damage }
     if found.entry.kind is :directory { return Item { below: found.path, origin: none } }

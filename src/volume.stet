@@ -21,6 +21,9 @@ pub unique type Volume {
 
   // The payloads that hold directories and pages, which many lookups share.
   cache: Map<sector.Address, List<u8>> = Map(),
+
+  // The directories that paths have led through, each as it last was, with the span of that record.
+  searched: Map<Number, (Span, Directory)> = Map(),
 }
   claim every method { @session == old @session }
 
@@ -35,6 +38,11 @@ pub fn Volume.new(take disc: Drive, opened: Session) -> Volume {
   claim every bytes: List<u8> { result.caches_only(bytes) }
 
   Volume { disc, session: opened }
+}
+
+// Opens another session, which needn't decode again the directories that it shares with this one.
+pub fn turned_to(take volume: Volume, opened: Session) -> Volume {
+  Volume { disc: take volume.disc, session: opened, searched: take volume.searched }
 }
 
 // Whether these sectors all belong to the session or an earlier one, and are intact.
@@ -208,11 +216,17 @@ pub fn Volume.directory(edit self, number: Number) -> Directory {
   entries
 }
 
+fn Volume.entry_in(edit self, parent: Number, name: Str) -> Entry? {
+  place = @span_of(parent)
+  if @searched.get(parent)?.0 != place { @searched[parent] = (place, @directory(parent)) }
+  @searched[parent].1.get(name)
+}
+
 pub fn Volume.find(edit self, path: Location) -> Entry {
   var entry = directory.root
   for depth, name in path.names {
     if entry.kind is :file { fail Refusal.not_directory(path.ancestor(depth).text()) }
-    entry = @directory(entry.number).get(name) else fail Refusal.missing(path.text())
+    entry = @entry_in(entry.number, name) else fail Refusal.missing(path.text())
   }
 
   entry
