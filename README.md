@@ -178,6 +178,8 @@ end, and the burn then added sectors to say that it's unfinished.
   differs. Nothing is burned on one that's refused. The refusal for a withdrawn session is only tested.
 - `copy` opens only the backup's path for writing, and only after it has opened the disc and the host
   has said that they're different files. It makes no backup before then.
+- Nor does it make one until it has checked the disc's name. That the check knows every temporary name
+  is only tested.
 - It prints its line only after syncing all that it wrote, and the backup's name.
 
 **Proved about finding a session**
@@ -191,6 +193,9 @@ number of torn sectors and unfinished attempts before, between and after them (`
 - However much of a history is damaged after its label, a session whose closing sector or spare is
   intact is found by its number, and is among those that are listed. Its files may still be lost,
   since sessions share data, directories and pages.
+- Damage to the label never stops an image from loading, and leaves it with no capacity. The search that
+  then decides whether it's a disc says so if any session of a history still has its closing sector or
+  spare, unless the host reports an error.
 - On any image, a session that's found as the newest or by its number has an intact closing sector or
   spare. One that's found by its number has that number.
 - Finding the newest takes at most two reads after the label, and one more for each torn sector at
@@ -210,6 +215,7 @@ number of torn sectors and unfinished attempts before, between and after them (`
   that a sound directory or page is never called damaged are only tested.
 - A lookup that succeeds gives the span that the table's pages have for that number.
 - The one function that reads a session's contents never reads past its closing sector.
+- `extract` makes only names that are free, and removes nothing but a file that it has just staged.
 - Sealing and checking a sector can't panic, and a sealed sector's tag reads back.
 
 **Only tested**

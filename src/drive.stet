@@ -104,6 +104,15 @@ fn load(path: Path, take file: io.File) -> Drive {
     last io.File.size returned size and size <= result.used * sector.size
   }
 
+  // No damage to the label keeps an image from loading, or gives it a capacity.
+  claim every bytes: List<u8> {
+    if io.holds(old file.name, bytes)
+        and 4096 <= bytes.size <= sector.max_count * 4096
+        and image.tag_at(bytes, 0)?.kind != :label {
+      fails io.Error or (succeeds and result.capacity is none)
+    }
+  }
+
   label = file.read_exact(0, sector.size) else fail Damage.not_a_disc
   capacity = capacity_in(label)
   used = file.size().ceil_div(sector.size)

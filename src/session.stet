@@ -513,6 +513,17 @@ pub fn all(edit disc: Drive) -> Listing {
 // Whether any complete session can be found. It looks beyond the newest only if that one is
 // damaged.
 pub fn has_any(edit disc: Drive) -> Bool {
+  claim never uses files except [files.read]
+
+  // It finds one if any has survived, whatever else is damaged.
+  claim every bytes: List<u8> {
+    every closed: Session {
+      if disc.holds(bytes) and closed.survives_in(bytes, disc.used) {
+        fails io.Error or (succeeds and result)
+      }
+    }
+  }
+
   (newest(edit disc) != blank) catch Damage(_) { not all(edit disc).sessions.is_empty() }
 }
 
