@@ -1,17 +1,5 @@
 # Notes
 
-## Open questions
-The ticket for `copy` says that a BACKUP which is a disc already is brought up to date. Some can't be
-without breaking a rule below, so they're refused with 1 and left as they are. Is that what's wanted?
-- One that has a sector which DISC lacks or has differently (rules 1 and 2). It may have sessions of
-  its own, either disc may have been damaged since the last copy, or an interrupted copy may have torn
-  a sector.
-- One whose newest session DISC went on to withdraw (rules 2 and 9). Only an interrupted copy leaves
-  that.
-
-Rule 14 has a gap, which README.md gives as a limit: if a sync of BACKUP fails and leaves no mark, a
-later copy trusts sectors that the host may lose. Is it enough to replace such a backup?
-
 ## Rules that must always hold
 1. No sector is ever written twice.
 2. An earlier session always reads as it did.
@@ -35,7 +23,8 @@ later copy trusts sectors that the host may lose. Is it enough to replace such a
 13. A session burns no file's bytes that a complete session can still read, and none twice. It never
     reuses a damaged copy, or anything from an unfinished or withdrawn session.
 14. After a copy that succeeds, every session that reads from DISC reads the same from BACKUP, with the
-    same number and date. A copy that has printed its line survives a power cut.
+    same number and date. A copy that has printed its line survives a power cut, unless an earlier sync
+    of BACKUP failed and left no mark. Such a backup has to be replaced.
 15. A copy never changes DISC, whatever its name.
 16. Damage to the label alone loses no session and no file.
 17. Whatever the names, `extract` writes each intact file or reports leaving it out.

@@ -91,9 +91,9 @@ session's number, the address that closed the session before, a CRC-32C and its 
 On a four-core test machine, burning a 700 MB file took under 1 s and 5 MB of memory. Burning 150,000
 small files of one size took 2.4 s and 126 MB. Mirroring 50,000 of them onto a disc with 50,000 others
 and 1,000 sessions took 1.2 s. Restoring 20,000 files by name from a directory of 150,000 took 3 s and
-60 MB, from one session or from 1,000 by turns. Copying a full disc took 3 s and 2 MB. A copy syncs three times for each
-session, as a burn does, so a disc that's full of the smallest ones (58,332) took 11 s, and takes longer
-on a host whose syncs are slow.
+60 MB, from one session or from 1,000 by turns. Copying a full disc took 3 s and 2 MB. A copy syncs
+three times for each session, as a burn does, so a disc that's full of the smallest ones (58,332) took
+11 s, and takes longer on a host whose syncs are slow.
 
 ## Limits
 - Only the label gives a disc's capacity. If it's damaged, `sessions`, `list`, `cat` and `extract` warn
@@ -108,6 +108,11 @@ on a host whose syncs are slow.
 - A backup is write-once too. If either disc has been damaged since the last copy, the backup has
   sessions of its own, or an interrupted copy tore one of its sectors, it's refused from then on. The
   message says which disc is damaged, if one is. Keep that backup, and copy to a new one.
+- A refused backup may hold the only good copy of a file, even if the message calls it damaged or not
+  an earlier copy. The message names just the first sector that differs, and the disc may have lost
+  others. Don't discard the backup until `extract` has read each session that you need from the disc.
+- A new backup doesn't take DISC's permissions. To keep it private, set `umask 077` before the first
+  copy, or make it with `new` and the same capacity, and `chmod` it before you copy.
 - A power cut or a failed write in a copy may leave a withdrawn session on the backup without its
   withdrawal. It's whole, and counts as complete there, so that backup is refused too.
 - If the host fails to save a copy's sectors, the backup is marked with one more, and is refused from
@@ -124,6 +129,11 @@ on a host whose syncs are slow.
 - A burn reads nothing back, and supposes that no other program writes the image. Nor does it notice
   a source that's edited meanwhile and keeps its size and time. The files that were identical to it
   then get its new bytes too.
+- A sector that the host can't read stops the command with 4, even `extract`, and even if it's the label.
+  Use a backup, or copy the image with a tool that puts zeros in that sector's place, as
+  `dd if=DISC of=RESCUED bs=4096 conv=noerror,sync` does. It's then ordinary damage.
+- Every command syncs the disc as it opens it, so storage that rejects a sync, as a mounted ISO or
+  SquashFS archive may, can be unreadable. Copy the image to an ordinary disk with `cp`, and read that.
 - Sectors that the host never saved count as blank.
 - Damage to several sectors at a session's end may lose it, or revive a withdrawn one. One sector is
   enough to revive it if the withdrawal was cut short, or had room for only one of its two sectors.
