@@ -777,7 +777,6 @@ test "in any order, restores read the disc once, and a few more sectors for each
   wanted: [Wanted; 60],
 ) {
   set_time_limit(120s)
-
   Fs.files["red"] = copy "1d red".bytes
 
   // The names are long, so that their directory takes several sectors.

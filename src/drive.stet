@@ -43,6 +43,7 @@ spec fn is_settled() -> Bool {
   io.File.lock returned _ and after io.File.lock(_, _, _) returned _ { io.File.sync called }
 }
 
+// Opens a disc to read. Its label has to be intact.
 pub fn open_to_read(path: Path) -> Drive {
   claim if succeeds {
     result.name() == path.display() and result.capacity is not none

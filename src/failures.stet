@@ -43,7 +43,9 @@ pub Refusal is Shown {
       :no_room(needed, free) =>
         "the session needs {needed.with_noun("sector")}, and the disc has {free.with_commas()} free"
       :same_disc => "the disc and its backup are the same file"
-      :temporary_name => "the disc is named like a temporary file, so making a backup could remove it. Rename it first"
+      :temporary_name =>
+        "the disc is named like a temporary file, so making a backup could remove it. "
+          + "Rename it first"
       :other_capacity(disc, backup) =>
         "their capacities differ: the disc's capacity is {disc.with_noun("sector")}, "
           + "and the backup's is {backup.with_commas()}"
