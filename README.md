@@ -38,6 +38,9 @@ burns a file's bytes if the disc can still read them, and it can keep a second d
     $ ./wov copy island.disc vault.disc
     copied 10 sectors, leaving 989
 
+A disc has 175,000 sectors unless `--sectors` says otherwise, and its label takes one. `extract` needs
+a folder that doesn't exist yet.
+
 `wov sessions DISC` lists the sessions, with their dates and sectors. `preview` and `burn` take any
 number of these changes, which apply in order. If one is refused, nothing is burned.
 
@@ -51,6 +54,7 @@ number of these changes, which apply in order. If one is refused, nothing is bur
 | `--restore N FROM TO` | Makes TO exactly what the file or directory FROM was in session N. TO has to be missing or of FROM's kind, and none of FROM may be damaged. |
 
 A file can't be added at, moved to or restored to a path that ends in a slash. Give its whole path.
+Any other slash at either end of a path on the disc makes no difference.
 A change's path can't be empty, so write `/` for the root. One that starts with a dash needs a slash
 before it, as in `/--help`.
 
@@ -84,6 +88,8 @@ session's number, the address that closed the session before, a CRC-32C and its 
   pages, and either is enough. So a small table takes three sectors.
 - A burn that stops after its spare counts as complete, but the host may not have saved that spare.
   So if the disc ends in one, the next burn repeats it first, and its table takes one more sector.
+- If the host fails to save a session's spare or closing sector, two more sectors are burned to
+  withdraw it, or one if that's all there is.
 - The last intact sector either closes the newest session or points to it. With the label, that's two
   reads, or three after an unfinished session, and one more for each torn sector at the very end. An
   earlier session is found by a binary search of the tags.
