@@ -121,6 +121,20 @@ test "any other slash at the end of a path makes no difference" with scenarios {
   })
 }
 
+test "a final slash is reported before dots, and dots before damage to what's moved"
+    with scenarios {
+  with_disc(50, () => {
+    _ = output_of("burn disc --add puffin puffin")
+    for change in ["--add seal", "--move puffin", "--restore 1 puffin"] {
+      expect_refusal("burn disc {change} ../x/", "../x/: a file's path can't end in a slash")
+    }
+
+    damage_sector(2)  // This is the root's record.
+    expect_refusal("burn disc --move puffin ..", "..: a path on the disc can't have . or .. in it")
+    expect run_command("burn disc --move puffin ../") == failure(3, "sector 2 is damaged")
+  })
+}
+
 test "an empty path or an option isn't taken for a change's path" with scenarios {
   with_disc(20, () => {
     write_file("next/tern.svg", "tern, 3d\n")
@@ -597,6 +611,41 @@ test "restores apply, and fail, in their own order and not their sessions'" with
   })
 }
 
+test "a restore that doesn't fit is still listed, with its empty files" with scenarios {
+  with_disc(12, () => {
+    write_file("art/birds/blank.txt", "")
+    write_file("art/birds/puffin.svg", "puffin, 1d\n")
+    write_file("art/ships/ketch.svg", "ketch, 6d\n")
+    expect output_of("burn disc --add art 2027")
+      == "session 1 took 6 sectors (2 data, 1 directory, 3 table), leaving 5\n"
+    expect output_of("burn disc --remove 2027/birds")
+      == "session 2 took 4 sectors (0 data, 1 directory, 3 table), leaving 1\n"
+    expect output_of("list disc 2027 --session 1").lines() == [
+      "         -  birds/",
+      "         0  birds/blank.txt",
+      "        11  birds/puffin.svg",
+      "         -  ships/",
+      "        10  ships/ketch.svg",
+    ]
+
+    expect run_command("preview disc --list --restore 1 2027/birds 2027/birds") == CommandResult {
+      ..failure(1, "the session needs 4 sectors, and the disc has 1 free"),
+      stdout: "added 2027/birds/\nadded 2027/birds/blank.txt\nadded 2027/birds/puffin.svg\n"
+        + "session 3 needs 4 sectors (0 data, 1 directory, 3 table)\n",
+    }
+  })
+}
+
+test "a refused move is reported before a later restore's missing session" with scenarios {
+  with_disc(12, () => {
+    _ = output_of("burn disc --add puffin 2027/puffin")
+    expect_refusal(
+      "burn disc --move 2027 2027/old --restore 9 / /",
+      "/2027 can't be moved into itself",
+    )
+  })
+}
+
 test "nothing is restored if any of it is damaged" with scenarios {
   address = each(5, 6, 7)  // These are the data, the directories and the table.
   to = each("/", "copy")
@@ -953,6 +1002,16 @@ test "a copy needs two different discs of one capacity" with scenarios {
       "their capacities differ: the disc's capacity is 50 sectors, and the backup's is 1,000",
     )
     expect vault().size == 4096
+  })
+}
+
+test "the smallest disc can be made, and is no backup for a larger one" with scenarios {
+  with_disc(12, () => {
+    expect output_of("new vault --sectors 2") == ""
+    expect_refusal(
+      "copy disc vault",
+      "their capacities differ: the disc's capacity is 12 sectors, and the backup's is 2",
+    )
   })
 }
 
