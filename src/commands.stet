@@ -1,5 +1,4 @@
 // What each command does and prints.
-import codec
 import file_details
 import file_trees
 import io
@@ -12,6 +11,7 @@ import ./differences
 import ./draft { Draft }
 import ./drive
 import ./drive { Drive }
+import ./extraction
 import ./failures { BadDisc, Damage, Incomplete, Refusal }
 import ./location
 import ./planner
@@ -236,8 +236,6 @@ fn list_one(edit opened: Volume, found: Found) {
   Console.print("{size.pad_start(10)}  {listed_path(found)}")
 }
 
-// The folder has to be new, so that nothing is replaced. Whatever is damaged, or has a name that
-// the host won't take, is reported and left out, so that the rest is still recovered.
 pub fn extract(path: Path, out: Path, wanted: Str, number: SessionNumber?) {
   // Nothing that's been extracted is removed or replaced. A save could do that, since it clears
   // away whatever has its temporary name.
@@ -259,42 +257,11 @@ pub fn extract(path: Path, out: Path, wanted: Str, number: SessionNumber?) {
 
   var opened = open_volume(path, number), left_out = Incomplete {}
   everything = contents(edit opened, wanted)
-  file_details.make_folder(out, 0x1ff)
-  folder = io.Folder.open_to_edit(out)
-  var skipped: Text? = none  // What's below a directory comes just after it.
-  for found in everything {
-    if skipped is some(prefix) and found.path.starts_with(prefix) { continue }
-    extract_one(edit opened, found, folder) catch failure {
-      why = match failure {
-        Damage(damage) => damage.text()
-        io.Error { reason: :invalid | :exists, .. } => "the host can't make a file of this name"
-        io.Error(error) => fail error
-      }
+  extraction.write(edit opened, everything, out, (found, why) => {
+    leave_out(edit left_out, found, why)
+  })
 
-      leave_out(edit left_out, found, why)
-      skipped = "{found.path}/"
-    }
-  }
-
-  folder.sync_tree()
   if left_out != (Incomplete {}) { fail left_out }
-}
-
-fn extract_one(edit opened: Volume, found: Found, folder: io.Folder) {
-  if found.damage is some(damage) { fail damage }
-
-  // Two names may be the same to a host that ignores case.
-  if folder.exists(found.path) { fail folder.error(found.path, :exists) }
-  if found.entry.kind is :directory { return folder.make_folders(found.path, durable: false) }
-  place = opened.span_of(found.entry.number)
-
-  // A file gets its own name only once it's whole, and neither step can replace another.
-  staged = ".extracting-{codec.hex(Random.bytes(16))}~"
-  folder.stage_with(found.path, at: staged, durable: false, add => opened.each_chunk(place, add))
-  folder.rename_new(staged, found.path, durable: false) catch failure {
-    folder.remove(staged, durable: false)
-    fail failure
-  }
 }
 
 pub fn status(path: Path) {
