@@ -1,10 +1,10 @@
 // What each command does and prints.
 import file_details
-import file_trees
 import io
 import printf
 import time
 import unicode
+import ./backups
 import ./burner
 import ./copier
 import ./differences
@@ -12,7 +12,7 @@ import ./draft { Draft }
 import ./drive
 import ./drive { Drive }
 import ./extraction
-import ./failures { BadDisc, Damage, Incomplete, Refusal }
+import ./failures { Damage, Incomplete, Refusal }
 import ./location
 import ./planner
 import ./restores
@@ -134,59 +134,19 @@ pub fn burn(path: Path, changes: [Change]) {
 }
 
 pub fn back_up(path: Path, backup_path: Path) {
-  // It changes only the backup, and only once the disc is open and is known to be another file.
+  // The discs are opened only by `open_pair`, so its claims hold for the whole command.
+  claim never uses files except [backups.open_pair, copier.update]
+  claim before backups.open_pair(from, to) { from == path and to == backup_path }
   claim before io.open_to_write(opened, _, _) { opened == backup_path }
-  claim before io.save_new(made, _, _) {
-    made == backup_path and has_temporary_name(path) returned false
-  }
-
-  claim before open_backup(_, _, _) {
-    drive.open_to_read(path) returned _ and io.is_same_file(path, backup_path) returned false
-  }
+  claim before io.save_new(made, _, _) { made == backup_path }
 
   claim before Console.print(_) {
     copier.is_synced() and io.sync_parent(backup_path) returned _
   }
 
-  loop {
-    var disc = drive.open_to_read(path) catch Damage(damage) {
-      fail BadDisc { name: path.display(), damage }
-    }
-
-    if io.is_same_file(path, backup_path) { fail Refusal.same_disc }
-    var backup = open_backup(backup_path, path, disc.known_capacity())
-
-    // While this waited, another copy may have brought the backup a later session. It starts again,
-    // since holding one disc's lock while waiting for the other's could deadlock.
-    if backup.used > disc.used and disc.has_grown() { continue }
-
-    copied = copier.update(edit disc, edit backup)
-    Console.print("copied {copied.with_noun("sector")}, leaving {backup.free().with_commas()}")
-    return
-  }
-}
-
-// Making a disc clears away the file that has its temporary name, as a leftover. The path may be a
-// link to that file, and the host may ignore case.
-fn has_temporary_name(path: Path) -> Bool {
-  real = io.real_path(path).lower_ascii()
-  file_trees.is_unfinished(real.cut_last('/').1 else real)
-}
-
-fn open_backup(path: Path, disc_path: Path, capacity: drive.Capacity) -> Drive {
-  if not io.exists(path) {
-    if has_temporary_name(disc_path) { fail Refusal.temporary_name }
-
-    // Another copy may get there first.
-    drive.create(path, capacity) catch io.Error { reason: :exists, .. } {}
-  }
-
-  backup = drive.open_to_burn(path) catch Damage(damage) {
-    fail BadDisc { name: path.display(), damage }
-  }
-
-  io.sync_parent(path)  // Whoever made it may have been killed before its name was saved.
-  backup
+  var (disc, backup) = backups.open_pair(path, backup_path)
+  copied = copier.update(edit disc, edit backup)
+  Console.print("copied {copied.with_noun("sector")}, leaving {backup.free().with_commas()}")
 }
 
 pub fn cat(path: Path, wanted: Str, number: SessionNumber?) {
