@@ -6,6 +6,7 @@ import time
 import unicode
 import ./backups
 import ./burner
+import ./change { Change }
 import ./copier
 import ./differences
 import ./draft { Draft }
@@ -17,18 +18,10 @@ import ./location
 import ./planner
 import ./restores
 import ./restores { Restore }
-import ./sector { SessionNumber }
 import ./session
+import ./session { BurnedNumber }
 import ./source
 import ./volume { Found, Volume }
-
-pub type Change =
-  | add(source: Path, path: Text)
-  | correct(source: Path, path: Text)
-  | move(from: Text, to: Text)
-  | remove(path: Text)
-  | mirror(source: Path, path: Text)
-  | restore(session: SessionNumber, from: Text, to: Text)
 
 fn newest_volume(take disc: Drive) -> Volume {
   newest = session.newest(edit disc)
@@ -47,7 +40,7 @@ fn open_sessions(path: Path) -> Drive {
   disc
 }
 
-fn open_volume(path: Path, number: SessionNumber?) -> Volume {
+fn open_volume(path: Path, number: BurnedNumber?) -> Volume {
   var disc = open_sessions(path)
   wanted = number else return newest_volume(disc)
   found = session.numbered(edit disc, wanted)
@@ -65,11 +58,11 @@ fn draft_of(take disc: Drive, changes: [Change]) -> Draft {
   for change in changes {
     match change {
       :add(from, to) => {
-        items = source.scan(from, image)
+        items = source.scan(from.path(), image)
         if to.ends_with("/") and items[0].kind() is :file { fail Refusal.ends_in_slash(to) }
         draft.add(items, location.parse(to))
       }
-      :correct(from, to) => draft.correct(source.scan(from, image), location.parse(to))
+      :correct(from, to) => draft.correct(source.scan(from.path(), image), location.parse(to))
       :move(from, to) => {
         moved = location.parse(from)
         if to.ends_with("/") and draft.has_file(moved) { fail Refusal.ends_in_slash(to) }
@@ -77,8 +70,8 @@ fn draft_of(take disc: Drive, changes: [Change]) -> Draft {
       }
       :remove(path) => draft.remove(location.parse(path))
       :mirror(from, to) => {
-        items = source.scan(from, image)
-        if items[0].kind() is :file { fail Refusal.not_directory(from.display()) }
+        items = source.scan(from.path(), image)
+        if items[0].kind() is :file { fail Refusal.not_directory(from.path().display()) }
         draft.mirror(items, location.parse(to))
       }
       :restore(number, from, to) => {
@@ -149,7 +142,7 @@ pub fn back_up(path: Path, backup_path: Path) {
   Console.print("copied {copied.with_noun("sector")}, leaving {backup.free().with_commas()}")
 }
 
-pub fn cat(path: Path, wanted: Str, number: SessionNumber?) {
+pub fn cat(path: Path, wanted: Str, number: BurnedNumber?) {
   var opened = open_volume(path, number)
   file = location.parse(wanted)
   entry = opened.find(file)
@@ -175,7 +168,7 @@ fn leave_out(edit left_out: Incomplete, found: Found, why: Str) {
   }
 }
 
-pub fn list(path: Path, wanted: Str, number: SessionNumber?) {
+pub fn list(path: Path, wanted: Str, number: BurnedNumber?) {
   var opened = open_volume(path, number), left_out = Incomplete {}
   for found in contents(edit opened, wanted) {
     list_one(edit opened, found) catch Damage(damage) {
@@ -196,7 +189,7 @@ fn list_one(edit opened: Volume, found: Found) {
   Console.print("{size.pad_start(10)}  {listed_path(found)}")
 }
 
-pub fn extract(path: Path, out: Path, wanted: Str, number: SessionNumber?) {
+pub fn extract(path: Path, out: Path, wanted: Str, number: BurnedNumber?) {
   // Nothing that's been extracted is removed or replaced. A save could do that, since it clears
   // away whatever has its temporary name.
   claim before io.Folder.remove(_, removed, _) {

@@ -6,6 +6,7 @@ import system { FakeDisk, FakeStdout }
 import ./directory
 import ./failures { Interrupted }
 import ./sector
+import ./tests/fixtures { on_host }
 
 with Fs, Disk, FileInfo, FileControl = FakeDisk.new(), Console, Stdout = FakeStdout.new()
 
@@ -80,11 +81,15 @@ fn without(take tree: Tree, gone: Str) -> Tree? {
 
 const here: Path = "."
 
+// The model's path for the root is empty, but a change's can't be.
+fn written(path: Str) -> Text {
+  if path.is_empty() { "/" } else { path }
+}
+
 // Makes up a change, and returns it with the model's outcome.
 fn random_change(edit rng: random.Rng, tree: Tree, history: [Tree]) -> (Change, Tree?) {
   sources: List<Text> = ["empty", "red", "tan", "sheet", "issue", "issue/b", "reissue"]
   from = sources[rng.below(sources.size)]
-  on_host = here.inside(from) else panic("it has no dots")
   anywhere = List.filled_by(1 + rng.below(3), _ => ["a", "b", "c"][rng.below(3)]).join("/")
   known = tree.keys().get(rng.below(tree.size + 1)) else "c/c"
   target = [anywhere, known, known, ""][rng.below(4)]
@@ -95,11 +100,11 @@ fn random_change(edit rng: random.Rng, tree: Tree, history: [Tree]) -> (Change, 
     0 | 1 => {
       outcome = with_nodes(tree, rebased(host(), from, anywhere), false)
       is_refused = end == "/" and host()[from].contents is :file(_)
-      (:add(on_host, anywhere + end), if is_refused { none } else { outcome })
+      (:add(on_host(from), anywhere + end), if is_refused { none } else { outcome })
     }
     2 | 3 => {
       outcome = with_nodes(tree, rebased(host(), from, known), true)
-      (:correct(on_host, known + end), if tree.has(known) { outcome } else { none })
+      (:correct(on_host(from), known + end), if tree.has(known) { outcome } else { none })
     }
     4 => {
       outcome = moved(tree, known, anywhere)
@@ -109,19 +114,23 @@ fn random_change(edit rng: random.Rng, tree: Tree, history: [Tree]) -> (Change, 
     5 => (:remove(known + end), without(tree, known))
     6 | 7 => {
       number = 1 + rng.below(history.size + 1)
-      var then = copy (history.get(number - 1) else return (:restore(number, "/", target), none))
+      var then =
+        copy (history.get(number - 1) else return (:restore(number, "/", written(target)), none))
       then[""] = Node { contents: :folder }
       had = if rng.below(3) == 0 { target } else { then.keys()[rng.below(then.size)] }
       nodes = rebased(then, had, target).map(((path, node)) => (path, Node { ..node, was: none }))
       is_refused =
         not then.has(had) or (then[had].contents is :file(_) and (end == "/" or target == ""))
       outcome = mirrored(tree, nodes, target)
-      (:restore(number, had, target + end), if is_refused { none } else { outcome })
+      (
+        :restore(number, written(had), written(target + end)),
+        if is_refused { none } else { outcome },
+      )
     }
     else => {
       outcome = mirrored(tree, rebased(host(), from, target), target)
       (
-        :mirror(on_host, target + end),
+        :mirror(on_host(from), written(target + end)),
         if host()[from].contents is :folder { outcome } else { none },
       )
     }
@@ -206,7 +215,9 @@ fn bytes_in(first: Int, count: Int) -> Int {
 // need. `spares` counts its own, and any that it repeats.
 fn expect_only_burned(changed: Set<Text>, data: Int, spares: Int) {
   var now = open_volume("disc", none)
-  var earlier = open_volume("disc", now.session.number - 1)
+  var disc = drive.open_to_read("disc")
+  previous = session.numbered(edit disc, now.session.number - 1)
+  var earlier = Volume.new(disc, previous)
   session.Summary { usage, table: revised, .. } = now.session.summary
   known = earlier.session.summary.table.count
 
@@ -237,7 +248,7 @@ fn expect_only_burned(changed: Set<Text>, data: Int, spares: Int) {
 // Returns what was printed since the last call.
 fn printed() -> Text { replace(edit Console.out, []).utf8_lossy() }
 
-fn read_back(number: SessionNumber?) -> Tree {
+fn read_back(number: BurnedNumber?) -> Tree {
   list("disc", "/", number)
   var tree = Map<Text, Node>()
   for line in printed().lines() {
@@ -292,7 +303,9 @@ fn expect_listed(changes: [Change], before: Tree, after: Tree) {
 }
 
 // These leave no trace but 40 spent numbers, so that a small tree's table has several pages.
-fn spend_numbers() -> List<Change> { [:add("red", "/spent".repeat(40)), :remove("spent")] }
+fn spend_numbers() -> List<Change> {
+  [:add(on_host("red"), "/spent".repeat(40)), :remove("spent")]
+}
 
 test "every session holds just what changed, and reads as the model says ever after" (seed: u32) {
   set_time_limit(120s)
@@ -369,24 +382,24 @@ fn master() -> List<u8> {
 fn burn_master() {
   Fs.files["master"] = master()
   drive.create("disc", 2000)
-  burn("disc", [:add("master", "master")])
+  burn("disc", [:add(on_host("master"), "master")])
   _ = printed()
 }
 
 test "a correction to any one byte of a long file is burned" {
   set_time_limit(120s)
   burn_master()
-  expect previewed([:correct("master", "master")]) == 0
+  expect previewed([:correct(on_host("master"), "master")]) == 0
 
   chunk = volume.chunk_size
   for at in [0, 4080, chunk - 1, chunk, 2 * chunk - 1, 2 * chunk, 2 * chunk + 8999] {
     Fs.files["master"][at] ^= 1
-    expect previewed([:correct("master", "master")]) == 515 + 3
+    expect previewed([:correct(on_host("master"), "master")]) == 515 + 3
     Fs.files["master"][at] ^= 1
   }
 
   Fs.files["master"][2 * chunk + 8999] ^= 1
-  burn("disc", [:correct("master", "master")])
+  burn("disc", [:correct(on_host("master"), "master")])
   Console.out.clear()
   cat("disc", "master", none)
   expect Console.out == Fs.files["master"]
@@ -395,13 +408,13 @@ test "a correction to any one byte of a long file is burned" {
 test "so is one that only shortens it, or only adds the zeros that pad its last sector" {
   burn_master()
   if each(false, true) { Fs.files["master"].push(0) } else { _ = Fs.files["master"].pop() }
-  expect previewed([:correct("master", "master")]) == 515 + 3
+  expect previewed([:correct(on_host("master"), "master")]) == 515 + 3
 }
 
 test "a correction replaces a long file whose copy is damaged near its end" {
   burn_master()
   Fs.files["disc"][515 * sector.size + 4000] ^= 1  // This byte is padding.
-  expect previewed([:correct("master", "master")]) == 515 + 3
+  expect previewed([:correct(on_host("master"), "master")]) == 515 + 3
 }
 
 // Burns files whose directories and pages are spread over many sectors, and returns their paths.
@@ -411,7 +424,7 @@ fn burn_scattered() -> List<Text> {
   drive.create("disc", 50)
   for path in paths {
     Fs.files["red"] = copy path.bytes
-    burn("disc", spend_numbers() + [Change.add("red", path)])
+    burn("disc", spend_numbers() + [Change.add(on_host("red"), path)])
   }
 
   _ = printed()
@@ -459,10 +472,10 @@ test "a session keeps its files if the host drops the sector that closed the one
 
   // The closing sector's sync fails, and so does the write that would withdraw it.
   Fs.failing_changes = [4, 0]
-  expect burn("disc", [:add("art", "/")]) fails Interrupted { may_be_complete: true, .. }
+  expect burn("disc", [:add(on_host("art"), "/")]) fails Interrupted { may_be_complete: true, .. }
 
   Fs.files["more"] = copy "more".bytes
-  burn("disc", [:add("more", "more")])
+  burn("disc", [:add(on_host("more"), "more")])
   expect printed().starts_with("session 2 took") and Disk.has_lost_writes()
   Disk.drop_cache()
   extract("disc", "out", "/", none)
@@ -479,7 +492,7 @@ fn answers() -> (Text, List<Tree>, Text) {
   listing = printed()
   var trees = List<Tree>()
   for row in 0..listing.lines().size {
-    number: SessionNumber? = if row == 0 { none } else { row }
+    number: BurnedNumber? = if row == 0 { none } else { row }
     tree = read_back(number)
     extract("disc", "out", "/", number)
     for path, node in tree {
@@ -490,7 +503,7 @@ fn answers() -> (Text, List<Tree>, Text) {
     trees.push(tree)
   }
 
-  preview("disc", [:add("red", "next")])
+  preview("disc", [:add(on_host("red"), "next")])
   (listing, trees, printed().cut_text(" needs").0)
 }
 
@@ -506,8 +519,8 @@ test "losing either of a burned session's last two sectors changes no answer" (s
     Fs.files["red"] = copy "{index}d red".bytes
     Console.out.clear()
     change: Change = match read_back(none).keys().first() {
-      some(path) if step.corrects => :correct("red", path)
-      else => :add("red", "{index}")
+      some(path) if step.corrects => :correct(on_host("red"), path)
+      else => :add(on_host("red"), "{index}")
     }
 
     burn("disc", spend_numbers() + [change])
@@ -567,7 +580,7 @@ test "whatever names the host won't take, every other file is extracted to its o
   var files = List<Spelled>()
   for spelled in drawn.first_items(8) {
     Fs.files["red"] = copy path_of(spelled).bytes
-    burn("disc", [:add("red", path_of(spelled))]) catch Refusal(_) { continue }
+    burn("disc", [:add(on_host("red"), path_of(spelled))]) catch Refusal(_) { continue }
     files.push(spelled)
   }
 
@@ -619,7 +632,7 @@ test "whatever names an extraction uses for itself, files of those names are ext
   for _ in 0..3 {
     for path in added.filter(path => not paths.has(path)) {
       Fs.files["red"] = copy path.bytes
-      burn("disc", [:add("red", path)])
+      burn("disc", [:add(on_host("red"), path)])
       paths.push(path)
     }
 
@@ -650,7 +663,7 @@ type Alias = itself | link | hard_link | other_case
 test "whatever names a copy uses for itself, a disc of one of those names stays as it was" {
   Fs.files["red"] = copy "1d red".bytes
   drive.create("disc", 20)
-  burn("disc", [:add("red", "a")])
+  burn("disc", [:add(on_host("red"), "a")])
   whole = copy Fs.files["disc"]
   vault = here.inside(each("vault", "v".repeat(255))) else panic("it has no dots")
   names = temporary_files(:backup(vault))
@@ -690,7 +703,7 @@ test "no image makes a command panic or rewrite a sector" {
   Fs.files["red"] = copy "1d red".bytes
   Fs.files["art/tan"] = copy "1d tan".bytes
   drive.create("disc", 40)
-  burn("disc", [:add("red", "a/b"), :add("art/tan", "c")])
+  burn("disc", [:add(on_host("red"), "a/b"), :add(on_host("art/tan"), "c")])
   burn("disc", [:move("c", "a/d")])
 
   // These are the bytes in use: the directories, and then the table, its summary and its tag.
@@ -712,9 +725,13 @@ test "no image makes a command panic or rewrite a sector" {
   list("disc", "/", 1) catch _ {}
   preview("disc", [:remove("a/b"), :move("a/d", "a/b")], lists_paths: true) catch _ {}
   extract("disc", "out", "/", none) catch _ {}
-  burn("disc", [:add("red", "e/f"), :correct("red", "a/d"), :move("a/b", "g")]) catch _ {}
-  burn("disc", [:add("red", "e/h"), :add("red", "a/b/i/j")]) catch _ {}
-  burn("disc", [:restore(2, "a", "k"), :mirror("art", "a")]) catch _ {}
+  burn("disc", [
+    :add(on_host("red"), "e/f"),
+    :correct(on_host("red"), "a/d"),
+    :move("a/b", "g"),
+  ]) catch _ {}
+  burn("disc", [:add(on_host("red"), "e/h"), :add(on_host("red"), "a/b/i/j")]) catch _ {}
+  burn("disc", [:restore(2, "a", "k"), :mirror(on_host("art"), "a")]) catch _ {}
   burn("disc", [:restore(1, "/", "/")]) catch _ {}
   expect Fs.files["disc"].starts_with(before)
 }
@@ -722,22 +739,22 @@ test "no image makes a command panic or rewrite a sector" {
 test "a summary or a directory that names more than its session could hold is damage" {
   Fs.files["red"] = copy "1d red".bytes
   drive.create("disc", 20)
-  burn("disc", [:add("red", "a")])
+  burn("disc", [:add(on_host("red"), "a")])
   (address, at, damage) = each(
     (2, 1, Damage.bad_directory),                          // This is the file's virtual number.
     (5, sector.payload_size - 18, Damage.bad_session(1)),  // This is the size of the table.
   )
 
   forge(address, at, 2)
-  expect burn("disc", [:add("red", "b")]) fails Damage(found) and found == damage
+  expect burn("disc", [:add(on_host("red"), "b")]) fails Damage(found) and found == damage
 }
 
 test "a session isn't built on a directory that holds itself" {
   Fs.files["red"] = copy "1d red".bytes
   drive.create("disc", 20)
-  burn("disc", [:add("red", "a")])
+  burn("disc", [:add(on_host("red"), "a")])
   forge(2, 1, 0)
-  expect burn("disc", [:add("red", "b")]) fails Damage.bad_directory
+  expect burn("disc", [:add(on_host("red"), "b")]) fails Damage.bad_directory
 }
 
 test "a disc of another format isn't touched" {
@@ -749,7 +766,7 @@ test "a disc of another format isn't touched" {
 test "nor is it read as one whose label is damaged" {
   Fs.files["red"] = copy "1d red".bytes
   drive.create("disc", 20)
-  burn("disc", [:add("red", "a")])
+  burn("disc", [:add(on_host("red"), "a")])
   forge(0, "wov disc, format ".size, '2')
   expect list("disc", "/", none) fails Damage.not_a_disc
 }
@@ -763,7 +780,7 @@ test "a restore compares two copies of a long file to their last byte" {
   if differs { Fs.files["master"][2 * volume.chunk_size + 8999] ^= 1 }
   Fs.files["disc"][515 * sector.size] ^= 1
   expect burn("disc", [:restore(1, "master", "copy")]) fails Damage.bad_sector(515)
-  burn("disc", [:correct("master", "master")])
+  burn("disc", [:correct(on_host("master"), "master")])
   Fs.files["disc"][515 * sector.size] ^= 1
   _ = printed()
   expect previewed([:restore(1, "/", "/")]) == if differs { 3 } else { 0 }
@@ -785,8 +802,8 @@ test "in any order, restores read the disc once, and a few more sectors for each
   }
 
   drive.create("disc", 100)
-  burn("disc", [:add("art", "art")])
-  for path in ["a", "art/a", "b"] { burn("disc", [:add("red", path)]) }
+  burn("disc", [:add(on_host("art"), "art")])
+  for path in ["a", "art/a", "b"] { burn("disc", [:add(on_host("red"), path)]) }
 
   changes = wanted.map(restore => {
     Change.restore(restore.session, "art/{restore.file.zero_pad(200)}", "{restore.file}")

@@ -5,6 +5,7 @@ import ./commands
 import ./drive
 import ./failures { Interrupted }
 import ./redirections
+import ./tests/fixtures { on_host }
 import ./volume { Volume }
 
 with Fs, Disk, FileInfo, FileControl = FakeDisk.new(), Console, Stdout = FakeStdout.new()
@@ -14,7 +15,7 @@ fn artwork(name: Str) -> List<u8> { copy name.pad_end(5000, '.').bytes }
 // Burns a session of six sectors.
 fn add_file(name: Str) {
   Fs.files["art"] = artwork(name)
-  commands.burn("disc", [:add("art", name)])
+  commands.burn("disc", [:add(on_host("art"), name)])
 }
 
 fn back_up() { commands.back_up("disc", "vault") }

@@ -3,10 +3,12 @@
 import cli
 import io
 import system
+import ./change
+import ./change { Change }
 import ./commands
 import ./drive
 import ./failures { BadDisc, Damage, Incomplete, Interrupted, Refusal, UnsavedCopy }
-import ./sector
+import ./session { BurnedNumber }
 
 // The only ways to change a file are to burn a sector, and to make a disc or a folder that's new.
 claim never uses files except [
@@ -38,10 +40,8 @@ data Blank {
 }
 
 data View {
-  session: SessionNumber?,  // open this session, and not the newest
+  session: BurnedNumber?,  // open this session, and not the newest
 }
-
-type SessionNumber = Int where 1 <= it <= sector.max_count
 
 data Changes { changes: List<Change> }
 
@@ -50,70 +50,17 @@ data Preview {
   changes: List<Change>,
 }
 
-type Change =
-  | add(source: cli.File, path: DiscPath)      // add a file, or a folder and all that's in it
-  | correct(source: cli.File, path: DiscPath)  // replace a file, or bring a directory up to date
-  | move(from: DiscPath, to: DiscPath)         // move or rename a file or a directory
-  | remove(path: DiscPath)                     // remove a file, or a directory and all that's in it
-  | mirror(source: cli.File, path: DiscPath)   // make a directory hold exactly what a folder does
-  // bring back what a session had at a path
-  | restore(session: SessionNumber, from: DiscPath, to: DiscPath)
-
-type DiscPath = Text where not it.is_empty(), "the path is empty"
-
 Command is cli.Cli { back_up as "copy" }
 Changes is cli.Cli
 Preview is cli.Cli
-
-Change is cli.Cli {
-  add as "--add SOURCE PATH",
-  correct as "--correct SOURCE PATH",
-  move as "--move FROM TO",
-  remove as "--remove PATH",
-  mirror as "--mirror SOURCE PATH",
-  restore as "--restore N FROM TO"
-}
-
 Blank is cli.Cli
 View is cli.Cli
-
-// Whether a change has what may be an option in the place of a path. cli would take it for the
-// path, and then complain of nothing, or of the values that were left over.
-fn has_dashed_path(words: [Text]) -> Bool {
-  if words.first() is not some("burn" | "preview") { return false }
-  for at, word in words {
-    count = match word {
-      "--add" | "--correct" | "--move" | "--mirror" => 2
-      "--restore" => 3
-      else => continue
-    }
-
-    for place, value in words[at + 1..].first_items(count) {
-      if place > 0 and value.starts_with("-") { return true }
-      if word == "--move" and (value.starts_with("--") or value == "-h") { return true }
-    }
-  }
-
-  false
-}
-
-fn with_paths(changes: [Change]) -> List<commands.Change> {
-  changes.map(change => match change {
-    :add(source, path) => commands.Change.add(source.path(), path)
-    :correct(source, path) => commands.Change.correct(source.path(), path)
-    :move(from, to) => commands.Change.move(from, to)
-    :remove(path) => commands.Change.remove(path)
-    :mirror(source, path) => commands.Change.mirror(source.path(), path)
-    :restore(number, from, to) => commands.Change.restore(number, from, to)
-  })
-}
 
 fn run(command: Command) {
   match command {
     :new(disc, blank) => drive.create(disc.path(), blank.sectors)
-    :preview(disc, options) =>
-      commands.preview(disc.path(), with_paths(options.changes), options.list)
-    :burn(disc, options) => commands.burn(disc.path(), with_paths(options.changes))
+    :preview(disc, options) => commands.preview(disc.path(), options.changes, options.list)
+    :burn(disc, options) => commands.burn(disc.path(), options.changes)
     :status(disc) => commands.status(disc.path())
     :sessions(disc) => commands.sessions(disc.path())
     :list(disc, path, view) => commands.list(disc.path(), path else "/", view.session)
@@ -129,7 +76,8 @@ fn report(exit_code: u8, message: Str) -> u8 {
 }
 
 fn main() -> u8 {
-  if has_dashed_path(Env.args().map(word => "{word}")) {
+  words = Env.args().map(word => "{word}")
+  if words.first() is some("burn" | "preview") and change.has_dashed_path(words) {
     return report(2, "a path that starts with a dash needs a slash before it, as in /--help")
   }
 

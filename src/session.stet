@@ -15,6 +15,9 @@ import ./span
 
 pub const summary_size = 40
 
+// The number of a session that a user can ask for. That leaves out the 0 of `blank`.
+pub type BurnedNumber = Int where 1 <= it <= sector.max_count
+
 // The sectors that each part of a session takes.
 pub data Usage { data: sector.Count, directories: sector.Count, table: sector.Count }
 

@@ -3,6 +3,7 @@ import system { FakeDisk, FakeStdout }
 import ./commands
 import ./drive
 import ./failures { Interrupted }
+import ./tests/fixtures { on_host }
 
 with Fs, Disk, FileInfo, FileControl = FakeDisk.new(), Console, Stdout = FakeStdout.new()
 
@@ -13,7 +14,7 @@ fn data_for(files: [List<u8>]) -> Int {
   folder = "{Fs.files["disc"].size}"
   for index, contents in files { Fs.files["{folder}/{folder}/{index}"] = contents }
   Console.out.clear()
-  commands.burn("disc", [:mirror("./{folder}", "/")])
+  commands.burn("disc", [:mirror(on_host(folder), "/")])
   data = Console.out.cut('(').1?.words().first()?.to_int() else panic("it says what it took")
   for index, contents in files {
     Console.out.clear()
