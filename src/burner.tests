@@ -3,7 +3,6 @@ import io
 import system { FakeDisk }
 import ./draft { Draft }
 import ./drive
-import ./location
 import ./planner
 import ./source
 import ./volume { Volume }
@@ -12,20 +11,15 @@ with Fs, Disk, FileInfo, FileControl = FakeDisk.new()
 
 fn artwork(name: Str) -> List<u8> { copy name.repeat(2000).bytes }
 
-fn newest_of(take disc: Drive) -> Volume {
-  newest = session.newest(edit disc)
-  Volume.new(disc, newest)
-}
-
 // Burns a session that adds one file. `meanwhile` runs between the plan and the burn.
 fn add_file(name: Str, meanwhile: fn() = nothing) {
-  add_file_to(newest_of(drive.open_to_burn("disc")), name, meanwhile)
+  add_file_to(volume.newest(drive.open_to_burn("disc")), name, meanwhile)
 }
 
 fn add_file_to(take base: Volume, name: Str, meanwhile: fn() = nothing) {
   Fs.files["art"] = artwork(name)
   var next = Draft.new(base)
-  next.add(source.scan("art", next.base.disc.stat()), location.parse(name))
+  next.add(source.scan("art", next.base.disc.stat()), name)
   plan = planner.plan(edit next) else panic("it adds a file")
   meanwhile()
   burn(edit next.base.disc, plan, Moment.epoch())
@@ -42,7 +36,7 @@ fn names_in(take opened: Volume) -> List<Text> {
   })
 }
 
-fn names_on_disc() -> List<Text> { names_in(newest_of(drive.open_to_read("disc"))) }
+fn names_on_disc() -> List<Text> { names_in(volume.newest(drive.open_to_read("disc"))) }
 
 // A burn makes six changes: it writes and syncs its body, its spare and its closing sector.
 test "a session that the host fails to save is ignored, even after a later power cut" {
@@ -105,7 +99,7 @@ test "a session that's been built on lasts, though the host drops the sector tha
 
   // It may be dropped as soon as the next burn has found it.
   Fs.denied = []
-  base = newest_of(drive.open_to_burn("disc"))
+  base = volume.newest(drive.open_to_burn("disc"))
   if each(false, true) { Disk.drop_cache() }
   add_file_to(base, "second")
   Disk.drop_cache()
@@ -186,7 +180,7 @@ test "a withdrawal never goes to another disc that has taken this one's name" {
 test "a burn doesn't wait for a reader, which goes on seeing its own session" {
   drive.create("disc", 50)
   add_file("first")
-  var reader = newest_of(drive.open_to_read("disc"))
+  var reader = volume.newest(drive.open_to_read("disc"))
   add_file("second")
   expect reader.walk(redirections.root).map(found => found.path) == ["first"]
   expect names_on_disc() == ["first", "second"]

@@ -16,17 +16,9 @@ import ./extraction
 import ./failures { Damage, Incomplete, Refusal }
 import ./location
 import ./planner
-import ./restores
-import ./restores { Restore }
 import ./session
 import ./session { BurnedNumber }
-import ./source
 import ./volume { Found, Volume }
-
-fn newest_volume(take disc: Drive) -> Volume {
-  newest = session.newest(edit disc)
-  Volume.new(disc, newest)
-}
 
 // Opens a disc for a command that needs only its sessions. Without its label, it takes a complete
 // session to show that the file is a disc.
@@ -42,47 +34,9 @@ fn open_sessions(path: Path) -> Drive {
 
 fn open_volume(path: Path, number: BurnedNumber?) -> Volume {
   var disc = open_sessions(path)
-  wanted = number else return newest_volume(disc)
+  wanted = number else return volume.newest(disc)
   found = session.numbered(edit disc, wanted)
   Volume.new(disc, found)
-}
-
-fn draft_of(take disc: Drive, changes: [Change]) -> Draft {
-  image = disc.stat()
-  wanted = changes.filter_map(change => {
-    if change is :restore(number, from, _) { Restore { session: number, from } } else { none }
-  })
-
-  (returned, recalled) = restores.recall(disc, wanted)
-  var draft = Draft.new(newest_volume(returned))
-  for change in changes {
-    match change {
-      :add(from, to) => {
-        items = source.scan(from.path(), image)
-        if to.ends_with("/") and items[0].kind() is :file { fail Refusal.ends_in_slash(to) }
-        draft.add(items, location.parse(to))
-      }
-      :correct(from, to) => draft.correct(source.scan(from.path(), image), location.parse(to))
-      :move(from, to) => {
-        moved = location.parse(from)
-        if to.ends_with("/") and draft.has_file(moved) { fail Refusal.ends_in_slash(to) }
-        draft.move(moved, location.parse(to))
-      }
-      :remove(path) => draft.remove(location.parse(path))
-      :mirror(from, to) => {
-        items = source.scan(from.path(), image)
-        if items[0].kind() is :file { fail Refusal.not_directory(from.path().display()) }
-        draft.mirror(items, location.parse(to))
-      }
-      :restore(number, from, to) => {
-        items = recalled.items(Restore { session: number, from })
-        if to.ends_with("/") and items[0].kind() is :file { fail Refusal.ends_in_slash(to) }
-        draft.mirror(items, location.parse(to))
-      }
-    }
-  }
-
-  draft
 }
 
 fn describe(usage: session.Usage) -> Text {
@@ -109,7 +63,7 @@ fn print_differences(edit draft: Draft) {
 }
 
 pub fn preview(path: Path, changes: [Change], lists_paths: Bool = false) {
-  var draft = draft_of(drive.open_to_read(path), changes)
+  var draft = Draft.of(drive.open_to_read(path), changes)
   if lists_paths { print_differences(edit draft) }
   plan = planner.plan(edit draft) else return Console.print(nothing_to_burn)
   Console.print("session {plan.follows.number + 1} needs {describe(plan.usage())}")
@@ -119,7 +73,7 @@ pub fn preview(path: Path, changes: [Change], lists_paths: Bool = false) {
 }
 
 pub fn burn(path: Path, changes: [Change]) {
-  var draft = draft_of(drive.open_to_burn(path), changes)
+  var draft = Draft.of(drive.open_to_burn(path), changes)
   plan = planner.plan(edit draft) else return Console.print(nothing_to_burn)
   burner.burn(edit draft.base.disc, plan, Clock.now())
   left = draft.base.disc.free().with_commas()

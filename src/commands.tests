@@ -809,6 +809,6 @@ test "in any order, restores read the disc once, and a few more sectors for each
     Change.restore(restore.session, "art/{restore.file.zero_pad(200)}", "{restore.file}")
   })
 
-  drafted = draft_of(drive.open_to_read("disc"), changes)
+  drafted = Draft.of(drive.open_to_read("disc"), changes)
   expect drafted.base.disc.sectors_read <= drafted.base.disc.used + 4 * 8
 }

@@ -1,12 +1,16 @@
 // The next session while it's being put together. Changes are made to copies of the directories
 // that they pass through, and nothing is burned. A change that fails may be half made, so the
 // draft has to be dropped.
+import io
+import ./change { Change }
 import ./directory
 import ./directory { Directory, Entry }
+import ./drive { Drive }
 import ./failures { Damage, Refusal }
 import ./location { Location }
 import ./origin { Origin }
 import ./redirections { Number }
+import ./restores { Restore }
 import ./source { Item }
 import ./volume { Volume }
 
@@ -27,6 +31,30 @@ pub fn Draft.new(take base: Volume) -> Draft {
   Draft { base, next_number }
 }
 
+// Makes the changes in order, starting from the disc's newest session.
+pub fn Draft.of(take disc: Drive, changes: [Change]) -> Draft {
+  image = disc.stat()
+  wanted = changes.filter_map(change => {
+    if change is :restore(number, from, _) { Restore { session: number, from } } else { none }
+  })
+
+  (returned, recalled) = restores.recall(disc, wanted)
+  var draft = Draft.new(volume.newest(returned))
+  for change in changes {
+    match change {
+      :add(from, to) => draft.add(source.scan(from.path(), image), to)
+      :correct(from, to) => draft.correct(source.scan(from.path(), image), to)
+      :move(from, to) => draft.move(from, to)
+      :remove(path) => draft.remove(path)
+      :mirror(from, to) => draft.mirror(source.scan_folder(from.path(), image), to)
+      :restore(number, from, to) =>
+        draft.mirror(recalled.items(Restore { session: number, from }), to)
+    }
+  }
+
+  draft
+}
+
 fn Draft.load(edit self, number: Number) {
   if not @directories.has(number) { @directories[number] = @base.directory(number) }
 }
@@ -40,11 +68,6 @@ fn Draft.entry_at(edit self, path: Location) -> Entry? {
   }
 
   entry
-}
-
-pub fn Draft.has_file(edit self, path: Location) -> Bool {
-  entry = @entry_at(path) catch Refusal(_) { return false }  // The path leads through a file.
-  entry is some(found) and found.kind is :file
 }
 
 fn Draft.new_entry(edit self, kind: directory.Kind) -> Entry {
@@ -105,15 +128,26 @@ fn Draft.create(edit self, path: Location, kind: directory.Kind) -> Entry {
   entry
 }
 
-pub fn Draft.add(edit self, items: [Item], path: Location) { @put(items, path, may_replace: false) }
+// Parses the path that something is going to, which can't end in a slash if that's a file. `kind`
+// is asked only about such a path, since it may have to read the disc.
+fn destination(written: Str, kind: fn() -> directory.Kind? fails Damage | io.Error) -> Location {
+  if written.ends_with("/") and kind() == :file { fail Refusal.ends_in_slash(written) }
+  location.parse(written)
+}
 
-pub fn Draft.correct(edit self, items: [Item], path: Location) {
+pub fn Draft.add(edit self, items: [Item], to: Str) {
+  @put(items, destination(to, () => items[0].kind()), may_replace: false)
+}
+
+fn Draft.correct(edit self, items: [Item], to: Str) {
+  path = location.parse(to)
   if @entry_at(path) is none { fail Refusal.missing(path.text()) }
   @put(items, path, may_replace: true)
 }
 
 // Makes a path hold just these items. What stays keeps its number, so its directory needn't change.
-pub fn Draft.mirror(edit self, items: [Item], top: Location) {
+fn Draft.mirror(edit self, items: [Item], to: Str) {
+  top = destination(to, () => items[0].kind())
   kinds = Map.of(items, item => (item.below, item.kind()))
 
   // A folder comes before its contents, so any file that was in their way has gone by then.
@@ -142,11 +176,15 @@ fn Draft.unlink(edit self, path: Location) -> Entry {
   entry
 }
 
-pub fn Draft.remove(edit self, path: Location) { _ = @unlink(path) }
+fn Draft.remove(edit self, path: Str) { _ = @unlink(location.parse(path)) }
 
-pub fn Draft.move(edit self, from: Location, to: Location) {
-  if @entry_at(to) is not none { fail Refusal.exists(to.text()) }
-  entry = @unlink(from)
-  if to.is_within(from) { fail Refusal.into_itself(from.text()) }
-  @link(to, entry)
+fn Draft.move(edit self, from: Str, to: Str) {
+  old_path = location.parse(from)
+
+  // If the old path leads nowhere, it's left to `unlink` to say why.
+  new_path = destination(to, () => (@entry_at(old_path) catch Refusal(_) { none })?.kind)
+  if @entry_at(new_path) is not none { fail Refusal.exists(new_path.text()) }
+  entry = @unlink(old_path)
+  if new_path.is_within(old_path) { fail Refusal.into_itself(old_path.text()) }
+  @link(new_path, entry)
 }

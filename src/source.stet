@@ -42,6 +42,13 @@ pub fn scan(path: Path, disc: io.Stat) -> List<Item> {
   items
 }
 
+// Scans a source that has to be a folder.
+pub fn scan_folder(path: Path, disc: io.Stat) -> List<Item> {
+  items = scan(path, disc)
+  if items[0].kind() is :file { fail Refusal.not_directory(path.display()) }
+  items
+}
+
 fn item_for(below: Str, path: Path, stat: io.Stat, disc: io.Stat) -> Item {
   if stat.kind is :folder { return Item { below, origin: none } }
   if stat.kind is not :file { fail Refusal.special_file(io.error(path, :not_file).path) }

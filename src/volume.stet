@@ -40,6 +40,12 @@ pub fn Volume.new(take disc: Drive, opened: Session) -> Volume {
   Volume { disc, session: opened }
 }
 
+// Opens the newest complete session.
+pub fn newest(take disc: Drive) -> Volume {
+  opened = session.newest(edit disc)
+  Volume.new(disc, opened)
+}
+
 // Opens another session, which needn't decode again the directories that it shares with this one.
 pub fn turned_to(take volume: Volume, opened: Session) -> Volume {
   Volume { disc: take volume.disc, session: opened, searched: take volume.searched }

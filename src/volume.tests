@@ -32,8 +32,7 @@ fn volume_of(records: [List<u8>], redirect: fn(Span) -> Span = unchanged) -> Vol
 
   var disc = take blank.disc
   burner.burn(edit disc, plan, Moment.epoch())
-  newest = session.newest(edit disc)
-  Volume.new(disc, newest)
+  newest(disc)
 }
 
 fn unchanged(place: Span) -> Span { place }
