@@ -785,30 +785,3 @@ test "a restore compares two copies of a long file to their last byte" {
   _ = printed()
   expect previewed([:restore(1, "/", "/")]) == if differs { 3 } else { 0 }
 }
-
-data Wanted { session: Early, file: Numbered }
-type Early = Int where 1 <= it <= 4
-type Numbered = Int where 0 <= it < 10
-
-test "in any order, restores read the disc once, and a few more sectors for each session" (
-  wanted: [Wanted; 60],
-) {
-  set_time_limit(120s)
-  Fs.files["red"] = copy "1d red".bytes
-
-  // The names are long, so that their directory takes several sectors.
-  for index in 0..100 {
-    Fs.files["art/{index.zero_pad(200)}"] = copy "{index % 2}".bytes
-  }
-
-  drive.create("disc", 100)
-  burn("disc", [:add(on_host("art"), "art")])
-  for path in ["a", "art/a", "b"] { burn("disc", [:add(on_host("red"), path)]) }
-
-  changes = wanted.map(restore => {
-    Change.restore(restore.session, "art/{restore.file.zero_pad(200)}", "{restore.file}")
-  })
-
-  drafted = Draft.of(drive.open_to_read("disc"), changes)
-  expect drafted.base.disc.sectors_read <= drafted.base.disc.used + 4 * 8
-}

@@ -10,7 +10,7 @@ import ./failures { Damage, Refusal }
 import ./location { Location }
 import ./origin { Origin }
 import ./redirections { Number }
-import ./restores { Restore }
+import ./restores
 import ./source { Item }
 import ./volume { Volume }
 
@@ -34,21 +34,16 @@ pub fn Draft.new(take base: Volume) -> Draft {
 // Makes the changes in order, starting from the disc's newest session.
 pub fn Draft.of(take disc: Drive, changes: [Change]) -> Draft {
   image = disc.stat()
-  wanted = changes.filter_map(change => {
-    if change is :restore(number, from, _) { Restore { session: number, from } } else { none }
-  })
-
-  (returned, recalled) = restores.recall(disc, wanted)
+  (returned, restored) = restores.read_ahead(disc, changes)
   var draft = Draft.new(volume.newest(returned))
-  for change in changes {
+  for position, change in changes {
     match change {
       :add(from, to) => draft.add(source.scan(from.path(), image), to)
       :correct(from, to) => draft.correct(source.scan(from.path(), image), to)
       :move(from, to) => draft.move(from, to)
       :remove(path) => draft.remove(path)
       :mirror(from, to) => draft.mirror(source.scan_folder(from.path(), image), to)
-      :restore(number, from, to) =>
-        draft.mirror(recalled.items(Restore { session: number, from }), to)
+      :restore(_, _, to) => draft.mirror(restored.items(position), to)
     }
   }
 

@@ -1,12 +1,10 @@
-// The files that a change brings, from the host or from an earlier session.
+// Lists and reads the host's files that a change brings.
 import io
 import ./directory
 import ./failures { Refusal }
-import ./location { Location }
 import ./origin { Origin }
 import ./span
-import ./span { Span }
-import ./volume { Found, Volume, chunk_size }
+import ./volume { chunk_size }
 
 // A session is planned from `stat`, so the file has to stay as it was until it's burned.
 pub type Source { path: Path, stat: io.Stat, pub readonly size: span.Offset }
@@ -60,26 +58,6 @@ fn item_for(below: Str, path: Path, stat: io.Stat, disc: io.Stat) -> Item {
   tail = file.read_exact(max(size - 1, 0), min(size, 1))
   if tail is none or file.read_exact(size, 1) is not none { fail file.error(:changed) }
   Item { below, origin: :host(Source { path, stat, size }) }
-}
-
-// Lists a session's file, or its directory and all that's in it. It fails if any of that is
-// damaged. `checked` has the spans that have been found intact so far.
-pub fn recall(edit earlier: Volume, path: Location, edit checked: Set<Span>) -> List<Item> {
-  top = earlier.find(path)
-  var everything: List<Found> = [Found { path: "", entry: top }]
-  if top.kind is :directory { everything.append(earlier.walk(top.number)) }
-
-  everything.map(found => {
-    if found.damage is some(damage) { fail damage }
-    if found.entry.kind is :directory { return Item { below: found.path, origin: none } }
-    place = earlier.span_of(found.entry.number)
-    if not checked.has(place) {
-      earlier.each_chunk(place, _ => {})
-    }
-
-    checked.add(place)
-    Item { below: found.path, origin: :disc(place) }
-  })
 }
 
 // Reads a source from start to end, in pieces of `chunk_size`.

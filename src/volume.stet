@@ -47,8 +47,10 @@ pub fn newest(take disc: Drive) -> Volume {
 }
 
 // Opens another session, which needn't decode again the directories that it shares with this one.
-pub fn turned_to(take volume: Volume, opened: Session) -> Volume {
-  Volume { disc: take volume.disc, session: opened, searched: take volume.searched }
+// It isn't a method, since those all keep the session.
+pub fn turn(edit volume: Volume, to: Session) {
+  volume.session = to
+  volume.cache.clear()
 }
 
 // Whether these sectors all belong to the session or an earlier one, and are intact.
