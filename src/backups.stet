@@ -1,6 +1,7 @@
 // Opens a disc and its backup for a copy, and makes the backup if it's missing.
 import file_trees
 import io
+import ./access
 import ./drive
 import ./drive { Drive }
 import ./failures { BadDisc, Damage, Refusal }
@@ -14,16 +15,16 @@ pub fn open_pair(path: Path, backup_path: Path) -> (Drive, Drive) {
   }
 
   claim before open_backup(_, _, _) {
-    drive.open_to_read(path) returned _ and io.is_same_file(path, backup_path) returned false
+    access.to_measure(path) returned _ and io.is_same_file(path, backup_path) returned false
   }
 
   loop {
-    disc = drive.open_to_read(path) catch Damage(damage) {
+    disc = access.to_measure(path) catch Damage(damage) {
       fail BadDisc { name: path.display(), damage }
     }
 
     if io.is_same_file(path, backup_path) { fail Refusal.same_disc }
-    backup = open_backup(backup_path, path, disc.known_capacity())
+    backup = open_backup(backup_path, path, disc.capacity())
 
     // While this waited, another copy may have brought the backup a later session. It starts again,
     // since holding one disc's lock while waiting for the other's could deadlock.
@@ -40,7 +41,7 @@ fn open_backup(path: Path, disc_path: Path, capacity: drive.Capacity) -> Drive {
     drive.create(path, capacity) catch io.Error { reason: :exists, .. } {}
   }
 
-  backup = drive.open_to_burn(path) catch Damage(damage) {
+  backup = access.to_burn(path) catch Damage(damage) {
     fail BadDisc { name: path.display(), damage }
   }
 

@@ -4,6 +4,7 @@ import io
 import printf
 import time
 import unicode
+import ./access
 import ./backups
 import ./burner
 import ./change { Change }
@@ -11,7 +12,6 @@ import ./copier
 import ./differences
 import ./draft { Draft }
 import ./drive
-import ./drive { Drive }
 import ./extraction
 import ./failures { Damage, Incomplete, Refusal }
 import ./location
@@ -20,20 +20,8 @@ import ./session
 import ./session { BurnedNumber }
 import ./volume { Found, Volume }
 
-// Opens a disc for a command that needs only its sessions. Without its label, it takes a complete
-// session to show that the file is a disc.
-fn open_sessions(path: Path) -> Drive {
-  var disc = drive.open_despite_label(path)
-  if disc.capacity is none {
-    if not session.has_any(edit disc) { fail Damage.not_a_disc }
-    io.print_error("wov: the disc's label is damaged, so it can be read, but not burned or copied")
-  }
-
-  disc
-}
-
 fn open_volume(path: Path, number: BurnedNumber?) -> Volume {
-  var disc = open_sessions(path)
+  var disc = access.to_browse(path)
   wanted = number else return volume.newest(disc)
   found = session.numbered(edit disc, wanted)
   Volume.new(disc, found)
@@ -63,7 +51,7 @@ fn print_differences(edit draft: Draft) {
 }
 
 pub fn preview(path: Path, changes: [Change], lists_paths: Bool = false) {
-  var draft = Draft.of(drive.open_to_read(path), changes)
+  var draft = Draft.of(access.to_measure(path), changes)
   if lists_paths { print_differences(edit draft) }
   plan = planner.plan(edit draft) else return Console.print(nothing_to_burn)
   Console.print("session {plan.follows.number + 1} needs {describe(plan.usage())}")
@@ -73,7 +61,7 @@ pub fn preview(path: Path, changes: [Change], lists_paths: Bool = false) {
 }
 
 pub fn burn(path: Path, changes: [Change]) {
-  var draft = Draft.of(drive.open_to_burn(path), changes)
+  var draft = Draft.of(access.to_burn(path), changes)
   plan = planner.plan(edit draft) else return Console.print(nothing_to_burn)
   burner.burn(edit draft.base.disc, plan, Clock.now())
   left = draft.base.disc.free().with_commas()
@@ -152,7 +140,7 @@ pub fn extract(path: Path, out: Path, wanted: Str, number: BurnedNumber?) {
 
   claim never uses files except [
     files.read,
-    drive.open_despite_label,
+    drive.open_to_read,
     file_details.make_folder,
     io.Folder.open_to_edit,
     io.Folder.make_folders,
@@ -190,10 +178,10 @@ pub fn status(path: Path) {
     }
   }
 
-  var disc = drive.open_to_read(path)
+  var disc = access.to_measure(path)
   newest = session.newest(edit disc)
   ignored = disc.used - 1 - newest.closing
-  Console.print("sectors: {disc.known_capacity()} in all, {disc.used} used, {disc.free()} free")
+  Console.print("sectors: {disc.capacity()} in all, {disc.used} used, {disc.free()} free")
   Console.print("sessions: {newest.number}, found in {disc.sectors_read.with_noun("read")}")
   if ignored > 0 {
     Console.print("unfinished: {ignored.with_noun("sector")}, ignored")
@@ -201,7 +189,7 @@ pub fn status(path: Path) {
 }
 
 pub fn sessions(path: Path) {
-  var disc = open_sessions(path)
+  var disc = access.to_browse(path)
   var rows: List<List<Text>> = [["session", "burned", "sectors", "data", "directory", "table"]]
   listing = session.all(edit disc)
   for closed in listing.sessions {

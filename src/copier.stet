@@ -14,7 +14,7 @@ const longest_ending = 4  // These are a spare, a closing sector and the two tha
 // Returns the number of sectors that it burned, which are durable by then.
 pub fn update(edit disc: Drive, edit backup: Drive) -> sector.Count {
   claim if succeeds {
-    backup.capacity == disc.capacity
+    backup.label == disc.label
       and backup.used == disc.used
       and result == backup.used - old backup.used
   }
@@ -63,21 +63,19 @@ pub spec fn is_synced() -> Bool {
 fn check_earlier_copy(edit disc: Drive, edit backup: Drive) {
   claim never uses files except [files.read]
   claim disc.is_still(old disc) and backup.is_still(old backup)
-  claim if succeeds {
-    disc.capacity == backup.capacity and backup.used <= disc.used
-  }
+  claim if succeeds { disc.label == backup.label and backup.used <= disc.used }
 
   claim every original: List<u8> {
     every had: List<u8> {
-      is_earlier = disc.capacity == backup.capacity
+      is_earlier = disc.label == backup.label
         and backup.used <= disc.used
         and image.agree_below(original, had, backup.used)
       if disc.holds(original) and backup.holds(had) { fails io.Error or succeeds == is_earlier }
     }
   }
 
-  if disc.capacity != backup.capacity {
-    fail Refusal.other_capacity(disc.known_capacity(), backup.known_capacity())
+  if disc.capacity() != backup.capacity() {
+    fail Refusal.other_capacity(disc.capacity(), backup.capacity())
   }
 
   if first_difference(edit disc, edit backup) is some(address) {
@@ -179,7 +177,7 @@ fn batch_end(edit disc: Drive, first: Address) -> Address {
 }
 
 fn burn_rest(edit disc: Drive, edit backup: Drive) {
-  require backup.used <= disc.used and backup.capacity == disc.capacity
+  require backup.used <= disc.used and backup.label == disc.label
   claim disc.is_still(old disc)
   claim if succeeds {
     backup.name() == (old backup).name() and backup.used == disc.used

@@ -1,5 +1,6 @@
 // The simulated drive. A disc is an image file that holds the sectors burned so far, starting with
-// a label that gives the disc's capacity. What lies beyond the end of the file is blank.
+// a label that gives the disc's capacity. What lies beyond the end of the file is blank. An image
+// opens even if its label is damaged, and access.stet says which commands go on with it.
 import io
 import system
 import ./failures { Damage }
@@ -8,19 +9,21 @@ import ./sector { Address, Tag }
 
 const magic = "wov disc, format 1\n"
 
-// The smallest disc has room for its label and one session.
+// It counts the label. The smallest discs can be made, though they have no room for a session.
 pub type Capacity = Int where 2 <= it <= sector.max_count
+
+pub data Label { capacity: Capacity }
 
 pub unique type Drive {
   path: Path,
   file: io.File,
   failed_files: List<io.File> = [],  // These stay open, since the first holds the lock.
-  pub readonly capacity: Capacity?,  // This is none if the label is damaged.
+  pub readonly label: Label?,        // This is none if the label is damaged.
   pub readonly used: sector.Count,   // This includes a last sector that's only partly written.
   pub readonly sectors_read: Int,
-} where 1 <= used and (capacity is none or (capacity is some(sectors) and used <= sectors))
+} where 1 <= used and (label is none or (label is some(intact) and used <= intact.capacity))
   // A sector that's been used never becomes free again.
-  claim every method { @used >= old @used and @capacity == old @capacity }
+  claim every method { @used >= old @used and @label == old @label }
 
 // Makes a blank disc. It fails if anything has that name already.
 pub fn create(path: Path, capacity: Capacity) {
@@ -32,10 +35,11 @@ pub fn create(path: Path, capacity: Capacity) {
 }
 
 // Returns none if the label is damaged. One that's intact has to be of this format.
-fn capacity_in(label: [u8]) -> Capacity? {
-  if sector.tag_of(label, 0)?.kind != :label { return none }
-  if not label.starts_with(magic) { fail Damage.not_a_disc }
-  Capacity.of(label.load_le32(magic.size)) else fail Damage.not_a_disc
+fn label_in(raw: [u8]) -> Label? {
+  if sector.tag_of(raw, 0)?.kind != :label { return none }
+  if not raw.starts_with(magic) { fail Damage.not_a_disc }
+  capacity = Capacity.of(raw.load_le32(magic.size)) else fail Damage.not_a_disc
+  Label { capacity }
 }
 
 // Whether the image has been locked, and a sync has been tried since.
@@ -43,23 +47,9 @@ spec fn is_settled() -> Bool {
   io.File.lock returned _ and after io.File.lock(_, _, _) returned _ { io.File.sync called }
 }
 
-// Opens a disc to read. Its label has to be intact.
-pub fn open_to_read(path: Path) -> Drive {
-  claim if succeeds {
-    result.name() == path.display() and result.capacity is not none
-  }
-
-  claim every bytes: List<u8> {
-    if succeeds and result.holds(bytes) { result.used == (bytes.size + 4095) / 4096 }
-  }
-
-  with_label(open_despite_label(path))
-}
-
-// Opens an image to read, even if its label is damaged, in which case it may not be a disc at all.
 // This waits for a burn that's under way. It then lets go of the lock, since the sectors that it
 // has found can never change.
-pub fn open_despite_label(path: Path) -> Drive {
+pub fn open_to_read(path: Path) -> Drive {
   claim before load(_, _) { is_settled() }
   claim if succeeds { result.name() == path.display() }
   claim every bytes: List<u8> {
@@ -80,17 +70,11 @@ pub fn open_to_burn(path: Path) -> Drive {
   claim before load(_, _) { is_settled() }
   claim before io.File.lock(_, _, is_shared) { not is_shared }
   claim io.File.unlock never called
-  claim if succeeds { result.capacity is not none }
 
   file = io.open_to_write(path, create: false)
   file.lock()
   settle(file)
-  with_label(load(path, file))
-}
-
-fn with_label(take drive: Drive) -> Drive {
-  if drive.capacity is none { fail Damage.not_a_disc }
-  drive
+  load(path, file)
 }
 
 // A burn may have been killed before its last sync. Its session mustn't be shown or built on while
@@ -110,26 +94,25 @@ fn load(path: Path, take file: io.File) -> Drive {
     if io.holds(old file.name, bytes)
         and 4096 <= bytes.size <= sector.max_count * 4096
         and image.tag_at(bytes, 0)?.kind != :label {
-      fails io.Error or (succeeds and result.capacity is none)
+      fails io.Error or (succeeds and result.label is none)
     }
   }
 
-  label = file.read_exact(0, sector.size) else fail Damage.not_a_disc
-  capacity = capacity_in(label)
+  raw = file.read_exact(0, sector.size) else fail Damage.not_a_disc
+  label = label_in(raw)
   used = file.size().ceil_div(sector.size)
-  if capacity is some(sectors) and used > sectors { fail Damage.overfull }
+  if label is some(intact) and used > intact.capacity { fail Damage.overfull }
   if not 1 <= used <= sector.max_count { fail Damage.not_a_disc }
-  Drive { path, file, capacity, used, sectors_read: 1 }
+  Drive { path, file, label, used, sectors_read: 1 }
 }
 
-pub fn Drive.known_capacity(self) -> Capacity {
-  @capacity else panic("only `open_despite_label` opens a disc without its label")
+pub fn Drive.has_label(self) -> Bool { @label is not none }
+
+pub fn Drive.capacity(self) -> Capacity {
+  @label?.capacity else panic("a disc without its label is only browsed")
 }
 
-// No sector counts as free unless the label says so.
-pub fn Drive.free(self) -> sector.Count {
-  if @capacity is some(sectors) { sectors - @used } else { 0 }
-}
+pub fn Drive.free(self) -> sector.Count { @capacity() - @used }
 
 pub spec fn Drive.name(self) -> Str { @file.name }
 
@@ -137,7 +120,7 @@ pub spec fn Drive.name(self) -> Str { @file.name }
 pub spec fn Drive.is_still(self, earlier: Drive) -> Bool {
   @name() == earlier.name()
     and @path == earlier.path
-    and @capacity == earlier.capacity
+    and @label == earlier.label
     and @used == earlier.used
 }
 
@@ -166,14 +149,15 @@ pub spec fn has_writes(stored: [u8]) -> Bool {
 // Writes sectors after the last one that's used. The last of them is short if it's a copy of one
 // that was torn. Nothing else writes to a disc.
 pub fn Drive.burn(edit self, raw: [u8]) {
-  require raw.size.ceil_div(sector.size) <= @free()
+  require @has_label() and raw.size.ceil_div(sector.size) <= @free()
 
   // It writes just once, to sectors that were free, and they're used from then on.
   claim io.File.write_at.calls.size <= 1
   claim before io.File.write_at(_, at, data) {
     at == old @used * sector.size
       and data == raw
-      and at + data.size <= ((old @capacity) else old @used) * sector.size
+      and (old @label) is some(intact)
+      and at + data.size <= intact.capacity * sector.size
   }
 
   claim @used == old @used + (raw.size + 4095) / 4096
