@@ -18,6 +18,8 @@ pub fn open_pair(path: Path, backup_path: Path) -> (Drive, Drive) {
     access.to_measure(path) returned _ and io.is_same_file(path, backup_path) returned false
   }
 
+  claim if succeeds { result.1.has_path(backup_path) }
+
   loop {
     disc = access.to_measure(path) catch Damage(damage) {
       fail BadDisc { name: path.display(), damage }

@@ -76,6 +76,7 @@ pub fn Plan.usage(self) -> Usage {
 }
 
 pub fn check_room(disc: Drive, plan: Plan) {
+  require disc.has_label()
   claim fails == (plan.sectors_needed() > disc.free())
 
   needed = plan.usage().total()
@@ -209,7 +210,7 @@ fn Plan.session(self, now: Moment) -> Session {
 
 // The session is durable when this returns.
 pub fn burn(edit disc: Drive, plan: Plan, now: Moment) {
-  require plan.first_sector == disc.used + plan.repeated()
+  require disc.has_label() and plan.first_sector == disc.used + plan.repeated()
 
   // A session is refused just when it doesn't fit, and then nothing is written.
   claim (fails Refusal) == (plan.sectors_needed() > old disc.free())

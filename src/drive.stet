@@ -116,6 +116,9 @@ pub fn Drive.free(self) -> sector.Count { @capacity() - @used }
 
 pub spec fn Drive.name(self) -> Str { @file.name }
 
+// Whether this is the path that it would open again, after a failed sync.
+pub spec fn Drive.has_path(self, path: Path) -> Bool { @path == path }
+
 // Whether this is the same drive as before, with nothing more burned.
 pub spec fn Drive.is_still(self, earlier: Drive) -> Bool {
   @name() == earlier.name()
