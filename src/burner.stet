@@ -339,7 +339,7 @@ spec fn has_ending(stored: [u8], address: Int, closed: Session, kind: sector.Kin
     and session.is_ending(raw, closed.closing, closed.summary.table, closed.summary.usage.total())
 }
 
-// Burns a spare or a closing sector. Each has its own sync, which `session.is_saved` relies on.
+// Each ending has its own sync, which `session.is_saved` relies on.
 fn burn_ending(edit disc: Drive, closed: Session, kind: sector.Kind) {
   claim if succeeds {
     after io.File.write_at(_, _, _) returned _ { io.File.sync returned _ }

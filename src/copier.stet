@@ -144,15 +144,14 @@ fn check_not_withdrawn(edit disc: Drive, edit backup: Drive) {
   if original != kept { fail Refusal.withdrawn(kept.number) }
 }
 
-// Returns the tag of a spare or a closing sector.
+// Returns a sector's tag if it's one of a session's endings.
 fn ending_at(edit disc: Drive, address: Address) -> Tag? {
   tag = try tag_at(edit disc, address)
-  if tag.kind is :spare | :closing { tag } else { none }
+  if tag.kind.is_ending { tag } else { none }
 }
 
 // Returns the end of the sectors that can be burned together. A power cut may keep any of them and
-// lose the rest. So, as in a burn, a spare or a closing sector is saved by itself, after all that
-// comes before it.
+// lose the rest. So, as in a burn, an ending is saved by itself, after all that comes before it.
 fn batch_end(edit disc: Drive, first: Address) -> Address {
   require first < disc.used
   claim disc.is_still(old disc)

@@ -22,11 +22,11 @@ pub type SessionNumber = Int where 0 <= it <= max_count
 
 // The mark ends the sector, and has no zero byte. So a sector that was cut short stays invalid when
 // a later session is burned beyond it, and the host fills the gap with zeros.
-pub table Kind | mark: u32 {
-  label        | 0x4c41_424c  // LABL
-  body         | 0x424f_4459  // BODY
-  spare        | 0x5350_4152  // SPAR
-  closing      | 0x434c_4f53  // CLOS
+pub table Kind | mark: u32   | is_ending: Bool {
+  label        | 0x4c41_424c | false  // LABL
+  body         | 0x424f_4459 | false  // BODY
+  spare        | 0x5350_4152 | true   // SPAR
+  closing      | 0x434c_4f53 | true   // CLOS
 }
 
 // `session` is the session that was being burned, and `previous` is the sector that closed the one

@@ -1,7 +1,9 @@
 // A session is its files' data, then its changed directories, and then its table. The table is its
-// pages, a spare copy of the closing sector, and the closing sector itself. Those two hold just a
+// pages and two endings, which are a spare and then the closing sector. An ending holds just a
 // summary, and either is enough to make the session complete. The first release burned no spare,
 // and put pages in the closing sector too.
+//
+// Claims spell out `:spare | :closing`, so that they also hold `Kind.is_ending` to the format.
 part proofs/session
 
 import cursor
@@ -93,9 +95,9 @@ fn read_summary(bytes: [u8]) -> Summary? {
   Summary { burned_at, usage, table: redirections.Table { count, top: span.read(edit input) } }
 }
 
-// Whether an image has this session's closing sector or a spare at this address, intact, and with a
+// Whether an image has one of this session's endings at this address, intact, and with a
 // summary that could be true.
-spec fn Session.closes_at(self, bytes: [u8], address: Int) -> Bool {
+spec fn Session.has_ending_at(self, bytes: [u8], address: Int) -> Bool {
   raw = image.sectors_at(bytes, address, 1)
   image.tag_at(bytes, address) is some(tag)
     and tag.session == @number
@@ -110,8 +112,8 @@ spec fn Session.closes_at(self, bytes: [u8], address: Int) -> Bool {
     and @summary.table.count * 12 <= @closing * 4080
 }
 
-spec fn Session.closes_in(self, bytes: [u8]) -> Bool {
-  any address in 0..bytes.size / 4096 { @closes_at(bytes, address) }
+spec fn Session.has_ending_in(self, bytes: [u8]) -> Bool {
+  any address in 0..bytes.size / 4096 { @has_ending_at(bytes, address) }
 }
 
 // Whether an image holds just these complete sessions, starting with `blank`. Any number of torn
@@ -146,15 +148,15 @@ spec fn ends_well(sessions: [Session], bytes: [u8], used: Int) -> Bool {
   }
 }
 
-// Whether this session's closing sector or a spare is intact, and every other intact sector agrees
+// Whether one of this session's endings is intact, and every other intact sector agrees
 // with it. That's so however much else of a history is damaged (see `outlives_damage`).
 spec fn Session.survives_in(self, bytes: [u8], used: Int) -> Bool {
-  any last in 1..used { @ends_at(bytes, used, last) }
+  any last in 1..used { @survives_to(bytes, used, last) }
 }
 
 // Whether `last` is the last intact sector of a session that survives.
-spec fn Session.ends_at(self, bytes: [u8], used: Int, last: Int) -> Bool {
-  @closes_at(bytes, last) and every address in 1..used {
+spec fn Session.survives_to(self, bytes: [u8], used: Int, last: Int) -> Bool {
+  @has_ending_at(bytes, last) and every address in 1..used {
     if image.tag_at(bytes, address) is some(tag) { @agrees_with(bytes, last, address, tag) }
   }
 }
@@ -162,7 +164,7 @@ spec fn Session.ends_at(self, bytes: [u8], used: Int, last: Int) -> Bool {
 spec fn Session.agrees_with(self, bytes: [u8], last: Int, address: Int, tag: Tag) -> Bool {
   first = if image.tag_at(bytes, last)?.kind == :spare { @closing - 1 } else { @closing }
   if address < first { return tag.session <= @number }
-  if address <= last { return @closes_at(bytes, address) }
+  if address <= last { return @has_ending_at(bytes, address) }
   tag.session > @number
     and tag.previous < address
     and if tag.session == @number + 1 { tag.previous == @closing } else { tag.previous > last }
@@ -267,7 +269,7 @@ spec fn reads_for_spare(bytes: [u8], closing: Int, used: Int) -> Int {
 
 // Returns the closing sector at this address, or else a spare. That's just before it, or is the
 // next intact sector if a later burn repeated it. This looks only below `end`.
-fn closing_or_spare(edit disc: Drive, closing: Address, end: Address) -> Intact? {
+fn find_ending(edit disc: Drive, closing: Address, end: Address) -> Intact? {
   claim disc.name() == (old disc).name() and disc.used == old disc.used
   claim every bytes: List<u8> {
     if succeeds and disc.holds(bytes) and result is some(found) {
@@ -287,8 +289,8 @@ fn closing_or_spare(edit disc: Drive, closing: Address, end: Address) -> Intact?
             and disc.holds(bytes)
             and closed.closing == closing
             and closing < end <= disc.used
-            and closed.ends_at(bytes, disc.used, last) {
-          result is some(found) and closed.closes_at(bytes, found.address)
+            and closed.survives_to(bytes, disc.used, last) {
+          result is some(found) and closed.has_ending_at(bytes, found.address)
         }
       }
     }
@@ -300,14 +302,14 @@ fn closing_or_spare(edit disc: Drive, closing: Address, end: Address) -> Intact?
   if found.closing() == closing { found } else { none }
 }
 
-fn closed_by(found: Intact) -> Session {
+fn ended_by(found: Intact) -> Session {
   claim every bytes: List<u8> {
-    if succeeds and found.is_in(bytes) { result.closes_at(bytes, found.address) }
+    if succeeds and found.is_in(bytes) { result.has_ending_at(bytes, found.address) }
   }
 
   claim every bytes: List<u8> {
     every closed: Session {
-      if found.is_in(bytes) and closed.closes_at(bytes, found.address) {
+      if found.is_in(bytes) and closed.has_ending_at(bytes, found.address) {
         succeeds and result == closed
       }
     }
@@ -338,7 +340,7 @@ fn preceding(edit disc: Drive, tag: Tag) -> Session {
   }
 
   claim every bytes: List<u8> {
-    if succeeds and disc.holds(bytes) { result == blank or result.closes_in(bytes) }
+    if succeeds and disc.holds(bytes) { result == blank or result.has_ending_in(bytes) }
   }
 
   claim every bytes: List<u8> {
@@ -356,12 +358,12 @@ fn preceding(edit disc: Drive, tag: Tag) -> Session {
 
   if tag.session == 1 { return blank }
   damage = Damage.bad_session(tag.session - 1)
-  closing = closing_or_spare(edit disc, tag.previous, disc.used) else fail damage
-  if closing.tag.session != tag.session - 1 { fail damage }
-  closed_by(closing)
+  ending = find_ending(edit disc, tag.previous, disc.used) else fail damage
+  if ending.tag.session != tag.session - 1 { fail damage }
+  ended_by(ending)
 }
 
-// The last intact sector either closes the newest complete session or points to it. So this takes
+// The last intact sector either ends the newest complete session or points to it. So this takes
 // two reads at most, and one more for each torn sector at the end of the disc.
 pub fn newest(edit disc: Drive) -> Session {
   claim never uses files except [files.read]
@@ -377,11 +379,11 @@ pub fn newest(edit disc: Drive) -> Session {
   }
 
   // On any image at all, it calls the disc blank only if no intact sector says otherwise, and
-  // returns no other session without its closing sector or a spare.
+  // returns no other session without one of its endings.
   claim every bytes: List<u8> {
     if succeeds and disc.holds(bytes) {
       last = image.last_intact(bytes, 1, disc.used)
-      (result == blank or result.closes_in(bytes)) and match image.tag_at(bytes, last) {
+      (result == blank or result.has_ending_in(bytes)) and match image.tag_at(bytes, last) {
         some(tag) if last >= 1 => result.number
           == if tag.kind is :spare | :closing { tag.session } else { tag.session - 1 }
         else => result == blank
@@ -402,7 +404,7 @@ pub fn newest(edit disc: Drive) -> Session {
   }
 
   last = last_intact(edit disc, 1, disc.used) else return blank
-  if last.tag.kind is :spare | :closing { closed_by(last) } else { preceding(edit disc, last.tag) }
+  if last.tag.kind.is_ending { ended_by(last) } else { preceding(edit disc, last.tag) }
 }
 
 pub spec fn ends_in_spare(bytes: [u8], used: Int) -> Bool {
@@ -433,7 +435,7 @@ pub fn is_saved(edit disc: Drive, number: SessionNumber) -> Bool {
 
 // Returns how many sessions were complete once a sector with this tag had been burned.
 fn complete_at(tag: Tag) -> Int {
-  if tag.kind is :spare | :closing { tag.session } else { tag.session - 1 }
+  if tag.kind.is_ending { tag.session } else { tag.session - 1 }
 }
 
 // `sessions` are oldest first. They leave out `damaged` more, whose ends can't be read.
@@ -468,7 +470,7 @@ pub fn all(edit disc: Drive) -> Listing {
       if disc.holds(bytes) and next is some(at) { 1 <= at.address < disc.used and at.is_in(bytes) }
     }
 
-    // It's at a sector that closes session `highest`, or at an attempt at the one after that.
+    // It's at a sector that ends session `highest`, or at an attempt at the one after that.
     invariant every bytes: List<u8> {
       every history: List<Session> {
         if disc.holds(bytes) and is_history(history, bytes, disc.used) {
@@ -476,7 +478,7 @@ pub fn all(edit disc: Drive) -> Listing {
             and (every back, listed in sessions { listed == history[history.size - 1 - back] })
             and match next {
               some(at) => at.tag.session == highest + 1
-                or (highest >= 1 and history[highest].closes_at(bytes, at.address))
+                or (highest >= 1 and history[highest].has_ending_at(bytes, at.address))
               none => highest == 0
             }
         }
@@ -487,10 +489,10 @@ pub fn all(edit disc: Drive) -> Listing {
     invariant every bytes: List<u8> {
       every closed: Session {
         every end in 1..disc.used {
-          if disc.holds(bytes) and closed.ends_at(bytes, disc.used, end) {
+          if disc.holds(bytes) and closed.survives_to(bytes, disc.used, end) {
             sessions.has(closed)
               or (next is some(at)
-                and (end <= at.address or closed.closes_at(bytes, at.address))
+                and (end <= at.address or closed.has_ending_at(bytes, at.address))
                 and closed.number <= highest)
           }
         }
@@ -498,13 +500,13 @@ pub fn all(edit disc: Drive) -> Listing {
     }
 
     tag = found.tag
-    if tag.session <= highest and (some(closed_by(found)) catch _ { none }) is some(closed) {
+    if tag.session <= highest and (some(ended_by(found)) catch _ { none }) is some(closed) {
       sessions.push(closed)
     }
 
-    // Only the sector that's pointed to, or its spare, closes the session before. Any other was
+    // Only the sector that's pointed to, or its spare, ends the session before. Any other was
     // withdrawn.
-    before = closing_or_spare(edit disc, tag.previous, found.address)
+    before = find_ending(edit disc, tag.previous, found.address)
     is_lost = before is none and tag.previous > 0
     highest = min(highest, tag.session - if is_lost { 2 } else { 1 })
     next = before else last_intact(edit disc, 1, min(tag.previous, found.address))
@@ -568,11 +570,10 @@ pub fn numbered(edit disc: Drive, number: SessionNumber) -> Session {
     }
   }
 
-  // On any image at all, it never returns another session, or one without its closing sector or a
-  // spare.
+  // On any image at all, it never returns another session, or one without an ending.
   claim if succeeds { result.number == number }
   claim every bytes: List<u8> {
-    if succeeds and disc.holds(bytes) { result == blank or result.closes_in(bytes) }
+    if succeeds and disc.holds(bytes) { result == blank or result.has_ending_in(bytes) }
   }
 
   // It takes a logarithmic number of reads, and at most one more for each torn sector.
@@ -592,7 +593,7 @@ pub fn numbered(edit disc: Drive, number: SessionNumber) -> Session {
   }
 
   last = last_intact(edit disc, 1, disc.used) else fail Refusal.no_session(number, 0)
-  if last.tag.session == number and last.tag.kind is :spare | :closing { return closed_by(last) }
+  if last.tag.session == number and last.tag.kind.is_ending { return ended_by(last) }
   if last.tag.session <= number { fail Refusal.no_session(number, complete_at(last.tag)) }
 
   var low: Address = 1, high = last.address, found = last.tag
@@ -616,7 +617,7 @@ pub fn numbered(edit disc: Drive, number: SessionNumber) -> Session {
             and is_history(sessions, bytes, disc.used)
             and found.session > number + 1 {
           number + 1 < sessions.size
-            and any end in low..high { sessions[number + 1].ends_at(bytes, disc.used, end) }
+            and any end in low..high { sessions[number + 1].survives_to(bytes, disc.used, end) }
         }
       }
     }
@@ -627,7 +628,7 @@ pub fn numbered(edit disc: Drive, number: SessionNumber) -> Session {
         every end in 1..disc.used {
           if disc.holds(bytes)
               and closed.number == number
-              and closed.ends_at(bytes, disc.used, end) {
+              and closed.survives_to(bytes, disc.used, end) {
             low <= end or (below is some(passed) and passed.address == end)
           }
         }
@@ -653,7 +654,7 @@ pub fn numbered(edit disc: Drive, number: SessionNumber) -> Session {
 
     // Nothing is left of the next session, so this one has to end at the last sector before it.
     if low >= high {
-      if below is some(closing) and closing.tag.session == number { return closed_by(closing) }
+      if below is some(ending) and ending.tag.session == number { return ended_by(ending) }
       fail Damage.bad_session(number)
     }
 

@@ -48,7 +48,7 @@ pub proof fn unfinished_is_ignored(
 // A spare adds its session, and leaves each earlier one as it was. So did a closing sector that the
 // first release burned.
 pub proof fn closed_is_added(sessions: [Session], bytes: [u8], used: Int, closed: Session) {
-  require is_history(sessions, bytes, used) and closed.closes_at(bytes, used)
+  require is_history(sessions, bytes, used) and closed.has_ending_at(bytes, used)
   require closed.number == sessions.size and sessions.last()?.closing == closed.previous
   require closed.previous < used
   require image.tag_at(bytes, used)?.kind == :closing or closed.closing == used + 1
@@ -60,13 +60,13 @@ pub proof fn closed_is_added(sessions: [Session], bytes: [u8], used: Int, closed
 }
 
 // The closing sector that follows a spare adds none, and nor does a spare that's repeated.
-pub proof fn copy_is_ignored(sessions: [Session], bytes: [u8], used: Int) {
+pub proof fn second_ending_is_ignored(sessions: [Session], bytes: [u8], used: Int) {
   require is_history(sessions, bytes, used) and ends_in_spare(bytes, used)
-  require sessions[sessions.size - 1].closes_at(bytes, used)
+  require sessions[sessions.size - 1].has_ending_at(bytes, used)
   claim is_history(sessions, bytes, used + 1)
 
   spec closed = sessions[sessions.size - 1]
-  prove closed.ends_at(bytes, used + 1, used)
+  prove closed.survives_to(bytes, used + 1, used)
   prove every number in 1..sessions.size - 1 { sessions[number].survives_in(bytes, used + 1) } by {
     // The new sector belongs to a later session than each of these.
     outlives_next(sessions, bytes, used, used + 1, number)
@@ -104,25 +104,24 @@ proof fn outlives_next(sessions: [Session], bytes: [u8], used: Int, end: Int, nu
   claim sessions[number].survives_in(bytes, end)
 }
 
-// Any sectors of a history may be damaged, and a session survives if it keeps its closing sector or
-// a spare.
+// Any sectors of a history may be damaged, and a session survives if it keeps one of its endings.
 pub proof fn outlives_damage(closed: Session, bytes: [u8], used: Int, worn: [u8], kept: Int) {
   require closed.survives_in(bytes, used) and is_worn(bytes, worn, used)
   require 1 <= kept < used
-    and closed.closes_at(bytes, kept)
+    and closed.has_ending_at(bytes, kept)
     and image.tag_at(worn, kept) is not none
   claim closed.survives_in(worn, used)
 
   prove every address in 1..used {
     image.tag_at(worn, address) is none
       or (image.tag_at(worn, address) == image.tag_at(bytes, address)
-        and closed.closes_at(worn, address) == closed.closes_at(bytes, address))
+        and closed.has_ending_at(worn, address) == closed.has_ending_at(bytes, address))
   }
 
   prove every last in 1..used {
-    if closed.ends_at(bytes, used, last) {
+    if closed.survives_to(bytes, used, last) {
       end = image.last_intact(worn, 1, last + 1)
-      kept <= end and closed.ends_at(worn, used, end)
+      kept <= end and closed.survives_to(worn, used, end)
     }
   }
 }
@@ -148,7 +147,7 @@ pub proof fn either_is_enough(
   require is_history(sessions, bytes, used) and 1 <= number < sessions.size
   require sessions[number].closing - 1 <= lost <= sessions[number].closing
   require every address in sessions[number].closing - 1..=sessions[number].closing {
-    1 <= address < used and sessions[number].closes_at(bytes, address)
+    1 <= address < used and sessions[number].has_ending_at(bytes, address)
   }
 
   require is_worn(bytes, worn, used) and every address in 1..used {
@@ -158,11 +157,11 @@ pub proof fn either_is_enough(
   claim is_history(sessions, worn, used)
 
   spec kept = if lost == sessions[number].closing { lost - 1 } else { lost + 1 }
-  prove sessions[number].closes_at(bytes, kept) and sessions[number].closes_at(bytes, lost)
+  prove sessions[number].has_ending_at(bytes, kept) and sessions[number].has_ending_at(bytes, lost)
   outlives_damage(sessions[number], bytes, used, worn, kept)
   prove every other in 1..sessions.size {
     every last in 1..used {
-      if other != number and sessions[other].ends_at(bytes, used, last) {
+      if other != number and sessions[other].survives_to(bytes, used, last) {
         sessions[other].survives_in(worn, used)
       }
     }
@@ -172,7 +171,7 @@ pub proof fn either_is_enough(
   }
 }
 
-// The last intact sector closes the newest complete session, or belongs to an attempt at the next.
+// The last intact sector ends the newest complete session, or belongs to an attempt at the next.
 proof fn last_tag_tells(sessions: [Session], bytes: [u8], used: Int) {
   require is_history(sessions, bytes, used)
 
@@ -181,7 +180,7 @@ proof fn last_tag_tells(sessions: [Session], bytes: [u8], used: Int) {
   claim last >= 1 or sessions.size == 1
   claim if last >= 1 and image.tag_at(bytes, last) is some(tag) {
     if tag.kind is :spare | :closing {
-      tag.session == sessions.size - 1 and sessions[sessions.size - 1].closes_at(bytes, last)
+      tag.session == sessions.size - 1 and sessions[sessions.size - 1].has_ending_at(bytes, last)
     } else {
       tag.session == sessions.size
     }
