@@ -10,7 +10,6 @@ import ./session { Session, Summary, Usage }
 import ./source { Source }
 
 const batch_size = 256 * sector.size
-const ending_size = 2  // These are the spare and the closing sector.
 
 // All that a session will hold. Its spans are right only if it's burned from `first_sector`.
 pub data Plan {
@@ -71,7 +70,7 @@ pub fn Plan.usage(self) -> Usage {
   Usage {
     data: @files.sum(file => sector.count_for(file.size)),
     directories: sector.count_for(@directories.size),
-    table: sector.count_for(@pages.size) + ending_size + @repeated(),
+    table: sector.count_for(@pages.size) + session.ending_sectors + @repeated(),
   }
 }
 
@@ -373,17 +372,12 @@ fn burn_sector(edit disc: Drive, tag: Tag, payload: [u8]) {
   disc.sync()
 }
 
-// A spare or a closing sector whose sync has failed still reads back, until the host loses it. So
-// it's followed by sectors which say that the session is still unfinished. There are two if they
-// fit, so that losing one doesn't revive it.
+// Follows an ending that the host failed to save with sectors which say that its session is still
+// unfinished. Returns false if it couldn't.
 fn withdraw(edit disc: Drive, body: Tag) -> Bool {
-  if disc.free() == 0 { return false }
-  {
-    disc.reopen()
-    for _ in 0..min(disc.free(), 2) { burn_sector(edit disc, body, []) }
-  } catch _ {
-    return false
-  }
-
-  true
+  drive.burn_after_failure(edit disc, (edit reopened) => {
+    for _ in 0..min(reopened.free(), session.withdrawal_sectors) {
+      burn_sector(edit reopened, body, [])
+    }
+  })
 }

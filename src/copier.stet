@@ -9,7 +9,6 @@ import ./sector { Address, Tag }
 import ./session
 
 const batch_sectors = 256
-const longest_ending = 4  // These are a spare, a closing sector and the two that withdraw them.
 
 // Returns the number of sectors that it burned, which are durable by then.
 pub fn update(edit disc: Drive, edit backup: Drive) -> sector.Count {
@@ -160,7 +159,8 @@ fn batch_end(edit disc: Drive, first: Address) -> Address {
   if ending_at(edit disc, first) is some(ending) {
     // One that was withdrawn goes with its withdrawal, so that a kill doesn't revive it.
     withdrawal = Tag { ..ending, kind: :body }
-    for address in reverse first + 1..min(first + longest_ending, disc.used) {
+    reach = session.ending_sectors + session.withdrawal_sectors
+    for address in reverse first + 1..min(first + reach, disc.used) {
       if tag_at(edit disc, address) == withdrawal { return address + 1 }
     }
 
@@ -210,18 +210,12 @@ fn save(edit backup: Drive) {
   }
 }
 
-// Sectors whose sync has failed still read back, until the host loses them, so the next copy would
-// take them as saved. This follows them with a torn sector, which that copy will refuse. It has the
-// time, so that it differs from the disc's sector even if that's the mark of an earlier failure.
+// Follows sectors that the host failed to save with a torn one, which the next copy will refuse. It
+// has the time, so that it differs from the disc's sector even if that's the mark of an earlier
+// failure. Returns false if it couldn't.
 fn mark_unsaved(edit backup: Drive) -> Bool {
-  if backup.free() == 0 { return false }
-  {
-    backup.reopen()
-    backup.burn("wov: the host failed to save this copy at {Clock.now()}\n")
-    backup.sync()
-  } catch _ {
-    return false
-  }
-
-  true
+  drive.burn_after_failure(edit backup, (edit reopened) => {
+    reopened.burn("wov: the host failed to save this copy at {Clock.now()}\n")
+    reopened.sync()
+  })
 }

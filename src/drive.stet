@@ -183,8 +183,23 @@ pub fn Drive.has_grown(self) -> Bool { @stat().size > @used * sector.size }
 
 pub fn Drive.error(self, reason: system.FsError) -> io.Error { @file.error(reason) }
 
+// Sectors whose sync has failed still read back, until the host loses them, so a later run would
+// take them as saved. This has `burn_warning` add and sync sectors that tell it otherwise. It
+// returns false if the disc is full, or if that fails too.
+pub fn burn_after_failure(edit drive: Drive, burn_warning: fn(edit Drive) fails io.Error) -> Bool {
+  if drive.free() == 0 { return false }
+  {
+    drive.reopen()
+    burn_warning(edit drive)
+  } catch _ {
+    return false
+  }
+
+  true
+}
+
 // A handle whose sync has failed refuses every later write, so this opens another.
-pub fn Drive.reopen(edit self) {
+fn Drive.reopen(edit self) {
   file = io.open_to_write(@path, create: false)
   if not file.stat().is_same_file(@stat()) { fail file.error(:changed) }
   @failed_files.push(replace(edit @file, file))

@@ -127,9 +127,13 @@ fn find_changes(edit draft: Draft) -> Changed {
   changed
 }
 
+fn address_of(sector_number: Int) -> Address {
+  Address.of(sector_number) else fail Refusal.too_large
+}
+
 // Returns the first free sector after `bytes` that start at `first`.
 fn sector_after(first: Address, bytes: Size) -> Address {
-  Address.of(first + sector.count_for(bytes)) else fail Refusal.too_large
+  address_of(first + sector.count_for(bytes))
 }
 
 // Whether an image has all that a plan burns, and each source has read the same throughout.
@@ -227,7 +231,7 @@ fn lay_out(edit base: Volume, changed: Changed, shared: Sharing, next_number: Nu
 
   follows = base.session
   repeats_spare = not session.is_saved(edit base.disc, follows.number)
-  first_sector = sector_after(base.disc.used, if repeats_spare { sector.payload_size } else { 0 })
+  first_sector = address_of(base.disc.used + if repeats_spare { 1 } else { 0 })
   files = shared.fresh
   var fresh_places = List<Span>(), next: Address = first_sector
   for index, file in files {

@@ -16,6 +16,10 @@ import ./sector { Address, SessionNumber, Tag }
 import ./span
 
 pub const summary_size = 40
+pub const ending_sectors = 2  // These are the spare and the closing sector.
+
+// A withdrawal has a second sector, so that losing one doesn't revive its session.
+pub const withdrawal_sectors = 2
 
 // The number of a session that a user can ask for. That leaves out the 0 of `blank`.
 pub type BurnedNumber = Int where 1 <= it <= sector.max_count
