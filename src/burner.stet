@@ -76,7 +76,7 @@ pub fn Plan.usage(self) -> Usage {
 
 pub fn check_room(disc: Drive, plan: Plan) {
   require disc.has_label()
-  claim fails == (plan.sectors_needed() > disc.free())
+  claim fails == not disc.has_room_for(plan.sectors_needed())
 
   needed = plan.usage().total()
   if needed > disc.free() { fail Refusal.no_room(needed, disc.free()) }
@@ -212,8 +212,8 @@ pub fn burn(edit disc: Drive, plan: Plan, now: Moment) {
   require disc.has_label() and plan.first_sector == disc.used + plan.repeated()
 
   // A session is refused just when it doesn't fit, and then nothing is written.
-  claim (fails Refusal) == (plan.sectors_needed() > old disc.free())
-  claim if plan.sectors_needed() > old disc.free() { io.File.write_at never called }
+  claim (fails Refusal) == not (old disc).has_room_for(plan.sectors_needed())
+  claim if not (old disc).has_room_for(plan.sectors_needed()) { io.File.write_at never called }
 
   // It takes exactly the sectors that the preview names.
   claim if succeeds { disc.used == old disc.used + plan.sectors_needed() }

@@ -114,6 +114,10 @@ pub fn Drive.capacity(self) -> Capacity {
 
 pub fn Drive.free(self) -> sector.Count { @capacity() - @used }
 
+pub spec fn Drive.has_room_for(self, sectors: Int) -> Bool {
+  @label is some(intact) and @used + sectors <= intact.capacity
+}
+
 pub spec fn Drive.name(self) -> Str { @file.name }
 
 // Whether this is the path that it would open again, after a failed sync.
