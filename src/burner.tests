@@ -1,42 +1,16 @@
 import crc
 import io
 import system { FakeDisk }
-import ./draft { Draft }
 import ./drive
-import ./planner
-import ./source
-import ./volume { Volume }
+import ./tests/fixtures { add_file, add_file_to, artwork, names_in, sessions_on }
+import ./volume
 
 with Fs, Disk, FileInfo, FileControl = FakeDisk.new()
 
-fn artwork(name: Str) -> List<u8> { copy name.repeat(2000).bytes }
-
-// Burns a session that adds one file. `meanwhile` runs between the plan and the burn.
-fn add_file(name: Str, meanwhile: fn() = nothing) {
-  add_file_to(volume.newest(drive.open_to_burn("disc")), name, meanwhile)
-}
-
-fn add_file_to(take base: Volume, name: Str, meanwhile: fn() = nothing) {
-  Fs.files["art"] = artwork(name)
-  var next = Draft.new(base)
-  next.add(source.scan("art", next.base.disc.stat()), name)
-  plan = planner.plan(edit next) else panic("it adds a file")
-  meanwhile()
-  burn(edit next.base.disc, plan, Moment.epoch())
-}
-
-fn nothing() {}
-
-// Returns the names in a session, and checks each file's contents.
-fn names_in(take opened: Volume) -> List<Text> {
-  opened.walk(redirections.root).map(found => {
-    place = opened.span_of(found.entry.number)
-    expect opened.chunk_at(place) == artwork(found.path)
-    found.path
-  })
-}
-
 fn names_on_disc() -> List<Text> { names_in(volume.newest(drive.open_to_read("disc"))) }
+
+// Returns the names in each session.
+fn history() -> List<List<Text>> { sessions_on("disc").map(checked => checked.names) }
 
 // A burn makes six changes: it writes and syncs its body, its spare and its closing sector.
 test "a session that the host fails to save is ignored, even after a later power cut" {
@@ -106,18 +80,6 @@ test "a session that's been built on lasts, though the host drops the sector tha
   expect names_on_disc() == ["first", "second"]
   var disc = drive.open_to_read("disc")
   expect session.numbered(edit disc, 1).number == 1
-}
-
-// Returns the names in each session, and checks that the three searches agree on them.
-fn history() -> List<List<Text>> {
-  var disc = drive.open_to_read("disc")
-  listing = session.all(edit disc)
-  expect listing.damaged == 0
-  expect session.newest(edit disc) == (listing.sessions.last() else session.blank)
-  listing.sessions.map(listed => {
-    expect session.numbered(edit disc, listed.number) == listed
-    names_in(Volume.new(drive.open_to_read("disc"), listed))
-  })
 }
 
 // What the host does to one burn. Each failure lets that many writes and syncs through first.

@@ -1,30 +1,21 @@
+// Each file here has a name of four characters, so that its session takes six sectors.
 import io
 import system { FakeDisk, FakeStdout }
 import tasks
 import ./commands
 import ./drive
 import ./failures { Interrupted }
-import ./redirections
-import ./tests/fixtures { on_host }
-import ./volume { Volume }
+import ./tests/fixtures { add_file, sessions_on }
 
 with Fs, Disk, FileInfo, FileControl = FakeDisk.new(), Console, Stdout = FakeStdout.new()
-
-fn artwork(name: Str) -> List<u8> { copy name.pad_end(5000, '.').bytes }
-
-// Burns a session of six sectors.
-fn add_file(name: Str) {
-  Fs.files["art"] = artwork(name)
-  commands.burn("disc", [:add(on_host("art"), name)])
-}
 
 fn back_up() { commands.back_up("disc", "vault") }
 
 test "a difference in any part of any sector is found, and nothing is burned" {
   drive.create("disc", 50)
-  add_file("first")
+  add_file("tern")
   back_up()
-  add_file("second")
+  add_file("seal")
   address = each(1..=6)
   (name, refusal) =
     each(("disc", Refusal.damaged_on_disc(address)), ("vault", Refusal.damaged_on_backup(address)))
@@ -38,7 +29,7 @@ test "a difference in any part of any sector is found, and nothing is burned" {
 
 test "a sector that's torn on the backup is never burned again" {
   drive.create("disc", 50)
-  add_file("first")
+  add_file("tern")
   torn = copy Fs.files["disc"][..2 * 4096 + each(1, 2048, 4095)]
   Fs.files["vault"] = torn
   expect back_up() fails Refusal.damaged_on_backup(2)
@@ -54,41 +45,21 @@ table Unsaved | changes_before: Int {
 
 fn add_withdrawn(unsaved: Unsaved) {
   Fs.failing_changes = [unsaved.changes_before]
-  expect add_file("withdrawn") fails Interrupted { may_be_complete: false, .. }
+  expect add_file("lost") fails Interrupted { may_be_complete: false, .. }
 }
 
 // Burns three sessions, with a withdrawn one, an unfinished one and a repeated spare among them.
 fn burn_history() {
   drive.create("disc", 50)
-  add_file("first")
+  add_file("tern")
   add_withdrawn(each(Unsaved.all))
-  add_file("second")
+  add_file("seal")
   Fs.files["disc"].truncate(Fs.files["disc"].size - 100)
-  add_file("third")
-  add_file("unfinished")
+  add_file("skua")
+  add_file("torn")
 
   // Saving it afresh keeps the host from dropping the sector whose sync failed.
   io.save("disc", copy Fs.files["disc"][..Fs.files["disc"].size - 10_000])
-}
-
-// Returns the sessions, and checks that each of them reads in full.
-fn sessions_on(path: Path) -> List<session.Session> {
-  if not io.exists(path) { return [] }
-  var disc = drive.open_to_read(path)
-  listing = session.all(edit disc)
-  expect listing.damaged == 0
-  expect session.newest(edit disc) == (listing.sessions.last() else session.blank)
-  for listed in listing.sessions {
-    var opened = Volume.new(drive.open_to_read(path), listed)
-    files = opened.walk(redirections.root)
-    expect files.size == listed.number
-    for found in files {
-      place = opened.span_of(found.entry.number)
-      expect opened.chunk_at(place) == artwork(found.path)
-    }
-  }
-
-  listing.sessions
 }
 
 const most_changes = 36  // A copy of that history makes fewer writes and syncs than this.
@@ -135,7 +106,7 @@ test "a power cut never leaves a session's end on the backup without the rest of
 test "a copy goes on from any sector, unless it would withdraw one of the backup's sessions" {
   drive.create("disc", 50)
   add_withdrawn(:closing)  // Its spare is sector 5, and 7 and 8 withdraw it.
-  if each(false, true) { add_file("first") }
+  if each(false, true) { add_file("tern") }
   for used in 1..=Fs.files["disc"].size / 4096 {
     before = copy Fs.files["disc"][..used * 4096]
     Fs.files["vault"] = before
@@ -157,7 +128,7 @@ test "whatever is damaged, an earlier copy is brought up to date" (
 ) {
   set_time_limit(120s)
   drive.create("disc", 50)
-  for index in 0..5 { add_file("{index}") }
+  for index in 0..5 { add_file("no.{index}") }
   for address in damaged { Fs.files["disc"][address * 4096 + 4095] = 0 }
   Fs.files["vault"] = copy Fs.files["disc"][..used * 4096]
   back_up()
@@ -199,7 +170,7 @@ test "whichever write or sync failed before, a copy that succeeds survives a pow
 test "a full backup has no room for a mark, and says so" {
   drive.create("disc", 7)
   drive.create("vault", 7)
-  add_file("first")
+  add_file("tern")
   var disc = drive.open_to_read("disc"), backup = drive.open_to_burn("vault")
   Fs.failing_changes = [5]  // This is the closing sector's sync.
   expect update(edit disc, edit backup) fails UnsavedCopy { is_marked: false, .. }
@@ -207,7 +178,7 @@ test "a full backup has no room for a mark, and says so" {
 
 test "a backup that was written by another program is saved, even if it's up to date" {
   drive.create("disc", 50)
-  add_file("first")
+  add_file("tern")
   whole = copy Fs.files["disc"]
   io.save("vault", whole, durable: false)
   back_up()
@@ -218,12 +189,12 @@ test "a backup that was written by another program is saved, even if it's up to 
 test "a copy that waits for the backup holds up no burn, and may be overtaken by another copy" {
   drive.create("disc", 50)
   drive.create("vault", 50)
-  add_file("first")
+  add_file("tern")
   _ = tasks.all(
     () => {
       var backup = drive.open_to_burn("vault")
       _ = tasks.sleep(2s)
-      add_file("second")
+      add_file("seal")
       var disc = drive.open_to_read("disc")
       expect update(edit disc, edit backup) == 12
     },
@@ -239,7 +210,7 @@ test "a copy that waits for the backup holds up no burn, and may be overtaken by
 test "a disc that another program cuts short stops the copy" {
   drive.create("disc", 50)
   drive.create("vault", 50)
-  add_file("first")
+  add_file("tern")
   var disc = drive.open_to_read("disc"), backup = drive.open_to_burn("vault")
   Fs.files["disc"].truncate(3 * 4096)
   expect update(edit disc, edit backup) fails io.Error { reason: :changed, .. }

@@ -1,6 +1,19 @@
 // Helpers for the tests that call the program's modules on a fake disk.
 import cli
-import system { FakeEnv }
+import io
+import system { FakeDisk, FakeEnv }
+import /src/burner
+import /src/draft { Draft }
+import /src/drive
+import /src/planner
+import /src/redirections
+import /src/session
+import /src/session { Session }
+import /src/source
+import /src/volume
+import /src/volume { Volume }
+
+with Fs, Disk, FileInfo, FileControl = FakeDisk.new()
 
 data Operand { file: cli.File }
 
@@ -11,4 +24,49 @@ pub fn on_host(take path: Text) -> cli.File {
   with Env = FakeEnv { arguments: [path], trusts_arguments: true } {
     cli.given<Operand>().file catch _ { panic("a source's name can't be empty or an option") }
   }
+}
+
+pub fn artwork(name: Str) -> List<u8> { copy name.repeat(2000).bytes }
+
+// Burns a session that adds one file's artwork. `meanwhile` runs between the plan and the burn.
+pub fn add_file(name: Str, meanwhile: fn() = nothing) {
+  add_file_to(volume.newest(drive.open_to_burn("disc")), name, meanwhile)
+}
+
+pub fn add_file_to(take base: Volume, name: Str, meanwhile: fn() = nothing) {
+  Fs.files["art"] = artwork(name)
+  var next = Draft.new(base)
+  next.add(source.scan("art", next.base.disc.stat()), name)
+  plan = planner.plan(edit next) else panic("it adds a file")
+  meanwhile()
+  burner.burn(edit next.base.disc, plan, Moment.epoch())
+}
+
+pub fn nothing() {}
+
+// Returns the names in a session, and checks that each has its artwork.
+pub fn names_in(take opened: Volume) -> List<Text> {
+  opened.walk(redirections.root).map(found => {
+    place = opened.span_of(found.entry.number)
+    expect opened.chunk_at(place) == artwork(found.path)
+    found.path
+  })
+}
+
+pub data Checked { session: Session, names: List<Text> }
+
+// Returns the sessions that `add_file` has burned, or none of them if there's no such disc. It
+// checks that the three searches agree on them, and that each reads in full.
+pub fn sessions_on(path: Path) -> List<Checked> {
+  if not io.exists(path) { return [] }
+  var disc = drive.open_to_read(path)
+  listing = session.all(edit disc)
+  expect listing.damaged == 0
+  expect session.newest(edit disc) == (listing.sessions.last() else session.blank)
+  listing.sessions.map(listed => {
+    expect session.numbered(edit disc, listed.number) == listed
+    names = names_in(Volume.new(drive.open_to_read(path), listed))
+    expect names.size == listed.number
+    Checked { session: listed, names }
+  })
 }
