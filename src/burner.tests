@@ -2,6 +2,7 @@ import crc
 import io
 import system { FakeDisk }
 import ./drive
+import ./tests/faults { damage_sector }
 import ./tests/fixtures { add_file, add_file_to, artwork, names_in, sessions_on }
 import ./volume
 
@@ -41,7 +42,7 @@ test "no one lost sector revives a withdrawn session" {
   whole = copy Fs.files["disc"]
   for address in 1..whole.size / sector.size {
     Fs.files["disc"] = whole
-    Fs.files["disc"][address * sector.size] ^= 1
+    damage_sector(edit Fs.files["disc"], address)
     expect names_on_disc() == []
   }
 }

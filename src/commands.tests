@@ -6,6 +6,7 @@ import system { FakeDisk, FakeStdout }
 import ./directory
 import ./failures { Interrupted }
 import ./sector
+import ./tests/faults { damage_sector }
 import ./tests/fixtures { on_host }
 
 with Fs, Disk, FileInfo, FileControl = FakeDisk.new(), Console, Stdout = FakeStdout.new()
@@ -413,7 +414,7 @@ test "so is one that only shortens it, or only adds the zeros that pad its last 
 
 test "a correction replaces a long file whose copy is damaged near its end" {
   burn_master()
-  Fs.files["disc"][515 * sector.size + 4000] ^= 1  // This byte is padding.
+  damage_sector(edit Fs.files["disc"], 515, offset: 4000)  // This byte is padding.
   expect previewed([:correct(on_host("master"), "master")]) == 515 + 3
 }
 
@@ -445,8 +446,8 @@ test "whatever is damaged, each file that can be read is listed and extracted" (
 ) {
   paths = burn_scattered()
   expect Fs.files["disc"].size == 36 * sector.size
-  for address in addresses.filter_map(address => address) {
-    Fs.files["disc"][address * sector.size + 4000] = 0xff
+  for address in Set.of(addresses.filter_map(address => address)) {
+    damage_sector(edit Fs.files["disc"], address, offset: 4000)
   }
 
   readable = paths.filter(path => is_readable(path))
@@ -778,10 +779,10 @@ test "a restore compares two copies of a long file to their last byte" {
   // The damage is undone, so the disc may have the same bytes twice, as earlier releases left them.
   differs = each(false, true)
   if differs { Fs.files["master"][2 * volume.chunk_size + 8999] ^= 1 }
-  Fs.files["disc"][515 * sector.size] ^= 1
+  damage_sector(edit Fs.files["disc"], 515)
   expect burn("disc", [:restore(1, "master", "copy")]) fails Damage.bad_sector(515)
   burn("disc", [:correct(on_host("master"), "master")])
-  Fs.files["disc"][515 * sector.size] ^= 1
+  damage_sector(edit Fs.files["disc"], 515)
   _ = printed()
   expect previewed([:restore(1, "/", "/")]) == if differs { 3 } else { 0 }
 }

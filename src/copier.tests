@@ -5,6 +5,7 @@ import tasks
 import ./commands
 import ./drive
 import ./failures { Interrupted }
+import ./tests/faults { damage_sector }
 import ./tests/fixtures { add_file, sessions_on }
 
 with Fs, Disk, FileInfo, FileControl = FakeDisk.new(), Console, Stdout = FakeStdout.new()
@@ -21,7 +22,7 @@ test "a difference in any part of any sector is found, and nothing is burned" {
     each(("disc", Refusal.damaged_on_disc(address)), ("vault", Refusal.damaged_on_backup(address)))
 
   offset = each(0, 4079, 4080, 4088, 4095)
-  Fs.files[name][address * 4096 + offset] ^= 1
+  damage_sector(edit Fs.files[name], address, offset)
   before = copy Fs.files
   expect back_up() fails Refusal(found) and found == refusal
   expect Fs.files == before
@@ -129,7 +130,7 @@ test "whatever is damaged, an earlier copy is brought up to date" (
   set_time_limit(120s)
   drive.create("disc", 50)
   for index in 0..5 { add_file("no.{index}") }
-  for address in damaged { Fs.files["disc"][address * 4096 + 4095] = 0 }
+  for address in Set.of(damaged) { damage_sector(edit Fs.files["disc"], address, offset: 4095) }
   Fs.files["vault"] = copy Fs.files["disc"][..used * 4096]
   back_up()
   expect Fs.files["vault"] == Fs.files["disc"]

@@ -5,6 +5,7 @@ import server/scenarios {
   run_command, write_file,
 }
 import ./sector
+import ./tests/faults { damage_sector }
 
 // Runs a command that has to succeed, and returns what it printed.
 fn output_of(arguments: Str) -> Text {
@@ -130,7 +131,7 @@ test "a final slash is reported before dots, and dots before damage to what's mo
       expect_refusal("burn disc {change} ../x/", "../x/: a file's path can't end in a slash")
     }
 
-    damage_sector(2)  // This is the root's record.
+    damage_disc(2)  // This is the root's record.
     expect_refusal("burn disc --move puffin ..", "..: a path on the disc can't have . or .. in it")
     expect run_command("burn disc --move puffin ../") == failure(3, "sector 2 is damaged")
   })
@@ -314,16 +315,16 @@ test "correcting a directory burns only the files that differ" with scenarios {
   })
 }
 
-fn damage_sector(address: Int) {
+fn damage_disc(address: Int, offset: Int = 0) {
   var damaged = image()
-  damaged[address * 4096] ^= 1
+  damage_sector(edit damaged, address, offset)
   write_file("disc", damaged)
 }
 
 test "a correction replaces a damaged copy" with scenarios {
   with_disc(50, () => {
     _ = output_of("burn disc --add puffin puffin")
-    damage_sector(1)
+    damage_disc(1)
     expect run_command("cat disc puffin") == failure(3, "sector 1 is damaged")
     _ = output_of("burn disc --correct puffin puffin")
     expect output_of("cat disc puffin") == "a puffin"
@@ -336,7 +337,7 @@ test "a correction outlives the disc's last sector, and keeps its number" with s
     _ = output_of("burn disc --add puffin puffin")
     write_file("puffin", "puffin, 2d")
     _ = output_of("burn disc --correct puffin puffin")
-    damage_sector(image().size / 4096 - 1)
+    damage_disc(image().size / 4096 - 1)
     expect output_of("cat disc puffin") == "puffin, 2d"
     expect output_of("burn disc --add seal seal").starts_with("session 3 took")
     expect output_of("cat disc puffin") == "puffin, 2d"
@@ -349,9 +350,7 @@ const label_warning =
 test "a disc whose label is damaged is still read, with a warning" with scenarios {
   with_disc(50, () => {
     _ = output_of("burn disc --add puffin puffin")
-    var damaged = image()
-    damaged[2000] ^= 1
-    write_file("disc", damaged)
+    damage_disc(0, offset: 2000)
     expect run_command("cat disc puffin")
       == CommandResult { exit_code: 0, stdout: "a puffin", stderr: label_warning }
   })
@@ -365,11 +364,11 @@ test "without its label, any one complete session shows that a file is a disc" w
     }
 
     // The second session loses its end, and the third is unfinished.
-    for address in [0, 8, 9] { damage_sector(address) }
+    for address in [0, 8, 9] { damage_disc(address) }
     write_file("disc", image()[..11 * 4096])
     expect run_command("cat disc stamp --session 1").stdout == "a puffin"
 
-    for address in [4, 5] { damage_sector(address) }
+    for address in [4, 5] { damage_disc(address) }
     expect run_command("sessions disc") == not_a_disc
     for used in [3, 1] {
       write_file("disc", image()[..used * 4096])
@@ -390,7 +389,7 @@ type LabelHarm =
 fn harmed_label(whole: [u8], harm: LabelHarm) -> List<u8> {
   var label = copy whole[..4096]
   match harm {
-    :flipped(at) => label[at] ^= 1
+    :flipped(at) => damage_sector(edit label, 0, offset: at)
     :filled(from, byte) => label[from..].fill(byte)
     :overwritten(address) => label.copy_from(whole[address * 4096..][..4096])
     :marked(kind) => label.store_be32(4092, kind.mark)
@@ -430,7 +429,7 @@ test "however the label is damaged, no session or file is lost, and nothing is w
     _ = output_of("new vault --sectors 50")
 
     // The rest of the disc may be damaged or unfinished too.
-    for address in lost.filter_map(address => address) { damage_sector(address) }
+    for address in lost.filter_map(address => address) { damage_disc(address) }
     if cut_at is some(address) { write_file("disc", image()[..address * 4096]) }
     (results, files) = readings("before")
     has_session = results[0].stdout.lines().size > 1
@@ -462,7 +461,7 @@ test "a session opens even if all of the next one is damaged" with scenarios {
       _ = output_of("burn disc {change}")
     }
 
-    for address in 6..=8 { damage_sector(address) }  // The second session has no others.
+    for address in 6..=8 { damage_disc(address) }  // The second session has no others.
     expect output_of("cat disc stamp --session 1") == "a puffin"
   })
 }
@@ -474,7 +473,7 @@ test "a damaged session doesn't stop the rest from being listed" with scenarios 
     }
 
     rows = output_of("sessions disc").lines().map(row => "{row}\n")
-    for address in 8..=9 { damage_sector(address) }  // These close the second session.
+    for address in 8..=9 { damage_disc(address) }  // These close the second session.
     expect run_command("sessions disc") == CommandResult {
       ..failure(3, "left out 1 damaged session"),
       stdout: rows[0] + rows[1] + rows[3],
@@ -606,7 +605,7 @@ test "restores apply, and fail, in their own order and not their sessions'" with
     missing = "--restore 1 birds/puffin d"
     expect_refusal("burn disc {two} d {missing} {one} e", "/birds/puffin isn't on the disc")
     expect_refusal("burn disc --restore 2 tern d {missing}", "/tern isn't on the disc")
-    damage_sector(1)
+    damage_disc(1)
     expect_refusal("burn disc --remove tern {one} d --restore 9 / /", "/tern isn't on the disc")
     expect run_command("burn disc {two} d {one} e {missing}") == failure(3, "sector 1 is damaged")
   })
@@ -654,7 +653,7 @@ test "nothing is restored if any of it is damaged" with scenarios {
     write_file("empty", "")
     _ = output_of("burn disc --add empty birds/empty")
     _ = output_of("burn disc --add puffin birds/puffin")
-    damage_sector(address)
+    damage_disc(address)
     before = image()
     expect run_command("burn disc --restore 2 / {to}") == failure(3, "sector {address} is damaged")
     expect image() == before
@@ -668,7 +667,7 @@ test "a mirror or a restore mends a damaged file or directory, even the root" wi
     for name in ["puffin", "tern"] { write_file("art/birds/{name}", "a {name}") }
     _ = output_of("burn disc --add art /")
     _ = output_of("burn disc {damaged}")
-    damage_sector(7)  // This is the second session's first.
+    damage_disc(7)  // This is the second session's first.
     expect run_command("cat disc birds/tern") == failure(3, "sector 7 is damaged")
     expect output_of("burn disc {change}").contains("(0 data")
     expect output_of("list disc") == output_of("list disc --session 1")
@@ -734,7 +733,7 @@ test "it lists a damaged copy that's replaced, and goes on past a damaged direct
     _ = output_of("burn disc --add seal seals/pup")
 
     // These are the puffin, and the record for seals.
-    for address in [1, 7] { damage_sector(address) }
+    for address in [1, 7] { damage_disc(address) }
     expect output_of("preview disc --list --correct puffin puffin")
       .starts_with("changed puffin\nsession 3 needs 4 sectors (1 data")
 
@@ -742,7 +741,7 @@ test "it lists a damaged copy that's replaced, and goes on past a damaged direct
     expect removal.exit_code == 0 and removal.stdout.starts_with("removed seals/\nsession 3 needs")
     expect removal.stderr == "wov: seals: it's damaged, so what it held isn't listed\n"
 
-    damage_sector(3)  // This is the root's.
+    damage_disc(3)  // This is the root's.
     write_file("art/tern", "a tern")
     mirror = run_command("preview disc --list --mirror art /")
     expect mirror.exit_code == 0 and mirror.stdout.starts_with("added tern\nsession 3 needs")
@@ -807,7 +806,7 @@ test "a session is extracted, and only to a new folder" with scenarios {
 test "a damaged file doesn't stop the rest from being extracted" with scenarios {
   with_disc(50, () => {
     _ = output_of("burn disc --add puffin puffin --add seal seal")
-    damage_sector(1)
+    damage_disc(1)
     expect run_command("extract disc out")
       == failure(3, "puffin: sector 1 is damaged\nwov: left out 1 file")
     expect read_file("out/puffin") is none and read_file("out/seal") == "a seal"
@@ -819,7 +818,7 @@ test "nor does a damaged directory, and the rest are listed too" with scenarios 
     _ = output_of("burn disc --add puffin birds/puffin --add seal seals/seal")
     write_file("tern", "a tern")
     _ = output_of("burn disc --add tern birds/tern")
-    damage_sector(8)  // This has the new record for birds.
+    damage_disc(8)  // This has the new record for birds.
     incomplete = failure(3, "birds: sector 8 is damaged\nwov: left out 1 directory")
     expect run_command("extract disc out") == incomplete
     expect read_file("out/seals/seal") == "a seal"
@@ -1052,7 +1051,7 @@ test "damage since the last copy stops the next, which says where it is" with sc
     _ = output_of("copy disc vault")
     before = vault()
     _ = output_of("burn disc --add seal seal")
-    damage_sector(1)
+    damage_disc(1)
     expect_refusal(
       "copy disc vault",
       "sector 1 is damaged on the disc, and intact on the backup. "

@@ -2,6 +2,7 @@ import system { FakeDisk }
 import ./burner
 import ./drive
 import ./failures { Interrupted }
+import ./tests/faults { damage_sector }
 
 with Fs, Disk, FileInfo, FileControl = FakeDisk.new()
 
@@ -99,7 +100,7 @@ test "one that stops after its spare is complete, and the next burn begins by re
   expect Fs.files["disc"].size == before.size.round_up(4096) + 4 * 4096
 
   // The first spare is no longer needed, however little more of that burn lands.
-  damage(1)
+  damage_sector(edit Fs.files["disc"], 1)
   for complete in [2, 2, 1, 1] {
     expect find_newest().0 == complete and find_numbered(1).0 == 2
     cut_off(sector.size)
@@ -156,16 +157,14 @@ test "a session fits exactly, or burns nothing" {
   expect burn_session(2) fails :no_room(2, 0)
 }
 
-fn damage(address: Int) { Fs.files["disc"][address * sector.size] ^= 1 }
-
 test "a closing sector that later sectors point to has to be intact, or else its spare" {
   drive.create("disc", 100)
   burn_session(2)
   burn_session(3)
   cut_off(2 * sector.size)
-  damage(2)
+  damage_sector(edit Fs.files["disc"], 2)
   expect find_newest() == (1, 4)
-  damage(1)
+  damage_sector(edit Fs.files["disc"], 1)
   expect find_newest() fails :bad_session(1)
 }
 
@@ -223,7 +222,7 @@ test "a damaged closing sector and spare hide no other session" {
   drive.create("disc", 100)
   for _ in 0..9 { burn_session(2) }
   damaged = each(1..9)
-  for address in [2 * damaged - 1, 2 * damaged] { damage(address) }
+  for address in [2 * damaged - 1, 2 * damaged] { damage_sector(edit Fs.files["disc"], address) }
   for number in 1..=9 {
     if number == damaged {
       expect find_numbered(number) fails Damage.bad_session(_)
@@ -272,7 +271,7 @@ fn burn_worn(attempts: [Worn]) -> List<Int?> {
 
   burn_session(2)
   endings.push([Fs.files["disc"].size / sector.size - 1])
-  for address in damaged { damage(address) }
+  for address in damaged { damage_sector(edit Fs.files["disc"], address) }
   endings.map(ending => if ending.all(address => damaged.has(address)) {
     none
   } else {
@@ -302,7 +301,9 @@ test "damage doesn't bring back a withdrawn session while a later sector points 
   withdrawn = Worn { size: 1, ending: :withdrawn, is_damaged: [false; 4] }
   retried = Worn { size: 1, ending: :closed, is_damaged: [true; 4] }
   expect burn_worn([withdrawn, retried]) == [none, some(8)]
-  for address in 3..=4 { damage(address) }  // These are the withdrawal.
+
+  // These are the withdrawal.
+  for address in 3..=4 { damage_sector(edit Fs.files["disc"], address) }
   expect find_numbered(1) fails Damage.bad_session(1)
   var disc = drive.open_to_read("disc")
   expect all(edit disc).sessions.map(found => Int(found.number)) == [2]
@@ -312,7 +313,7 @@ test "sessions are listed when the newest is damaged, and an unfinished one poin
   drive.create("disc", 100)
   for _ in 0..3 { burn_session(3) }
   cut_off(2 * sector.size)
-  for address in 5..=6 { damage(address) }
+  for address in 5..=6 { damage_sector(edit Fs.files["disc"], address) }
   var disc = drive.open_to_read("disc")
   listing = all(edit disc)
   expect listing.sessions.map(found => Int(found.number)) == [1] and listing.damaged == 1

@@ -3,6 +3,7 @@ import system { FakeDisk, FakeStdout }
 import ./commands
 import ./drive
 import ./failures { Interrupted }
+import ./tests/faults { damage_sector }
 import ./tests/fixtures { on_host }
 
 with Fs, Disk, FileInfo, FileControl = FakeDisk.new(), Console, Stdout = FakeStdout.new()
@@ -26,8 +27,6 @@ fn data_for(files: [List<u8>]) -> Int {
 }
 
 fn stamps(names: [Str]) -> List<List<u8>> { names.map(name => copy name.bytes) }
-
-fn damage_sector(address: Int) { Fs.files["disc"][address * sector.size + 4000] ^= 1 }
 
 test "bytes are burned once, in a session or across many" {
   expect data_for(stamps(["red", "tan", "red", "", ""])) == 2
@@ -61,7 +60,8 @@ test "a damaged copy is never reused, and doesn't hide a sound one" {
   sheet = "sheet".repeat(1000)
   files = stamps(List.filled(each(1, 2), sheet[..]))  // With two, the copies are hashed first.
   expect data_for(files) == 2
-  damage_sector(each(1, 2))
+  address = each(1, 2)
+  damage_sector(edit Fs.files["disc"], address, offset: 4000)
   expect data_for(files) == 2
   expect data_for(files) == 0
 }
@@ -71,7 +71,7 @@ test "damage to one session doesn't stop the search of the others" {
 
   // The second session's sectors are its data, directories, pages, spare and closing sector.
   for address in 6..=10 {
-    if each(false, true) { damage_sector(address) }
+    if each(false, true) { damage_sector(edit Fs.files["disc"], address, offset: 4000) }
   }
 
   expect data_for(stamps(["red", "sky", "new"])) == 1

@@ -2,6 +2,7 @@ import system { FakeDisk }
 import ./burner
 import ./redirections { Redirection }
 import ./span { Pack }
+import ./tests/faults { damage_sector }
 
 with Fs, Disk, FileInfo, FileControl = FakeDisk.new()
 
@@ -65,7 +66,7 @@ test "paths are found, and walked in order" {
 
 test "a damaged sector is reported, and the other files still read" {
   var volume = sample("art")
-  Fs.files["disc"][3 * sector.size] ^= 1
+  damage_sector(edit Fs.files["disc"], 3)
   expect volume.contents("birds/puffin") fails Damage.bad_sector(3)
   expect volume.contents("z") == []
 }
@@ -77,20 +78,19 @@ test "damage anywhere in a long file is reported, and nothing from there on is h
   var volume = sample(artwork)
   place = volume.span_of(2)
   for index in [0, 1, 100, 255, 256, 257, 511, 512, 513, 514] {
-    at = (3 + index) * sector.size + 100
-    Fs.files["disc"][at] ^= 1
+    damage_sector(edit Fs.files["disc"], 3 + index, offset: 100)
     var handed_out = List<u8>()
     expect volume.each_chunk(place, chunk => handed_out.extend(chunk)) fails Damage(damage)
       and damage == :bad_sector(3 + index)
     expect handed_out == artwork[..index / 256 * chunk_size]
-    Fs.files["disc"][at] ^= 1
+    damage_sector(edit Fs.files["disc"], 3 + index, offset: 100)
   }
 }
 
 test "so is damage anywhere in a long directory" {
   var volume = volume_of([listing([("a".repeat(9000), :file, 1)]), []])
   address = each(1..=3)
-  Fs.files["disc"][address * sector.size + 100] ^= 1
+  damage_sector(edit Fs.files["disc"], address, offset: 100)
   expect volume.walk(0) fails Damage(damage) and damage == :bad_sector(address)
 }
 
