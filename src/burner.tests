@@ -2,7 +2,7 @@ import crc
 import io
 import system { FakeDisk }
 import ./drive
-import ./tests/faults { damage_sector }
+import ./tests/faults { damage_sector, fail_at, steps_from }
 import ./tests/fixtures { add_file, add_file_to, artwork, names_in, sessions_on }
 import ./volume
 
@@ -13,17 +13,12 @@ fn names_on_disc() -> List<Text> { names_in(volume.newest(drive.open_to_read("di
 // Returns the names in each session.
 fn history() -> List<List<Text>> { sessions_on("disc").map(checked => checked.names) }
 
-// A burn makes six changes: it writes and syncs its body, its spare and its closing sector.
 test "a session that the host fails to save is ignored, even after a later power cut" {
   set_time_limit(120s)
   drive.create("disc", 50)
   add_file("first")
-  failing = each(0..6)
-  expect add_file("second", () => { Fs.failing_changes = [failing] }) fails Interrupted {
-    may_be_complete: false,
-    ..,
-  }
-
+  fail_at(each(steps_from(:body_write)))
+  expect add_file("second") fails Interrupted { may_be_complete: false, .. }
   expect names_on_disc() == ["first"]
 
   before = copy Fs.files["disc"]
@@ -37,8 +32,8 @@ test "a session that the host fails to save is ignored, even after a later power
 
 test "no one lost sector revives a withdrawn session" {
   drive.create("disc", 50)
-  failing = each(2..6)
-  expect add_file("first", () => { Fs.failing_changes = [failing] }) fails Interrupted(_)
+  fail_at(each(steps_from(:spare_write)))
+  expect add_file("first") fails Interrupted(_)
   whole = copy Fs.files["disc"]
   for address in 1..whole.size / sector.size {
     Fs.files["disc"] = whole
@@ -49,26 +44,21 @@ test "no one lost sector revives a withdrawn session" {
 
 test "a session that would have filled the disc is withdrawn in its last sector" {
   drive.create("disc", 8)
-  expect add_file("first", () => { Fs.failing_changes = [3] }) fails Interrupted {
-    may_be_complete: false,
-    ..,
-  }
-
+  fail_at(:spare_sync)
+  expect add_file("first") fails Interrupted { may_be_complete: false, .. }
   expect names_on_disc() == []
 }
 
 test "a closing sector that can't be withdrawn is reported as uncertain" {
   drive.create("disc", 8)
-  expect add_file("first", () => { Fs.failing_changes = [5] }) fails Interrupted {
-    may_be_complete: true,
-    ..,
-  }
+  fail_at(:closing_sync)
+  expect add_file("first") fails Interrupted { may_be_complete: true, .. }
 }
 
-test "a session that's been built on lasts, though the host drops the sector that closed it" {
+test "a session that's been built on lasts, though the host drops the spare that ended it" {
   drive.create("disc", 50)
   expect add_file("first", () => {
-    Fs.failing_changes = [3]
+    fail_at(:spare_sync, next: :body_write)
     Fs.denied = ["disc"]
   }) fails Interrupted { may_be_complete: true, .. }
 
@@ -134,7 +124,7 @@ test "a withdrawal never goes to another disc that has taken this one's name" {
   expect add_file("first", () => {
     io.rename("disc", "shelved")
     io.rename("other", "disc")
-    Fs.failing_changes = [3]
+    fail_at(:spare_sync, next: :body_write)
   }) fails Interrupted { may_be_complete: true, .. }
 
   expect Fs.files["disc"] == other

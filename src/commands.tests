@@ -6,7 +6,7 @@ import system { FakeDisk, FakeStdout }
 import ./directory
 import ./failures { Interrupted }
 import ./sector
-import ./tests/faults { damage_sector }
+import ./tests/faults { damage_sector, fail_again, fail_at }
 import ./tests/fixtures { on_host }
 
 with Fs, Disk, FileInfo, FileControl = FakeDisk.new(), Console, Stdout = FakeStdout.new()
@@ -466,13 +466,14 @@ test "whatever is damaged, each file that can be read is listed and extracted" (
   expect is_listed == paths.all(path => listed.has(path))
 }
 
-test "a session keeps its files if the host drops the sector that closed the one before" {
+test "a session keeps its files if the host drops the sector that ended the one before" {
   set_time_limit(120s)
   for index in 0..200 { Fs.files["art/{index}"] = copy "{index}".bytes }
   drive.create("disc", 300)
 
-  // The closing sector's sync fails, and so does the write that would withdraw it.
-  Fs.failing_changes = [4, 0]
+  // An ending's sync fails, and so does the write that would withdraw it.
+  fail_at(each(:spare_sync, :closing_sync))
+  fail_again()
   expect burn("disc", [:add(on_host("art"), "/")]) fails Interrupted { may_be_complete: true, .. }
 
   Fs.files["more"] = copy "more".bytes

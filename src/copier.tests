@@ -5,7 +5,7 @@ import tasks
 import ./commands
 import ./drive
 import ./failures { Interrupted }
-import ./tests/faults { damage_sector }
+import ./tests/faults { Step, damage_sector, fail_again, fail_at }
 import ./tests/fixtures { add_file, sessions_on }
 
 with Fs, Disk, FileInfo, FileControl = FakeDisk.new(), Console, Stdout = FakeStdout.new()
@@ -37,15 +37,8 @@ test "a sector that's torn on the backup is never burned again" {
   expect Fs.files["vault"] == torn
 }
 
-// A burn syncs the image as it opens it, and then writes and syncs its body, its spare and its
-// closing sector.
-table Unsaved | changes_before: Int {
-  spare       | 4
-  closing     | 6
-}
-
-fn add_withdrawn(unsaved: Unsaved) {
-  Fs.failing_changes = [unsaved.changes_before]
+fn add_withdrawn(unsaved: Step) {
+  fail_at(unsaved)
   expect add_file("lost") fails Interrupted { may_be_complete: false, .. }
 }
 
@@ -53,7 +46,7 @@ fn add_withdrawn(unsaved: Unsaved) {
 fn burn_history() {
   drive.create("disc", 50)
   add_file("tern")
-  add_withdrawn(each(Unsaved.all))
+  add_withdrawn(each(:spare_sync, :closing_sync))
   add_file("seal")
   Fs.files["disc"].truncate(Fs.files["disc"].size - 100)
   add_file("skua")
@@ -106,7 +99,7 @@ test "a power cut never leaves a session's end on the backup without the rest of
 
 test "a copy goes on from any sector, unless it would withdraw one of the backup's sessions" {
   drive.create("disc", 50)
-  add_withdrawn(:closing)  // Its spare is sector 5, and 7 and 8 withdraw it.
+  add_withdrawn(:closing_sync)  // Its spare is sector 5, and 7 and 8 withdraw it.
   if each(false, true) { add_file("tern") }
   for used in 1..=Fs.files["disc"].size / 4096 {
     before = copy Fs.files["disc"][..used * 4096]
@@ -141,15 +134,16 @@ test "whichever write or sync failed before, a copy that succeeds survives a pow
   burn_history()
   whole = copy Fs.files["disc"]
   first_failure = each(0..most_changes)
-  failures: List<Int> = if each(false, true) { [first_failure, 0] } else { [first_failure] }
-  Fs.failing_changes = failures
+  Fs.failing_changes = [first_failure]
+  fails_twice = each(false, true)
+  if fails_twice { fail_again() }
   var is_unsaved = false
   back_up() catch failure {
     expect failure is io.Error(_) | UnsavedCopy(_)
     is_unsaved = failure is UnsavedCopy(_)
 
     // A second failure may tear the mark.
-    if failure is UnsavedCopy(unsaved) and failures.size == 1 { expect unsaved.is_marked }
+    if failure is UnsavedCopy(unsaved) and not fails_twice { expect unsaved.is_marked }
   }
 
   Fs.failing_changes = []
@@ -173,7 +167,7 @@ test "a full backup has no room for a mark, and says so" {
   drive.create("vault", 7)
   add_file("tern")
   var disc = drive.open_to_read("disc"), backup = drive.open_to_burn("vault")
-  Fs.failing_changes = [5]  // This is the closing sector's sync.
+  fail_at(:closing_sync, next: :body_write)
   expect update(edit disc, edit backup) fails UnsavedCopy { is_marked: false, .. }
 }
 

@@ -2,12 +2,12 @@ import system { FakeDisk }
 import ./burner
 import ./drive
 import ./failures { Interrupted }
-import ./tests/faults { damage_sector }
+import ./tests/faults { Step, damage_sector, fail_at }
 
 with Fs, Disk, FileInfo, FileControl = FakeDisk.new()
 
 // Burns a session of `size` sectors. The last two are its spare and its closing sector.
-fn burn_session(size: Int) {
+fn burn_session(size: Int, failing: Step? = none) {
   var disc = drive.open_to_burn("disc")
   follows = newest(edit disc)
   repeats_spare = not is_saved(edit disc, follows.number)
@@ -19,6 +19,11 @@ fn burn_session(size: Int) {
     directories: List.filled((size - 2) * sector.payload_size, u8(7)),
     pages: [],
     table: redirections.blank,
+  }
+
+  // A session that's just its endings has no body to write.
+  if failing is some(step) {
+    fail_at(step, next: if size == 2 { :body_sync } else { :body_write })
   }
 
   burner.burn(edit disc, plan, Moment.epoch())
@@ -233,9 +238,9 @@ test "a damaged closing sector and spare hide no other session" {
 }
 
 // One try at a session, and which of its sectors are damaged later on. `size` leaves out the spare.
-data Worn { size: WornSize, ending: Ending, is_damaged: [Bool; 4] }
+data Worn { size: WornSize, fate: Fate, is_damaged: [Bool; 4] }
 type WornSize = Int where 1 <= it <= 3
-type Ending = closed | closed_without_spare | cut_short | withdrawn
+type Fate = closed | closed_without_spare | cut_short | withdrawn
 
 // Burns and damages a disc, and then ends it with a sound session. Returns where each complete
 // session closed, or none if that sector and any spare are damaged.
@@ -245,7 +250,7 @@ fn burn_worn(attempts: [Worn]) -> List<Int?> {
   for attempt in attempts.first_items(12) {
     first = Fs.files["disc"].size.ceil_div(sector.size)
     size = attempt.size + 1
-    match attempt.ending {
+    match attempt.fate {
       :closed => {
         burn_session(size)
         endings.push([first + size - 2, first + size - 1])
@@ -258,9 +263,9 @@ fn burn_worn(attempts: [Worn]) -> List<Int?> {
         burn_session(size)
         cut_off(sector.size + 1)
       }
-      :withdrawn => {
-        Fs.failing_changes = [if size == 2 { 5 } else { 6 }]  // This is the last sync.
-        expect burn_session(size) fails Interrupted { may_be_complete: false, .. }
+      :withdrawn => expect burn_session(size, :closing_sync) fails Interrupted {
+        may_be_complete: false,
+        ..,
       }
     }
 
@@ -298,8 +303,8 @@ test "damage hides a session only if it hits its closing sector and any spare" (
 }
 
 test "damage doesn't bring back a withdrawn session while a later sector points past it" {
-  withdrawn = Worn { size: 1, ending: :withdrawn, is_damaged: [false; 4] }
-  retried = Worn { size: 1, ending: :closed, is_damaged: [true; 4] }
+  withdrawn = Worn { size: 1, fate: :withdrawn, is_damaged: [false; 4] }
+  retried = Worn { size: 1, fate: :closed, is_damaged: [true; 4] }
   expect burn_worn([withdrawn, retried]) == [none, some(8)]
 
   // These are the withdrawal.

@@ -3,7 +3,7 @@ import system { FakeDisk, FakeStdout }
 import ./commands
 import ./drive
 import ./failures { Interrupted }
-import ./tests/faults { damage_sector }
+import ./tests/faults { damage_sector, fail_at, steps_from }
 import ./tests/fixtures { on_host }
 
 with Fs, Disk, FileInfo, FileControl = FakeDisk.new(), Console, Stdout = FakeStdout.new()
@@ -79,7 +79,7 @@ test "damage to one session doesn't stop the search of the others" {
 
 test "nothing is reused from an unfinished or a withdrawn session" {
   expect data_for(stamps(["red"])) == 1
-  Fs.failing_changes = [each(1..6)]
+  fail_at(each(steps_from(:body_write)))
   expect data_for(stamps(["tan"])) fails Interrupted { may_be_complete: false, .. }
   if each(false, true) { expect data_for(stamps(["sky"])) == 1 }
   expect data_for(stamps(["red", "tan"])) == 1
