@@ -6,26 +6,9 @@ import server/scenarios {
 }
 import ./sector
 import ./tests/faults { damage_sector }
-
-// Runs a command that has to succeed, and returns what it printed.
-fn output_of(arguments: Str) -> Text {
-  outcome = run_command(arguments)
-  expect outcome.stderr == "" and outcome.exit_code == 0
-  outcome.stdout
-}
-
-fn failure(exit_code: Int, message: Str) -> CommandResult {
-  CommandResult { exit_code, stderr: "wov: {message}\n" }
-}
-
-fn image() -> List<u8> { read_file_bytes("disc") else panic("the disc is missing") }
-
-// Runs a test on a machine that has a blank disc and some artwork.
-fn with_disc(sectors: Int, scene: fn()) {
-  scenarios.run(main, autostart: false, files: [("puffin", "a puffin"), ("seal", "a seal")], () => {
-    _ = output_of("new disc --sectors {sectors}")
-    scene()
-  })
+import ./tests/machine {
+  damage_disc, expect_refusal, failure, image, output_of, second_session, vault, with_disc,
+  with_first_session,
 }
 
 test "a new disc has only its label" with scenarios {
@@ -54,13 +37,6 @@ test "what isn't a disc is rejected" with scenarios {
     expect run_command("status disc")
       == failure(3, "the image is longer than the disc that its label describes")
   })
-}
-
-// Runs a command that has to be refused, and checks that it left the disc alone.
-fn expect_refusal(arguments: Str, message: Str) {
-  before = image()
-  expect run_command(arguments) == failure(1, message)
-  expect image() == before
 }
 
 test "files and folders are added, and read back" with scenarios {
@@ -313,12 +289,6 @@ test "correcting a directory burns only the files that differ" with scenarios {
     expect output_of("cat disc art/seal") == "a seal"
     expect_refusal("burn disc --correct art art/seal", "/art/seal is a file, not a directory")
   })
-}
-
-fn damage_disc(address: Int, offset: Int = 0) {
-  var damaged = image()
-  damage_sector(edit damaged, address, offset)
-  write_file("disc", damaged)
 }
 
 test "a correction replaces a damaged copy" with scenarios {
@@ -938,8 +908,6 @@ test "a disc from the first release reads as it did, and takes new sessions" wit
   })
 }
 
-fn vault() -> List<u8> { read_file_bytes("vault") else panic("the backup is missing") }
-
 test "a copy is made, or starts from a blank disc, and is kept up to date" with scenarios {
   starts_blank = each(false, true)
   with_disc(20, () => {
@@ -1069,16 +1037,6 @@ test "damage since the last copy stops the next, which says where it is" with sc
     _ = output_of("burn disc --correct puffin puffin")
     expect output_of("copy disc other") == "copied 4 sectors, leaving 35\n"
     expect read_file_bytes("other") == image()
-  })
-}
-
-const second_session = "burn disc --correct large birds/puffin --move birds 2027 --add seal seal"
-
-fn with_first_session(scene: fn()) {
-  with_disc(50, () => {
-    write_file("large", "0123456789".repeat(900))
-    _ = output_of("burn disc --add puffin birds/puffin")
-    scene()
   })
 }
 
