@@ -406,7 +406,7 @@ test "a correction to any one byte of a long file is burned" {
   expect Console.out == Fs.files["master"]
 }
 
-test "so is one that only shortens it, or only adds the zeros that pad its last sector" {
+test "a correction that only shortens a file, or adds the zeros that pad it, is burned" {
   burn_master()
   if each(false, true) { Fs.files["master"].push(0) } else { _ = Fs.files["master"].pop() }
   expect previewed([:correct(on_host("master"), "master")]) == 515 + 3
@@ -765,7 +765,7 @@ test "a disc of another format isn't touched" {
   expect burn("disc", []) fails Damage.not_a_disc
 }
 
-test "nor is it read as one whose label is damaged" {
+test "a disc of another format isn't read as one whose label is damaged" {
   Fs.files["red"] = copy "1d red".bytes
   drive.create("disc", 20)
   burn("disc", [:add(on_host("red"), "a")])

@@ -87,7 +87,7 @@ test "a file isn't added at, or moved to, a path that ends in a slash" with scen
   })
 }
 
-test "any other slash at the end of a path makes no difference" with scenarios {
+test "a final slash makes no difference, except where a file is going" with scenarios {
   with_disc(50, () => {
     write_file("art/tern", "a tern")
     _ = output_of("burn disc --add art birds/ --add seal seal --move birds/ seabirds/")
@@ -248,7 +248,7 @@ test "a small table takes three sectors, up to the disc's last" with scenarios {
   })
 }
 
-test "after a burn that stopped while closing it takes four, which have to fit" with scenarios {
+test "a table that repeats a spare takes four sectors, which have to fit" with scenarios {
   with_disc(10, () => {
     _ = output_of("burn disc --add puffin puffin")
     write_file("disc", image()[..5 * 4096])
@@ -696,7 +696,7 @@ test "a preview lists paths as `list` does, even if they don't fit" with scenari
   })
 }
 
-test "it lists a damaged copy that's replaced, and goes on past a damaged directory"
+test "a preview lists a damaged copy that's replaced, and goes on past a damaged directory"
     with scenarios {
   with_disc(50, () => {
     _ = output_of("burn disc --add puffin puffin --add puffin twin --add seal seals/seal")
@@ -783,7 +783,7 @@ test "a damaged file doesn't stop the rest from being extracted" with scenarios 
   })
 }
 
-test "nor does a damaged directory, and the rest are listed too" with scenarios {
+test "a damaged directory doesn't stop the rest from being extracted or listed" with scenarios {
   with_disc(50, () => {
     _ = output_of("burn disc --add puffin birds/puffin --add seal seals/seal")
     write_file("tern", "a tern")
@@ -797,7 +797,7 @@ test "nor does a damaged directory, and the rest are listed too" with scenarios 
   })
 }
 
-test "nor does a name that's too long for the host" with scenarios {
+test "a name that's too long for the host doesn't stop an extraction" with scenarios {
   with_disc(50, () => {
     name = "a".repeat(300)
     _ = output_of("burn disc --add puffin {name} --add seal seal")
@@ -817,7 +817,8 @@ test "on a host that ignores case, one extracted file doesn't replace another" w
   })
 }
 
-test "nor is a directory put in the place of another, or of a file" with scenarios {
+test "on a host that ignores case, an extracted directory takes no other name's place"
+    with scenarios {
   taken = each("Birds/puffin", "Birds")
   with_disc(50, () => {
     _ = output_of("burn disc --add puffin {taken} --add seal birds/tern --add seal seal")
@@ -1106,7 +1107,7 @@ table BesideCopy | arguments: Str {
   status         | "status vault"
 }
 
-test "so do a copy and a command on either of its discs" with scenarios {
+test "a copy and a command on either of its discs act as if they took turns" with scenarios {
   set_time_limit(120s)
   other = each(BesideCopy.all).arguments
   (first, second) = each(("copy disc vault", other), (other, "copy disc vault"))
@@ -1117,6 +1118,6 @@ test "so do a copy and a command on either of its discs" with scenarios {
   })
 }
 
-test "and two copies that both find no backup" with scenarios {
+test "two copies that both find no backup act as if they took turns" with scenarios {
   with_first_session(() => check_concurrent("copy disc vault", "copy disc vault"))
 }

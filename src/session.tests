@@ -92,7 +92,7 @@ test "a session that stops short of a spare is ignored, and the next is burned b
   expect Fs.files["disc"].size == before.size.round_up(4096) + 8192
 }
 
-test "one that stops after its spare is complete, and the next burn begins by repeating that" {
+test "a session that stops after its spare is complete, and the next burn repeats that spare" {
   drive.create("disc", 100)
   burn_session(2)
   cut_off(each(1, 4095, 4096))
@@ -142,7 +142,7 @@ test "any number of torn or blank sectors at the end hide no session, and cost a
   }
 }
 
-test "nor do long runs of them between sessions" {
+test "long runs of blank sectors between sessions hide none of them" {
   drive.create("disc", 1000)
   var closings = List<Int>()
   for spoiled in [40, 0, 300, 9, 0, 0, 100] {

@@ -53,7 +53,7 @@ test "a change since the scan is noticed" {
   expect scanned.chunk_sizes() fails io.Error { reason: :changed, .. }
 }
 
-test "so is a change to a file that was empty" {
+test "a change to a file that was empty at the scan is noticed" {
   io.save("art/seal", "")
   scanned = seal()
   expect scanned.chunk_sizes() == []

@@ -87,7 +87,7 @@ test "damage anywhere in a long file is reported, and nothing from there on is h
   }
 }
 
-test "so is damage anywhere in a long directory" {
+test "damage anywhere in a long directory is reported" {
   var volume = volume_of([listing([("a".repeat(9000), :file, 1)]), []])
   address = each(1..=3)
   damage_sector(edit Fs.files["disc"], address, offset: 100)
