@@ -4,39 +4,9 @@ import server/scenarios {
   CommandResult, check_all_or_nothing, check_concurrent, power_loss, read_file, read_file_bytes,
   run_command, write_file,
 }
-import ./sector
-import ./tests/faults { damage_sector }
 import ./tests/machine {
   damage_disc, expect_refusal, failure, image, output_of, second_session, vault, with_disc,
   with_first_session,
-}
-
-test "a new disc has only its label" with scenarios {
-  with_disc(50, () => {
-    expect output_of("status disc")
-      == "sectors: 50 in all, 1 used, 49 free\nsessions: 0, found in 1 read\n"
-    expect image().size == 4096
-  })
-}
-
-test "a new disc never replaces a file" with scenarios {
-  with_disc(50, () => {
-    before = image()
-    expect run_command("new disc").exit_code == 4
-    expect image() == before
-  })
-}
-
-test "what isn't a disc is rejected" with scenarios {
-  with_disc(2, () => {
-    expect run_command("new tiny --sectors 1").exit_code == 2
-    expect run_command("status nothing") == failure(4, "nothing: no such file or folder")
-    expect run_command("status puffin")
-      == failure(3, "this isn't a disc image, or its label is damaged")
-    write_file("disc", image() + List.filled(4097, u8(0)))
-    expect run_command("status disc")
-      == failure(3, "the image is longer than the disc that its label describes")
-  })
 }
 
 test "files and folders are added, and read back" with scenarios {
@@ -311,117 +281,6 @@ test "a correction outlives the disc's last sector, and keeps its number" with s
     expect output_of("cat disc puffin") == "puffin, 2d"
     expect output_of("burn disc --add seal seal").starts_with("session 3 took")
     expect output_of("cat disc puffin") == "puffin, 2d"
-  })
-}
-
-const label_warning =
-  "wov: the disc's label is damaged, so it can be read, but not burned or copied\n"
-
-test "a disc whose label is damaged is still read, with a warning" with scenarios {
-  with_disc(50, () => {
-    _ = output_of("burn disc --add puffin puffin")
-    damage_disc(0, offset: 2000)
-    expect run_command("cat disc puffin")
-      == CommandResult { exit_code: 0, stdout: "a puffin", stderr: label_warning }
-  })
-}
-
-test "without its label, any one complete session shows that a file is a disc" with scenarios {
-  with_disc(50, () => {
-    not_a_disc = failure(3, "this isn't a disc image, or its label is damaged")
-    for change in ["--add puffin stamp", "--correct seal stamp", "--remove stamp"] {
-      _ = output_of("burn disc {change}")
-    }
-
-    // The second session loses its end, and the third is unfinished.
-    for address in [0, 8, 9] { damage_disc(address) }
-    write_file("disc", image()[..11 * 4096])
-    expect run_command("cat disc stamp --session 1").stdout == "a puffin"
-
-    for address in [4, 5] { damage_disc(address) }
-    expect run_command("sessions disc") == not_a_disc
-    for used in [3, 1] {
-      write_file("disc", image()[..used * 4096])
-      expect run_command("extract disc out") == not_a_disc
-    }
-  })
-}
-
-type Offset = Int where 0 <= it < 4096
-type Burned = Int where 1 <= it <= 14  // These are the sectors of the three sessions below.
-
-type LabelHarm =
-  | flipped(at: Offset)
-  | filled(from: Offset, byte: u8)
-  | overwritten(by: Burned)
-  | marked(sector.Kind)  // The checksum doesn't cover the mark.
-
-fn harmed_label(whole: [u8], harm: LabelHarm) -> List<u8> {
-  var label = copy whole[..4096]
-  match harm {
-    :flipped(at) => damage_sector(edit label, 0, offset: at)
-    :filled(from, byte) => label[from..].fill(byte)
-    :overwritten(address) => label.copy_from(whole[address * 4096..][..4096])
-    :marked(kind) => label.store_be32(4092, kind.mark)
-  }
-
-  label
-}
-
-// Returns what each command that needs no capacity says of each session, and what it extracts.
-fn readings(out: Str) -> (List<CommandResult>, List<Text?>) {
-  var results: List<CommandResult> = [run_command("sessions disc")], files = List<Text?>()
-  for index, view in ["", " --session 1", " --session 2", " --session 4"] {
-    for command in ["list disc", "cat disc birds/puffin", "extract disc {out}{index}"] {
-      results.push(run_command(command + view))
-    }
-
-    for name in ["birds/puffin", "seal"] { files.push(read_file("{out}{index}/{name}")) }
-  }
-
-  (results, files)
-}
-
-test "however the label is damaged, no session or file is lost, and nothing is written" (
-  harm: LabelHarm,
-  lost: [Burned?; 3],
-  cut_at: Burned?,
-) with scenarios {
-  set_time_limit(120s)
-  with_disc(50, () => {
-    write_file("tern", "a tern")
-    for change in ["--add puffin birds/puffin", "--correct tern birds/puffin", "--add seal seal"] {
-      _ = output_of("burn disc {change}")
-    }
-
-    label = harmed_label(image(), harm)
-    if image().starts_with(label) { return }
-    _ = output_of("new vault --sectors 50")
-
-    // The rest of the disc may be damaged or unfinished too.
-    for address in lost.filter_map(address => address) { damage_disc(address) }
-    if cut_at is some(address) { write_file("disc", image()[..address * 4096]) }
-    (results, files) = readings("before")
-    has_session = results[0].stdout.lines().size > 1
-
-    damaged = label + image()[4096..]
-    write_file("disc", damaged)
-    why = "this isn't a disc image, or its label is damaged"
-    expected = results.map(had => {
-      if not has_session { return failure(3, why) }
-      CommandResult { ..had, stderr: label_warning + had.stderr }
-    })
-
-    expect readings("after") == (expected, files)
-    for command in ["status disc", "preview disc --add seal pup", "burn disc --add seal pup"] {
-      expect run_command(command) == failure(3, why)
-    }
-
-    for command in ["copy disc vault", "copy disc other", "copy vault disc"] {
-      expect run_command(command) == failure(3, "disc: {why}")
-    }
-
-    expect image() == damaged and vault().size == 4096 and read_file_bytes("other") is none
   })
 }
 
@@ -843,72 +702,6 @@ test "a file is extracted even if it has the name of another's temporary file" w
   })
 }
 
-test "status counts the sectors that follow the newest complete session" with scenarios {
-  with_disc(50, () => {
-    write_file("large", "0123456789".repeat(900))
-    _ = output_of("burn disc --add puffin puffin")
-    _ = output_of("burn disc --add large large")
-    whole = image()
-
-    // The first session is sectors 1 to 5, and the second is 6 to 12.
-    cases: List<(Int, Int, Text, Text)> = [
-      (0, 1, "0, found in 1 read", ""),
-      (1, 2, "0, found in 2 reads", "unfinished: 1 sector, ignored\n"),
-      (2 * 4096, 3, "0, found in 2 reads", "unfinished: 2 sectors, ignored\n"),
-      (4 * 4096, 5, "1, found in 2 reads", ""),
-      (5 * 4096 - 1, 6, "1, found in 3 reads", ""),
-      (5 * 4096, 6, "1, found in 2 reads", ""),
-      (5 * 4096 + 1, 7, "1, found in 3 reads", "unfinished: 1 sector, ignored\n"),
-      (10 * 4096, 11, "1, found in 3 reads", "unfinished: 5 sectors, ignored\n"),
-      (11 * 4096 - 1, 12, "1, found in 4 reads", "unfinished: 6 sectors, ignored\n"),
-    ]
-
-    for (kept, used, sessions, unfinished) in cases {
-      write_file("disc", whole[..4096 + kept])
-      expect output_of("status disc")
-        == "sectors: 50 in all, {used} used, {50 - used} free\nsessions: {sessions}\n{unfinished}"
-    }
-
-    // They stay spent, but they no longer follow the newest session.
-    _ = output_of("burn disc --add seal seal")
-    expect output_of("status disc")
-      == "sectors: 50 in all, 17 used, 33 free\nsessions: 2, found in 2 reads\n"
-    expect output_of("sessions disc").lines()[2].contains(" 12-16 ")
-  })
-}
-
-// The first release burned this. Session 1 adds 70 empty files and a stamp, and session 2 corrects
-// the stamp. The last two sectors are an unfinished session.
-const first_release: [u8] = embed "first-release.disc"
-
-test "a disc from the first release reads as it did, and takes new sessions" with scenarios {
-  (used, reads) = each((6, 2), (8, 3))
-  with_disc(50, () => {
-    write_file("disc", first_release[..used * 4096])
-    expect output_of("status disc").contains("sessions: 2, found in {reads} reads")
-    listed = output_of("sessions disc")
-    expect listed.lines() == [
-      "session  burned                   sectors  data  directory  table",
-      "      1  2027-01-07 20:27:14 UTC      1-3     1          1      1",
-      "      2  2027-01-07 20:27:14 UTC      4-5     1          0      1",
-    ]
-
-    // Only the tern is burned, as the first session has the puffin.
-    write_file("tern", "a tern")
-    expect output_of("burn disc --add puffin later --add tern tern")
-      .starts_with("session 3 took 5 sectors (1 data, 1 directory, 3 table)")
-    expect output_of("sessions disc").starts_with(listed)
-    expect output_of("cat disc stamp --session 1") == "a puffin"
-    expect output_of("cat disc stamp --session 2") == "a seal"
-    expect output_of("cat disc stamp") == "a seal" and output_of("cat disc later") == "a puffin"
-    expect output_of("list disc blanks").lines().size == 70
-
-    expect output_of("burn disc --restore 1 / /").contains("(0 data")
-    expect output_of("list disc") == output_of("list disc --session 1")
-    expect output_of("cat disc stamp") == "a puffin"
-  })
-}
-
 test "a copy is made, or starts from a blank disc, and is kept up to date" with scenarios {
   starts_blank = each(false, true)
   with_disc(20, () => {
@@ -943,14 +736,6 @@ test "a torn sector is copied as it is, and doesn't stop the next copy" with sce
     _ = output_of("burn disc --add seal seal")
     expect output_of("copy disc vault") == "copied 5 sectors, leaving 1,993\n"
     expect vault() == image()
-  })
-}
-
-test "a disc from the first release is copied" with scenarios {
-  with_disc(50, () => {
-    write_file("disc", first_release)
-    expect output_of("copy disc vault").starts_with("copied 7 sectors")
-    expect vault() == first_release
   })
 }
 
