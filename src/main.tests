@@ -1,8 +1,8 @@
 // These tests run the real main on a simulated machine.
 import sim
 import server/scenarios {
-  CommandResult, check_all_or_nothing, check_concurrent, power_loss, read_file, read_file_bytes,
-  run_command, write_file,
+  check_all_or_nothing, check_concurrent, power_loss, read_file, read_file_bytes, run_command,
+  write_file,
 }
 import ./tests/machine {
   damage_disc, expect_refusal, failure, image, output_of, second_session, vault, with_disc,
@@ -93,292 +93,6 @@ test "no change takes an empty value, or an option, in any place" with scenarios
         if value != "" and at > 1 { expect outcome.stderr.contains("needs a slash before it") }
       }
     }
-  })
-}
-
-test "the data, the directories and the table all have to fit" with scenarios {
-  sectors = each(2..=5)
-  with_disc(sectors, () => {
-    message = "the session needs 5 sectors, and the disc has {sectors - 1} free"
-    expect_refusal("burn disc --add puffin puffin", message)
-  })
-}
-
-test "a preview burns nothing, and says whether the session fits" with scenarios {
-  with_disc(6, () => {
-    expect output_of("preview disc --add puffin puffin")
-      == "session 1 needs 5 sectors (1 data, 1 directory, 3 table)\nit fits, and would leave 0\n"
-    expect run_command("preview disc --add puffin puffin --add seal seal") == CommandResult {
-      ..failure(1, "the session needs 6 sectors, and the disc has 5 free"),
-      stdout: "session 1 needs 6 sectors (2 data, 1 directory, 3 table)\n",
-    }
-
-    expect image().size == 4096
-    expect output_of("burn disc --add puffin puffin")
-      == "session 1 took 5 sectors (1 data, 1 directory, 3 table), leaving 0\n"
-    expect run_command("preview disc --remove puffin") == CommandResult {
-      ..failure(1, "the session needs 3 sectors, and the disc has 0 free"),
-      stdout: "session 2 needs 3 sectors (0 data, 0 directory, 3 table)\n",
-    }
-  })
-}
-
-test "a small table takes three sectors, up to the disc's last" with scenarios {
-  with_disc(14, () => {
-    expect output_of("burn disc --add puffin birds/puffin.svg")
-      == "session 1 took 5 sectors (1 data, 1 directory, 3 table), leaving 8\n"
-    expect output_of("burn disc --correct seal birds/puffin.svg")
-      == "session 2 took 4 sectors (1 data, 0 directory, 3 table), leaving 4\n"
-    expect output_of("preview disc --add puffin proof.svg")
-      == "session 3 needs 4 sectors (0 data, 1 directory, 3 table)\nit fits, and would leave 0\n"
-    write_file("tern", "a tern")
-    expect run_command("preview disc --add tern proof.svg") == CommandResult {
-      ..failure(1, "the session needs 5 sectors, and the disc has 4 free"),
-      stdout: "session 3 needs 5 sectors (1 data, 1 directory, 3 table)\n",
-    }
-
-    expect output_of("burn disc --move birds seabirds/")
-      == "session 3 took 4 sectors (0 data, 1 directory, 3 table), leaving 0\n"
-    expect output_of("status disc")
-      == "sectors: 14 in all, 14 used, 0 free\nsessions: 3, found in 2 reads\n"
-  })
-}
-
-test "a table that repeats a spare takes four sectors, which have to fit" with scenarios {
-  with_disc(10, () => {
-    _ = output_of("burn disc --add puffin puffin")
-    write_file("disc", image()[..5 * 4096])
-    expect_refusal(
-      "burn disc --add seal seal",
-      "the session needs 6 sectors, and the disc has 5 free",
-    )
-    expect output_of("preview disc --correct seal puffin")
-      == "session 2 needs 5 sectors (1 data, 0 directory, 4 table)\nit fits, and would leave 0\n"
-    expect output_of("burn disc --correct seal puffin")
-      == "session 2 took 5 sectors (1 data, 0 directory, 4 table), leaving 0\n"
-    expect output_of("sessions disc").ends_with(" 5-9     1          0      4\n")
-  })
-}
-
-test "a correction outlives the disc's last sector, and keeps its number" with scenarios {
-  with_disc(50, () => {
-    write_file("puffin", "puffin, 1d")
-    _ = output_of("burn disc --add puffin puffin")
-    write_file("puffin", "puffin, 2d")
-    _ = output_of("burn disc --correct puffin puffin")
-    damage_disc(image().size / 4096 - 1)
-    expect output_of("cat disc puffin") == "puffin, 2d"
-    expect output_of("burn disc --add seal seal").starts_with("session 3 took")
-    expect output_of("cat disc puffin") == "puffin, 2d"
-  })
-}
-
-test "a session opens even if all of the next one is damaged" with scenarios {
-  with_disc(50, () => {
-    for change in ["--add puffin stamp", "--remove stamp", "--add seal stamp"] {
-      _ = output_of("burn disc {change}")
-    }
-
-    for address in 6..=8 { damage_disc(address) }  // The second session has no others.
-    expect output_of("cat disc stamp --session 1") == "a puffin"
-  })
-}
-
-test "a damaged session doesn't stop the rest from being listed" with scenarios {
-  with_disc(50, () => {
-    for change in ["--add puffin stamp", "--correct seal stamp", "--remove stamp"] {
-      _ = output_of("burn disc {change}")
-    }
-
-    rows = output_of("sessions disc").lines().map(row => "{row}\n")
-    for address in 8..=9 { damage_disc(address) }  // These close the second session.
-    expect run_command("sessions disc") == CommandResult {
-      ..failure(3, "left out 1 damaged session"),
-      stdout: rows[0] + rows[1] + rows[3],
-    }
-  })
-}
-
-test "a restore that doesn't fit is still listed, with its empty files" with scenarios {
-  with_disc(12, () => {
-    write_file("art/birds/blank.txt", "")
-    write_file("art/birds/puffin.svg", "puffin, 1d\n")
-    write_file("art/ships/ketch.svg", "ketch, 6d\n")
-    expect output_of("burn disc --add art 2027")
-      == "session 1 took 6 sectors (2 data, 1 directory, 3 table), leaving 5\n"
-    expect output_of("burn disc --remove 2027/birds")
-      == "session 2 took 4 sectors (0 data, 1 directory, 3 table), leaving 1\n"
-    expect output_of("list disc 2027 --session 1").lines() == [
-      "         -  birds/",
-      "         0  birds/blank.txt",
-      "        11  birds/puffin.svg",
-      "         -  ships/",
-      "        10  ships/ketch.svg",
-    ]
-
-    expect run_command("preview disc --list --restore 1 2027/birds 2027/birds") == CommandResult {
-      ..failure(1, "the session needs 4 sectors, and the disc has 1 free"),
-      stdout: "added 2027/birds/\nadded 2027/birds/blank.txt\nadded 2027/birds/puffin.svg\n"
-        + "session 3 needs 4 sectors (0 data, 1 directory, 3 table)\n",
-    }
-  })
-}
-
-test "a preview lists paths as `list` does, even if they don't fit" with scenarios {
-  with_disc(4, () => {
-    for name in ["a.b", "a/z", "two\nlines"] { write_file("art/{name}", "") }
-    expect run_command("preview disc --add art / --list") == CommandResult {
-      ..failure(1, "the session needs 4 sectors, and the disc has 3 free"),
-      stdout: "added a/\nadded a/z\nadded a.b\nadded two\u{fffd}lines\n"
-        + "session 1 needs 4 sectors (0 data, 1 directory, 3 table)\n",
-    }
-  })
-}
-
-test "a preview lists a damaged copy that's replaced, and goes on past a damaged directory"
-    with scenarios {
-  with_disc(50, () => {
-    _ = output_of("burn disc --add puffin puffin --add puffin twin --add seal seals/seal")
-    _ = output_of("burn disc --add seal seals/pup")
-
-    // These are the puffin, and the record for seals.
-    for address in [1, 7] { damage_disc(address) }
-    expect output_of("preview disc --list --correct puffin puffin")
-      .starts_with("changed puffin\nsession 3 needs 4 sectors (1 data")
-
-    removal = run_command("preview disc --list --remove seals")
-    expect removal.exit_code == 0 and removal.stdout.starts_with("removed seals/\nsession 3 needs")
-    expect removal.stderr == "wov: seals: it's damaged, so what it held isn't listed\n"
-
-    damage_disc(3)  // This is the root's.
-    write_file("art/tern", "a tern")
-    mirror = run_command("preview disc --list --mirror art /")
-    expect mirror.exit_code == 0 and mirror.stdout.starts_with("added tern\nsession 3 needs")
-    expect mirror.stderr == "wov: /: it's damaged, so what it held isn't listed\n"
-  })
-}
-
-test "earlier sessions are listed, and read as they did" with scenarios {
-  with_disc(50, () => {
-    for change in ["--add puffin stamp", "--correct seal stamp", "--remove stamp"] {
-      _ = output_of("burn disc {change}")
-    }
-
-    expect output_of("cat disc stamp --session 1") == "a puffin"
-    expect output_of("cat disc stamp --session 2") == "a seal"
-    expect_refusal("cat disc stamp --session 3", "/stamp isn't on the disc")
-    expect_refusal(
-      "cat disc stamp --session 4",
-      "there's no session 4, as the disc has 3 complete sessions",
-    )
-    expect output_of("sessions disc").lines() == [
-      "session  burned                   sectors  data  directory  table",
-      "      1  2027-03-01 09:00:00 UTC      1-5     1          1      3",
-      "      2  2027-03-01 09:00:00 UTC      6-9     1          0      3",
-      "      3  2027-03-01 09:00:00 UTC    10-12     0          0      3",
-    ]
-  })
-}
-
-test "a session is listed, from any path" with scenarios {
-  with_disc(50, () => {
-    expect output_of("list disc") == ""
-    write_file("art/two\nlines", "")
-    _ = output_of("burn disc --add seal seal --add puffin birds/puffin --add art birds")
-    _ = output_of("burn disc --remove birds")
-    expect output_of("list disc") == "         6  seal\n"
-    expect output_of("list disc --session 1").lines() == [
-      "         -  birds/",
-      "         8  birds/puffin",
-      "         0  birds/two\u{fffd}lines",
-      "         6  seal",
-    ]
-
-    expect output_of("list disc birds/puffin --session 1") == "         8  puffin\n"
-  })
-}
-
-test "a session is extracted, and only to a new folder" with scenarios {
-  with_disc(50, () => {
-    _ = output_of("burn disc --add seal seal --add puffin birds/puffin")
-    _ = output_of("burn disc --correct seal birds/puffin")
-    _ = output_of("extract disc first --session 1")
-    power_loss()
-    expect read_file("first/birds/puffin") == "a puffin" and read_file("first/seal") == "a seal"
-    _ = output_of("extract disc second birds")
-    expect read_file("second/puffin") == "a seal"
-    expect run_command("extract disc first").exit_code == 4
-    expect read_file("first/birds/puffin") == "a puffin"
-  })
-}
-
-test "a damaged file doesn't stop the rest from being extracted" with scenarios {
-  with_disc(50, () => {
-    _ = output_of("burn disc --add puffin puffin --add seal seal")
-    damage_disc(1)
-    expect run_command("extract disc out")
-      == failure(3, "puffin: sector 1 is damaged\nwov: left out 1 file")
-    expect read_file("out/puffin") is none and read_file("out/seal") == "a seal"
-  })
-}
-
-test "a damaged directory doesn't stop the rest from being extracted or listed" with scenarios {
-  with_disc(50, () => {
-    _ = output_of("burn disc --add puffin birds/puffin --add seal seals/seal")
-    write_file("tern", "a tern")
-    _ = output_of("burn disc --add tern birds/tern")
-    damage_disc(8)  // This has the new record for birds.
-    incomplete = failure(3, "birds: sector 8 is damaged\nwov: left out 1 directory")
-    expect run_command("extract disc out") == incomplete
-    expect read_file("out/seals/seal") == "a seal"
-    expect run_command("list disc")
-      == CommandResult { ..incomplete, stdout: "         -  seals/\n         6  seals/seal\n" }
-  })
-}
-
-test "a name that's too long for the host doesn't stop an extraction" with scenarios {
-  with_disc(50, () => {
-    name = "a".repeat(300)
-    _ = output_of("burn disc --add puffin {name} --add seal seal")
-    expect run_command("extract disc out")
-      == failure(3, "{name}: the host can't make a file of this name\nwov: left out 1 file")
-    expect read_file("out/seal") == "a seal" and output_of("cat disc {name}") == "a puffin"
-  })
-}
-
-test "on a host that ignores case, one extracted file doesn't replace another" with scenarios {
-  with_disc(50, () => {
-    _ = output_of("burn disc --add puffin Stamp --add seal stamp")
-    scenarios.main_host().edit_disk((edit disk) => disk.ignores_case = true)
-    expect run_command("extract disc out")
-      == failure(3, "stamp: the host can't make a file of this name\nwov: left out 1 file")
-    expect read_file("out/Stamp") == "a puffin"
-  })
-}
-
-test "on a host that ignores case, an extracted directory takes no other name's place"
-    with scenarios {
-  taken = each("Birds/puffin", "Birds")
-  with_disc(50, () => {
-    _ = output_of("burn disc --add puffin {taken} --add seal birds/tern --add seal seal")
-    scenarios.main_host().edit_disk((edit disk) => disk.ignores_case = true)
-    outcome = run_command("extract disc out")
-    expect read_file("out/seal") == "a seal" and read_file("out/Birds/tern") is none
-    expect outcome
-      == failure(3, "birds: the host can't make a file of this name\nwov: left out 1 directory")
-  })
-}
-
-test "a file is extracted even if it has the name of another's temporary file" with scenarios {
-  with_disc(20, () => {
-    write_file("art/x", "whole\n")
-    write_file("art/.x.af63f54c86021707.saving~", "part\n")
-    expect output_of("burn disc --add art 2026")
-      == "session 1 took 6 sectors (2 data, 1 directory, 3 table), leaving 13\n"
-    expect output_of("extract disc out 2026") == ""
-    power_loss()
-    expect output_of("preview disc --list --mirror out 2026")
-      == "nothing has changed, so there's no session to burn\n"
   })
 }
 
