@@ -7,7 +7,7 @@ import ./directory
 import ./failures { Interrupted }
 import ./sector
 import ./tests/faults { damage_sector, fail_again, fail_at }
-import ./tests/fixtures { on_host }
+import ./tests/fixtures { extracted_files, on_host, previewed, printed, spend_numbers }
 
 with Fs, Disk, FileInfo, FileControl = FakeDisk.new(), Console, Stdout = FakeStdout.new()
 
@@ -246,9 +246,6 @@ fn expect_only_burned(changed: Set<Text>, data: Int, spares: Int) {
   expect revised.top.at + revised.top.size == table_at * 4080 + pages
 }
 
-// Returns what was printed since the last call.
-fn printed() -> Text { replace(edit Console.out, []).utf8_lossy() }
-
 fn read_back(number: BurnedNumber?) -> Tree {
   list("disc", "/", number)
   var tree = Map<Text, Node>()
@@ -262,23 +259,6 @@ fn read_back(number: BurnedNumber?) -> Tree {
   }
 
   tree
-}
-
-// Returns the sectors that the preview names, which is 0 if nothing would change.
-fn previewed(changes: [Change]) -> Int {
-  var fits = true
-  preview("disc", changes) catch Refusal(refusal) {
-    if refusal is not :no_room(_, _) { fail refusal }
-    fits = false
-  }
-
-  report = printed()
-  if report.starts_with("nothing") { return 0 }
-  needed = report.words().get(3)?.to_int() else panic("the fourth word is the count")
-  left = drive.open_to_read("disc").free() - needed
-  expect fits == (left >= 0)
-  expect fits == report.ends_with("it fits, and would leave {left.with_commas()}\n")
-  needed
 }
 
 // Returns each path as `list` writes it, in its order.
@@ -301,11 +281,6 @@ fn expect_listed(changes: [Change], before: Tree, after: Tree) {
   usual = printed()
   preview("disc", changes, lists_paths: true) catch Refusal(:no_room(_, _)) {}
   expect printed() == lines.join("") + usual
-}
-
-// These leave no trace but 40 spent numbers, so that a small tree's table has several pages.
-fn spend_numbers() -> List<Change> {
-  [:add(on_host("red"), "/spent".repeat(40)), :remove("spent")]
 }
 
 test "every session holds just what changed, and reads as the model says ever after" (seed: u32) {
@@ -373,49 +348,6 @@ test "every session holds just what changed, and reads as the model says ever af
   }
 
   for index, expected in history { expect read_back(index + 1) == expected }
-}
-
-// This is two whole chunks and then three sectors, and no two of its sectors are alike.
-fn master() -> List<u8> {
-  List.filled_by(2 * volume.chunk_size + 9000, i => u8(i % 251))
-}
-
-fn burn_master() {
-  Fs.files["master"] = master()
-  drive.create("disc", 2000)
-  burn("disc", [:add(on_host("master"), "master")])
-  _ = printed()
-}
-
-test "a correction to any one byte of a long file is burned" {
-  set_time_limit(120s)
-  burn_master()
-  expect previewed([:correct(on_host("master"), "master")]) == 0
-
-  chunk = volume.chunk_size
-  for at in [0, 4080, chunk - 1, chunk, 2 * chunk - 1, 2 * chunk, 2 * chunk + 8999] {
-    Fs.files["master"][at] ^= 1
-    expect previewed([:correct(on_host("master"), "master")]) == 515 + 3
-    Fs.files["master"][at] ^= 1
-  }
-
-  Fs.files["master"][2 * chunk + 8999] ^= 1
-  burn("disc", [:correct(on_host("master"), "master")])
-  Console.out.clear()
-  cat("disc", "master", none)
-  expect Console.out == Fs.files["master"]
-}
-
-test "a correction that only shortens a file, or adds the zeros that pad it, is burned" {
-  burn_master()
-  if each(false, true) { Fs.files["master"].push(0) } else { _ = Fs.files["master"].pop() }
-  expect previewed([:correct(on_host("master"), "master")]) == 515 + 3
-}
-
-test "a correction replaces a long file whose copy is damaged near its end" {
-  burn_master()
-  damage_sector(edit Fs.files["disc"], 515, offset: 4000)  // This byte is padding.
-  expect previewed([:correct(on_host("master"), "master")]) == 515 + 3
 }
 
 // Burns files whose directories and pages are spread over many sectors, and returns their paths.
@@ -548,56 +480,6 @@ test "losing either of a burned session's last two sectors changes no answer" (s
   }
 }
 
-// Names for a host that ignores case, and takes at most 255 bytes.
-type Spelling = upper | lower | other | too_long
-type Spelled = List<Spelling> where 1 <= it.size <= 3
-
-fn path_of(spelled: [Spelling]) -> Text {
-  spelled
-    .map(name => match name {
-      :upper => "A"
-      :lower => "a"
-      :other => "b"
-      :too_long => "a".repeat(256)
-    })
-    .join("/")
-}
-
-// Of two names that are the same to the host, it takes the first in order.
-fn is_taken(file: [Spelling], files: [Spelled]) -> Bool {
-  for depth, name in file {
-    twin = copy file[..depth] + [Spelling.upper]
-    if name is :too_long or (name is :lower and files.any(other => other.starts_with(twin))) {
-      return false
-    }
-  }
-
-  true
-}
-
-test "whatever names the host won't take, every other file is extracted to its own path" (
-  drawn: List<Spelled>,
-) {
-  drive.create("disc", 100)
-  var files = List<Spelled>()
-  for spelled in drawn.first_items(8) {
-    Fs.files["red"] = copy path_of(spelled).bytes
-    burn("disc", [:add(on_host("red"), path_of(spelled))]) catch Refusal(_) { continue }
-    files.push(spelled)
-  }
-
-  taken = files.filter(file => is_taken(file, files))
-  Fs.ignores_case = true
-  var is_whole = true
-  extract("disc", "out", "/", none) catch Incomplete(_) { is_whole = false }
-  expect is_whole == (taken == files)
-  extracted = Fs.files.filter_map((path, contents) => {
-    (copy try path.strip_prefix("out/"), contents.utf8_lossy())
-  })
-
-  expect extracted.sorted() == taken.map(file => (path_of(file), path_of(file))).sorted()
-}
-
 type Job = extraction | backup(Path)
 
 // Returns the files that a job makes for a while, which a kill would leave behind.
@@ -619,12 +501,6 @@ fn temporary_files(job: Job) -> List<Text> {
   passing.keys()
 }
 
-fn extracted_files() -> List<(Text, List<u8>)> {
-  Fs.files
-    .filter_map((path, contents) => (copy try path.strip_prefix("out/"), copy contents))
-    .sorted()
-}
-
 test "whatever names an extraction uses for itself, files of those names are extracted too" {
   set_time_limit(120s)
   drive.create("disc", 1000)
@@ -642,21 +518,6 @@ test "whatever names an extraction uses for itself, files of those names are ext
     expect extracted_files() == paths.map(path => (path, copy path.bytes)).sorted()
     io.remove_tree("out")
     added = temporary_files(:extraction).map(path => copy path.trim_prefix("out/"))
-  }
-}
-
-test "an extraction that's killed, or meets an error, leaves no part of a file under its name" {
-  set_time_limit(120s)
-  burn_master()
-  stopped_at = each(0..16)
-  if each(false, true) {
-    Fs.snapshot_at = stopped_at
-    extract("disc", "out", "/", none)
-    if Disk.at_snapshot().files.get("out/master") is some(left) { expect left == master() }
-  } else {
-    Fs.failing_changes = [stopped_at]
-    extract("disc", "out", "/", none) catch io.Error(_) {}
-    expect extracted_files().all(file => file == ("master", master()))
   }
 }
 
@@ -771,19 +632,4 @@ test "a disc of another format isn't read as one whose label is damaged" {
   burn("disc", [:add(on_host("red"), "a")])
   forge(0, "wov disc, format ".size, '2')
   expect list("disc", "/", none) fails Damage.not_a_disc
-}
-
-test "a restore compares two copies of a long file to their last byte" {
-  set_time_limit(120s)
-  burn_master()
-
-  // The damage is undone, so the disc may have the same bytes twice, as earlier releases left them.
-  differs = each(false, true)
-  if differs { Fs.files["master"][2 * volume.chunk_size + 8999] ^= 1 }
-  damage_sector(edit Fs.files["disc"], 515)
-  expect burn("disc", [:restore(1, "master", "copy")]) fails Damage.bad_sector(515)
-  burn("disc", [:correct(on_host("master"), "master")])
-  damage_sector(edit Fs.files["disc"], 515)
-  _ = printed()
-  expect previewed([:restore(1, "/", "/")]) == if differs { 3 } else { 0 }
 }

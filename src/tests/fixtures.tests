@@ -1,10 +1,13 @@
 // Helpers for the tests that call the program's modules on a fake disk.
 import cli
 import io
-import system { FakeDisk, FakeEnv }
+import system { FakeDisk, FakeEnv, FakeStdout }
 import /src/burner
+import /src/change { Change }
+import /src/commands { burn, preview }
 import /src/draft { Draft }
 import /src/drive
+import /src/failures { Refusal }
 import /src/planner
 import /src/redirections
 import /src/session
@@ -13,7 +16,7 @@ import /src/source
 import /src/volume
 import /src/volume { Volume }
 
-with Fs, Disk, FileInfo, FileControl = FakeDisk.new()
+with Fs, Disk, FileInfo, FileControl = FakeDisk.new(), Console, Stdout = FakeStdout.new()
 
 data Operand { file: cli.File }
 
@@ -69,4 +72,47 @@ pub fn sessions_on(path: Path) -> List<Checked> {
     expect names.size == listed.number
     Checked { session: listed, names }
   })
+}
+
+// Returns what was printed since the last call.
+pub fn printed() -> Text { replace(edit Console.out, []).utf8_lossy() }
+
+// Returns the sectors that the preview names, which is 0 if nothing would change.
+pub fn previewed(changes: [Change]) -> Int {
+  var fits = true
+  preview("disc", changes) catch Refusal(refusal) {
+    if refusal is not :no_room(_, _) { fail refusal }
+    fits = false
+  }
+
+  report = printed()
+  if report.starts_with("nothing") { return 0 }
+  needed = report.words().get(3)?.to_int() else panic("the fourth word is the count")
+  left = drive.open_to_read("disc").free() - needed
+  expect fits == (left >= 0)
+  expect fits == report.ends_with("it fits, and would leave {left.with_commas()}\n")
+  needed
+}
+
+// These leave no trace but 40 spent numbers, so that a small tree's table has several pages.
+pub fn spend_numbers() -> List<Change> {
+  [:add(on_host("red"), "/spent".repeat(40)), :remove("spent")]
+}
+
+// This is two whole chunks and then three sectors, and no two of its sectors are alike.
+pub fn master() -> List<u8> {
+  List.filled_by(2 * volume.chunk_size + 9000, i => u8(i % 251))
+}
+
+pub fn burn_master() {
+  Fs.files["master"] = master()
+  drive.create("disc", 2000)
+  burn("disc", [:add(on_host("master"), "master")])
+  _ = printed()
+}
+
+pub fn extracted_files() -> List<(Text, List<u8>)> {
+  Fs.files
+    .filter_map((path, contents) => (copy try path.strip_prefix("out/"), copy contents))
+    .sorted()
 }
