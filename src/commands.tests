@@ -1,21 +1,17 @@
 // Compares the commands with a model that keeps a whole copy of each session, as a flat map from
 // paths to contents. It knows nothing of sectors, numbers or tables.
-import file_details
 import random
 import system { FakeDisk, FakeStdout }
 import ./directory
-import ./failures { Interrupted }
-import ./sector
-import ./tests/faults { damage_sector, fail_again, fail_at }
-import ./tests/fixtures { extracted_files, on_host, previewed, printed, spend_numbers }
+import ./tests/fixtures { on_host, previewed, printed, spend_numbers }
 
 with Fs, Disk, FileInfo, FileControl = FakeDisk.new(), Console, Stdout = FakeStdout.new()
 
-type Contents = file(Text) | folder
+pub type Contents = file(Text) | folder
 
 // `was` is its path in the session before, or none if it's new.
-data Node { contents: Contents, was: Text? = none }
-type Tree = Map<Text, Node>
+pub data Node { contents: Contents, was: Text? = none }
+pub type Tree = Map<Text, Node>
 
 // The host's files. Some have the same size or the same bytes, and one takes more than a sector.
 // The two issues have a file where the other has a folder.
@@ -246,7 +242,7 @@ fn expect_only_burned(changed: Set<Text>, data: Int, spares: Int) {
   expect revised.top.at + revised.top.size == table_at * 4080 + pages
 }
 
-fn read_back(number: BurnedNumber?) -> Tree {
+pub fn read_back(number: BurnedNumber?) -> Tree {
   list("disc", "/", number)
   var tree = Map<Text, Node>()
   for line in printed().lines() {
@@ -348,288 +344,4 @@ test "every session holds just what changed, and reads as the model says ever af
   }
 
   for index, expected in history { expect read_back(index + 1) == expected }
-}
-
-// Burns files whose directories and pages are spread over many sectors, and returns their paths.
-// Each holds its own path.
-fn burn_scattered() -> List<Text> {
-  paths: List<Text> = ["a/a/a", "a/b", "b/a", "c", "a/a/b", "b/b/a", "d/a"]
-  drive.create("disc", 50)
-  for path in paths {
-    Fs.files["red"] = copy path.bytes
-    burn("disc", spend_numbers() + [Change.add(on_host("red"), path)])
-  }
-
-  _ = printed()
-  paths
-}
-
-fn is_readable(path: Str) -> Bool {
-  cat("disc", path, none) catch Damage(_) { return false }
-  expect printed() == path
-  true
-}
-
-// These are all the sectors of those sessions but the last.
-type Scattered = Int where 1 <= it < 35
-
-test "whatever is damaged, each file that can be read is listed and extracted" (
-  addresses: [Scattered?; 3],
-) {
-  paths = burn_scattered()
-  expect Fs.files["disc"].size == 36 * sector.size
-  for address in Set.of(addresses.filter_map(address => address)) {
-    damage_sector(edit Fs.files["disc"], address, offset: 4000)
-  }
-
-  readable = paths.filter(path => is_readable(path))
-  var is_whole = true
-  extract("disc", "out", "/", none) catch _ { is_whole = false }
-  expect is_whole == (readable == paths)
-  for path in paths {
-    expect Fs.files.get("out/{path}") == if readable.has(path) { path.bytes } else { none }
-  }
-
-  // A listing doesn't read the files, so it can have more.
-  var is_listed = true
-  list("disc", "/", none) catch _ { is_listed = false }
-  listed = printed().lines().map(line => line[12..])
-  expect readable.all(path => listed.has(path))
-  expect is_listed == paths.all(path => listed.has(path))
-}
-
-test "a session keeps its files if the host drops the sector that ended the one before" {
-  set_time_limit(120s)
-  for index in 0..200 { Fs.files["art/{index}"] = copy "{index}".bytes }
-  drive.create("disc", 300)
-
-  // An ending's sync fails, and so does the write that would withdraw it.
-  fail_at(each(:spare_sync, :closing_sync))
-  fail_again()
-  expect burn("disc", [:add(on_host("art"), "/")]) fails Interrupted { may_be_complete: true, .. }
-
-  Fs.files["more"] = copy "more".bytes
-  burn("disc", [:add(on_host("more"), "more")])
-  expect printed().starts_with("session 2 took") and Disk.has_lost_writes()
-  Disk.drop_cache()
-  extract("disc", "out", "/", none)
-  for name in List.filled_by(200, index => "{index}") + ["more"] {
-    expect Fs.files.get("out/{name}") == name.bytes
-  }
-}
-
-// Returns all that `sessions`, `list`, `cat` and `extract` say of each session, and the number that
-// the next would have.
-fn answers() -> (Text, List<Tree>, Text) {
-  Console.out.clear()
-  sessions("disc")
-  listing = printed()
-  var trees = List<Tree>()
-  for row in 0..listing.lines().size {
-    number: BurnedNumber? = if row == 0 { none } else { row }
-    tree = read_back(number)
-    extract("disc", "out", "/", number)
-    for path, node in tree {
-      if node.contents is :file(text) { expect Fs.files.get("out/{path}") == text.bytes }
-    }
-
-    io.remove_tree("out")
-    trees.push(tree)
-  }
-
-  preview("disc", [:add(on_host("red"), "next")])
-  (listing, trees, printed().cut_text(" needs").0)
-}
-
-// A burn that adds or corrects a file. It's cut short if it has `lost_bytes`.
-data Step { corrects: Bool, lost_bytes: LostBytes? }
-type LostBytes = Int where 1 <= it <= 8192
-
-test "losing either of a burned session's last two sectors changes no answer" (steps: [Step; 4]) {
-  set_time_limit(120s)
-  drive.create("disc", 100)
-  var ends = List<Int>()
-  for index, step in steps {
-    Fs.files["red"] = copy "{index}d red".bytes
-    Console.out.clear()
-    change: Change = match read_back(none).keys().first() {
-      some(path) if step.corrects => :correct(on_host("red"), path)
-      else => :add(on_host("red"), "{index}")
-    }
-
-    burn("disc", spend_numbers() + [change])
-    match step.lost_bytes {
-      some(lost) => Fs.files["disc"].truncate(Fs.files["disc"].size - lost)
-      none => ends.push(Fs.files["disc"].size)
-    }
-  }
-
-  whole = copy Fs.files["disc"]
-  expected = answers()
-  for end in ends {
-    for at in [end - 2 * sector.size, end - sector.size] {
-      Fs.files["disc"] = whole
-      Fs.files["disc"][at..at + sector.size].fill(0)
-      expect answers() == expected
-    }
-  }
-
-  if ends.has(whole.size) {
-    Fs.files["disc"] = copy whole[..whole.size - sector.size]
-    expect answers() == expected
-  }
-}
-
-type Job = extraction | backup(Path)
-
-// Returns the files that a job makes for a while, which a kill would leave behind.
-fn temporary_files(job: Job) -> List<Text> {
-  var passing = Set<Text>()
-  for killed_at in 0..12 {
-    with Fs, Disk, FileInfo, FileControl = Disk.at_snapshot() {
-      Fs.snapshot_at = killed_at
-      match job {
-        :extraction => extract("disc", "out", "/", none)
-        :backup(vault) => back_up("disc", vault)
-      }
-
-      passing.extend(Disk.at_snapshot().files.keys().filter(path => not Fs.files.has(path)))
-    }
-  }
-
-  expect not passing.is_empty()
-  passing.keys()
-}
-
-test "whatever names an extraction uses for itself, files of those names are extracted too" {
-  set_time_limit(120s)
-  drive.create("disc", 1000)
-  var paths = List<Text>(), added: List<Text> = ["x", "b/x", "x".repeat(255)]
-
-  // Each round adds the names that the last one used.
-  for _ in 0..3 {
-    for path in added.filter(path => not paths.has(path)) {
-      Fs.files["red"] = copy path.bytes
-      burn("disc", [:add(on_host("red"), path)])
-      paths.push(path)
-    }
-
-    extract("disc", "out", "/", none)
-    expect extracted_files() == paths.map(path => (path, copy path.bytes)).sorted()
-    io.remove_tree("out")
-    added = temporary_files(:extraction).map(path => copy path.trim_prefix("out/"))
-  }
-}
-
-type Alias = itself | link | hard_link | other_case
-
-test "whatever names a copy uses for itself, a disc of one of those names stays as it was" {
-  Fs.files["red"] = copy "1d red".bytes
-  drive.create("disc", 20)
-  burn("disc", [:add(on_host("red"), "a")])
-  whole = copy Fs.files["disc"]
-  vault = here.inside(each("vault", "v".repeat(255))) else panic("it has no dots")
-  names = temporary_files(:backup(vault))
-
-  alias = each(Alias.all)
-  Fs.ignores_case = alias is :other_case
-  for name in names {
-    file = here.inside(if alias is :other_case { name.upper_ascii() } else { name })
-      else panic("it's a name")
-    if alias is :hard_link {
-      file_details.make_hard_link("disc", file)
-    } else {
-      io.rename("disc", file)
-    }
-
-    if alias is :link {
-      file_details.make_symlink_below(io.Folder.open_to_edit(here), "disc", name)
-    }
-
-    disc: Path = if alias is :link { "disc" } else { file }
-    back_up(disc, vault) catch Refusal(_) {}
-    expect io.exists(disc) and io.read(disc) == whole
-  }
-}
-
-// Changes one byte of a sector and mends its checksum, as the maker of a hostile image could.
-fn forge(address: Int, at: Int, byte: u8) {
-  var raw = copy Fs.files["disc"][address * sector.size..(address + 1) * sector.size]
-  kind = sector.tag_of(raw, address)?.kind else panic("it was just burned")
-  raw[at] = byte
-  tag = sector.Tag { kind, session: raw.load_le32(4080), previous: raw.load_le32(4084) }
-  sector.seal(edit raw, address, tag)
-  Fs.files["disc"][address * sector.size..(address + 1) * sector.size].copy_from(raw)
-}
-
-test "no image makes a command panic or rewrite a sector" {
-  Fs.files["red"] = copy "1d red".bytes
-  Fs.files["art/tan"] = copy "1d tan".bytes
-  drive.create("disc", 40)
-  burn("disc", [:add(on_host("red"), "a/b"), :add(on_host("art/tan"), "c")])
-  burn("disc", [:move("c", "a/d")])
-
-  // These are the bytes in use: the directories, and then the table, its summary and its tag.
-  // The spare is read only if the closing sector is lost.
-  (address, at) = each(
-    List.filled_by(16, i => (7, i))
-      + List.filled_by(48, i => (8, i))
-      + List.filled_by(4, i => (9, i))
-      + List.filled_by(8, i => (9, sector.payload_size + i))
-      + List.filled_by(48, i => (10, sector.payload_size - 40 + i))
-  )
-
-  forge(address, at, each(0, 1, 4, 0xff))
-  if address == 9 { Fs.files["disc"].truncate(10 * sector.size) }
-  before = copy Fs.files["disc"]
-
-  status("disc") catch _ {}
-  sessions("disc") catch _ {}
-  list("disc", "/", 1) catch _ {}
-  preview("disc", [:remove("a/b"), :move("a/d", "a/b")], lists_paths: true) catch _ {}
-  extract("disc", "out", "/", none) catch _ {}
-  burn("disc", [
-    :add(on_host("red"), "e/f"),
-    :correct(on_host("red"), "a/d"),
-    :move("a/b", "g"),
-  ]) catch _ {}
-  burn("disc", [:add(on_host("red"), "e/h"), :add(on_host("red"), "a/b/i/j")]) catch _ {}
-  burn("disc", [:restore(2, "a", "k"), :mirror(on_host("art"), "a")]) catch _ {}
-  burn("disc", [:restore(1, "/", "/")]) catch _ {}
-  expect Fs.files["disc"].starts_with(before)
-}
-
-test "a summary or a directory that names more than its session could hold is damage" {
-  Fs.files["red"] = copy "1d red".bytes
-  drive.create("disc", 20)
-  burn("disc", [:add(on_host("red"), "a")])
-  (address, at, damage) = each(
-    (2, 1, Damage.bad_directory),                          // This is the file's virtual number.
-    (5, sector.payload_size - 18, Damage.bad_session(1)),  // This is the size of the table.
-  )
-
-  forge(address, at, 2)
-  expect burn("disc", [:add(on_host("red"), "b")]) fails Damage(found) and found == damage
-}
-
-test "a session isn't built on a directory that holds itself" {
-  Fs.files["red"] = copy "1d red".bytes
-  drive.create("disc", 20)
-  burn("disc", [:add(on_host("red"), "a")])
-  forge(2, 1, 0)
-  expect burn("disc", [:add(on_host("red"), "b")]) fails Damage.bad_directory
-}
-
-test "a disc of another format isn't touched" {
-  drive.create("disc", 20)
-  forge(0, "wov disc, format ".size, '2')
-  expect burn("disc", []) fails Damage.not_a_disc
-}
-
-test "a disc of another format isn't read as one whose label is damaged" {
-  Fs.files["red"] = copy "1d red".bytes
-  drive.create("disc", 20)
-  burn("disc", [:add(on_host("red"), "a")])
-  forge(0, "wov disc, format ".size, '2')
-  expect list("disc", "/", none) fails Damage.not_a_disc
 }
